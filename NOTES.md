@@ -1,0 +1,23 @@
+# Notes
+
+## Open questions about the spec
+Each is followed by what the program does today.
+- **Do the two front tires have to match?** The spec only pairs rear tires, so they needn't.
+- **Do limits differ between truck models?** There's one set for each wheel position, for the whole
+  fleet. A mine with very different trucks would want a set for each tire size.
+- **Is taking the failed tire off one of the three moves?** No. Reporting the failure takes it off.
+- **Which incomplete trucks does a plan name?** Those that it takes a tire from or puts one on. One
+  that was incomplete already, and that the plan doesn't touch, isn't named.
+- **May a truck work with a pair that has worn out of its limits?** Yes. Its faults are shown, and
+  stopping it is left to people.
+
+## Rules that must always hold
+1. After a plan, every pair that it changed is within the permitted diameter difference, in whole
+   millimeters.
+2. A repaired tire is never on a steering axle.
+3. Each tire is in exactly one place, and no wheel position holds two tires.
+4. Any truck that a plan leaves incomplete is named, and an incomplete truck is never at work.
+5. A plan has at most three moves, and only moves tires that are in the yard or on parked trucks.
+6. If a plan of up to three moves would mend a truck, the search offers one.
+
+## Other rules
