@@ -21,3 +21,4 @@ Each is followed by what the program does today.
 6. If a plan of up to three moves would mend a truck, the search offers one.
 
 ## Other rules
+- Names, serial numbers and tire sizes are in capitals. Another spelling is refused, not converted.

@@ -1,0 +1,31 @@
+// The mine's trucks and tires, as plain values.
+import json { Json }
+import sql { Row }
+import server/row_ids
+
+// A truck's name or a tire's serial number. Lower case is refused, so that one tire
+// can't be registered under two spellings.
+pub type Code = Text where is_code(it), "must be 1 to 40 of A-Z, 0-9, - and ., and not start with ."
+pub type TireSize = Text where is_tire_size(it), "must be 1 to 40 of A-Z, 0-9, -, . and /"
+
+fn is_code(text: Str) -> Bool {
+  is_tire_size(text) and not text.has('/') and not text.starts_with(".")
+}
+
+fn is_tire_size(text: Str) -> Bool {
+  1 <= text.size <= 40 and text.bytes.all(c => c is 'A'..='Z' | '0'..='9' | '-' | '.' | '/')
+}
+
+pub type Status = parked | working
+pub Status is Json
+pub Status is Row
+
+pub data Truck { name: Code, tire_size: TireSize, status: Status }
+pub Truck is Json
+pub Truck is Row { keyed_by = ["name"] }
+
+// Trucks and tires are never deleted, so a repeated reply can't show one that's gone.
+pub Truck is row_ids.Searchable {
+  skip name
+  skip tire_size
+}
