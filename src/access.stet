@@ -62,3 +62,12 @@ Trucks is tables.Shared {
 }
 
 pub fn trucks_to_add(_: Engineer) -> sql.Writable<Trucks, sql.Everyone> { Trucks.rows() }
+
+pub type PositionLimits {}
+PositionLimits is tables.Shared { name = "position_limit" }
+
+pub fn limits() -> sql.Rows<PositionLimits> { PositionLimits.rows().read_only() }
+
+pub fn limits_for(_: Engineer) -> sql.Writable<PositionLimits, sql.Everyone> {
+  PositionLimits.rows()
+}

@@ -33,5 +33,19 @@ pub Migrations is db.Schema {
           status text not null check (status in ('parked', 'working')))
         """,
     ),
+    db.step(
+      "create_position_limit",
+      """
+        create table position_limit (
+          position text primary key,
+          min_tread_mm integer not null,
+          max_repairs integer not null,
+          max_diameter_difference_mm integer,
+          max_tread_difference_mm integer,
+          constraint rear_has_differences check (
+            position in ('front_left', 'front_right')
+            or num_nulls(max_diameter_difference_mm, max_tread_difference_mm) = 0))
+        """,
+    ),
   ]
 }

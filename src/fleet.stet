@@ -29,3 +29,31 @@ pub Truck is row_ids.Searchable {
   skip name
   skip tire_size
 }
+
+// Left and right are as the driver sees them.
+pub table Position | steers: Bool {
+  front_left       | true
+  front_right      | true
+  rear_left_outer  | false
+  rear_left_inner  | false
+  rear_right_inner | false
+  rear_right_outer | false
+}
+
+pub Position is Json
+pub Position is Row
+
+// Lengths are in whole millimeters. The largest haul truck tires are a little over 4 m across, with
+// about 120 mm of tread.
+pub type Tread = Int where 0 <= it <= 500
+pub type Difference = Int where 0 <= it <= 10_000
+pub type RepairCount = Int where 0 <= it <= 1_000
+
+// What a tire has to meet to go on a position. Only rear positions have the two differences.
+pub data Limits is Json, Row {
+  position: Position,
+  min_tread_mm: Tread,
+  max_repairs: RepairCount,
+  max_diameter_difference_mm: Difference?,
+  max_tread_difference_mm: Difference?,
+}

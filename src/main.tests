@@ -48,3 +48,45 @@ test "a truck is added once, under one spelling, and starts parked" {
     for name in ["t1", "", "T 1", "T/1", ".."] { expect add_truck(name).status() == 400 }
   })
 }
+
+const front_limits: Str = `{"min_tread_mm":60,"max_repairs":0}`
+
+fn rear_limits(max_diameter_difference_mm: Int) -> Text {
+  json.object()
+    .put("min_tread_mm", 20)
+    .put("max_repairs", 2)
+    .put("max_diameter_difference_mm", max_diameter_difference_mm)
+    .put("max_tread_difference_mm", 15)
+    .finish()
+}
+
+test "only an engineer sets a position's limits, and new ones replace the old" {
+  with_server(() => {
+    ana = add_account("ana", "inspector")
+    expect ana.put("/limits/front_left", front_limits).status() == 403
+    expect engineer().put("/limits/rear_left_inner", rear_limits(30)).status() == 200
+    expect engineer().put("/limits/rear_left_inner", rear_limits(20)).status() == 200
+    expect engineer().put("/limits/front_left", front_limits).status() == 200
+
+    listed = ana.get("/limits")
+    expect listed.int_at("items.size") == 2 and listed.int_at("items.0.min_tread_mm") == 60
+    expect listed.int_at("items.1.max_diameter_difference_mm") == 20
+  })
+}
+
+test "limits have to suit their position" {
+  with_server(() => {
+    for (position, body) in [
+      ("front_left", `{"min_tread_mm":60,"max_repairs":1}`),
+      ("front_left", `{"min_tread_mm":60,"max_repairs":0,"max_tread_difference_mm":5}`),
+      ("rear_left_outer", `{"min_tread_mm":20,"max_repairs":0,"max_tread_difference_mm":5}`),
+      ("front_left", `{"min_tread_mm":60.5,"max_repairs":0}`),
+    ] {
+      expect engineer().put("/limits/{position}", body).status() == 400
+    }
+
+    expect engineer().put("/limits/rear_left_outer", rear_limits(-1)).status() == 400
+    expect engineer().put("/limits/spare", front_limits).status() == 404
+    expect engineer().get("/limits").int_at("items.size") == 0
+  })
+}
