@@ -22,3 +22,5 @@ Each is followed by what the program does today.
 
 ## Other rules
 - Names, serial numbers and tire sizes are in capitals. Another spelling is refused, not converted.
+- The measurement that was recorded last is the one that counts. It's accepted even if it puts a
+  mounted tire outside its limits.

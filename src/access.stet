@@ -7,6 +7,7 @@ import sql { Row }
 import server/auth
 import server/http { SignedIn, Staff }
 import server/tables
+import server/verbs
 
 // ## Callers
 
@@ -17,6 +18,7 @@ pub Role is Json
 pub Role is Row
 
 pub type Crew = SignedIn<Text>
+pub type Inspector = verbs.HasRole<Text, 1>
 pub type Engineer = Staff<Text>
 
 // The first migration adds this account, which is an engineer.
@@ -71,3 +73,19 @@ pub fn limits() -> sql.Rows<PositionLimits> { PositionLimits.rows().read_only() 
 pub fn limits_for(_: Engineer) -> sql.Writable<PositionLimits, sql.Everyone> {
   PositionLimits.rows()
 }
+
+pub type Tires {}
+
+Tires is tables.Shared {
+  name = "tire"
+  fixed = ["serial", "size"]
+}
+
+pub fn tires() -> sql.Rows<Tires> { Tires.rows().read_only() }
+pub fn tires_for(_: Crew) -> sql.Writable<Tires, sql.Everyone> { Tires.rows() }
+
+pub type Events {}
+Events is tables.Shared { name = "tire_event" }
+
+pub fn events() -> sql.Rows<Events> { Events.rows().read_only() }
+pub fn events_for(_: Crew) -> sql.Writable<Events, sql.Everyone> { Events.rows() }

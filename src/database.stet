@@ -47,5 +47,40 @@ pub Migrations is db.Schema {
             or num_nulls(max_diameter_difference_mm, max_tread_difference_mm) = 0))
         """,
     ),
+    db.step(
+      "create_tire",
+      """
+        create table tire (
+          serial text primary key,
+          size text not null,
+          diameter_mm integer not null,
+          tread_mm integer not null,
+          repairs integer not null,
+          place text not null check (place in ('yard', 'workshop', 'scrap', 'truck')),
+          truck text references truck,
+          position text,
+          constraint one_place check (
+            num_nonnulls(truck, position) = case when place = 'truck' then 2 else 0 end),
+          constraint one_tire_per_wheel unique (truck, position),
+          constraint repaired_never_steers check (
+            repairs = 0 or position not in ('front_left', 'front_right')));
+        create index tire_by_place on tire (place, serial);
+        create table tire_event (
+          id bigserial primary key,
+          at timestamptz not null default now(),
+          kind text not null,
+          account_id bigint not null references account,
+          note text,
+          serial text not null references tire,
+          size text not null,
+          diameter_mm integer not null,
+          tread_mm integer not null,
+          repairs integer not null,
+          place text not null,
+          truck text,
+          position text);
+        create index tire_event_by_tire on tire_event (serial, id)
+        """,
+    ),
   ]
 }

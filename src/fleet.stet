@@ -45,6 +45,7 @@ pub Position is Row
 
 // Lengths are in whole millimeters. The largest haul truck tires are a little over 4 m across, with
 // about 120 mm of tread.
+pub type Diameter = Int where 1 <= it <= 10_000
 pub type Tread = Int where 0 <= it <= 500
 pub type Difference = Int where 0 <= it <= 10_000
 pub type RepairCount = Int where 0 <= it <= 1_000
@@ -56,4 +57,31 @@ pub data Limits is Json, Row {
   max_repairs: RepairCount,
   max_diameter_difference_mm: Difference?,
   max_tread_difference_mm: Difference?,
+}
+
+// One position on one truck.
+pub data Wheel { truck: Code, position: Position }
+
+// A tire in the yard is ready to use. One in the workshop isn't, until an inspector releases it.
+pub type Place = yard | workshop | scrap | truck(Wheel)
+pub Place is Json { tag = :member("at") }
+
+pub fn Place.wheel(self) -> Wheel? {
+  if self is :truck(wheel) { wheel } else { none }
+}
+
+// The diameter and the tread are the latest that were recorded.
+pub data Tire is Json {
+  serial: Code,
+  size: TireSize,
+  diameter_mm: Diameter,
+  tread_mm: Tread,
+  repairs: RepairCount,
+  place: Place,
+}
+
+pub Tire is row_ids.Searchable {
+  skip serial
+  skip size
+  skip place
 }

@@ -12,12 +12,14 @@ import ./access { Role }
 import ./accounts
 import ./database
 import ./limits
+import ./tires
 import ./trucks
 
 fn add_routes(edit router: http.Router<Text>) {
   accounts.add_routes(edit router)
   trucks.add_routes(edit router)
   limits.add_routes(edit router)
+  tires.add_routes(edit router)
   router.health("/healthz", () => true)
 }
 

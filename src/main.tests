@@ -90,3 +90,48 @@ test "limits have to suit their position" {
     expect engineer().get("/limits").int_at("items.size") == 0
   })
 }
+
+fn add_tire(serial: Str, diameter_mm: Int, tread_mm: Int, repairs: Int = 0) -> Reply {
+  body = json.object()
+    .put("serial", serial)
+    .put("size", "59/80R63")
+    .put("diameter_mm", diameter_mm)
+    .put("tread_mm", tread_mm)
+    .put("repairs", repairs)
+  engineer().post("/tires", body.finish())
+}
+
+fn measurements(diameter_mm: Int, tread_mm: Int) -> Text {
+  json.object().put("diameter_mm", diameter_mm).put("tread_mm", tread_mm).finish()
+}
+
+test "a tire is registered once, and starts in the yard" {
+  with_server(() => {
+    expect add_tire("A", 4020, 110).text_at("place.at") == "yard"
+    expect add_tire("A", 4000, 100).text_at("code") == "serial_taken"
+    expect add_tire("B", 0, 100).status() == 400 and add_tire("B", 4000, -1).status() == 400
+
+    silent_on_repairs = `{"serial":"B","size":"59/80R63","diameter_mm":4000,"tread_mm":100}`
+    expect engineer().post("/tires", silent_on_repairs).status() == 400
+    expect engineer().get("/tires?at=yard").int_at("items.size") == 1
+    expect engineer().get("/tires?at=truck").int_at("items.size") == 0
+    expect engineer().get("/tires/B").status() == 404
+  })
+}
+
+test "an inspector's measurements replace the last ones, which stay in the history" {
+  with_server(() => {
+    (ana, beto) = (add_account("ana", "inspector"), add_account("beto", "crew"))
+    _ = add_tire("A", 4020, 110)
+    expect beto.post("/tires/A/inspections", measurements(3990, 95)).status() == 403
+    expect ana.post("/tires/A/inspections", `{"diameter_mm":3990.5,"tread_mm":95}`).status() == 400
+    expect ana.post("/tires/A/inspections", measurements(3990, 95)).status() == 200
+    expect beto.get("/tires/A").int_at("diameter_mm") == 3990
+
+    latest = beto.get("/tires/A/history?limit=1")
+    expect latest.text_at("items.0.kind") == "inspected"
+      and latest.int_at("items.0.account_id") == 2
+    earlier = beto.get("/tires/A/history?after={latest.text_at("next")}")
+    expect earlier.int_at("items.size") == 1 and earlier.int_at("items.0.tire.tread_mm") == 110
+  })
+}

@@ -1,0 +1,130 @@
+// Reads and writes tires. Every write goes through here, so that each is in the tire's history.
+import error
+import json { Json }
+import sql { Row }
+import server/db { Page, Tx }
+import ./access { Crew }
+import ./fleet { Code, Diameter, Place, Position, RepairCount, Tire, TireSize, Tread, Wheel }
+
+// A Place without its wheel.
+pub type PlaceKind = yard | workshop | scrap | truck
+pub PlaceKind is Row
+
+data TireRow {
+  serial: Code,
+  size: TireSize,
+  diameter_mm: Diameter,
+  tread_mm: Tread,
+  repairs: RepairCount,
+  place: PlaceKind,
+  truck: Code?,
+  position: Position?,
+}
+
+TireRow is Row { keyed_by = ["serial"] }
+
+fn TireRow.of(tire: Tire) -> TireRow {
+  wheel = tire.place.wheel()
+  TireRow {
+    serial: tire.serial,
+    size: tire.size,
+    diameter_mm: tire.diameter_mm,
+    tread_mm: tire.tread_mm,
+    repairs: tire.repairs,
+    place: match tire.place {
+      :yard => :yard
+      :workshop => :workshop
+      :scrap => :scrap
+      :truck(_) => :truck
+    },
+    truck: wheel?.truck,
+    position: wheel?.position,
+  }
+}
+
+fn TireRow.tire(self) -> Tire {
+  place: Place = match @place {
+    :yard => :yard
+    :workshop => :workshop
+    :scrap => :scrap
+    :truck => :truck(Wheel {
+      truck: @truck else panic("one_place requires a truck"),
+      position: @position else panic("one_place requires a position"),
+    })
+  }
+
+  Tire {
+    serial: @serial,
+    size: @size,
+    diameter_mm: @diameter_mm,
+    tread_mm: @tread_mm,
+    repairs: @repairs,
+    place,
+  }
+}
+
+// Fails with 404 if no tire has this serial number.
+pub fn tire(edit tx: Tx, serial: Code) -> Tire {
+  error.found(tx.find<TireRow>(access.tires(), serial)).tire()
+}
+
+pub fn page_of_tires(edit tx: Tx, at: PlaceKind?, wanted: db.PageRequest) -> Page<Tire> {
+  var rows = access.tires()
+  if at is some(kind) { rows = rows.where("place = {kind}") }
+  page = tx.page<TireRow>(rows, "serial", wanted)
+  Page { items: page.items.map(row => row.tire()), next: page.next }
+}
+
+pub fn add_tire(edit tx: Tx, by: Crew, tire: Tire) {
+  if tx.find<TireRow>(access.tires(), tire.serial) is not none {
+    fail error.conflict("a tire has that serial number already", code: "serial_taken")
+  }
+
+  tx.insert(access.tires_for(by), TireRow.of(tire))
+  add_event(edit tx, by, :registered, tire, none)
+}
+
+pub fn save_tire(
+  edit tx: Tx,
+  by: Crew,
+  kind: EventKind,
+  before: Tire,
+  after: Tire,
+  note: Note? = none,
+) {
+  tx.save(access.tires_for(by), TireRow.of(before), TireRow.of(after))
+  add_event(edit tx, by, kind, after, note)
+}
+
+// ## History
+
+pub type EventKind = registered | inspected
+pub EventKind is Json
+pub EventKind is Row
+
+pub type Note = Text where 1 <= it.char_count() <= 2_000
+
+// `tire` is as the event left it.
+pub data Event is Json { kind: EventKind, at: Moment, account_id: Int, note: Text?, tire: Tire }
+
+data NewEvent is Row { kind: EventKind, account_id: Int, note: Text?, tire: TireRow }
+data EventRow is Row { id: Int, at: Moment, event: NewEvent }
+
+fn add_event(edit tx: Tx, by: Crew, kind: EventKind, tire: Tire, note: Note?) {
+  account_id = by.id.to_int() else panic("sign_in gives each caller their account's id")
+  tx.insert(access.events_for(by), NewEvent { kind, account_id, note, tire: TireRow.of(tire) })
+}
+
+// The latest event comes first.
+pub fn page_of_events(edit tx: Tx, tire: Tire, wanted: db.PageRequest) -> Page<Event> {
+  page = tx.page<EventRow>(access.events().where("serial = {tire.serial}"), "id desc", wanted)
+  items = page.items.map(row => Event {
+    kind: row.event.kind,
+    at: row.at,
+    account_id: row.event.account_id,
+    note: row.event.note,
+    tire: row.event.tire.tire(),
+  })
+
+  Page { items, next: page.next }
+}
