@@ -1,0 +1,88 @@
+// Which tires may go on a wheel, and which may run together.
+import json { Json }
+import ./fleet { Difference, Limits, Position, Tire, TireSize }
+
+pub table Fault        | reason: Literal {
+  no_limits            | "the engineer hasn't set this position's limits, or those of the other in its pair"
+  wrong_size           | "the tire isn't the size that this truck takes"
+  repaired_on_steering | "a repaired tire can't go on a steering axle"
+  too_many_repairs     | "the tire has more repairs than this position allows"
+  too_worn             | "the tire has less tread than this position needs"
+  diameters_differ     | "the pair's diameters are too far apart"
+  treads_differ        | "the pair's tread depths are too far apart"
+}
+
+pub Fault is Json
+
+// Says why a tire can't go on this position of a truck that takes `size`, whatever it's paired
+// with.
+pub fn misfit(
+  tire: Tire,
+  size: TireSize,
+  position: Position,
+  limits: Map<Position, Limits>,
+) -> Fault? {
+  claim (result is none)
+    == (limits.get(position) is some(own)
+      and tire.size == size
+      and tire.tread_mm >= own.min_tread_mm
+      and tire.repairs <= own.max_repairs
+      and (tire.repairs == 0 or position is not (:front_left | :front_right)))
+
+  if tire.size != size { return :wrong_size }
+  if position.steers and tire.repairs > 0 { return :repaired_on_steering }
+  own = limits.get(position) else return :no_limits
+  if tire.repairs > own.max_repairs { return :too_many_repairs }
+  if tire.tread_mm < own.min_tread_mm { return :too_worn }
+  none
+}
+
+// How far apart the two tires of a pair may be.
+pub data Tolerance { diameter_mm: Difference, tread_mm: Difference }
+
+// A pair has to meet both of its positions' limits, so the stricter ones apply.
+pub fn tolerance(a: Position, b: Position, limits: Map<Position, Limits>) -> Tolerance? {
+  (first, second) = (try limits.get(a), try limits.get(b))
+  Tolerance {
+    diameter_mm: min(try first.max_diameter_difference_mm, try second.max_diameter_difference_mm),
+    tread_mm: min(try first.max_tread_difference_mm, try second.max_tread_difference_mm),
+  }
+}
+
+pub fn diameter_difference(a: Tire, b: Tire) -> Int { (a.diameter_mm - b.diameter_mm).abs() }
+pub fn tread_difference(a: Tire, b: Tire) -> Int { (a.tread_mm - b.tread_mm).abs() }
+
+// Says why two tires can't run as a pair.
+pub fn mismatch(a: Tire, b: Tire, tolerance: Tolerance?) -> Fault? {
+  allowed = tolerance else return :no_limits
+  if diameter_difference(a, b) > allowed.diameter_mm { return :diameters_differ }
+  if tread_difference(a, b) > allowed.tread_mm { return :treads_differ }
+  none
+}
+
+// For claims: the two tires are within the limits that are set for this position.
+pub spec fn are_within(
+  a: Tire,
+  b: Tire,
+  position: Position,
+  limits: Map<Position, Limits>,
+) -> Bool {
+  limits.get(position) is some(own)
+    and own.max_diameter_difference_mm is some(diameter)
+    and own.max_tread_difference_mm is some(tread)
+    and a.diameter_mm <= b.diameter_mm + diameter
+    and b.diameter_mm <= a.diameter_mm + diameter
+    and a.tread_mm <= b.tread_mm + tread
+    and b.tread_mm <= a.tread_mm + tread
+}
+
+pub proof fn a_match_meets_both_limits(
+  a: Tire,
+  b: Tire,
+  first: Position,
+  second: Position,
+  limits: Map<Position, Limits>,
+) {
+  claim (mismatch(a, b, tolerance(first, second, limits)) is none)
+    == (are_within(a, b, first, limits) and are_within(a, b, second, limits))
+}

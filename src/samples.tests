@@ -1,0 +1,34 @@
+// Trucks, tires and limits that several modules' tests share.
+import ./fleet { Limits, Place, Position, Tire, Wheel }
+
+pub const size: Str = "59/80R63"
+
+// A front tire needs 60 mm of tread. A rear one needs 20 mm and at most 2 repairs, and its pair may
+// differ by 20 mm in diameter and 15 mm in tread.
+pub fn usual_limits() -> Map<Position, Limits> {
+  Map.of(
+    Position.all,
+    position => (
+      position,
+      Limits {
+        position,
+        min_tread_mm: if position.steers { 60 } else { 20 },
+        max_repairs: if position.steers { 0 } else { 2 },
+        max_diameter_difference_mm: if position.steers { none } else { 20 },
+        max_tread_difference_mm: if position.steers { none } else { 15 },
+      },
+    ),
+  )
+}
+
+pub fn on(truck: Str, position: Position) -> Place { :truck(Wheel { truck, position }) }
+
+pub fn tire(
+  serial: Str,
+  diameter_mm: Int,
+  tread_mm: Int,
+  repairs: Int = 0,
+  place: Place = :yard,
+) -> Tire {
+  Tire { serial, size, diameter_mm, tread_mm, repairs, place }
+}
