@@ -24,3 +24,8 @@ Each is followed by what the program does today.
 - Names, serial numbers and tire sizes are in capitals. Another spelling is refused, not converted.
 - The measurement that was recorded last is the one that counts. It's accepted even if it puts a
   mounted tire outside its limits.
+- A tire only goes on a position whose limits have been set, on a truck that takes its size.
+- A pair has to meet the stricter of its two positions' limits, for tread as well as diameter. A
+  tire or a pair that's exactly at a limit passes.
+- Moves are made in order, each into a place that's empty by then. Pairs are judged at the end.
+- A tire that a plan doesn't move isn't judged against its own position's tread and repair limits.

@@ -43,6 +43,15 @@ pub table Position | steers: Bool {
 pub Position is Json
 pub Position is Row
 
+// The other position of a rear pair. A front tire runs alone.
+pub table Position.mate(self) -> Position? {
+  :front_left or :front_right => none
+  :rear_left_outer            => :rear_left_inner
+  :rear_left_inner            => :rear_left_outer
+  :rear_right_inner           => :rear_right_outer
+  :rear_right_outer           => :rear_right_inner
+}
+
 // Lengths are in whole millimeters. The largest haul truck tires are a little over 4 m across, with
 // about 120 mm of tread.
 pub type Diameter = Int where 1 <= it <= 10_000
@@ -85,3 +94,6 @@ pub Tire is row_ids.Searchable {
   skip size
   skip place
 }
+
+// Some or all of the fleet at one moment. Trucks are found by name, and tires by serial number.
+pub data Fleet { trucks: Map<Code, Truck>, tires: Map<Code, Tire>, limits: Map<Position, Limits> }

@@ -1,5 +1,5 @@
 // Trucks, tires and limits that several modules' tests share.
-import ./fleet { Limits, Place, Position, Tire, Wheel }
+import ./fleet { Fleet, Limits, Place, Position, Status, Tire, Truck, Wheel }
 
 pub const size: Str = "59/80R63"
 
@@ -31,4 +31,27 @@ pub fn tire(
   place: Place = :yard,
 ) -> Tire {
   Tire { serial, size, diameter_mm, tread_mm, repairs, place }
+}
+
+pub fn empty_fleet() -> Fleet {
+  Fleet { trucks: Map(), tires: Map(), limits: usual_limits() }
+}
+
+pub fn add(edit fleet: Fleet, tire: Tire) { fleet.tires[tire.serial] = tire }
+
+// Adds a truck with like tires on all of its wheels but the `empty` ones. Their serial numbers go
+// by position, from NAME-1 at the front left to NAME-6 at the rear right.
+pub fn add_truck(
+  edit fleet: Fleet,
+  name: Str,
+  diameter_mm: Int,
+  tread_mm: Int,
+  empty: [Position] = [],
+  status: Status = :parked,
+) {
+  fleet.trucks[name] = Truck { name, tire_size: size, status }
+  for at, position in Position.all {
+    if empty.has(position) { continue }
+    add(edit fleet, tire("{name}-{at + 1}", diameter_mm, tread_mm, place: on(name, position)))
+  }
 }

@@ -1,0 +1,235 @@
+// What a plan does to the fleet. Whether it comes from the search or from a person, a plan is only
+// offered or saved after `carry_out` has accepted it.
+import json { Json }
+import ./fleet { Code, Fleet, Limits, Place, Position, Tire, Truck, Wheel }
+import ./rules { Fault, are_within }
+
+// `from` is where the planner believes the tire to be, so that a stale plan is refused.
+pub data Move is Json { tire: Code, from: Place, to: Place }
+
+pub type Moves = List<Move> where 1 <= it.size <= 3, "must have one to three moves"
+
+pub table Obstacle | reason: Literal {
+  unknown_tire     | "no tire has that serial number"
+  unknown_truck    | "no truck has that name"
+  tire_elsewhere   | "the tire isn't where the move takes it from"
+  out_of_service   | "a plan can't move a tire from or to the workshop or the scrap heap"
+  truck_working    | "the truck is at work, and has to be parked first"
+  place_taken      | "there's a tire in that place already"
+}
+
+pub type Cause = obstacle(Obstacle) | fault(Fault)
+
+// `move` is an index into the plan's moves.
+pub data Refusal { move: Int, cause: Cause }
+
+pub type Outcome { pub readonly tires: Map<Code, Tire>, pub readonly incomplete_trucks: List<Code> }
+
+// Makes the moves in order, each into a place that's empty by then. The fleet needs only the tires
+// that the moves name, the trucks that they touch, and all of those trucks' tires.
+pub fn carry_out(fleet: Fleet, moves: Moves) -> Outcome {
+  // No tire is lost or gained, and each is where its last move put it, with nothing else changed.
+  claim if succeeds {
+    every serial: Code {
+      result.tires.get(serial) == fleet.tires.get(serial)
+        .map(tire => Tire { ..tire, place: last_place(serial, tire.place, moves) })
+    }
+  }
+
+  // No two tires come to share a wheel.
+  claim if succeeds and has_no_shared_wheel(fleet.tires) { has_no_shared_wheel(result.tires) }
+
+  // A tire that's now on a steering axle has no repairs, unless it was on that wheel before.
+  claim if succeeds {
+    every serial, tire in result.tires {
+      if tire.place is :truck(wheel) and wheel.position is (:front_left | :front_right) {
+        tire.repairs == 0 or fleet.tires.get(serial) == some(tire)
+      }
+    }
+  }
+
+  // If either tire of a pair is new to its wheel, the two are within both positions' limits.
+  claim if succeeds {
+    every serial, tire in result.tires {
+      fleet.tires.get(serial) == some(tire) or matches_its_mate(tire, result.tires, fleet.limits)
+    }
+  }
+
+  // Only tires in the yard or on parked trucks are moved, and only to such places.
+  claim if succeeds {
+    every serial, tire in result.tires {
+      if fleet.tires.get(serial) is some(before) and before.place != tire.place {
+        is_in_reach(before.place, fleet.trucks) and is_in_reach(tire.place, fleet.trucks)
+      }
+    }
+  }
+
+  // The trucks that are named are exactly those that a move touches and that now lack a tire.
+  claim if succeeds {
+    every truck: Code {
+      result.incomplete_trucks.has(truck)
+        == (touches(moves, truck) and lacks_a_tire(truck, result.tires))
+    }
+  }
+
+  tires = make_moves(fleet, moves)
+
+  // A pair may be mismatched between two moves, since the truck is parked.
+  check_pairs(tires, moves, fleet.limits)
+  Outcome { incomplete_trucks: incomplete_trucks(moves, tires), tires }
+}
+
+fn make_moves(fleet: Fleet, moves: Moves) -> Map<Code, Tire> {
+  claim if succeeds {
+    every serial, tire in result {
+      fleet.tires.get(serial) == some(tire) or moves.any(move => move.tire == serial)
+    }
+  }
+
+  var tires = copy fleet.tires
+  for at, move in moves {
+    if refuse_move(fleet, tires, move) is some(cause) { fail Refusal { move: at, cause } }
+    edit tire = tires.get(move.tire) else panic("refuse_move found this tire")
+    tire.place = move.to
+  }
+
+  tires
+}
+
+fn check_pairs(tires: Map<Code, Tire>, moves: Moves, limits: Map<Position, Limits>) {
+  claim if succeeds {
+    every move in moves {
+      tires.get(move.tire) is some(tire) and matches_its_mate(tire, tires, limits)
+    }
+  }
+
+  for at, move in moves {
+    tire = tires.get(move.tire) else panic("make_moves found this tire")
+    if pair_fault(tire, tires, limits) is some(fault) {
+      fail Refusal { move: at, cause: :fault(fault) }
+    }
+  }
+}
+
+// `tires` are as the earlier moves left them.
+fn refuse_move(fleet: Fleet, tires: Map<Code, Tire>, move: Move) -> Cause? {
+  tire = tires.get(move.tire) else return :obstacle(:unknown_tire)
+  if tire.place != move.from { return :obstacle(:tire_elsewhere) }
+  if out_of_reach(move.from, fleet.trucks) is some(obstacle) { return :obstacle(obstacle) }
+  if out_of_reach(move.to, fleet.trucks) is some(obstacle) { return :obstacle(obstacle) }
+  if move.to == move.from { return :obstacle(:place_taken) }
+
+  :truck(wheel) = move.to else return none
+  if tires.any((_, other) => other.place == move.to) { return :obstacle(:place_taken) }
+  truck = fleet.trucks.get(wheel.truck) else panic("out_of_reach found this truck")
+  :fault(try rules.misfit(tire, truck.tire_size, wheel.position, fleet.limits))
+}
+
+fn out_of_reach(place: Place, trucks: Map<Code, Truck>) -> Obstacle? {
+  match place {
+    :yard => none
+    :workshop | :scrap => :out_of_service
+    :truck(wheel) => {
+      truck = trucks.get(wheel.truck) else return :unknown_truck
+      if truck.status == :working { :truck_working } else { none }
+    }
+  }
+}
+
+// Says why a tire can't run with the one beside it, if there is one.
+pub fn pair_fault(tire: Tire, tires: Map<Code, Tire>, limits: Map<Position, Limits>) -> Fault? {
+  claim if result is none { matches_its_mate(tire, tires, limits) }
+
+  wheel = try tire.place.wheel()
+  beside = Wheel { truck: wheel.truck, position: try wheel.position.mate() }
+  tolerance = rules.tolerance(wheel.position, beside.position, limits)
+  for _, other in tires {
+    if other.place == :truck(beside) and rules.mismatch(tire, other, tolerance) is some(fault) {
+      return fault
+    }
+  }
+
+  none
+}
+
+// Each is listed once, in the order that the moves reach them.
+pub fn touched_trucks(moves: [Move]) -> List<Code> {
+  claim every truck: Code { result.has(truck) == touches(moves, truck) }
+
+  var trucks = List<Code>()
+  for move in moves {
+    if move.from is :truck(wheel) { trucks.push_unique(wheel.truck) }
+    if move.to is :truck(wheel) { trucks.push_unique(wheel.truck) }
+  }
+
+  trucks
+}
+
+fn incomplete_trucks(moves: [Move], tires: Map<Code, Tire>) -> List<Code> {
+  claim every truck: Code {
+    result.has(truck) == (touches(moves, truck) and lacks_a_tire(truck, tires))
+  }
+
+  touched_trucks(moves).filter(truck => not is_complete(truck, tires))
+}
+
+pub fn is_complete(truck: Code, tires: Map<Code, Tire>) -> Bool {
+  claim result == not lacks_a_tire(truck, tires)
+
+  Position.all.all(
+    position => tires.any((_, tire) => tire.place == :truck(Wheel { truck, position }))
+  )
+}
+
+// ## Terms for the claims
+// These are written apart from the code, so that one slip can't change both.
+
+spec fn last_place(serial: Code, start: Place, moves: [Move]) -> Place {
+  last = moves.last() else return start
+  if last.tire == serial { last.to } else { last_place(serial, start, moves[..moves.size - 1]) }
+}
+
+spec fn has_no_shared_wheel(tires: Map<Code, Tire>) -> Bool {
+  every first, a in tires {
+    every second, b in tires {
+      if a.place is :truck(_) and a.place == b.place { first == second }
+    }
+  }
+}
+
+spec fn are_paired(a: Wheel, b: Wheel) -> Bool {
+  a.truck == b.truck
+    and (a.position, b.position) is ((:rear_left_outer, :rear_left_inner)
+      | (:rear_left_inner, :rear_left_outer)
+      | (:rear_right_outer, :rear_right_inner)
+      | (:rear_right_inner, :rear_right_outer))
+}
+
+spec fn matches_its_mate(a: Tire, tires: Map<Code, Tire>, limits: Map<Position, Limits>) -> Bool {
+  every _, b in tires {
+    if a.place is :truck(here) and b.place is :truck(there) and are_paired(here, there) {
+      are_within(a, b, here.position, limits) and are_within(a, b, there.position, limits)
+    }
+  }
+}
+
+spec fn is_in_reach(place: Place, trucks: Map<Code, Truck>) -> Bool {
+  place is :yard
+    or (place is :truck(wheel)
+      and trucks.get(wheel.truck) is some(truck)
+      and truck.status is :parked)
+}
+
+spec fn is_on(place: Place, truck: Code) -> Bool { place is :truck(wheel) and wheel.truck == truck }
+
+spec fn touches(moves: [Move], truck: Code) -> Bool {
+  moves.any(move => is_on(move.from, truck) or is_on(move.to, truck))
+}
+
+spec fn lacks_a_tire(truck: Code, tires: Map<Code, Tire>) -> Bool {
+  any position: Position {
+    every _, tire in tires {
+      not (tire.place is :truck(wheel) and wheel.truck == truck and wheel.position == position)
+    }
+  }
+}

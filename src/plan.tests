@@ -1,0 +1,82 @@
+import ./samples { add, add_truck, empty_fleet, on, tire }
+
+// T1 has lost its rear left inner tire. T2 is parked and whole, and T3 is at work.
+fn sample() -> Fleet {
+  var fleet = empty_fleet()
+  add_truck(edit fleet, "T1", 3950, 70, empty: [:rear_left_inner])
+  add_truck(edit fleet, "T2", 3960, 75)
+  add_truck(edit fleet, "T3", 3950, 70, status: :working)
+  add(edit fleet, tire("NEW", 4030, 110))
+  add(edit fleet, tire("NEW2", 4025, 108))
+  add(edit fleet, tire("PATCHED", 3950, 70, repairs: 1))
+  add(edit fleet, tire("CUT", 3950, 70, place: :workshop))
+  fleet
+}
+
+fn gap() -> Place { on("T1", :rear_left_inner) }
+fn move(tire: Str, from: Place, to: Place) -> Move { Move { tire, from, to } }
+
+test "a worn front tire goes to the rear, and only an unrepaired one takes its place" {
+  front = on("T1", :front_left)
+  outcome = carry_out(sample(), [move("T1-1", front, gap()), move("NEW", :yard, front)])
+  expect outcome.tires.get("T1-1")?.place == gap() and outcome.tires.get("NEW")?.place == front
+  expect outcome.incomplete_trucks.is_empty()
+
+  expect carry_out(sample(), [
+    move("T1-1", front, gap()),
+    move("PATCHED", :yard, front),
+  ]) fails Refusal { move: 1, cause: :fault(:repaired_on_steering) }
+}
+
+test "a pair is judged as the plan leaves it" {
+  outer = on("T1", :rear_left_outer)
+  first = move("NEW", :yard, gap())
+  expect carry_out(sample(), [first]) fails Refusal { move: 0, cause: :fault(:diameters_differ) }
+
+  outcome = carry_out(sample(), [first, move("T1-3", outer, :yard), move("NEW2", :yard, outer)])
+  expect outcome.incomplete_trucks.is_empty()
+}
+
+test "each truck that a plan leaves incomplete is named once" {
+  (front, rear) = (on("T2", :front_left), on("T2", :rear_right_outer))
+  expect carry_out(sample(), [move("T2-6", rear, gap())]).incomplete_trucks == ["T2"]
+
+  outcome = carry_out(sample(), [
+    move("T2-6", rear, :yard),
+    move("T2-1", front, :yard),
+    move("T1-1", on("T1", :front_left), gap()),
+  ])
+  expect outcome.incomplete_trucks == ["T2", "T1"]
+}
+
+test "two tires swap wheels by way of the yard" {
+  (front, rear) = (on("T2", :front_left), on("T2", :rear_right_outer))
+  outcome = carry_out(sample(), [
+    move("T2-6", rear, :yard),
+    move("T2-1", front, rear),
+    move("T2-6", :yard, front),
+  ])
+  expect outcome.tires.get("T2-6")?.place == front and outcome.incomplete_trucks.is_empty()
+}
+
+test "a move that can't be made is refused" {
+  cases: List<(Move, Obstacle)> = [
+    (move("GHOST", :yard, gap()), :unknown_tire),
+    (move("NEW", :yard, on("T9", :front_left)), :unknown_truck),
+    (move("T2-1", :yard, gap()), :tire_elsewhere),
+    (move("CUT", :workshop, gap()), :out_of_service),
+    (move("NEW", :yard, :scrap), :out_of_service),
+    (move("T3-4", on("T3", :rear_left_inner), gap()), :truck_working),
+    (move("NEW", :yard, on("T1", :front_left)), :place_taken),
+    (move("NEW", :yard, :yard), :place_taken),
+  ]
+
+  for (refused, obstacle) in cases {
+    _ = carry_out(sample(), [refused]) catch e {
+      expect e == Refusal { move: 0, cause: :obstacle(obstacle) }
+      continue
+    }
+
+    panic("a move of {refused.tire} was accepted")
+  }
+}
