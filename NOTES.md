@@ -29,3 +29,4 @@ Each is followed by what the program does today.
   tire or a pair that's exactly at a limit passes.
 - Moves are made in order, each into a place that's empty by then. Pairs are judged at the end.
 - A tire that a plan doesn't move isn't judged against its own position's tread and repair limits.
+- A plan is the only way to put a tire on a truck, so fitting out a new truck takes two plans.

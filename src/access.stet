@@ -63,6 +63,7 @@ Trucks is tables.Shared {
   fixed = ["name", "tire_size"]
 }
 
+pub fn trucks() -> sql.Rows<Trucks> { Trucks.rows().read_only() }
 pub fn trucks_to_add(_: Engineer) -> sql.Writable<Trucks, sql.Everyone> { Trucks.rows() }
 
 pub type PositionLimits {}

@@ -1,5 +1,6 @@
 // The tables. `stet test` checks every statement in the program against them.
 import server/db
+import server/db_rules
 import server/idempotency_sql
 
 pub type Migrations {}
@@ -80,6 +81,24 @@ pub Migrations is db.Schema {
           truck text,
           position text);
         create index tire_event_by_tire on tire_event (serial, id)
+        """,
+    ),
+    // This backs up plan.carry_out, in case it's ever given too few tires. A new measurement may
+    // put a pair outside its limits, so only a tire that arrives at a wheel is checked.
+    db_rules.on_update(
+      "moved_tire_matches_its_pair",
+      "tire",
+      """
+        (new.truck is not distinct from old.truck and new.position is not distinct from old.position)
+        or not exists (
+          select 1 from tire moved
+          join tire mate on mate.truck = moved.truck
+          join position_limit allowed on allowed.position in (moved.position, mate.position)
+          where moved.serial = new.serial
+            and moved.position like 'rear%'
+            and split_part(mate.position, '_', 2) = split_part(moved.position, '_', 2)
+            and mate.position like 'rear%'
+            and abs(mate.diameter_mm - moved.diameter_mm) > allowed.max_diameter_difference_mm)
         """,
     ),
   ]

@@ -13,6 +13,7 @@ import ./accounts
 import ./database
 import ./limits
 import ./tires
+import ./plans
 import ./trucks
 
 fn add_routes(edit router: http.Router<Text>) {
@@ -20,6 +21,7 @@ fn add_routes(edit router: http.Router<Text>) {
   trucks.add_routes(edit router)
   limits.add_routes(edit router)
   tires.add_routes(edit router)
+  plans.add_routes(edit router)
   router.health("/healthz", () => true)
 }
 

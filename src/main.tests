@@ -1,9 +1,14 @@
 // These tests run the real server beside an empty database, on a simulated network and clock.
+import error
 import json
 import keys { FakeKeys }
+import tasks
 import server/db { Schema }
 import server/scenarios { Reply, TestClient, anonymous, as_user }
 import server/test_db
+import ./fleet { Place, Position }
+import ./plan { Move }
+import ./samples { on }
 
 with scenarios
 
@@ -134,4 +139,105 @@ test "an inspector's measurements replace the last ones, which stay in the histo
     earlier = beto.get("/tires/A/history?after={latest.text_at("next")}")
     expect earlier.int_at("items.size") == 1 and earlier.int_at("items.0.tire.tread_mm") == 110
   })
+}
+
+fn set_usual_limits() {
+  for position in Position.all {
+    body = if position.steers { copy front_limits } else { rear_limits(20) }
+    expect engineer().put("/limits/{position.name}", body).status() == 200
+  }
+}
+
+fn move(tire: Str, from: Place, to: Place) -> Move { Move { tire, from, to } }
+
+fn carry_out(moves: List<Move>, client: TestClient = engineer()) -> Reply {
+  client.post("/plans", json.object().put("moves", moves).finish())
+}
+
+fn place_of(serial: Str) -> Place {
+  json.decode<Place>(engineer().get("/tires/{serial}").json_at("place"))
+}
+
+test "a plan is saved whole or not at all" {
+  with_server(() => {
+    (outer, inner) = (on("T1", :rear_left_outer), on("T1", :rear_left_inner))
+    _ = (add_truck("T1"), add_tire("A", 3950, 70), add_tire("B", 3971, 70), add_tire("C", 3970, 70))
+    expect carry_out([move("A", :yard, outer)]).text_at("code") == "no_limits"
+
+    set_usual_limits()
+    refused = carry_out([move("A", :yard, outer), move("B", :yard, inner)])
+    expect refused.status() == 409 and refused.text_at("code") == "diameters_differ"
+    expect refused.text_at("error") == "move 1: the pair's diameters are too far apart"
+    expect place_of("A") == :yard and place_of("B") == :yard
+
+    done =
+      carry_out([move("A", :yard, outer), move("C", :yard, inner)], add_account("beto", "crew"))
+    expect done.json_at("incomplete_trucks") == `["T1"]`
+    expect place_of("A") == outer and place_of("C") == inner
+    expect engineer().get("/tires/C/history").text_at("items.0.kind") == "moved"
+
+    // The tire that's on the truck already counts, though the plan doesn't name it.
+    swap = [move("C", inner, :yard), move("B", :yard, inner)]
+    expect carry_out(swap).text_at("code") == "diameters_differ"
+  })
+}
+
+test "a plan has one to three moves, and may be mismatched between them" {
+  with_server(() => {
+    set_usual_limits()
+    (outer, inner) = (on("T1", :rear_left_outer), on("T1", :rear_left_inner))
+    _ = (add_truck("T1"), add_tire("A", 3900, 70), add_tire("B", 4000, 70), add_tire("C", 4000, 70))
+    expect carry_out([move("A", :yard, outer)]).status() == 200
+
+    moves: List<Move> = [move("B", :yard, inner), move("A", outer, :yard), move("C", :yard, outer)]
+    expect carry_out([]).status() == 400
+    expect carry_out(moves + [move("A", :yard, on("T1", :front_left))]).status() == 400
+    expect carry_out(moves).status() == 200 and place_of("A") == :yard
+  })
+}
+
+test "when two crews want one tire, or fill one pair, at once, only one succeeds" {
+  with_server(() => {
+    set_usual_limits()
+    _ = (add_truck("T1"), add_truck("T2"))
+    _ = (add_tire("A", 4000, 100), add_tire("B", 3900, 70), add_tire("C", 3950, 70))
+    for rivals in [
+      [move("A", :yard, on("T1", :front_left)), move("A", :yard, on("T2", :front_left))],
+      [move("B", :yard, on("T1", :rear_left_outer)), move("C", :yard, on("T1", :rear_left_inner))],
+    ] {
+      statuses = tasks.map_index(2, i => carry_out([rivals[i]]).status())
+      expect statuses.sorted() == [200, 409]
+    }
+  })
+}
+
+test "the database refuses a write that would break a rule" {
+  with_server(() => {
+    set_usual_limits()
+    _ = (add_truck("T1"), add_tire("A", 3900, 70), add_tire("B", 3921, 70, repairs: 1))
+    expect carry_out([move("A", :yard, on("T1", :rear_left_outer))]).status() == 200
+
+    with db.Pool = db.new_pool(), db.Db = test_db.of_scene() {
+      expect mount_unchecked("B", :front_left) fails error.Error {
+        cause: :constraint("repaired_never_steers"),
+        ..,
+      }
+
+      expect mount_unchecked("B", :rear_left_outer) fails error.Error {
+        cause: :duplicate("one_tire_per_wheel"),
+        ..,
+      }
+
+      expect mount_unchecked("B", :rear_left_inner) fails error.Error { status: 500, .. }
+      mount_unchecked("B", :rear_right_inner)
+    }
+  })
+}
+
+fn mount_unchecked(serial: Str, position: Position) {
+  db.transaction(
+    tx => tx.must_change(
+      "update tire set place = 'truck', truck = 'T1', position = {position} where serial = {serial}"
+    )
+  )
 }

@@ -1,10 +1,14 @@
-// Reads and writes tires. Every write goes through here, so that each is in the tire's history.
+// Loads the fleet and saves tires. Every change to a tire goes through here, so that each is in the
+// tire's history.
 import error
 import json { Json }
 import sql { Row }
 import server/db { Page, Tx }
 import ./access { Crew }
-import ./fleet { Code, Diameter, Place, Position, RepairCount, Tire, TireSize, Tread, Wheel }
+import ./fleet {
+  Code, Diameter, Fleet, Place, Position, RepairCount, Tire, TireSize, Tread, Truck, Wheel,
+}
+import ./limits
 
 // A Place without its wheel.
 pub type PlaceKind = yard | workshop | scrap | truck
@@ -75,6 +79,19 @@ pub fn page_of_tires(edit tx: Tx, at: PlaceKind?, wanted: db.PageRequest) -> Pag
   Page { items: page.items.map(row => row.tire()), next: page.next }
 }
 
+// Loads these trucks with all of their tires, and these other tires. Unknown names are left out.
+pub fn part_of_fleet(edit tx: Tx, names: [Code], serials: [Code] = []) -> Fleet {
+  trucks = tx.all<Truck>("select * from {access.trucks()} where name = any({names})")
+  tires = tx.all<TireRow>(
+    "select * from {access.tires()} where truck = any({names}) or serial = any({serials})"
+  )
+  Fleet {
+    trucks: Map.of(trucks, truck => (truck.name, truck)),
+    tires: Map.of(tires, row => (row.serial, row.tire())),
+    limits: Map.of(limits.load(edit tx), own => (own.position, own)),
+  }
+}
+
 pub fn add_tire(edit tx: Tx, by: Crew, tire: Tire) {
   if tx.find<TireRow>(access.tires(), tire.serial) is not none {
     fail error.conflict("a tire has that serial number already", code: "serial_taken")
@@ -98,7 +115,7 @@ pub fn save_tire(
 
 // ## History
 
-pub type EventKind = registered | inspected
+pub type EventKind = registered | inspected | moved
 pub EventKind is Json
 pub EventKind is Row
 
