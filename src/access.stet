@@ -64,6 +64,7 @@ Trucks is tables.Shared {
 }
 
 pub fn trucks() -> sql.Rows<Trucks> { Trucks.rows().read_only() }
+pub fn trucks_for(_: Crew) -> sql.Writable<Trucks, sql.Everyone> { Trucks.rows() }
 pub fn trucks_to_add(_: Engineer) -> sql.Writable<Trucks, sql.Everyone> { Trucks.rows() }
 
 pub type PositionLimits {}

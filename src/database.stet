@@ -101,5 +101,10 @@ pub Migrations is db.Schema {
             and abs(mate.diameter_mm - moved.diameter_mm) > allowed.max_diameter_difference_mm)
         """,
     ),
+    db_rules.always(
+      "working_truck_is_complete",
+      "truck",
+      "status = 'parked' or (select count(*) from tire where tire.truck = truck.name) = 6",
+    ),
   ]
 }

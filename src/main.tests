@@ -230,6 +230,9 @@ test "the database refuses a write that would break a rule" {
 
       expect mount_unchecked("B", :rear_left_inner) fails error.Error { status: 500, .. }
       mount_unchecked("B", :rear_right_inner)
+      expect db.transaction(
+        tx => tx.execute("update truck set status = 'working'")
+      ) fails error.Error { status: 500, .. }
     }
   })
 }
@@ -240,4 +243,62 @@ fn mount_unchecked(serial: Str, position: Position) {
       "update tire set place = 'truck', truck = 'T1', position = {position} where serial = {serial}"
     )
   )
+}
+
+// Adds a parked truck with six like tires, from NAME-1 at the front left to NAME-6 at the rear
+// right.
+fn fit_out(name: Str, diameter_mm: Int, tread_mm: Int) {
+  _ = add_truck(name)
+  for at, position in Position.all {
+    _ = add_tire("{name}-{at + 1}", diameter_mm, tread_mm)
+    expect carry_out([move("{name}-{at + 1}", :yard, on(name, position))]).status() == 200
+  }
+}
+
+fn set_status(name: Str, status: Str) -> Reply {
+  engineer().put("/trucks/{name}/status", json.object().put("status", status).finish())
+}
+
+test "only a complete truck goes to work, and its tires then stay on it" {
+  with_server(() => {
+    set_usual_limits()
+    fit_out("T1", 3950, 70)
+    take_off: List<Move> = [move("T1-1", on("T1", :front_left), :yard)]
+    expect set_status("T1", "working").status() == 200
+    expect carry_out(take_off).text_at("code") == "truck_working"
+
+    expect set_status("T1", "parked").status() == 200 and carry_out(take_off).status() == 200
+    expect set_status("T1", "working").text_at("code") == "truck_incomplete"
+    expect engineer().get("/trucks").json_at("items.0.is_complete") == "false"
+    expect set_status("T9", "parked").status() == 404
+      and engineer().get("/trucks/T9").status() == 404
+  })
+}
+
+test "a truck can't leave for work while a plan takes its tire" {
+  with_server(() => {
+    set_usual_limits()
+    fit_out("T1", 3950, 70)
+    statuses = tasks.map_index(2, i => {
+      if i == 0 { return set_status("T1", "working").status() }
+      carry_out([move("T1-1", on("T1", :front_left), :yard)]).status()
+    })
+
+    expect statuses.sorted() == [200, 409]
+  })
+}
+
+test "a truck shows the tires that have worn out of their limits" {
+  with_server(() => {
+    set_usual_limits()
+    fit_out("T1", 3950, 70)
+    expect engineer().post("/tires/T1-1/inspections", measurements(3928, 59)).status() == 200
+    expect engineer().post("/tires/T1-4/inspections", measurements(3929, 60)).status() == 200
+
+    truck = engineer().get("/trucks/T1")
+    faults = [0, 1, 2, 3, 4, 5].map(at => truck.json_at("wheels.{at}.faults"))
+    expect faults
+      == [`["too_worn"]`, "[]", `["diameters_differ"]`, `["diameters_differ"]`, "[]", "[]"]
+    expect truck.text_at("wheels.3.tire.serial") == "T1-4"
+  })
 }

@@ -1,13 +1,22 @@
 // The routes for trucks.
 import error
 import json { Json }
-import server/db { Tx }
+import server/db { Page, Tx }
 import server/http { Created }
+import server/owned
 import server/verbs { Verbs }
-import ./access { Engineer }
-import ./fleet { Code, TireSize, Truck }
+import ./access { Crew, Engineer }
+import ./fleet { Code, Fleet, Position, Status, Tire, TireSize, Truck, Wheel }
+import ./plan
+import ./records
+import ./rules { Fault }
 
-pub fn add_routes(edit router: http.Router<Text>) { router.change("POST /trucks", add_truck) }
+pub fn add_routes(edit router: http.Router<Text>) {
+  router.query("GET /trucks", list_trucks)
+  router.change("POST /trucks", add_truck)
+  router.query("GET /trucks/:name", show_truck)
+  router.change("PUT /trucks/:name/status", set_status)
+}
 
 data NewTruck is Json { name: Code, tire_size: TireSize }
 
@@ -21,4 +30,61 @@ fn add_truck(engineer: Engineer, edit tx: Tx, new: NewTruck) -> Created<Truck> {
       """)
       else fail error.conflict("a truck has that name already", code: "name_taken")
   )
+}
+
+// `faults` are the limits that a tire has come to break since it was mounted.
+data WheelView is Json { position: Position, tire: Tire?, faults: List<Fault> }
+
+data TruckView is Json {
+  name: Code,
+  tire_size: TireSize,
+  status: Status,
+  is_complete: Bool,
+  wheels: List<WheelView>,
+}
+
+fn view(truck: Truck, fleet: Fleet) -> TruckView {
+  wheels = Position.all.map(position => {
+    tire = fleet.tire_on(Wheel { truck: truck.name, position })
+      else return WheelView { position, tire: none, faults: [] }
+    faults = [
+      rules.misfit(tire, truck.tire_size, position, fleet.limits),
+      plan.pair_fault(tire, fleet.tires, fleet.limits),
+    ]
+
+    WheelView { position, tire, faults: faults.filter_map(fault => fault) }
+  })
+
+  TruckView {
+    name: truck.name,
+    tire_size: truck.tire_size,
+    status: truck.status,
+    is_complete: plan.is_complete(truck.name, fleet.tires),
+    wheels,
+  }
+}
+
+fn list_trucks(_: Crew, edit tx: Tx, paging: owned.Wanted<50>) -> Page<TruckView> {
+  page = tx.page<Truck>(access.trucks(), "name", paging.page())
+  fleet = records.part_of_fleet(edit tx, page.items.map(truck => truck.name))
+  Page { items: page.items.map(truck => view(truck, fleet)), next: page.next }
+}
+
+fn show_truck(_: Crew, edit tx: Tx, name: Code) -> TruckView {
+  fleet = records.part_of_fleet(edit tx, [name])
+  view(error.found(fleet.trucks.get(name)), fleet)
+}
+
+data NewStatus is Json { status: Status }
+
+fn set_status(crew: Crew, edit tx: Tx, name: Code, new: NewStatus) -> Truck {
+  fleet = records.part_of_fleet(edit tx, [name])
+  before = error.found(fleet.trucks.get(name))
+  if new.status == :working and not plan.is_complete(name, fleet.tires) {
+    fail error.conflict("a truck needs all six tires to work", code: "truck_incomplete")
+  }
+
+  after = Truck { ..copy before, status: new.status }
+  tx.save(access.trucks_for(crew), before, after)
+  after
 }
