@@ -30,3 +30,7 @@ Each is followed by what the program does today.
 - Moves are made in order, each into a place that's empty by then. Pairs are judged at the end.
 - A tire that a plan doesn't move isn't judged against its own position's tread and repair limits.
 - A plan is the only way to put a tire on a truck, so fitting out a new truck takes two plans.
+- A failed tire goes to the workshop, and its truck is parked. So does a steering tire whose repair
+  is recorded. A rear tire stays on when it's repaired.
+- A repair doesn't release a tire from the workshop, and a release doesn't need a repair.
+- Only an unmounted tire can be scrapped, and that's final.

@@ -302,3 +302,90 @@ test "a truck shows the tires that have worn out of their limits" {
     expect truck.text_at("wheels.3.tire.serial") == "T1-4"
   })
 }
+
+const cut: Str = `{"note":"cut in the sidewall"}`
+
+fn report_failure(serial: Str) -> Reply { engineer().post("/tires/{serial}/failures", cut) }
+
+test "a failed tire comes off and parks its truck, and isn't used until it's released" {
+  with_server(() => {
+    set_usual_limits()
+    fit_out("T1", 3950, 70)
+    (front, beto) = (on("T1", :front_left), add_account("beto", "crew"))
+    expect set_status("T1", "working").status() == 200
+    expect beto.post("/tires/T1-1/failures", cut).json_at("incomplete_trucks") == `["T1"]`
+    expect beto.get("/trucks/T1").text_at("status") == "parked"
+    expect beto.get("/tires/T1-1/history").text_at("items.0.note") == "cut in the sidewall"
+    expect carry_out([move("T1-1", :workshop, front)]).text_at("code") == "out_of_service"
+
+    expect engineer().post("/tires/T1-1/repairs", cut).int_at("tire.repairs") == 1
+    expect engineer().post("/tires/T1-1/release", "").text_at("place.at") == "yard"
+    expect carry_out([move("T1-1", :yard, front)]).text_at("code") == "repaired_on_steering"
+  })
+}
+
+test "a repair takes a tire off a steering axle, and leaves a rear one on" {
+  with_server(() => {
+    set_usual_limits()
+    fit_out("T1", 3950, 70)
+    expect set_status("T1", "working").status() == 200
+    expect engineer().post("/tires/T1-3/repairs", cut).json_at("incomplete_trucks") == "[]"
+    expect engineer().get("/trucks/T1").text_at("status") == "working"
+
+    expect engineer().post("/tires/T1-2/repairs", cut).json_at("incomplete_trucks") == `["T1"]`
+    expect place_of("T1-2") == :workshop and place_of("T1-3") == on("T1", :rear_left_outer)
+    expect engineer().get("/trucks/T1").text_at("status") == "parked"
+  })
+}
+
+test "a tire that's repaired while a plan mounts it doesn't end up steering" {
+  with_server(() => {
+    set_usual_limits()
+    _ = (add_truck("T1"), add_tire("A", 4000, 100))
+    statuses = tasks.map_index(2, i => {
+      if i == 0 {
+        return carry_out([move("A", :yard, on("T1", :front_left))]).status()
+      }
+
+      engineer().post("/tires/A/repairs", cut).status()
+    })
+
+    expect (statuses, place_of("A")) is ([200, 200], :workshop) | ([409, 200], :yard)
+  })
+}
+
+test "a retry doesn't count a repair twice, even if a reply is lost" {
+  with_server(() => {
+    _ = add_tire("A", 4000, 100)
+    ana = engineer().with_header("idempotency-key", "k")
+    _ = simulate(only: [:lost_reply], () => ana.post("/tires/A/repairs", cut))
+    expect ana.post("/tires/A/repairs", cut).status() == 200
+    expect engineer().get("/tires/A").int_at("repairs") == 1
+  })
+}
+
+test "only an unmounted tire is scrapped, and it never comes back" {
+  with_server(() => {
+    set_usual_limits()
+    _ = (add_truck("T1"), add_tire("A", 4000, 100))
+    _ = carry_out([move("A", :yard, on("T1", :front_left))])
+    expect engineer().post("/tires/A/scrap", "").text_at("code") == "tire_mounted"
+
+    _ = report_failure("A")
+    expect engineer().post("/tires/A/scrap", "").text_at("place.at") == "scrap"
+    expect engineer().post("/tires/A/release", "").text_at("code") == "not_in_workshop"
+    expect report_failure("A").text_at("code") == "scrapped"
+  })
+}
+
+test "each role is refused the work of those above it" {
+  with_server(() => {
+    (ana, beto) = (add_account("ana", "inspector"), add_account("beto", "crew"))
+    for job in ["", "/A/inspections", "/A/repairs", "/A/release", "/A/scrap"] {
+      expect beto.post("/tires{job}", "").status() == 403
+    }
+
+    for path in ["/trucks", "/accounts"] { expect ana.post(path, "").status() == 403 }
+    for path in ["/trucks", "/tires", "/limits"] { expect anonymous().get(path).status() == 401 }
+  })
+}

@@ -115,7 +115,7 @@ pub fn save_tire(
 
 // ## History
 
-pub type EventKind = registered | inspected | moved
+pub type EventKind = registered | inspected | moved | failed | repaired | released | scrapped
 pub EventKind is Json
 pub EventKind is Row
 

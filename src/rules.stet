@@ -1,6 +1,6 @@
 // Which tires may go on a wheel, and which may run together.
 import json { Json }
-import ./fleet { Difference, Limits, Position, Tire, TireSize }
+import ./fleet { Difference, Limits, Position, RepairCount, Tire, TireSize }
 
 pub table Fault        | reason: Literal {
   no_limits            | "the engineer hasn't set this position's limits, or those of the other in its pair"
@@ -35,6 +35,23 @@ pub fn misfit(
   if tire.repairs > own.max_repairs { return :too_many_repairs }
   if tire.tread_mm < own.min_tread_mm { return :too_worn }
   none
+}
+
+// Returns the tire with one more repair, or none if its count is full. A steering tire comes off,
+// since refusing its repair would leave it on the axle and on record as unrepaired.
+pub fn repaired(tire: Tire) -> Tire? {
+  claim (result is none) == (tire.repairs == 1_000)
+  claim if result is some(after) {
+    after.repairs == tire.repairs + 1
+      and not (after.place is :truck(wheel) and wheel.position is (:front_left | :front_right))
+  }
+
+  steers = tire.place is :truck(wheel) and wheel.position.steers
+  Tire {
+    ..copy tire,
+    repairs: try RepairCount.of(tire.repairs + 1),
+    place: if steers { :workshop } else { tire.place },
+  }
 }
 
 // How far apart the two tires of a pair may be.

@@ -1,12 +1,15 @@
 // The routes for tires, and for what inspectors record about them.
+import error
 import json { Json }
 import server/db { Page, Tx }
 import server/http { Created }
 import server/owned
+import server/row_ids
 import server/verbs { Verbs }
 import ./access { Crew, Inspector }
 import ./fleet { Code, Diameter, RepairCount, Tire, TireSize, Tread }
-import ./records { Event, Note, PlaceKind }
+import ./records { Event, EventKind, Note, PlaceKind }
+import ./rules
 
 pub fn add_routes(edit router: http.Router<Text>) {
   router.query("GET /tires", list_tires)
@@ -14,6 +17,10 @@ pub fn add_routes(edit router: http.Router<Text>) {
   router.query("GET /tires/:serial", show_tire)
   router.query("GET /tires/:serial/history", show_history)
   router.change("POST /tires/:serial/inspections", inspect)
+  router.change("POST /tires/:serial/failures", report_failure)
+  router.change("POST /tires/:serial/repairs", record_repair)
+  router.change("POST /tires/:serial/release", release)
+  router.change("POST /tires/:serial/scrap", scrap)
 }
 
 type Paging = owned.Wanted<200>
@@ -57,8 +64,79 @@ data Inspection is Json { diameter_mm: Diameter, tread_mm: Tread, note: Note? }
 
 // A measurement is a fact, so it's recorded even if it puts the tire outside its limits.
 fn inspect(inspector: Inspector, edit tx: Tx, serial: Code, found: Inspection) -> Tire {
-  before = records.tire(edit tx, serial)
+  before = unscrapped_tire(edit tx, serial)
   after = Tire { ..copy before, diameter_mm: found.diameter_mm, tread_mm: found.tread_mm }
   records.save_tire(edit tx, inspector.caller, :inspected, before, after, found.note)
   after
+}
+
+data Report is Json { note: Note }
+
+// The tire as it now is, and the truck that it was taken off, if any.
+data Reported is Json { tire: Tire, incomplete_trucks: List<Code> }
+Reported is row_ids.Searchable { skip incomplete_trucks }
+
+fn report_failure(crew: Crew, edit tx: Tx, serial: Code, report: Report) -> Reported {
+  before = unscrapped_tire(edit tx, serial)
+  after = Tire { ..copy before, place: :workshop }
+  save_report(edit tx, crew, :failed, before, after, report)
+}
+
+fn record_repair(inspector: Inspector, edit tx: Tx, serial: Code, report: Report) -> Reported {
+  before = unscrapped_tire(edit tx, serial)
+  after = rules.repaired(before)
+    else fail error.conflict("no more repairs can be recorded", code: "too_many_repairs")
+  save_report(edit tx, inspector.caller, :repaired, before, after, report)
+}
+
+// A truck that loses a tire is parked.
+fn save_report(
+  edit tx: Tx,
+  by: Crew,
+  kind: EventKind,
+  before: Tire,
+  after: Tire,
+  report: Report,
+) -> Reported {
+  var incomplete_trucks = List<Code>()
+  if before.place is :truck(wheel) and after.place != before.place {
+    tx.must_change(
+      "update {access.trucks_for(by)} set status = 'parked' where name = {wheel.truck}"
+    )
+    incomplete_trucks.push(wheel.truck)
+  }
+
+  records.save_tire(edit tx, by, kind, before, after, report.note)
+  Reported { tire: after, incomplete_trucks }
+}
+
+fn release(inspector: Inspector, edit tx: Tx, serial: Code) -> Tire {
+  before = records.tire(edit tx, serial)
+  if before.place != :workshop {
+    fail error.conflict("the tire isn't in the workshop", code: "not_in_workshop")
+  }
+
+  after = Tire { ..copy before, place: :yard }
+  records.save_tire(edit tx, inspector.caller, :released, before, after)
+  after
+}
+
+fn scrap(inspector: Inspector, edit tx: Tx, serial: Code) -> Tire {
+  before = unscrapped_tire(edit tx, serial)
+  if before.place is :truck(_) {
+    fail error.conflict("the tire has to come off its truck first", code: "tire_mounted")
+  }
+
+  after = Tire { ..copy before, place: :scrap }
+  records.save_tire(edit tx, inspector.caller, :scrapped, before, after)
+  after
+}
+
+fn unscrapped_tire(edit tx: Tx, serial: Code) -> Tire {
+  tire = records.tire(edit tx, serial)
+  if tire.place == :scrap {
+    fail error.conflict("the tire has been scrapped", code: "scrapped")
+  }
+
+  tire
 }
