@@ -1,0 +1,211 @@
+// Finds the best plans for a truck that lacks tires.
+//
+// A plan grows one move at a time. Each move fills an empty wheel, which may empty another, or
+// takes away a tire that its new mate doesn't match. A branch ends once it can't reach the
+// shortlist.
+import arrays
+import ./fleet { Fleet, Place, Position, Tire, Truck, Wheel }
+import ./plan { Move }
+import ./rules { Tolerance }
+import ./shortlist { Cost, Entry, Room, Shortlist }
+
+// Returns up to `count` plans, best first. Each fills the `empty` positions of the parked truck
+// `target`, and leaves none of its other wheels newly empty.
+pub fn best_plans(fleet: Fleet, target: Truck, empty: [Position], count: Room) -> List<Entry> {
+  if empty.is_empty() { return [] }
+  var search = Search(fleet, target, empty, count)
+  for length in 1..=3 { search.extend(length) }
+  search.shortlist.entries
+}
+
+// Trucks and tires go by their indexes in a Search's lists, and the target is the first truck.
+data Spot { truck: Int, position: Position }
+const target_truck = 0
+
+// A tire that a plan could move. A Spot that's none is the yard.
+data Spare { tire: Tire, home: Spot?, fits: [Bool; 6] }
+data Step { spare: Int, to: Spot? }
+
+// `spares` are those on its wheels after the steps so far.
+data Parked { truck: Truck, spares: [Int?; 6], was_complete: Bool }
+
+type Search {
+  spares: List<Spare>,
+  trucks: List<Parked>,
+  tolerances: [Tolerance?; 6],
+  wanted: List<Position>,  // Where the target has to have tires in the end.
+  steps: List<Step> = [],
+  shortlist: Shortlist,
+}
+
+fn Search.new(fleet: Fleet, target: Truck, empty: [Position], count: Room) -> Search {
+  donors = fleet.trucks.values().filter(truck => {
+    truck.name != target.name and truck.status == :parked and truck.tire_size == target.tire_size
+  })
+
+  var trucks = List<Parked>(), indexes = Map<Text, Int>()
+  for truck in [target] + donors {
+    indexes[truck.name] = trucks.size
+    trucks.push(Parked { truck, spares: [none; 6], was_complete: false })
+  }
+
+  // Of two plans that cost the same, the one whose tires have more tread tends to be found first.
+  var spares = List<Spare>()
+  for tire in fleet.tires.values().sorted_by(tire => (-tire.tread_mm, tire.serial[..])) {
+    home: Spot? = match tire.place {
+      :yard => none
+      :workshop | :scrap => continue
+      :truck(wheel) => Spot {
+        truck: indexes.get(wheel.truck) else continue,
+        position: wheel.position,
+      }
+    }
+
+    if home is some(spot) { trucks[spot.truck].spares[Int(spot.position)] = spares.size }
+    fits = arrays.map(
+      Position.all,
+      position => rules.misfit(tire, target.tire_size, position, fleet.limits) is none,
+    )
+    spares.push(Spare { tire, home, fits })
+  }
+
+  for edit parked in trucks {
+    parked.was_complete = parked.spares.all(spare => spare is not none)
+  }
+
+  // Rear wheels come first, since few tires match a pair, and that ends most branches early.
+  wanted = Position.all.reversed().filter(position => {
+    empty.has(position) or trucks[target_truck].spares[Int(position)] is not none
+  })
+
+  tolerances = arrays.map(
+    Position.all,
+    position => rules.tolerance(position, try position.mate(), fleet.limits),
+  )
+  Search { spares, trucks, tolerances, wanted, shortlist: Shortlist(count) }
+}
+
+// Shortlists the plans that add exactly `left` more moves to the steps so far.
+fn Search.extend(edit self, left: Int) {
+  outlook = @outlook(left) else return
+  if not @shortlist.has_room_for(outlook.least_cost) { return }
+  if left == 0 {
+    moves = @steps.map(step => @as_move(step))
+    return @shortlist.add(Entry { cost: outlook.least_cost, moves })
+  }
+
+  if outlook.must_move is some(spare) {
+    @try_step(Step { spare, to: none }, left)
+    for spot in @next_spots() { @try_step(Step { spare, to: spot }, left) }
+    return
+  }
+
+  for spot in @next_spots() {
+    for spare in 0..@spares.size { @try_step(Step { spare, to: spot }, left) }
+  }
+}
+
+fn Search.try_step(edit self, step: Step, left: Int) {
+  if step.to is some(spot) and not @spares[step.spare].fits[Int(spot.position)] { return }
+  if @has_moved(step.spare) { return }
+
+  home = @spares[step.spare].home
+  @place(home, none)
+  @place(step.to, step.spare)
+  @steps.push(step)
+  @extend(left - 1)
+  _ = @steps.pop()
+  @place(step.to, none)
+  @place(home, step.spare)
+}
+
+// The target's empty wheels all have to be filled, so it's enough to try them in one order. After
+// those come the wheels that the plan has emptied on other trucks.
+fn Search.next_spots(self) -> List<Spot> {
+  for position in @wanted {
+    spot = Spot { truck: target_truck, position }
+    if @spare_on(spot) is none { return [spot] }
+  }
+
+  @steps.filter_map(step => @emptied_by(step))
+}
+
+// `least_cost` is never more than that of a plan that begins with the steps so far, and is exact
+// once no moves are left. `must_move` is a tire whose new mate doesn't match it.
+data Outlook { least_cost: Cost, must_move: Int? }
+
+// Returns none if `left` more moves can't finish the plan.
+fn Search.outlook(self, left: Int) -> Outlook? {
+  // These are the moves that the target's empty wheels don't need.
+  extra =
+    left - @wanted.count(position => @spare_on(Spot { truck: target_truck, position }) is none)
+  if extra < 0 { return none }
+
+  var emptied = 0, grounded = 0, difference = 0
+  var must_move: Int? = none
+  for at, step in @steps {
+    if @emptied_by(step) is some(home) {
+      emptied += 1
+      is_counted = @steps[..at].any(earlier => @emptied_by(earlier)?.truck == home.truck)
+      if @trucks[home.truck].was_complete and not is_counted { grounded += 1 }
+    }
+
+    spot = step.to else continue
+    mate = @mate_of(spot) else continue
+
+    // If the mate leaves the target, it takes another move to replace it.
+    may_leave = extra > 0 and not @has_moved(mate) and (spot.truck != target_truck or left >= 2)
+    match (@difference(step.spare, mate, spot.position), may_leave) {
+      (some(mm), false) => difference = max(difference, mm)
+      (some(_), true) => {}
+      (none, true) => must_move = mate
+      (none, false) => return none
+    }
+  }
+
+  // At best, each extra move refills a wheel and so completes a truck.
+  least_cost = Cost {
+    trucks_grounded: max(grounded - extra, 0),
+    wheels_emptied: max(emptied - extra, 0),
+    moves: @steps.size + left,
+    diameter_difference_mm: difference,
+  }
+
+  Outlook { least_cost, must_move }
+}
+
+// Returns the difference in diameter, or none if the two can't be a pair there.
+fn Search.difference(self, a: Int, b: Int, position: Position) -> Int? {
+  if rules.mismatch(@spares[a].tire, @spares[b].tire, @tolerances[Int(position)]) is not none {
+    return none
+  }
+
+  rules.diameter_difference(@spares[a].tire, @spares[b].tire)
+}
+
+// Returns the wheel of another truck that this step took a tire from, if it's still empty.
+fn Search.emptied_by(self, step: Step) -> Spot? {
+  home = try @spares[step.spare].home
+  if home.truck != target_truck and @spare_on(home) is none { home } else { none }
+}
+
+fn Search.has_moved(self, spare: Int) -> Bool { @steps.any(step => step.spare == spare) }
+fn Search.spare_on(self, spot: Spot) -> Int? { @trucks[spot.truck].spares[Int(spot.position)] }
+
+fn Search.mate_of(self, spot: Spot) -> Int? {
+  @spare_on(Spot { truck: spot.truck, position: try spot.position.mate() })
+}
+
+fn Search.place(edit self, at: Spot?, spare: Int?) {
+  if at is some(spot) { @trucks[spot.truck].spares[Int(spot.position)] = spare }
+}
+
+fn Search.as_move(self, step: Step) -> Move {
+  to: Place = match step.to {
+    none => :yard
+    some(spot) => :truck(Wheel { truck: @trucks[spot.truck].truck.name, position: spot.position })
+  }
+
+  tire = @spares[step.spare].tire
+  Move { tire: tire.serial, from: tire.place, to }
+}

@@ -1,0 +1,80 @@
+import ./samples { add, add_truck, empty_fleet, on, tire }
+
+// T1 has lost its rear left inner tire, T1-4. Its other rear tires are 3900 mm across with 50 mm of
+// tread, and its front ones are too large to run with them.
+fn stranded() -> Fleet {
+  var fleet = empty_fleet()
+  add_truck(edit fleet, "T1", 3900, 50, empty: [:rear_left_inner])
+  add(edit fleet, tire("T1-1", 4000, 100, place: on("T1", :front_left)))
+  add(edit fleet, tire("T1-2", 4000, 100, place: on("T1", :front_right)))
+  fleet
+}
+
+// Each move is shown as its tire and where that goes, as in "A>T1-4".
+fn offers(fleet: Fleet, empty: [Position] = [:rear_left_inner]) -> List<Text> {
+  target = fleet.trucks.get("T1") else panic("each sample has a T1")
+  best_plans(fleet, target, empty, 10).map(entry => {
+    entry.moves
+      .map(move => match move.to {
+        :truck(wheel) => "{move.tire}>{wheel.truck}-{Int(wheel.position) + 1}"
+        else => "{move.tire}>yard"
+      })
+      .join(" ")
+  })
+}
+
+test "the closest match in the yard comes first" {
+  var fleet = stranded()
+  add(edit fleet, tire("NEAR", 3903, 50))
+  add(edit fleet, tire("EDGE", 3880, 50))
+  add(edit fleet, tire("FAR", 3921, 50))
+  expect offers(fleet)[..2] == ["NEAR>T1-4", "EDGE>T1-4"]
+  expect not offers(fleet).has("FAR>T1-4")
+}
+
+test "tires that are at work, out of service or of another size aren't offered" {
+  var fleet = stranded()
+  add_truck(edit fleet, "T2", 3900, 50, status: :working)
+  add(edit fleet, tire("CUT", 3900, 50, place: each(:workshop, :scrap)))
+  add(edit fleet, Tire { ..tire("SMALL", 3900, 50), size: "53/80R63" })
+  expect offers(fleet).is_empty()
+}
+
+test "a worn front tire moves to the rear, if an unrepaired one can take its place" {
+  var fleet = stranded()
+  add(edit fleet, tire("T1-1", 3915, 58, place: on("T1", :front_left)))
+  add(edit fleet, tire("PATCHED", 4030, 110, repairs: 1))
+  expect offers(fleet).is_empty()
+
+  add(edit fleet, tire("NEW", 4030, 110))
+  expect offers(fleet)[0] == "T1-1>T1-4 NEW>T1-1"
+}
+
+test "if nothing matches the tire that's left, the pair is replaced" {
+  var fleet = stranded()
+  add(edit fleet, tire("A", 3960, 80, repairs: 1))
+  add(edit fleet, tire("B", 3955, 78, repairs: 1))
+  expect offers(fleet) == ["A>T1-4 T1-3>yard B>T1-3"]
+}
+
+test "a parked truck is refilled if it can be, and a stripped one is robbed before a whole one" {
+  var fleet = stranded()
+  add_truck(edit fleet, "WHOLE", 3800, 25)
+  add(edit fleet, tire("WHOLE-1", 3900, 50, place: on("WHOLE", :front_left)))
+  add_truck(edit fleet, "BARE", 3700, 10, empty: [:front_left])
+  add(edit fleet, tire("BARE-2", 3910, 55, place: on("BARE", :front_right)))
+  expect offers(fleet)[0] == "BARE-2>T1-4" and offers(fleet).has("WHOLE-1>T1-4")
+
+  add(edit fleet, tire("NEW", 4060, 120))
+  expect offers(fleet)[..2] == ["WHOLE-1>T1-4 NEW>WHOLE-1", "BARE-2>T1-4 NEW>BARE-2"]
+}
+
+test "both tires of a pair are found together" {
+  var fleet = stranded()
+  _ = fleet.tires.swap_remove("T1-3")
+  add(edit fleet, tire("ODD", 3850, 30))
+  add(edit fleet, tire("A", 3800, 25))
+  add(edit fleet, tire("B", 3805, 25))
+  expect offers(fleet, [:rear_left_outer, :rear_left_inner]) == ["A>T1-4 B>T1-3"]
+  expect offers(fleet, [:rear_left_inner]).has("ODD>T1-4")
+}
