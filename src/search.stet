@@ -154,7 +154,8 @@ fn Search.outlook(self, left: Int) -> Outlook? {
     mate = @mate_of(spot) else continue
 
     // If the mate leaves the target, it takes another move to replace it.
-    may_leave = extra > 0 and not @has_moved(mate) and (spot.truck != target_truck or left >= 2)
+    may_leave = not @has_moved(mate)
+      and if spot.truck == target_truck { extra > 0 and left >= 2 } else { left > 0 }
     match (@difference(step.spare, mate, spot.position), may_leave) {
       (some(mm), false) => difference = max(difference, mm)
       (some(_), true) => {}

@@ -78,3 +78,11 @@ test "both tires of a pair are found together" {
   expect offers(fleet, [:rear_left_outer, :rear_left_inner]) == ["A>T1-4 B>T1-3"]
   expect offers(fleet, [:rear_left_inner]).has("ODD>T1-4")
 }
+
+test "a parked truck's pair is taken whole, and it gets the odd tire" {
+  var fleet = stranded()
+  add_truck(edit fleet, "T2", 3700, 10)
+  add(edit fleet, tire("T2-5", 3950, 45, place: on("T2", :rear_right_inner)))
+  add(edit fleet, tire("T2-6", 3950, 44, place: on("T2", :rear_right_outer)))
+  expect offers(fleet) == ["T2-5>T1-4 T1-3>T2-5 T2-6>T1-3"]
+}
