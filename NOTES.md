@@ -34,3 +34,7 @@ Each is followed by what the program does today.
   is recorded. A rear tire stays on when it's repaired.
 - A repair doesn't release a tire from the workshop, and a release doesn't need a repair.
 - Only an unmounted tire can be scrapped, and that's final.
+- An offer reserves nothing. A plan is judged again when it's carried out, and that reply has the
+  trucks that are really left incomplete.
+- An offer never leaves a wheel newly empty on the truck that it's for.
+- An offer is left out if one that's no worse moves only some or all of the same tires.

@@ -389,3 +389,63 @@ test "each role is refused the work of those above it" {
     for path in ["/trucks", "/tires", "/limits"] { expect anonymous().get(path).status() == 401 }
   })
 }
+
+fn accept(offers: Reply, at: Int) -> Reply {
+  carry_out(json.decode<List<Move>>(offers.json_at("plans.{at}.moves")))
+}
+
+test "after a failure, a front tire moves to the rear and the truck goes back to work" {
+  with_server(() => {
+    set_usual_limits()
+    fit_out("T1", 3950, 70)
+    _ = (add_tire("NEW", 4030, 110), add_tire("PATCHED", 4030, 110, repairs: 1))
+    _ = engineer().post("/tires/T1-1/inspections", measurements(3957, 73))
+    _ = engineer().post("/tires/T1-2/inspections", measurements(4000, 95))
+    _ = (set_status("T1", "working"), report_failure("T1-4"))
+
+    offers = engineer().get("/trucks/T1/plans")
+    front = on("T1", :front_left)
+    expect offers.json_at("positions") == `["rear_left_inner"]`
+    expect offers.json_at("plans.0.moves")
+      == json.encode([move("T1-1", front, on("T1", :rear_left_inner)), move("NEW", :yard, front)])
+    expect offers.json_at("plans.0.changed_pairs")
+      == `[{"truck":"T1","tires":["T1-1","T1-3"],"diameter_difference_mm":7,"tread_difference_mm":3}]`
+    expect offers.json_at("plans.0.incomplete_trucks") == "[]"
+
+    expect accept(offers, 0).body == offers.json_at("plans.0")
+    expect set_status("T1", "working").status() == 200
+    expect engineer().get("/trucks/T1/plans").text_at("code") == "nothing_to_fill"
+  })
+}
+
+test "an offer names the parked truck that it robs, and is refused once it's stale" {
+  with_server(() => {
+    set_usual_limits()
+    fit_out("T1", 3950, 70)
+    fit_out("T2", 3960, 75)
+    _ = report_failure("T1-1")
+    _ = engineer().post("/tires/T1-2/repairs", cut)
+    _ = set_status("T2", "working")
+    expect engineer().get("/trucks/T1/plans").json_at("plans") == "[]"
+
+    _ = set_status("T2", "parked")
+    expect engineer().get("/trucks/T1/plans").json_at("plans.0.incomplete_trucks") == `["T2"]`
+    offers = engineer().get("/trucks/T1/plans?position=front_left")
+    expect offers.json_at("plans.0.incomplete_trucks") == `["T2","T1"]`
+
+    _ = engineer()
+      .post("/tires/{offers.text_at("plans.0.moves.0.tire")}/inspections", measurements(3928, 59))
+    expect accept(offers, 0).text_at("code") == "too_worn"
+    expect accept(offers, 1).json_at("incomplete_trucks") == `["T2","T1"]`
+    expect accept(offers, 1).text_at("code") == "tire_elsewhere"
+  })
+}
+
+test "a search that no tire could satisfy says why" {
+  with_server(() => {
+    _ = add_truck("T1")
+    expect engineer().get("/trucks/T9/plans").status() == 404
+    expect engineer().get("/trucks/T1/plans").text_at("code") == "too_many_empty"
+    expect engineer().get("/trucks/T1/plans?position=front_left").text_at("code") == "no_limits"
+  })
+}

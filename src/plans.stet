@@ -6,21 +6,97 @@ import server/http
 import server/row_ids
 import server/verbs { Verbs }
 import ./access { Crew }
-import ./fleet { Code, Tire }
-import ./plan { Move, Moves, Outcome, Refusal }
+import ./fleet { Code, Fleet, Position, Tire, Truck, Wheel }
+import ./plan { Move, Moves, Refusal }
 import ./records
+import ./rules { Fault }
+import ./search
 
-pub fn add_routes(edit router: http.Router<Text>) { router.change("POST /plans", carry_out) }
+pub fn add_routes(edit router: http.Router<Text>) {
+  router.read("GET /trucks/:name/plans", offer)
+  router.change("POST /plans", carry_out)
+}
 
-data Plan is Json { moves: List<Move>, incomplete_trucks: List<Code> }
+data Pair is Json {
+  truck: Code,
+  tires: List<Code>,
+  diameter_difference_mm: Int,
+  tread_difference_mm: Int,
+}
+
+data Plan is Json { moves: List<Move>, changed_pairs: List<Pair>, incomplete_trucks: List<Code> }
 
 Plan is row_ids.Searchable {
   skip moves
+  skip changed_pairs
   skip incomplete_trucks
 }
 
-fn Plan.of(moves: Moves, outcome: Outcome) -> Plan {
-  Plan { moves, incomplete_trucks: outcome.incomplete_trucks }
+// Fails with 409 if the moves break a rule.
+fn Plan.of(fleet: Fleet, moves: Moves) -> Plan {
+  outcome = plan.carry_out(fleet, moves) catch refusal { fail as_conflict(refusal) }
+  after = Fleet { trucks: fleet.trucks, tires: outcome.tires, limits: fleet.limits }
+  var changed_pairs = List<Pair>()
+  for move in moves {
+    if move.to is :truck(wheel) and pair_at(wheel, after) is some(pair) {
+      changed_pairs.push_unique(pair)
+    }
+  }
+
+  Plan { moves, changed_pairs, incomplete_trucks: outcome.incomplete_trucks }
+}
+
+fn pair_at(wheel: Wheel, fleet: Fleet) -> Pair? {
+  a = try fleet.tire_on(wheel)
+  b = try fleet.tire_on(Wheel { truck: wheel.truck, position: try wheel.position.mate() })
+  Pair {
+    truck: wheel.truck,
+    tires: [a.serial, b.serial].sorted(),
+    diameter_difference_mm: rules.diameter_difference(a, b),
+    tread_difference_mm: rules.tread_difference(a, b),
+  }
+}
+
+const most_offers = 10
+
+data Wanted is http.Query { position: Position? = none }
+data Offers is Json { positions: List<Position>, plans: List<Plan> }
+
+fn offer(_: Crew, request: http.Request, name: Code, wanted: Wanted) -> Offers {
+  fleet = db.snapshot(tx => records.within_reach_of(edit tx, name))
+  truck = error.found(fleet.trucks.get(name))
+  positions = positions_to_fill(fleet, truck, wanted.position)
+  found = request.compute(() => search.best_plans(fleet, truck, positions, most_offers))
+  plans = found.map(entry => Plan.of(fleet, entry.moves) catch e {
+    panic("the search proposed a plan that's refused: {e}")
+  })
+
+  Offers { positions, plans }
+}
+
+// Fails where no tire could help, so that an empty list of plans always means that nothing matches.
+fn positions_to_fill(fleet: Fleet, truck: Truck, only: Position?) -> List<Position> {
+  positions = Position.all.filter(position => {
+    (only is none or only == position)
+      and fleet.tire_on(Wheel { truck: truck.name, position }) is none
+  })
+
+  if positions.is_empty() {
+    fail error.conflict("no tire is missing there", code: "nothing_to_fill")
+  }
+
+  if positions.size > 3 {
+    fail error.conflict(
+      "three moves can't fill {positions.size} wheels, so ask for one position",
+      code: "too_many_empty",
+    )
+  }
+
+  if not positions.all(position => fleet.limits.has(position)) {
+    fail error.conflict("{Fault.no_limits.reason}", code: "no_limits")
+  }
+
+  positions
 }
 
 data Chosen is Json { moves: Moves }
@@ -29,7 +105,7 @@ data Chosen is Json { moves: Moves }
 fn carry_out(crew: Crew, edit tx: Tx, chosen: Chosen) -> Plan {
   moves = chosen.moves
   fleet = records.part_of_fleet(edit tx, plan.touched_trucks(moves), moves.map(move => move.tire))
-  outcome = plan.carry_out(fleet, moves) catch refusal { fail as_conflict(refusal) }
+  accepted = Plan.of(fleet, moves)
 
   // Saving them in order keeps each wheel to one tire, and gives the history an event for each.
   for move in moves {
@@ -38,7 +114,7 @@ fn carry_out(crew: Crew, edit tx: Tx, chosen: Chosen) -> Plan {
     records.save_tire(edit tx, crew, :moved, before, after)
   }
 
-  Plan.of(moves, outcome)
+  accepted
 }
 
 fn as_conflict(refusal: Refusal) -> error.Error {

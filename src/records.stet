@@ -85,6 +85,24 @@ pub fn part_of_fleet(edit tx: Tx, names: [Code], serials: [Code] = []) -> Fleet 
   tires = tx.all<TireRow>(
     "select * from {access.tires()} where truck = any({names}) or serial = any({serials})"
   )
+  with_limits(edit tx, trucks, tires)
+}
+
+// Loads the parked trucks and the yard's tires of the size that this truck takes, and the truck
+// itself.
+pub fn within_reach_of(edit tx: Tx, name: Code) -> Fleet {
+  size = error.found(tx.find<Truck>(access.trucks(), name)).tire_size
+  trucks = tx.all<Truck>(
+    "select * from {access.trucks()} where name = {name} or (status = 'parked' and tire_size = {size})"
+  )
+  names = trucks.map(truck => truck.name)
+  tires = tx.all<TireRow>(
+    "select * from {access.tires()} where truck = any({names}) or (place = 'yard' and size = {size})"
+  )
+  with_limits(edit tx, trucks, tires)
+}
+
+fn with_limits(edit tx: Tx, trucks: [Truck], tires: [TireRow]) -> Fleet {
   Fleet {
     trucks: Map.of(trucks, truck => (truck.name, truck)),
     tires: Map.of(tires, row => (row.serial, row.tire())),
