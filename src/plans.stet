@@ -13,7 +13,8 @@ import ./rules { Fault }
 import ./search
 
 pub fn add_routes(edit router: http.Router<Text>) {
-  router.read("GET /trucks/:name/plans", offer)
+  // In a very large mine, a search can take longer than a request's usual share of the CPU.
+  router.with(http.Options { slow: :finish }, group => group.read("GET /trucks/:name/plans", offer))
   router.change("POST /plans", carry_out)
 }
 

@@ -14,7 +14,7 @@ import ./shortlist { Cost, Entry, Room, Shortlist }
 pub fn best_plans(fleet: Fleet, target: Truck, empty: [Position], count: Room) -> List<Entry> {
   if empty.is_empty() { return [] }
   var search = Search(fleet, target, empty, count)
-  for length in 1..=3 { search.extend(length) }
+  for length in 1..=3 { _ = search.extend(length) }
   search.shortlist.entries
 }
 
@@ -29,12 +29,19 @@ data Step { spare: Int, to: Spot? }
 // `spares` are those on its wheels after the steps so far.
 data Parked { truck: Truck, spares: [Int?; 6], was_complete: Bool }
 
+// An empty wheel, as far as it decides which tires suit it.
+data Opening { position: Position, mate: Int? }
+
+// Where a tire is taken from, in order of what that costs the fleet.
+type Source = yard | incomplete_truck | complete_truck
+
 type Search {
   spares: List<Spare>,
   trucks: List<Parked>,
   tolerances: [Tolerance?; 6],
   wanted: List<Position>,  // Where the target has to have tires in the end.
   steps: List<Step> = [],
+  finishers: Map<Opening, List<Int>> = Map(),  // What `cheapest_for` has returned.
   shortlist: Shortlist,
 }
 
@@ -85,38 +92,107 @@ fn Search.new(fleet: Fleet, target: Truck, empty: [Position], count: Room) -> Se
   Search { spares, trucks, tolerances, wanted, shortlist: Shortlist(count) }
 }
 
-// Shortlists the plans that add exactly `left` more moves to the steps so far.
-fn Search.extend(edit self, left: Int) {
-  outlook = @outlook(left) else return
-  if not @shortlist.has_room_for(outlook.least_cost) { return }
+// Shortlists the plans that add exactly `left` more moves to the steps so far. Returns false if
+// those steps are ruled out or cost too much.
+fn Search.extend(edit self, left: Int) -> Bool {
+  outlook = @outlook(left) else return false
+  if not @shortlist.has_room_for(outlook.least_cost) { return false }
+
   if left == 0 {
     moves = @steps.map(step => @as_move(step))
-    return @shortlist.add(Entry { cost: outlook.least_cost, moves })
+    @shortlist.add(Entry { cost: outlook.least_cost, moves })
+  } else if outlook.must_move is some(spare) {
+    _ = @try_step(Step { spare, to: none }, left)
+    for spot in @next_spots() { _ = @try_step(Step { spare, to: spot }, left) }
+  } else if left == 1 {
+    for spot in @next_spots() { @finish_at(spot, outlook.least_cost) }
+  } else {
+    for spot in @next_spots() {
+      for spare in 0..@spares.size { _ = @try_step(Step { spare, to: spot }, left) }
+    }
   }
 
-  if outlook.must_move is some(spare) {
-    @try_step(Step { spare, to: none }, left)
-    for spot in @next_spots() { @try_step(Step { spare, to: spot }, left) }
-    return
-  }
-
-  for spot in @next_spots() {
-    for spare in 0..@spares.size { @try_step(Step { spare, to: spot }, left) }
-  }
+  true
 }
 
-fn Search.try_step(edit self, step: Step, left: Int) {
-  if step.to is some(spot) and not @spares[step.spare].fits[Int(spot.position)] { return }
-  if @has_moved(step.spare) { return }
+fn Search.try_step(edit self, step: Step, left: Int) -> Bool {
+  if step.to is some(spot) and not @spares[step.spare].fits[Int(spot.position)] { return false }
+  if @has_moved(step.spare) { return false }
 
   home = @spares[step.spare].home
   @place(home, none)
   @place(step.to, step.spare)
   @steps.push(step)
-  @extend(left - 1)
+  was_promising = @extend(left - 1)
   _ = @steps.pop()
   @place(step.to, none)
   @place(home, step.spare)
+  was_promising
+}
+
+// Tries the last move of a plan. Trying every tire here would make the search cubic in the number
+// of tires, so this only tries those that could reach the shortlist.
+fn Search.finish_at(edit self, spot: Spot, least_cost: Cost) {
+  opening = Opening { position: spot.position, mate: @mate_of(spot) }
+  if not @finishers.has(opening) { @finishers[opening] = @cheapest_for(opening) }
+  var at = 0
+  while @finishers.get(opening)?.get(at) is some(spare) {
+    at += 1
+    if not @has_moved(spare) and not @try_step(Step { spare, to: spot }, 1) { break }
+  }
+
+  // A tire may cost less than `cheapest_for` supposed, if the plan has robbed its truck already.
+  // But that still empties a wheel, and it gains nothing to shift the plan's only empty wheel
+  // about.
+  if spot.truck != target_truck and least_cost.wheels_emptied == 0 { return }
+  if not @shortlist.has_room_for(Cost {
+    ..least_cost,
+    wheels_emptied: least_cost.wheels_emptied + 1,
+  }) {
+    return
+  }
+
+  for step in copy @steps {
+    home = @spares[step.spare].home else continue
+    for position in Position.all {
+      spare = @spare_on(Spot { truck: home.truck, position }) else continue
+      _ = @try_step(Step { spare, to: spot }, 1)
+    }
+  }
+}
+
+// Returns the cheapest tires to end a plan with, in order. There are enough to fill the shortlist,
+// even if the plan's other two moves have used some.
+fn Search.cheapest_for(self, opening: Opening) -> List<Int> {
+  var best = List<((Int, Int), Int)>()
+  for at, spare in @spares {
+    if not spare.fits[Int(opening.position)] { continue }
+    source: Source = match spare.home {
+      none => :yard
+      some(home) if home.truck == target_truck => continue
+      some(home) => if @trucks[home.truck].was_complete {
+        :complete_truck
+      } else {
+        :incomplete_truck
+      }
+    }
+
+    difference = if opening.mate is some(mate) {
+      @difference(at, mate, opening.position) else continue
+    } else {
+      0
+    }
+
+    cost = (Int(source), difference)
+    if best.size == @shortlist.room + 2 {
+      if cost >= best[best.size - 1].0 { continue }
+      _ = best.pop()
+    }
+
+    best.insert(best.partition_point(kept => kept.0 <= cost), (cost, at))
+  }
+
+  best.map(kept => kept.1)
 }
 
 // The target's empty wheels all have to be filled, so it's enough to try them in one order. After

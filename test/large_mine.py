@@ -1,0 +1,122 @@
+#!/usr/bin/env python3
+"""Runs the built server on a very large mine, and checks and times searches there.
+
+There are 300 trucks, all parked as at a change of shift, and 2,000 tires in the yard.
+"""
+import http.client
+import json
+import os
+import random
+import subprocess
+import time
+
+TOKEN = "a token for this test alone"
+SIZE = "59/80R63"
+TRUCKS, YARD = 300, 2000
+POSITIONS = ["front_left", "front_right", "rear_left_outer", "rear_left_inner",
+             "rear_right_inner", "rear_right_outer"]
+
+
+def call(method, path, body=None):
+    connection = http.client.HTTPConnection("127.0.0.1", int(os.environ["PORT"]), timeout=60)
+    headers = {"authorization": f"Bearer {TOKEN}", "content-type": "application/json"}
+    connection.request(method, path, None if body is None else json.dumps(body), headers)
+    response = connection.getresponse()
+    text = response.read()
+    connection.close()
+    assert response.status < 300, (method, path, response.status, text)
+    return json.loads(text)
+
+
+def wait_for_server():
+    for _ in range(300):
+        try:
+            return call("GET", "/limits")
+        except ConnectionError:
+            time.sleep(0.1)
+    raise SystemExit("the server didn't start")
+
+
+def set_limits(front_tread=60, rear_tread=20, difference=20):
+    for position in POSITIONS:
+        limits = {"min_tread_mm": front_tread, "max_repairs": 0}
+        if position.startswith("rear"):
+            limits = {"min_tread_mm": rear_tread, "max_repairs": 2,
+                      "max_diameter_difference_mm": difference, "max_tread_difference_mm": 15}
+        call("PUT", f"/limits/{position}", limits)
+
+
+def add_tire(serial, tread, repairs=0):
+    call("POST", "/tires", {"serial": serial, "size": SIZE, "diameter_mm": 3800 + 2 * tread,
+                            "tread_mm": tread, "repairs": repairs})
+
+
+def fill_mine():
+    rng = random.Random(1)
+    for number in range(TRUCKS):
+        truck = f"T{number}"
+        call("POST", "/trucks", {"name": truck, "tire_size": SIZE})
+        moves = []
+        for at, position in enumerate(POSITIONS):
+            add_tire(f"{truck}-{at + 1}", rng.randint(90, 100))
+            moves.append({"tire": f"{truck}-{at + 1}", "from": {"at": "yard"},
+                          "to": {"at": "truck", "truck": truck, "position": position}})
+        call("POST", "/plans", {"moves": moves[:3]})
+        call("POST", "/plans", {"moves": moves[3:]})
+
+    # These are all too worn to match a mounted tire.
+    for number in range(YARD):
+        add_tire(f"Y{number}", rng.randint(20, 59), rng.randint(0, 2))
+
+
+def search(title, truck, moves, incomplete):
+    """Expects the best plan to have this many moves, and to leave this many trucks incomplete."""
+    started = time.monotonic()
+    plans = call("GET", f"/trucks/{truck}/plans")["plans"]
+    print(f"{time.monotonic() - started:6.2f} s  {title}", flush=True)
+    if moves is None:
+        assert plans == [], plans
+        return None
+    assert len(plans) == 10, plans
+    assert (len(plans[0]["moves"]), len(plans[0]["incomplete_trucks"])) == (moves, incomplete), plans[0]
+    return plans[0]
+
+
+def fail(*serials):
+    for serial in serials:
+        call("POST", f"/tires/{serial}/failures", {"note": "rock cut"})
+
+
+def main():
+    wait_for_server()
+    set_limits()
+    fill_mine()
+
+    fail("T0-4")
+    replacement = search("a pair is replaced from the yard", "T0", 3, 0)
+
+    # Long chains between parked trucks are all possible, and none of them ends in the yard.
+    set_limits(rear_tread=60)
+    search("only parked trucks can help", "T0", 1, 1)
+    set_limits()
+    assert call("POST", "/plans", {"moves": replacement["moves"]}) == replacement
+    call("PUT", "/trucks/T0/status", {"status": "working"})
+
+    fail("T1-3", "T1-4")
+    search("both tires of a pair", "T1", 2, 0)
+    fail("T2-1", "T2-2", "T2-4")
+    search("three wheels", "T2", 3, 1)
+    fail("T3-1", "T3-3", "T3-4")
+    set_limits(front_tread=101, difference=500)
+    search("three wheels, and nothing fits the last", "T3", None, None)
+
+    assert len(call("GET", "/trucks")["items"]) == 50
+    assert len(call("GET", "/tires?at=yard")["items"]) == 200
+
+
+server = subprocess.Popen([os.environ["PROGRAM"]], env={**os.environ, "ADMIN_TOKEN": TOKEN})
+try:
+    main()
+finally:
+    server.terminate()
+    server.wait()
