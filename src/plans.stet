@@ -104,6 +104,10 @@ data Chosen is Json { moves: Moves }
 
 // An offer reserves nothing, so the moves are judged against the fleet as it is now.
 fn carry_out(crew: Crew, edit tx: Tx, chosen: Chosen) -> Plan {
+  claim before records.save_tire(_, _, _, _, _, _) {
+    plan.carry_out(moves: chosen.moves) returned _
+  }
+
   moves = chosen.moves
   fleet = records.part_of_fleet(edit tx, plan.touched_trucks(moves), moves.map(move => move.tire))
   accepted = Plan.of(fleet, moves)

@@ -86,3 +86,17 @@ test "a parked truck's pair is taken whole, and it gets the odd tire" {
   add(edit fleet, tire("T2-6", 3950, 44, place: on("T2", :rear_right_outer)))
   expect offers(fleet) == ["T2-5>T1-4 T1-3>T2-5 T2-6>T1-3"]
 }
+
+test "two robbed trucks become one, when the second refills the first" {
+  var fleet = stranded()
+  _ = fleet.tires.swap_remove("T1-6")
+  add(edit fleet, tire("T1-5", 3800, 30, place: on("T1", :rear_right_inner)))
+  for name in ["A", "B"] { add_truck(edit fleet, name, 3700, 10) }
+  add(edit fleet, tire("A-1", 3900, 55, place: on("A", :front_left)))
+  add(edit fleet, tire("B-1", 3800, 30, place: on("B", :front_left)))
+  add(edit fleet, tire("B-2", 4000, 100, place: on("B", :front_right)))
+
+  // These have more tread than B-2, so they're tried first.
+  for name in ["C", "D", "E"] { add_truck(edit fleet, name, 4060, 120) }
+  expect offers(fleet, [:rear_left_inner, :rear_right_outer])[0] == "B-1>T1-6 A-1>T1-4 B-2>A-1"
+}
