@@ -3,7 +3,6 @@
 // A plan grows one move at a time. Each move fills an empty wheel, which may empty another, or
 // takes away a tire that its new mate doesn't match. A branch ends once it can't reach the
 // shortlist.
-import arrays
 import ./fleet { Fleet, Place, Position, Tire, Truck, Wheel }
 import ./plan { Move }
 import ./rules { Tolerance }
@@ -22,8 +21,8 @@ pub fn best_plans(fleet: Fleet, target: Truck, empty: [Position], count: Room) -
 data Spot { truck: Int, position: Position }
 const target_truck = 0
 
-// A tire that a plan could move. A Spot that's none is the yard.
-data Spare { tire: Tire, home: Spot?, fits: [Bool; 6] }
+// A tire that a plan could move, and whether it fits each position. A Spot that's none is the yard.
+data Spare { tire: Tire, home: Spot?, fits: List<Bool> }
 data Step { spare: Int, to: Spot? }
 
 // `spares` are those on its wheels after the steps so far.
@@ -38,8 +37,8 @@ type Source = yard | incomplete_truck | complete_truck
 type Search {
   spares: List<Spare>,
   trucks: List<Parked>,
-  tolerances: [Tolerance?; 6],
-  wanted: List<Position>,  // Where the target has to have tires in the end.
+  tolerances: List<Tolerance?>,  // By position.
+  wanted: List<Position>,        // Where the target has to have tires in the end.
   steps: List<Step> = [],
   finishers: Map<Opening, List<Int>> = Map(),  // What `cheapest_for` has returned.
   shortlist: Shortlist,
@@ -69,10 +68,10 @@ fn Search.new(fleet: Fleet, target: Truck, empty: [Position], count: Room) -> Se
     }
 
     if home is some(spot) { trucks[spot.truck].spares[Int(spot.position)] = spares.size }
-    fits = arrays.map(
-      Position.all,
-      position => rules.misfit(tire, target.tire_size, position, fleet.limits) is none,
-    )
+    fits = Position.all.map(position => {
+      rules.misfit(tire, target.tire_size, position, fleet.limits) is none
+    })
+
     spares.push(Spare { tire, home, fits })
   }
 
@@ -85,15 +84,14 @@ fn Search.new(fleet: Fleet, target: Truck, empty: [Position], count: Room) -> Se
     empty.has(position) or trucks[target_truck].spares[Int(position)] is not none
   })
 
-  tolerances = arrays.map(
-    Position.all,
-    position => rules.tolerance(position, try position.mate(), fleet.limits),
-  )
+  tolerances =
+    Position.all.map(position => { rules.tolerance(position, try position.mate(), fleet.limits) })
   Search { spares, trucks, tolerances, wanted, shortlist: Shortlist(count) }
 }
 
 // Shortlists the plans that add exactly `left` more moves to the steps so far. Returns false if
 // those steps are ruled out or cost too much.
+// allow(may-not-terminate): `left` starts at 3 or less, falls with each step, and stops this at 0.
 fn Search.extend(edit self, left: Int) -> Bool {
   outlook = @outlook(left) else return false
   if not @shortlist.has_room_for(outlook.least_cost) { return false }
@@ -142,15 +140,10 @@ fn Search.finish_at(edit self, spot: Spot, least_cost: Cost) {
   }
 
   // A tire may cost less than `cheapest_for` supposed, if the plan has robbed its truck already.
-  // But that still empties a wheel, and it gains nothing to shift the plan's only empty wheel
-  // about.
+  // But that still empties a wheel, and shifting the plan's only empty wheel gains nothing.
   if spot.truck != target_truck and least_cost.wheels_emptied == 0 { return }
-  if not @shortlist.has_room_for(Cost {
-    ..least_cost,
-    wheels_emptied: least_cost.wheels_emptied + 1,
-  }) {
-    return
-  }
+  robbing_cost = Cost { ..least_cost, wheels_emptied: least_cost.wheels_emptied + 1 }
+  if not @shortlist.has_room_for(robbing_cost) { return }
 
   for step in copy @steps {
     home = @spares[step.spare].home else continue
@@ -170,11 +163,8 @@ fn Search.cheapest_for(self, opening: Opening) -> List<Int> {
     source: Source = match spare.home {
       none => :yard
       some(home) if home.truck == target_truck => continue
-      some(home) => if @trucks[home.truck].was_complete {
-        :complete_truck
-      } else {
-        :incomplete_truck
-      }
+      some(home) if @trucks[home.truck].was_complete => :complete_truck
+      some(_) => :incomplete_truck
     }
 
     difference = if opening.mate is some(mate) {
