@@ -2,7 +2,7 @@
 // offered or saved after `carry_out` has accepted it.
 import json { Json }
 import ./fleet { Code, Fleet, Limits, Place, Position, Tire, Truck, Wheel }
-import ./rules { Fault, are_within }
+import ./rules { Fault, are_within, fits }
 
 // `from` is where the planner believes the tire to be, so that a stale plan is refused.
 pub data Move is Json { tire: Code, from: Place, to: Place }
@@ -28,13 +28,11 @@ pub type Outcome { pub readonly tires: Map<Code, Tire>, pub readonly incomplete_
 // Makes the moves in order, each into a place that's empty by then. The fleet needs only the tires
 // that the moves name, the trucks that they touch, and all of those trucks' tires.
 pub fn carry_out(fleet: Fleet, moves: Moves) -> Outcome {
+  // A plan is refused only if it breaks a rule.
+  claim succeeds == is_allowed(fleet, moves)
+
   // No tire is lost or gained, and each is where its last move put it, with nothing else changed.
-  claim if succeeds {
-    every serial: Code {
-      result.tires.get(serial) == fleet.tires.get(serial)
-        .map(tire => Tire { ..tire, place: last_place(serial, tire.place, moves) })
-    }
-  }
+  claim if succeeds { are_moved(fleet.tires, moves, result.tires) }
 
   // No two tires come to share a wheel.
   claim if succeeds and has_no_shared_wheel(fleet.tires) { has_no_shared_wheel(result.tires) }
@@ -45,6 +43,13 @@ pub fn carry_out(fleet: Fleet, moves: Moves) -> Outcome {
       if tire.place is :truck(wheel) and wheel.position is (:front_left | :front_right) {
         tire.repairs == 0 or fleet.tires.get(serial) == some(tire)
       }
+    }
+  }
+
+  // A tire that's new to its wheel is of the truck's size, and within that position's limits.
+  claim if succeeds {
+    every serial, tire in result.tires {
+      fleet.tires.get(serial) == some(tire) or suits(tire, tire.place, fleet)
     }
   }
 
@@ -80,6 +85,8 @@ pub fn carry_out(fleet: Fleet, moves: Moves) -> Outcome {
 }
 
 fn make_moves(fleet: Fleet, moves: Moves) -> Map<Code, Tire> {
+  claim succeeds == can_make_all(fleet, moves)
+  claim if succeeds { are_moved(fleet.tires, moves, result) }
   claim if succeeds {
     every serial, tire in result {
       fleet.tires.get(serial) == some(tire) or moves.any(move => move.tire == serial)
@@ -88,6 +95,10 @@ fn make_moves(fleet: Fleet, moves: Moves) -> Map<Code, Tire> {
 
   var tires = copy fleet.tires
   for at, move in moves {
+    invariant are_moved(fleet.tires, moves[..at], tires)
+    invariant every done in 0..at { can_make(fleet, moves[..done], moves[done]) }
+
+    proof refusal_is_right(fleet, moves[..at], tires, move)
     if refuse_move(fleet, tires, move) is some(cause) { fail Refusal { move: at, cause } }
     edit tire = tires.get(move.tire) else panic("refuse_move found this tire")
     tire.place = move.to
@@ -97,10 +108,8 @@ fn make_moves(fleet: Fleet, moves: Moves) -> Map<Code, Tire> {
 }
 
 fn check_pairs(tires: Map<Code, Tire>, moves: Moves, limits: Map<Position, Limits>) {
-  claim if succeeds {
-    every move in moves {
-      tires.get(move.tire) is some(tire) and matches_its_mate(tire, tires, limits)
-    }
+  claim succeeds == every move in moves {
+    tires.get(move.tire) is some(tire) and matches_its_mate(tire, tires, limits)
   }
 
   for at, move in moves {
@@ -138,7 +147,7 @@ fn out_of_reach(place: Place, trucks: Map<Code, Truck>) -> Obstacle? {
 
 // Says why a tire can't run with the one beside it, if there is one.
 pub fn pair_fault(tire: Tire, tires: Map<Code, Tire>, limits: Map<Position, Limits>) -> Fault? {
-  claim if result is none { matches_its_mate(tire, tires, limits) }
+  claim (result is none) == matches_its_mate(tire, tires, limits)
 
   wheel = try tire.place.wheel()
   beside = Wheel { truck: wheel.truck, position: try wheel.position.mate() }
@@ -183,6 +192,52 @@ pub fn is_complete(truck: Code, tires: Map<Code, Tire>) -> Bool {
 
 // ## Terms for the claims
 // These are written apart from the code, so that one slip can't change both.
+
+// Each move can be made in its turn, and each tire that's moved ends beside one that it matches.
+pub spec fn is_allowed(fleet: Fleet, moves: [Move]) -> Bool {
+  can_make_all(fleet, moves) and every move in moves { ends_matched(move.tire, fleet, moves) }
+}
+
+spec fn can_make_all(fleet: Fleet, moves: [Move]) -> Bool {
+  every at in 0..moves.size { can_make(fleet, moves[..at], moves[at]) }
+}
+
+spec fn can_make(fleet: Fleet, earlier: [Move], move: Move) -> Bool {
+  fleet.tires.get(move.tire) is some(tire)
+    and last_place(move.tire, tire.place, earlier) == move.from
+    and move.to != move.from
+    and is_in_reach(move.from, fleet.trucks)
+    and is_in_reach(move.to, fleet.trucks)
+    and suits(tire, move.to, fleet)
+    and (move.to is :yard
+      or every serial, other in fleet.tires { last_place(serial, other.place, earlier) != move.to })
+}
+
+spec fn suits(tire: Tire, place: Place, fleet: Fleet) -> Bool {
+  :truck(wheel) = place else return true
+  fleet.trucks.get(wheel.truck) is some(truck)
+    and fits(tire, truck.tire_size, wheel.position, fleet.limits)
+}
+
+spec fn ends_matched(serial: Code, fleet: Fleet, moves: [Move]) -> Bool {
+  a = fleet.tires.get(serial) else return false
+  every other, b in fleet.tires {
+    if last_place(serial, a.place, moves) is :truck(here)
+        and last_place(other, b.place, moves) is :truck(there)
+        and are_paired(here, there) {
+      are_within(a, b, here.position, fleet.limits)
+        and are_within(a, b, there.position, fleet.limits)
+    }
+  }
+}
+
+// `after` has the same tires as `before`, each where its last move put it.
+pub spec fn are_moved(before: Map<Code, Tire>, moves: [Move], after: Map<Code, Tire>) -> Bool {
+  every serial: Code {
+    after.get(serial) == before.get(serial)
+      .map(tire => Tire { ..tire, place: last_place(serial, tire.place, moves) })
+  }
+}
 
 spec fn last_place(serial: Code, start: Place, moves: [Move]) -> Place {
   last = moves.last() else return start
@@ -232,4 +287,11 @@ spec fn lacks_a_tire(truck: Code, tires: Map<Code, Tire>) -> Bool {
       not (tire.place is :truck(wheel) and wheel.truck == truck and wheel.position == position)
     }
   }
+}
+
+// ## Lemmas
+
+proof fn refusal_is_right(fleet: Fleet, earlier: [Move], tires: Map<Code, Tire>, move: Move) {
+  require are_moved(fleet.tires, earlier, tires)
+  claim (refuse_move(fleet, tires, move) is none) == can_make(fleet, earlier, move)
 }

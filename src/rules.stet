@@ -22,12 +22,7 @@ pub fn misfit(
   position: Position,
   limits: Map<Position, Limits>,
 ) -> Fault? {
-  claim (result is none)
-    == (limits.get(position) is some(own)
-      and tire.size == size
-      and tire.tread_mm >= own.min_tread_mm
-      and tire.repairs <= own.max_repairs
-      and (tire.repairs == 0 or position is not (:front_left | :front_right)))
+  claim (result is none) == fits(tire, size, position, limits)
 
   if tire.size != size { return :wrong_size }
   if position.steers and tire.repairs > 0 { return :repaired_on_steering }
@@ -75,6 +70,20 @@ pub fn mismatch(a: Tire, b: Tire, tolerance: Tolerance?) -> Fault? {
   if diameter_difference(a, b) > allowed.diameter_mm { return :diameters_differ }
   if tread_difference(a, b) > allowed.tread_mm { return :treads_differ }
   none
+}
+
+// For claims: the tire is of this size, and within the limits that are set for this position.
+pub spec fn fits(
+  tire: Tire,
+  size: TireSize,
+  position: Position,
+  limits: Map<Position, Limits>,
+) -> Bool {
+  limits.get(position) is some(own)
+    and tire.size == size
+    and tire.tread_mm >= own.min_tread_mm
+    and tire.repairs <= own.max_repairs
+    and (tire.repairs == 0 or position is not (:front_left | :front_right))
 }
 
 // For claims: the two tires are within the limits that are set for this position.
