@@ -98,8 +98,8 @@ pub Tire is row_ids.Searchable {
 // Some or all of the fleet at one moment. Trucks are found by name, and tires by serial number.
 pub data Fleet { trucks: Map<Code, Truck>, tires: Map<Code, Tire>, limits: Map<Position, Limits> }
 
-pub fn Fleet.tire_on(self, wheel: Wheel) -> Tire? {
-  for _, tire in @tires {
+pub fn tire_on(wheel: Wheel, tires: Map<Code, Tire>) -> Tire? {
+  for _, tire in tires {
     if tire.place == :truck(wheel) { return tire }
   }
 

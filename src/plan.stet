@@ -1,7 +1,7 @@
 // What a plan does to the fleet. Whether it comes from the search or from a person, a plan is only
 // offered or saved after `carry_out` has accepted it.
 import json { Json }
-import ./fleet { Code, Fleet, Limits, Place, Position, Tire, Truck, Wheel }
+import ./fleet { Code, Fleet, Limits, Place, Position, Tire, Truck, Wheel, tire_on }
 import ./rules { Fault, are_within, fits }
 
 // `from` is where the planner believes the tire to be, so that a stale plan is refused.
@@ -23,7 +23,19 @@ pub type Cause = obstacle(Obstacle) | fault(Fault)
 // `move` is an index into the plan's moves.
 pub data Refusal { move: Int, cause: Cause }
 
-pub type Outcome { pub readonly tires: Map<Code, Tire>, pub readonly incomplete_trucks: List<Code> }
+// Two tires that run side by side, in the order of their serial numbers.
+pub data Pair is Json {
+  truck: Code,
+  tires: List<Code>,
+  diameter_difference_mm: Int,
+  tread_difference_mm: Int,
+}
+
+pub type Outcome {
+  pub readonly tires: Map<Code, Tire>,
+  pub readonly changed_pairs: List<Pair>,
+  pub readonly incomplete_trucks: List<Code>,
+}
 
 // Makes the moves in order, each into a place that's empty by then. The fleet needs only the tires
 // that the moves name, the trucks that they touch, and all of those trucks' tires.
@@ -77,11 +89,21 @@ pub fn carry_out(fleet: Fleet, moves: Moves) -> Outcome {
     }
   }
 
+  // Each pair that a moved tire ends in is listed once, with its true differences, and no other is.
+  claim if succeeds and has_no_shared_wheel(fleet.tires) {
+    lists_changed_pairs(result.changed_pairs, moves, result.tires)
+  }
+
   tires = make_moves(fleet, moves)
 
   // A pair may be mismatched between two moves, since the truck is parked.
   check_pairs(tires, moves, fleet.limits)
-  Outcome { incomplete_trucks: incomplete_trucks(moves, tires), tires }
+  proof moved_tires_end_where_moves_lead(fleet, moves, tires)
+  Outcome {
+    changed_pairs: changed_pairs(moves, tires),
+    incomplete_trucks: incomplete_trucks(moves, tires),
+    tires,
+  }
 }
 
 fn make_moves(fleet: Fleet, moves: Moves) -> Map<Code, Tire> {
@@ -159,6 +181,49 @@ pub fn pair_fault(tire: Tire, tires: Map<Code, Tire>, limits: Map<Position, Limi
   }
 
   none
+}
+
+// These are in the order that the moves reach them.
+fn changed_pairs(moves: [Move], tires: Map<Code, Tire>) -> List<Pair> {
+  claim every pair in result { result.count_of(pair) == 1 }
+  claim every pair: Pair {
+    result.has(pair) == moves.any(move => pair_at(move.to, tires) == some(pair))
+  }
+
+  var pairs = List<Pair>()
+  for move in moves {
+    if pair_at(move.to, tires) is some(pair) { pairs.push_unique(pair) }
+  }
+
+  pairs
+}
+
+fn pair_at(place: Place, tires: Map<Code, Tire>) -> Pair? {
+  claim if result is some(pair) {
+    any _, a in tires {
+      any _, b in tires { a.place == place and describes(pair, a, b) }
+    }
+  }
+
+  claim if has_no_shared_wheel(tires) {
+    every _, a in tires {
+      every _, b in tires {
+        if a.place == place and are_side_by_side(a, b) {
+          result is some(pair) and describes(pair, a, b)
+        }
+      }
+    }
+  }
+
+  wheel = try place.wheel()
+  a = try tire_on(wheel, tires)
+  b = try tire_on(Wheel { truck: wheel.truck, position: try wheel.position.mate() }, tires)
+  Pair {
+    truck: wheel.truck,
+    tires: if a.serial <= b.serial { [a.serial, b.serial] } else { [b.serial, a.serial] },
+    diameter_difference_mm: rules.diameter_difference(a, b),
+    tread_difference_mm: rules.tread_difference(a, b),
+  }
 }
 
 // Each is listed once, in the order that the moves reach them.
@@ -240,6 +305,8 @@ pub spec fn are_moved(before: Map<Code, Tire>, moves: [Move], after: Map<Code, T
 }
 
 spec fn last_place(serial: Code, start: Place, moves: [Move]) -> Place {
+  claim result == start or moves.any(move => move.tire == serial and move.to == result)
+
   last = moves.last() else return start
   if last.tire == serial { last.to } else { last_place(serial, start, moves[..moves.size - 1]) }
 }
@@ -265,6 +332,31 @@ spec fn matches_its_mate(a: Tire, tires: Map<Code, Tire>, limits: Map<Position, 
     if a.place is :truck(here) and b.place is :truck(there) and are_paired(here, there) {
       are_within(a, b, here.position, limits) and are_within(a, b, there.position, limits)
     }
+  }
+}
+
+spec fn are_side_by_side(a: Tire, b: Tire) -> Bool {
+  a.place is :truck(here) and b.place is :truck(there) and are_paired(here, there)
+}
+
+spec fn describes(pair: Pair, a: Tire, b: Tire) -> Bool {
+  are_side_by_side(a, b)
+    and is_on(a.place, pair.truck)
+    and pair.tires == if a.serial <= b.serial { [a.serial, b.serial] } else { [b.serial, a.serial] }
+    and pair.diameter_difference_mm
+      == max(a.diameter_mm, b.diameter_mm) - min(a.diameter_mm, b.diameter_mm)
+    and pair.tread_difference_mm == max(a.tread_mm, b.tread_mm) - min(a.tread_mm, b.tread_mm)
+}
+
+spec fn is_changed(pair: Pair, moves: [Move], tires: Map<Code, Tire>) -> Bool {
+  any move in moves {
+    tires.get(move.tire) is some(a) and any _, b in tires { describes(pair, a, b) }
+  }
+}
+
+pub spec fn lists_changed_pairs(pairs: [Pair], moves: [Move], tires: Map<Code, Tire>) -> Bool {
+  every pair: Pair {
+    pairs.count_of(pair) == if is_changed(pair, moves, tires) { 1 } else { 0 }
   }
 }
 
@@ -294,4 +386,25 @@ spec fn lacks_a_tire(truck: Code, tires: Map<Code, Tire>) -> Bool {
 proof fn refusal_is_right(fleet: Fleet, earlier: [Move], tires: Map<Code, Tire>, move: Move) {
   require are_moved(fleet.tires, earlier, tires)
   claim (refuse_move(fleet, tires, move) is none) == can_make(fleet, earlier, move)
+}
+
+proof fn moved_tires_end_where_moves_lead(fleet: Fleet, moves: [Move], tires: Map<Code, Tire>) {
+  require can_make_all(fleet, moves), are_moved(fleet.tires, moves, tires)
+  claim every move in moves {
+    tires.get(move.tire) is some(tire) and moves.any(last => last.to == tire.place)
+  }
+
+  claim every serial, tire in tires {
+    if tire.place is :truck(_) and moves.any(move => move.to == tire.place) {
+      moves.any(move => move.tire == serial)
+    }
+  }
+
+  prove every at in 0..moves.size {
+    every serial, tire in fleet.tires {
+      moves.any(move => move.tire == serial)
+        or (last_place(serial, tire.place, moves[..at]) == tire.place
+          and last_place(serial, tire.place, moves) == tire.place)
+    }
+  }
 }

@@ -80,3 +80,38 @@ test "a move that can't be made is refused" {
     panic("a move of {refused.tire} was accepted")
   }
 }
+
+fn pair(truck: Str, a: Str, b: Str, diameter_difference_mm: Int, tread_difference_mm: Int) -> Pair {
+  Pair { truck, tires: [a, b], diameter_difference_mm, tread_difference_mm }
+}
+
+test "each pair that gets a tire is listed, on whichever truck" {
+  var fleet = sample()
+  add(edit fleet, tire("A", 3957, 72))
+  add(edit fleet, tire("Z", 3942, 61))
+  (left, right) = (on("T2", :rear_left_outer), on("T1", :rear_right_outer))
+  expect carry_out(fleet, [move("T2-3", left, gap()), move("A", :yard, left)]).changed_pairs
+    == [pair("T1", "T1-3", "T2-3", 10, 5), pair("T2", "A", "T2-4", 3, 3)]
+  expect carry_out(fleet, [move("T1-6", right, gap()), move("Z", :yard, right)]).changed_pairs
+    == [pair("T1", "T1-3", "T1-6", 0, 0), pair("T1", "T1-5", "Z", 8, 9)]
+}
+
+test "a pair is listed once, as the plan leaves it" {
+  outer = on("T1", :rear_left_outer)
+  outcome = carry_out(sample(), [
+    move("NEW2", :yard, gap()),
+    move("T1-3", outer, :yard),
+    move("NEW", :yard, outer),
+  ])
+  expect outcome.changed_pairs == [pair("T1", "NEW", "NEW2", 5, 2)]
+}
+
+test "a front tire, a tire that's left alone and one that only passes through make no pair" {
+  (front, outer) = (on("T1", :front_left), on("T1", :rear_left_outer))
+  moves: Moves = each(
+    [move("T1-1", front, :yard), move("NEW", :yard, front)],
+    [move("T1-3", outer, gap())],
+    [move("NEW", :yard, gap()), move("NEW", gap(), :yard)],
+  )
+  expect carry_out(sample(), moves).changed_pairs.is_empty()
+}

@@ -6,8 +6,8 @@ import server/http
 import server/row_ids
 import server/verbs { Verbs }
 import ./access { Crew }
-import ./fleet { Code, Fleet, Position, Tire, Truck, Wheel }
-import ./plan { Move, Moves, Refusal }
+import ./fleet { Code, Fleet, Position, Tire, Truck, Wheel, tire_on }
+import ./plan { Move, Moves, Pair, Refusal }
 import ./records
 import ./rules { Fault }
 import ./search
@@ -16,13 +16,6 @@ pub fn add_routes(edit router: http.Router<Text>) {
   // In a very large mine, a search can take longer than a request's usual share of the CPU.
   router.with(http.Options { slow: :finish }, group => group.read("GET /trucks/:name/plans", offer))
   router.change("POST /plans", carry_out)
-}
-
-data Pair is Json {
-  truck: Code,
-  tires: List<Code>,
-  diameter_difference_mm: Int,
-  tread_difference_mm: Int,
 }
 
 data Plan is Json { moves: List<Move>, changed_pairs: List<Pair>, incomplete_trucks: List<Code> }
@@ -36,26 +29,7 @@ Plan is row_ids.Searchable {
 // Fails with 409 if the moves break a rule.
 fn Plan.of(fleet: Fleet, moves: Moves) -> Plan {
   outcome = plan.carry_out(fleet, moves) catch refusal { fail as_conflict(refusal) }
-  after = Fleet { trucks: fleet.trucks, tires: outcome.tires, limits: fleet.limits }
-  var changed_pairs = List<Pair>()
-  for move in moves {
-    if move.to is :truck(wheel) and pair_at(wheel, after) is some(pair) {
-      changed_pairs.push_unique(pair)
-    }
-  }
-
-  Plan { moves, changed_pairs, incomplete_trucks: outcome.incomplete_trucks }
-}
-
-fn pair_at(wheel: Wheel, fleet: Fleet) -> Pair? {
-  a = try fleet.tire_on(wheel)
-  b = try fleet.tire_on(Wheel { truck: wheel.truck, position: try wheel.position.mate() })
-  Pair {
-    truck: wheel.truck,
-    tires: [a.serial, b.serial].sorted(),
-    diameter_difference_mm: rules.diameter_difference(a, b),
-    tread_difference_mm: rules.tread_difference(a, b),
-  }
+  Plan { moves, changed_pairs: outcome.changed_pairs, incomplete_trucks: outcome.incomplete_trucks }
 }
 
 const most_offers = 10
@@ -79,7 +53,7 @@ fn offer(_: Crew, request: http.Request, name: Code, wanted: Wanted) -> Offers {
 fn positions_to_fill(fleet: Fleet, truck: Truck, only: Position?) -> List<Position> {
   positions = Position.all.filter(position => {
     (only is none or only == position)
-      and fleet.tire_on(Wheel { truck: truck.name, position }) is none
+      and tire_on(Wheel { truck: truck.name, position }, fleet.tires) is none
   })
 
   if positions.is_empty() {

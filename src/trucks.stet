@@ -6,7 +6,7 @@ import server/http { Created }
 import server/owned
 import server/verbs { Verbs }
 import ./access { Crew, Engineer }
-import ./fleet { Code, Fleet, Position, Status, Tire, TireSize, Truck, Wheel }
+import ./fleet { Code, Fleet, Position, Status, Tire, TireSize, Truck, Wheel, tire_on }
 import ./plan
 import ./records
 import ./rules { Fault }
@@ -45,7 +45,7 @@ data TruckView is Json {
 
 fn view(truck: Truck, fleet: Fleet) -> TruckView {
   wheels = Position.all.map(position => {
-    tire = fleet.tire_on(Wheel { truck: truck.name, position })
+    tire = tire_on(Wheel { truck: truck.name, position }, fleet.tires)
       else return WheelView { position, tire: none, faults: [] }
     faults = [
       rules.misfit(tire, truck.tire_size, position, fleet.limits),
