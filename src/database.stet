@@ -106,5 +106,37 @@ pub Migrations is db.Schema {
       "truck",
       "status = 'parked' or (select count(*) from tire where tire.truck = truck.name) = 6",
     ),
+    // These back up the rest of the engineer's limits, and also only judge a tire as it arrives.
+    db_rules.on_update(
+      "moved_tire_matches_in_tread",
+      "tire",
+      """
+        (new.truck is not distinct from old.truck and new.position is not distinct from old.position)
+        or not exists (
+          select 1 from tire moved
+          join tire mate on mate.truck = moved.truck
+          join position_limit allowed on allowed.position in (moved.position, mate.position)
+          where moved.serial = new.serial
+            and moved.position like 'rear%'
+            and split_part(mate.position, '_', 2) = split_part(moved.position, '_', 2)
+            and mate.position like 'rear%'
+            and abs(mate.tread_mm - moved.tread_mm) > allowed.max_tread_difference_mm)
+        """,
+    ),
+    db_rules.on_update(
+      "moved_tire_suits_its_wheel",
+      "tire",
+      """
+        new.truck is null
+        or (new.truck is not distinct from old.truck and new.position is not distinct from old.position)
+        or exists (
+          select 1 from truck
+          join position_limit allowed on allowed.position = new.position
+          where truck.name = new.truck
+            and new.size = truck.tire_size
+            and new.tread_mm >= allowed.min_tread_mm
+            and new.repairs <= allowed.max_repairs)
+        """,
+    ),
   ]
 }

@@ -96,10 +96,16 @@ test "limits have to suit their position" {
   })
 }
 
-fn add_tire(serial: Str, diameter_mm: Int, tread_mm: Int, repairs: Int = 0) -> Reply {
+fn add_tire(
+  serial: Str,
+  diameter_mm: Int,
+  tread_mm: Int,
+  repairs: Int = 0,
+  size: Str = "59/80R63",
+) -> Reply {
   body = json.object()
     .put("serial", serial)
-    .put("size", "59/80R63")
+    .put("size", size)
     .put("diameter_mm", diameter_mm)
     .put("tread_mm", tread_mm)
     .put("repairs", repairs)
@@ -233,6 +239,35 @@ test "the database refuses a write that would break a rule" {
       expect db.transaction(
         tx => tx.execute("update truck set status = 'working'")
       ) fails error.Error { status: 500, .. }
+    }
+  })
+}
+
+test "the database refuses a tire that's just outside its limits, and takes one that's at them" {
+  with_server(() => {
+    set_usual_limits()
+    _ = (add_truck("T1"), add_tire("A", 3900, 70), add_tire("SMALL", 3900, 70, size: "53/80R63"))
+    _ = (add_tire("DEEP", 3900, 86), add_tire("SHALLOW", 3900, 54), add_tire("NEAR", 3920, 55))
+    _ = (add_tire("WORN", 3900, 19), add_tire("PATCHED", 3900, 20, repairs: 3))
+    _ = add_tire("EDGE", 3900, 20, repairs: 2)
+    expect carry_out([move("A", :yard, on("T1", :rear_left_outer))]).status() == 200
+
+    refused: List<(Text, Position)> = [
+      ("DEEP", :rear_left_inner),
+      ("SHALLOW", :rear_left_inner),
+      ("SMALL", :rear_right_inner),
+      ("WORN", :rear_right_inner),
+      ("PATCHED", :rear_right_inner),
+      ("NEAR", :front_left),
+    ]
+
+    with db.Pool = db.new_pool(), db.Db = test_db.of_scene() {
+      for (serial, position) in refused {
+        expect mount_unchecked(serial, position) fails error.Error { status: 500, .. }
+      }
+
+      mount_unchecked("NEAR", :rear_left_inner)
+      mount_unchecked("EDGE", :rear_right_inner)
     }
   })
 }
