@@ -8,4 +8,5 @@ limits src/main.stet
   // One file says which rows a statement can reach. Plain SQL can reach any (stet doc POSTGRES).
   only src/access may use server/tables
   only src/records may use src/access.tires_for, src/access.events_for
+  only src/records may use src/access.trucks_for, src/access.trucks_to_add, src/draft.Draft.new
   nobody may use db.unchecked

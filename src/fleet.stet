@@ -98,6 +98,11 @@ pub Tire is row_ids.Searchable {
 // Some or all of the fleet at one moment. Trucks are found by name, and tires by serial number.
 pub data Fleet { trucks: Map<Code, Truck>, tires: Map<Code, Tire>, limits: Map<Position, Limits> }
 
+pub spec fn is_keyed(fleet: Fleet) -> Bool {
+  (every name, truck in fleet.trucks { truck.name == name })
+    and every serial, tire in fleet.tires { tire.serial == serial }
+}
+
 pub fn tire_on(wheel: Wheel, tires: Map<Code, Tire>) -> Tire? {
   for _, tire in tires {
     if tire.place == :truck(wheel) { return tire }

@@ -14,7 +14,20 @@ import ./database
 import ./limits
 import ./tires
 import ./plans
+import ./records
 import ./trucks
+
+// A truck or a tire is only changed by saving a Draft that began as the rows that were just loaded.
+// So the claims in src/draft.stet hold for every route.
+claim never uses access.tires_for except [records.save, records.add_tire]
+claim never uses access.trucks_for except [records.save]
+claim never uses access.trucks_to_add except [records.add_truck]
+
+claim before records.save(_, _, draft) inside records.change {
+  not records.save called
+    and last records.part_of_fleet returned loaded
+    and identical(draft.loaded, loaded)
+}
 
 fn add_routes(edit router: http.Router<Text>) {
   accounts.add_routes(edit router)

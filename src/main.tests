@@ -389,6 +389,19 @@ test "a tire that's repaired while a plan mounts it doesn't end up steering" {
   })
 }
 
+test "a truck that's sent to work as its tire fails ends up parked" {
+  with_server(() => {
+    set_usual_limits()
+    fit_out("T1", 3950, 70)
+    statuses = simulate(only: [], () => tasks.map_index(2, i => {
+      if i == 0 { set_status("T1", "working").status() } else { report_failure("T1-3").status() }
+    }))
+
+    expect statuses is [200, 200] | [409, 200]
+    expect engineer().get("/trucks/T1").text_at("status") == "parked"
+  })
+}
+
 test "a retry doesn't count a repair twice, even if a reply is lost" {
   with_server(() => {
     _ = add_tire("A", 4000, 100)

@@ -267,7 +267,7 @@ spec fn can_make_all(fleet: Fleet, moves: [Move]) -> Bool {
   every at in 0..moves.size { can_make(fleet, moves[..at], moves[at]) }
 }
 
-spec fn can_make(fleet: Fleet, earlier: [Move], move: Move) -> Bool {
+pub spec fn can_make(fleet: Fleet, earlier: [Move], move: Move) -> Bool {
   fleet.tires.get(move.tire) is some(tire)
     and last_place(move.tire, tire.place, earlier) == move.from
     and move.to != move.from
@@ -360,7 +360,7 @@ pub spec fn lists_changed_pairs(pairs: [Pair], moves: [Move], tires: Map<Code, T
   }
 }
 
-spec fn is_in_reach(place: Place, trucks: Map<Code, Truck>) -> Bool {
+pub spec fn is_in_reach(place: Place, trucks: Map<Code, Truck>) -> Bool {
   place is :yard
     or (place is :truck(wheel)
       and trucks.get(wheel.truck) is some(truck)
@@ -373,7 +373,7 @@ spec fn touches(moves: [Move], truck: Code) -> Bool {
   moves.any(move => is_on(move.from, truck) or is_on(move.to, truck))
 }
 
-spec fn lacks_a_tire(truck: Code, tires: Map<Code, Tire>) -> Bool {
+pub spec fn lacks_a_tire(truck: Code, tires: Map<Code, Tire>) -> Bool {
   any position: Position {
     every _, tire in tires {
       not (tire.place is :truck(wheel) and wheel.truck == truck and wheel.position == position)

@@ -7,7 +7,7 @@ import server/row_ids
 import server/verbs { Verbs }
 import ./access { Crew }
 import ./fleet { Code, Fleet, Position, Tire, Truck, Wheel, tire_on }
-import ./plan { Move, Moves, Pair, Refusal }
+import ./plan { Move, Moves, Outcome, Pair, Refusal }
 import ./records
 import ./rules { Fault }
 import ./search
@@ -26,9 +26,7 @@ Plan is row_ids.Searchable {
   skip incomplete_trucks
 }
 
-// Fails with 409 if the moves break a rule.
-fn Plan.of(fleet: Fleet, moves: Moves) -> Plan {
-  outcome = plan.carry_out(fleet, moves) catch refusal { fail as_conflict(refusal) }
+fn Plan.of(moves: Moves, outcome: Outcome) -> Plan {
   Plan { moves, changed_pairs: outcome.changed_pairs, incomplete_trucks: outcome.incomplete_trucks }
 }
 
@@ -42,8 +40,12 @@ fn offer(_: Crew, request: http.Request, name: Code, wanted: Wanted) -> Offers {
   truck = error.found(fleet.trucks.get(name))
   positions = positions_to_fill(fleet, truck, wanted.position)
   found = request.compute(() => search.best_plans(fleet, truck, positions, most_offers))
-  plans = found.map(entry => Plan.of(fleet, entry.moves) catch e {
-    panic("the search proposed a plan that's refused: {e}")
+  plans = found.map(entry => {
+    outcome = plan.carry_out(fleet, entry.moves) catch e {
+      panic("the search proposed a plan that's refused: {as_conflict(e)}")
+    }
+
+    Plan.of(entry.moves, outcome)
   })
 
   Offers { positions, plans }
@@ -78,22 +80,14 @@ data Chosen is Json { moves: Moves }
 
 // An offer reserves nothing, so the moves are judged against the fleet as it is now.
 fn carry_out(crew: Crew, edit tx: Tx, chosen: Chosen) -> Plan {
-  claim before records.save_tire(_, _, _, _, _, _) {
-    plan.carry_out(moves: chosen.moves) returned _
-  }
+  claim before records.save(_, _, _) { plan.carry_out(moves: chosen.moves) returned _ }
 
   moves = chosen.moves
-  fleet = records.part_of_fleet(edit tx, plan.touched_trucks(moves), moves.map(move => move.tire))
-  accepted = Plan.of(fleet, moves)
-
-  // Saving them in order keeps each wheel to one tire, and gives the history an event for each.
-  for move in moves {
-    tire = fleet.tires.get(move.tire) else panic("a plan with an unknown tire is refused")
-    (before, after) = (Tire { ..copy tire, place: move.from }, Tire { ..copy tire, place: move.to })
-    records.save_tire(edit tx, crew, :moved, before, after)
-  }
-
-  accepted
+  (trucks, serials) = (plan.touched_trucks(moves), moves.map(move => move.tire))
+  records.change(edit tx, crew, trucks, serials, (edit draft) => {
+    outcome = draft.carry_out(moves) catch refusal { fail as_conflict(refusal) }
+    Plan.of(moves, outcome)
+  })
 }
 
 fn as_conflict(refusal: Refusal) -> error.Error {

@@ -1,12 +1,14 @@
-// Loads the fleet and saves tires. Every change to a tire goes through here, so that each is in the
-// tire's history.
+// Loads and saves the fleet. Every change to a truck or a tire goes through here, so that each
+// keeps the rules on a Draft, and each to a tire is in its history.
 import error
 import json { Json }
 import sql { Row }
 import server/db { Page, Tx }
-import ./access { Crew }
+import ./access { Crew, Engineer }
+import ./draft { Draft, Write }
 import ./fleet {
   Code, Diameter, Fleet, Place, Position, RepairCount, Tire, TireSize, Tread, Truck, Wheel,
+  is_keyed,
 }
 import ./limits
 
@@ -28,6 +30,8 @@ data TireRow {
 TireRow is Row { keyed_by = ["serial"] }
 
 fn TireRow.of(tire: Tire) -> TireRow {
+  claim result.tire() == tire
+
   wheel = tire.place.wheel()
   TireRow {
     serial: tire.serial,
@@ -103,6 +107,8 @@ pub fn within_reach_of(edit tx: Tx, name: Code) -> Fleet {
 }
 
 fn with_limits(edit tx: Tx, trucks: [Truck], tires: [TireRow]) -> Fleet {
+  claim if succeeds { is_keyed(result) }
+
   Fleet {
     trucks: Map.of(trucks, truck => (truck.name, truck)),
     tires: Map.of(tires, row => (row.serial, row.tire())),
@@ -110,7 +116,19 @@ fn with_limits(edit tx: Tx, trucks: [Truck], tires: [TireRow]) -> Fleet {
   }
 }
 
+pub fn add_truck(edit tx: Tx, by: Engineer, truck: Truck) {
+  proved require truck.status is :parked  // It has no tires yet.
+
+  if tx.find<Truck>(access.trucks(), truck.name) is not none {
+    fail error.conflict("a truck has that name already", code: "name_taken")
+  }
+
+  tx.insert(access.trucks_to_add(by), truck)
+}
+
 pub fn add_tire(edit tx: Tx, by: Crew, tire: Tire) {
+  proved require tire.place is not :truck(_)
+
   if tx.find<TireRow>(access.tires(), tire.serial) is not none {
     fail error.conflict("a tire has that serial number already", code: "serial_taken")
   }
@@ -119,16 +137,37 @@ pub fn add_tire(edit tx: Tx, by: Crew, tire: Tire) {
   add_event(edit tx, by, :registered, tire, none)
 }
 
-pub fn save_tire(
+// Loads as `part_of_fleet` does, and saves what `work` makes of that, unless it fails. `work` is
+// pure, so nothing else can be written between the load and the save.
+pub fn change<T: Owned>(
   edit tx: Tx,
   by: Crew,
-  kind: EventKind,
-  before: Tire,
-  after: Tire,
-  note: Note? = none,
-) {
-  tx.save(access.tires_for(by), TireRow.of(before), TireRow.of(after))
-  add_event(edit tx, by, kind, after, note)
+  names: [Code],
+  serials: [Code],
+  work: pure fn(edit Draft) -> T fails error.Error,
+) -> T {
+  var draft = Draft(part_of_fleet(edit tx, names, serials))
+  answer = work(edit draft)
+  save(edit tx, by, draft)
+  answer
+}
+
+fn save(edit tx: Tx, by: Crew, draft: Draft) {
+  // Each write is made once, in order.
+  claim before save_write(_, _, write) { draft.writes.get(save_write.calls.size) == some(write) }
+  claim if succeeds { save_write.calls.size == draft.writes.size }
+
+  for write in draft.writes { save_write(edit tx, by, write) }
+}
+
+fn save_write(edit tx: Tx, by: Crew, write: Write) {
+  match write {
+    :truck(before, after) => tx.save(access.trucks_for(by), before, after)
+    :tire(tire) => {
+      tx.save(access.tires_for(by), TireRow.of(tire.before), TireRow.of(tire.after))
+      add_event(edit tx, by, tire.kind, tire.after, tire.note)
+    }
+  }
 }
 
 // ## History

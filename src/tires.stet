@@ -7,6 +7,7 @@ import server/owned
 import server/row_ids
 import server/verbs { Verbs }
 import ./access { Crew, Inspector }
+import ./draft { Draft, is_repaired_and_steers }
 import ./fleet { Code, Diameter, RepairCount, Tire, TireSize, Tread }
 import ./records { Event, EventKind, Note, PlaceKind }
 import ./rules
@@ -64,10 +65,12 @@ data Inspection is Json { diameter_mm: Diameter, tread_mm: Tread, note: Note? }
 
 // A measurement is a fact, so it's recorded even if it puts the tire outside its limits.
 fn inspect(inspector: Inspector, edit tx: Tx, serial: Code, found: Inspection) -> Tire {
-  before = unscrapped_tire(edit tx, serial)
-  after = Tire { ..copy before, diameter_mm: found.diameter_mm, tread_mm: found.tread_mm }
-  records.save_tire(edit tx, inspector.caller, :inspected, before, after, found.note)
-  after
+  records.change(edit tx, inspector.caller, [], [serial], (edit draft) => {
+    before = unscrapped_tire(draft, serial)
+    after = Tire { ..copy before, diameter_mm: found.diameter_mm, tread_mm: found.tread_mm }
+    draft.record(:inspected, after, found.note)
+    after
+  })
 }
 
 data Report is Json { note: Note }
@@ -77,63 +80,78 @@ data Reported is Json { tire: Tire, incomplete_trucks: List<Code> }
 Reported is row_ids.Searchable { skip incomplete_trucks }
 
 fn report_failure(crew: Crew, edit tx: Tx, serial: Code, report: Report) -> Reported {
-  before = unscrapped_tire(edit tx, serial)
-  after = Tire { ..copy before, place: :workshop }
-  save_report(edit tx, crew, :failed, before, after, report)
+  trucks = trucks_carrying(edit tx, serial)
+  records.change(edit tx, crew, trucks, [serial], (edit draft) => {
+    before = unscrapped_tire(draft, serial)
+    record_report(edit draft, :failed, before, Tire { ..copy before, place: :workshop }, report)
+  })
 }
 
 fn record_repair(inspector: Inspector, edit tx: Tx, serial: Code, report: Report) -> Reported {
-  before = unscrapped_tire(edit tx, serial)
-  after = rules.repaired(before)
-    else fail error.conflict("no more repairs can be recorded", code: "too_many_repairs")
-  save_report(edit tx, inspector.caller, :repaired, before, after, report)
+  trucks = trucks_carrying(edit tx, serial)
+  records.change(edit tx, inspector.caller, trucks, [serial], (edit draft) => {
+    before = unscrapped_tire(draft, serial)
+    after = rules.repaired(before)
+      else fail error.conflict("no more repairs can be recorded", code: "too_many_repairs")
+    record_report(edit draft, :repaired, before, after, report)
+  })
+}
+
+// Returns the truck that the tire is on, if there is one.
+fn trucks_carrying(edit tx: Tx, serial: Code) -> List<Code> {
+  if records.tire(edit tx, serial).place is :truck(wheel) { [wheel.truck] } else { [] }
 }
 
 // A truck that loses a tire is parked.
-fn save_report(
-  edit tx: Tx,
-  by: Crew,
+fn record_report(
+  edit draft: Draft,
   kind: EventKind,
   before: Tire,
   after: Tire,
   report: Report,
 ) -> Reported {
+  proved require draft.fleet.tires.get(after.serial) == some(before)
+  proved require after.place is :workshop
+    or (after.place == before.place and not is_repaired_and_steers(after))
+
   var incomplete_trucks = List<Code>()
   if before.place is :truck(wheel) and after.place != before.place {
-    tx.must_change(
-      "update {access.trucks_for(by)} set status = 'parked' where name = {wheel.truck}"
-    )
+    draft.set_status(wheel.truck, :parked)
     incomplete_trucks.push(wheel.truck)
   }
 
-  records.save_tire(edit tx, by, kind, before, after, report.note)
+  draft.record(kind, after, report.note)
   Reported { tire: after, incomplete_trucks }
 }
 
 fn release(inspector: Inspector, edit tx: Tx, serial: Code) -> Tire {
-  before = records.tire(edit tx, serial)
-  if before.place != :workshop {
-    fail error.conflict("the tire isn't in the workshop", code: "not_in_workshop")
-  }
+  records.change(edit tx, inspector.caller, [], [serial], (edit draft) => {
+    before = error.found(draft.fleet.tires.get(serial))
+    if before.place != :workshop {
+      fail error.conflict("the tire isn't in the workshop", code: "not_in_workshop")
+    }
 
-  after = Tire { ..copy before, place: :yard }
-  records.save_tire(edit tx, inspector.caller, :released, before, after)
-  after
+    after = Tire { ..copy before, place: :yard }
+    draft.record(:released, after)
+    after
+  })
 }
 
 fn scrap(inspector: Inspector, edit tx: Tx, serial: Code) -> Tire {
-  before = unscrapped_tire(edit tx, serial)
-  if before.place is :truck(_) {
-    fail error.conflict("the tire has to come off its truck first", code: "tire_mounted")
-  }
+  records.change(edit tx, inspector.caller, [], [serial], (edit draft) => {
+    before = unscrapped_tire(draft, serial)
+    if before.place is :truck(_) {
+      fail error.conflict("the tire has to come off its truck first", code: "tire_mounted")
+    }
 
-  after = Tire { ..copy before, place: :scrap }
-  records.save_tire(edit tx, inspector.caller, :scrapped, before, after)
-  after
+    after = Tire { ..copy before, place: :scrap }
+    draft.record(:scrapped, after)
+    after
+  })
 }
 
-fn unscrapped_tire(edit tx: Tx, serial: Code) -> Tire {
-  tire = records.tire(edit tx, serial)
+fn unscrapped_tire(draft: Draft, serial: Code) -> Tire {
+  tire = error.found(draft.fleet.tires.get(serial))
   if tire.place == :scrap {
     fail error.conflict("the tire has been scrapped", code: "scrapped")
   }

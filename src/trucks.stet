@@ -22,14 +22,9 @@ data NewTruck is Json { name: Code, tire_size: TireSize }
 
 // A new truck has no tires, so it starts parked.
 fn add_truck(engineer: Engineer, edit tx: Tx, new: NewTruck) -> Created<Truck> {
-  Created(
-    tx.execute_one<Truck>("""
-      insert into {access.trucks_to_add(engineer)} (name, tire_size, status)
-      values ({new.name}, {new.tire_size}, 'parked')
-      on conflict (name) do nothing returning *
-      """)
-      else fail error.conflict("a truck has that name already", code: "name_taken")
-  )
+  truck = Truck { name: new.name, tire_size: new.tire_size, status: :parked }
+  records.add_truck(edit tx, engineer, truck)
+  Created(truck)
 }
 
 // `faults` are the limits that a tire has come to break since it was mounted.
@@ -78,13 +73,13 @@ fn show_truck(_: Crew, edit tx: Tx, name: Code) -> TruckView {
 data NewStatus is Json { status: Status }
 
 fn set_status(crew: Crew, edit tx: Tx, name: Code, new: NewStatus) -> Truck {
-  fleet = records.part_of_fleet(edit tx, [name])
-  before = error.found(fleet.trucks.get(name))
-  if new.status == :working and not plan.is_complete(name, fleet.tires) {
-    fail error.conflict("a truck needs all six tires to work", code: "truck_incomplete")
-  }
+  records.change(edit tx, crew, [name], [], (edit draft) => {
+    truck = error.found(draft.fleet.trucks.get(name))
+    if new.status == :working and not plan.is_complete(name, draft.fleet.tires) {
+      fail error.conflict("a truck needs all six tires to work", code: "truck_incomplete")
+    }
 
-  after = Truck { ..copy before, status: new.status }
-  tx.save(access.trucks_for(crew), before, after)
-  after
+    draft.set_status(name, new.status)
+    Truck { ..copy truck, status: new.status }
+  })
 }

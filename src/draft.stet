@@ -1,0 +1,199 @@
+// A change to some trucks and tires, before it's saved. Every route changes them through a Draft,
+// so the claims on this type are the rules about saved data, for routes that are added later too.
+import ./fleet { Code, Fleet, Place, Status, Tire, Truck, Wheel, Position, is_keyed }
+import ./plan { Moves, Outcome }
+import ./records { EventKind, Note }
+
+// A write to a tire also goes in its history.
+pub data TireWrite { kind: EventKind, before: Tire, after: Tire, note: Note? }
+pub type Write = tire(TireWrite) | truck(before: Truck, after: Truck)
+
+// `fleet` is the rows that were loaded, as the writes leave them. In the claims, `stored` is the
+// whole database, which may be any that has the rows that were loaded.
+pub unique type Draft {
+  pub readonly loaded: ProofOnly<Fleet>,
+  pub readonly fleet: Fleet,
+  pub readonly writes: List<Write> = [],
+}
+  // A repaired tire is never on a steering axle.
+  claim every stored: Fleet {
+    if has_rows(stored, @loaded) and no_repaired_tire_steers(stored, []) {
+      no_repaired_tire_steers(stored, @writes)
+    }
+  }
+
+  // An incomplete truck is never at work.
+  claim every stored: Fleet {
+    if has_rows(stored, @loaded) and working_trucks_are_complete(stored, []) {
+      working_trucks_are_complete(stored, @writes)
+    }
+  }
+
+  // What a route sees in `fleet` is what will be saved.
+  claim every stored: Fleet {
+    if has_rows(stored, @loaded) { shows(@fleet, stored, @writes) }
+  }
+
+  // Only the fields that differ are saved, so each write has to start from the row as it then is.
+  claim every stored: Fleet {
+    if has_rows(stored, @loaded) {
+      every at, write in @writes { starts_from(write, stored, @writes[..at]) }
+    }
+  }
+
+  claim is_keyed(@fleet)
+
+pub fn Draft.new(take loaded: Fleet) -> Draft {
+  proved require is_keyed(loaded)
+  claim identical(result.loaded, loaded)
+    and identical(result.fleet, loaded)
+    and result.writes.is_empty()
+
+  Draft { loaded: proof_only(loaded), fleet: loaded }
+}
+
+pub fn Draft.set_status(edit self, name: Code, status: Status) {
+  proved require status is :parked or not plan.lacks_a_tire(name, @fleet.tires)
+
+  before = copy @fleet.trucks.get(name) else panic("the truck was loaded")
+  after = Truck { ..copy before, status }
+  prove every stored: Fleet {
+    if has_rows(stored, @loaded) and working_trucks_are_complete(stored, []) {
+      working_trucks_are_complete(stored, @writes + [:truck(before, after)])
+    }
+  } by {
+    status_keeps_trucks_complete(stored, @writes, @fleet, before, after)
+  }
+
+  @fleet.trucks[name] = after
+  @writes.push(:truck(before, after))
+}
+
+// Records anything but a move onto a wheel, which takes a plan.
+pub fn Draft.record(edit self, kind: EventKind, after: Tire, note: Note? = none) {
+  proved require @fleet.tires.get(after.serial) is some(before)
+    and (after.place == before.place or after.place is not :truck(_))
+  proved require is_safe_to_write(after, @fleet)
+
+  @write_tire(kind, after, note)
+}
+
+// Makes the moves if plan.carry_out accepts them, and fails with its Refusal if it doesn't.
+pub fn Draft.carry_out(edit self, moves: Moves) -> Outcome {
+  outcome = plan.carry_out(@fleet, moves)
+
+  // Saving them in order keeps each wheel to one tire, and gives the history an event for each.
+  spec start = @fleet
+  for at, move in moves {
+    invariant plan.are_moved(start.tires, moves[..at], @fleet.tires)
+    invariant identical(@fleet.trucks, start.trucks) and identical(@loaded, old @loaded)
+
+    tire = @fleet.tires.get(move.tire) else panic("a plan with an unknown tire is refused")
+    prove plan.can_make(start, moves[..at], move)
+    @write_tire(:moved, Tire { ..copy tire, place: move.to }, none)
+  }
+
+  outcome
+}
+
+fn Draft.write_tire(edit self, kind: EventKind, after: Tire, note: Note?) {
+  proved require is_safe_to_write(after, @fleet)
+  claim identical(@loaded, old @loaded)
+  claim identical(@fleet.trucks, old @fleet.trucks) and identical(@fleet.limits, old @fleet.limits)
+  claim every serial: Code {
+    @fleet.tires.get(serial)
+      == if serial == after.serial { some(after) } else { (old @fleet).tires.get(serial) }
+  }
+
+  before = copy @fleet.tires.get(after.serial) else panic("the tire was loaded")
+  @fleet.tires[after.serial] = after
+  @writes.push(:tire(TireWrite { kind, before, after, note }))
+}
+
+// ## Terms for the claims
+
+// The write doesn't make a repaired steering tire, and only takes a tire off a parked truck.
+pub spec fn is_safe_to_write(after: Tire, fleet: Fleet) -> Bool {
+  fleet.tires.get(after.serial) is some(before)
+    and (is_repaired_and_steers(before) or not is_repaired_and_steers(after))
+    and (after.place == before.place
+      or before.place is not :truck(_)
+      or plan.is_in_reach(before.place, fleet.trucks))
+}
+
+pub spec fn is_repaired_and_steers(tire: Tire) -> Bool {
+  tire.repairs > 0
+    and tire.place is :truck(wheel)
+    and wheel.position is (:front_left | :front_right)
+}
+
+pub spec fn has_rows(stored: Fleet, part: Fleet) -> Bool {
+  (every name, truck in part.trucks { stored.trucks.get(name) == some(truck) })
+    and every serial, tire in part.tires { stored.tires.get(serial) == some(tire) }
+}
+
+// The tire that has this serial number, once the writes have been saved.
+pub spec fn saved_tire(serial: Code, stored: Fleet, writes: [Write]) -> Tire? {
+  last = writes.last() else return stored.tires.get(serial)
+  if last is :tire(write) and write.after.serial == serial { return write.after }
+  saved_tire(serial, stored, writes[..writes.size - 1])
+}
+
+pub spec fn saved_truck(name: Code, stored: Fleet, writes: [Write]) -> Truck? {
+  last = writes.last() else return stored.trucks.get(name)
+  if last is :truck(_, after) and after.name == name { return after }
+  saved_truck(name, stored, writes[..writes.size - 1])
+}
+
+spec fn no_repaired_tire_steers(stored: Fleet, writes: [Write]) -> Bool {
+  every serial: Code {
+    not (saved_tire(serial, stored, writes) is some(tire) and is_repaired_and_steers(tire))
+  }
+}
+
+spec fn working_trucks_are_complete(stored: Fleet, writes: [Write]) -> Bool {
+  every wheel: Wheel {
+    if saved_truck(wheel.truck, stored, writes) is some(truck) and truck.status is :working {
+      any serial: Code {
+        saved_tire(serial, stored, writes) is some(tire) and tire.place == :truck(wheel)
+      }
+    }
+  }
+}
+
+spec fn shows(part: Fleet, stored: Fleet, writes: [Write]) -> Bool {
+  (every name, truck in part.trucks { saved_truck(name, stored, writes) == some(truck) })
+    and every serial, tire in part.tires { saved_tire(serial, stored, writes) == some(tire) }
+}
+
+spec fn starts_from(write: Write, stored: Fleet, earlier: [Write]) -> Bool {
+  match write {
+    :tire(change) => saved_tire(change.after.serial, stored, earlier) == some(change.before)
+    :truck(before, after) => saved_truck(after.name, stored, earlier) == some(before)
+  }
+}
+
+// ## Lemmas
+
+proof fn status_keeps_trucks_complete(
+  stored: Fleet,
+  writes: [Write],
+  part: Fleet,
+  before: Truck,
+  after: Truck,
+) {
+  require shows(part, stored, writes), working_trucks_are_complete(stored, writes)
+  require after.status is :parked or not plan.lacks_a_tire(after.name, part.tires)
+  claim working_trucks_are_complete(stored, writes + [:truck(before, after)])
+
+  spec more = writes + [:truck(before, after)]
+  prove every serial: Code {
+    saved_tire(serial, stored, more) == saved_tire(serial, stored, writes)
+  }
+
+  prove every wheel: Wheel {
+    if wheel.truck == after.name and after.status is :working {
+      any _, tire in part.tires { tire.place == :truck(wheel) }
+    }
+  }
+}
