@@ -1,7 +1,9 @@
 // A change to some trucks and tires, before it's saved. Every route changes them through a Draft,
 // so the claims on this type are the rules about saved data, for routes that are added later too.
-import ./fleet { Code, Fleet, Place, Status, Tire, Truck, Wheel, Position, is_keyed }
-import ./plan { Moves, Outcome }
+part proofs/draft
+
+import ./fleet { Code, Fleet, Place, Status, Tire, Truck, Wheel, Position, has_rows, is_keyed }
+import ./plan { Move, Moves, Outcome }
 import ./records { EventKind, Note }
 
 // A write to a tire also goes in its history.
@@ -80,6 +82,18 @@ pub fn Draft.record(edit self, kind: EventKind, after: Tire, note: Note? = none)
 
 // Makes the moves if plan.carry_out accepts them, and fails with its Refusal if it doesn't.
 pub fn Draft.carry_out(edit self, moves: Moves) -> Outcome {
+  claim succeeds == plan.is_allowed(old @fleet, moves)
+  claim if succeeds {
+    plan.carry_out(old @fleet, moves) returns expected and identical(result, expected)
+  }
+
+  claim identical(@loaded, old @loaded)
+  claim if succeeds and (old @writes).is_empty() {
+    every stored: Fleet {
+      if has_rows(stored, @loaded) { saves_moves(stored, @writes, moves) }
+    }
+  }
+
   outcome = plan.carry_out(@fleet, moves)
 
   // Saving them in order keeps each wheel to one tire, and gives the history an event for each.
@@ -88,9 +102,19 @@ pub fn Draft.carry_out(edit self, moves: Moves) -> Outcome {
     invariant plan.are_moved(start.tires, moves[..at], @fleet.tires)
     invariant identical(@fleet.trucks, start.trucks) and identical(@loaded, old @loaded)
 
+    invariant if (old @writes).is_empty() { are_moves(@writes, moves[..at]) }
+
     tire = @fleet.tires.get(move.tire) else panic("a plan with an unknown tire is refused")
     prove plan.can_make(start, moves[..at], move)
     @write_tire(:moved, Tire { ..copy tire, place: move.to }, none)
+  }
+
+  prove every stored: Fleet {
+    if (old @writes).is_empty() and has_rows(stored, @loaded) {
+      saves_moves(stored, @writes, moves)
+    }
+  } by {
+    moves_are_saved(stored, @writes, moves)
   }
 
   outcome
@@ -99,6 +123,8 @@ pub fn Draft.carry_out(edit self, moves: Moves) -> Outcome {
 fn Draft.write_tire(edit self, kind: EventKind, after: Tire, note: Note?) {
   proved require is_safe_to_write(after, @fleet)
   claim identical(@loaded, old @loaded)
+  claim (old @fleet).tires.get(after.serial) is some(before)
+    and @writes == old @writes + [:tire(TireWrite { kind, before, after, note })]
   claim identical(@fleet.trucks, old @fleet.trucks) and identical(@fleet.limits, old @fleet.limits)
   claim every serial: Code {
     @fleet.tires.get(serial)
@@ -127,11 +153,6 @@ pub spec fn is_repaired_and_steers(tire: Tire) -> Bool {
     and wheel.position is (:front_left | :front_right)
 }
 
-pub spec fn has_rows(stored: Fleet, part: Fleet) -> Bool {
-  (every name, truck in part.trucks { stored.trucks.get(name) == some(truck) })
-    and every serial, tire in part.tires { stored.tires.get(serial) == some(tire) }
-}
-
 // The tire that has this serial number, once the writes have been saved.
 pub spec fn saved_tire(serial: Code, stored: Fleet, writes: [Write]) -> Tire? {
   last = writes.last() else return stored.tires.get(serial)
@@ -143,6 +164,26 @@ pub spec fn saved_truck(name: Code, stored: Fleet, writes: [Write]) -> Truck? {
   last = writes.last() else return stored.trucks.get(name)
   if last is :truck(_, after) and after.name == name { return after }
   saved_truck(name, stored, writes[..writes.size - 1])
+}
+
+// There's one write for each move, in order, and it changes nothing but that tire's place.
+pub spec fn are_moves(writes: [Write], moves: [Move]) -> Bool {
+  writes.size == moves.size and every at, move in moves {
+    writes[at] is :tire(write)
+      and write.kind is :moved
+      and write.before.serial == move.tire
+      and write.after == Tire { ..write.before, place: move.to }
+  }
+}
+
+// Once the writes are saved, each tire is where the moves lead, and nothing else has changed.
+pub spec fn saves_moves(stored: Fleet, writes: [Write], moves: [Move]) -> Bool {
+  are_moves(writes, moves)
+    and (every name: Code { saved_truck(name, stored, writes) == stored.trucks.get(name) })
+    and every serial: Code {
+      saved_tire(serial, stored, writes) == stored.tires.get(serial)
+        .map(tire => Tire { ..tire, place: plan.last_place(serial, tire.place, moves) })
+    }
 }
 
 spec fn no_repaired_tire_steers(stored: Fleet, writes: [Write]) -> Bool {
@@ -170,30 +211,5 @@ spec fn starts_from(write: Write, stored: Fleet, earlier: [Write]) -> Bool {
   match write {
     :tire(change) => saved_tire(change.after.serial, stored, earlier) == some(change.before)
     :truck(before, after) => saved_truck(after.name, stored, earlier) == some(before)
-  }
-}
-
-// ## Lemmas
-
-proof fn status_keeps_trucks_complete(
-  stored: Fleet,
-  writes: [Write],
-  part: Fleet,
-  before: Truck,
-  after: Truck,
-) {
-  require shows(part, stored, writes), working_trucks_are_complete(stored, writes)
-  require after.status is :parked or not plan.lacks_a_tire(after.name, part.tires)
-  claim working_trucks_are_complete(stored, writes + [:truck(before, after)])
-
-  spec more = writes + [:truck(before, after)]
-  prove every serial: Code {
-    saved_tire(serial, stored, more) == saved_tire(serial, stored, writes)
-  }
-
-  prove every wheel: Wheel {
-    if wheel.truck == after.name and after.status is :working {
-      any _, tire in part.tires { tire.place == :truck(wheel) }
-    }
   }
 }

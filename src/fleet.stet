@@ -98,15 +98,35 @@ pub Tire is row_ids.Searchable {
 // Some or all of the fleet at one moment. Trucks are found by name, and tires by serial number.
 pub data Fleet { trucks: Map<Code, Truck>, tires: Map<Code, Tire>, limits: Map<Position, Limits> }
 
-pub spec fn is_keyed(fleet: Fleet) -> Bool {
-  (every name, truck in fleet.trucks { truck.name == name })
-    and every serial, tire in fleet.tires { tire.serial == serial }
-}
-
 pub fn tire_on(wheel: Wheel, tires: Map<Code, Tire>) -> Tire? {
   for _, tire in tires {
     if tire.place == :truck(wheel) { return tire }
   }
 
   none
+}
+
+// ## Terms for claims
+
+pub spec fn is_keyed(fleet: Fleet) -> Bool {
+  (every name, truck in fleet.trucks { truck.name == name })
+    and every serial, tire in fleet.tires { tire.serial == serial }
+}
+
+pub spec fn has_rows(stored: Fleet, part: Fleet) -> Bool {
+  (every name, truck in part.trucks { stored.trucks.get(name) == some(truck) })
+    and every serial, tire in part.tires { stored.tires.get(serial) == some(tire) }
+}
+
+// What records.part_of_fleet returns, if the database holds `stored`. A proof can't see into SQL,
+// so this is what the proofs take on trust.
+pub spec fn is_loaded(part: Fleet, stored: Fleet, names: [Code], serials: [Code]) -> Bool {
+  has_rows(stored, part)
+    and identical(part.limits, stored.limits)
+    and (every name in names { part.trucks.get(name) == stored.trucks.get(name) })
+    and every serial, tire in stored.tires {
+      if serials.has(serial) or (tire.place is :truck(wheel) and names.has(wheel.truck)) {
+        part.tires.has(serial)
+      }
+    }
 }

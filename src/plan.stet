@@ -1,7 +1,9 @@
 // What a plan does to the fleet. Whether it comes from the search or from a person, a plan is only
 // offered or saved after `carry_out` has accepted it.
+part proofs/plan
+
 import json { Json }
-import ./fleet { Code, Fleet, Limits, Place, Position, Tire, Truck, Wheel, tire_on }
+import ./fleet { Code, Fleet, Limits, Place, Position, Tire, Truck, Wheel, is_loaded, tire_on }
 import ./rules { Fault, are_within, fits }
 
 // `from` is where the planner believes the tire to be, so that a stale plan is refused.
@@ -83,10 +85,7 @@ pub fn carry_out(fleet: Fleet, moves: Moves) -> Outcome {
 
   // The trucks that are named are exactly those that a move touches and that now lack a tire.
   claim if succeeds {
-    every truck: Code {
-      result.incomplete_trucks.has(truck)
-        == (touches(moves, truck) and lacks_a_tire(truck, result.tires))
-    }
+    names_incomplete_trucks(result.incomplete_trucks, moves, result.tires)
   }
 
   // Each pair that a moved tire ends in is listed once, with its true differences, and no other is.
@@ -240,9 +239,7 @@ pub fn touched_trucks(moves: [Move]) -> List<Code> {
 }
 
 fn incomplete_trucks(moves: [Move], tires: Map<Code, Tire>) -> List<Code> {
-  claim every truck: Code {
-    result.has(truck) == (touches(moves, truck) and lacks_a_tire(truck, tires))
-  }
+  claim names_incomplete_trucks(result, moves, tires)
 
   touched_trucks(moves).filter(truck => not is_complete(truck, tires))
 }
@@ -304,14 +301,14 @@ pub spec fn are_moved(before: Map<Code, Tire>, moves: [Move], after: Map<Code, T
   }
 }
 
-spec fn last_place(serial: Code, start: Place, moves: [Move]) -> Place {
+pub spec fn last_place(serial: Code, start: Place, moves: [Move]) -> Place {
   claim result == start or moves.any(move => move.tire == serial and move.to == result)
 
   last = moves.last() else return start
   if last.tire == serial { last.to } else { last_place(serial, start, moves[..moves.size - 1]) }
 }
 
-spec fn has_no_shared_wheel(tires: Map<Code, Tire>) -> Bool {
+pub spec fn has_no_shared_wheel(tires: Map<Code, Tire>) -> Bool {
   every first, a in tires {
     every second, b in tires {
       if a.place is :truck(_) and a.place == b.place { first == second }
@@ -367,6 +364,22 @@ pub spec fn is_in_reach(place: Place, trucks: Map<Code, Truck>) -> Bool {
       and truck.status is :parked)
 }
 
+pub spec fn names_incomplete_trucks(names: [Code], moves: [Move], tires: Map<Code, Tire>) -> Bool {
+  every truck: Code {
+    names.has(truck) == (touches(moves, truck) and lacks_a_tire(truck, tires))
+  }
+}
+
+// The pairs and the trucks are right for the fleet as the moves leave it.
+pub spec fn reports(pairs: [Pair], incomplete: [Code], fleet: Fleet, moves: [Move]) -> Bool {
+  every after: Map<Code, Tire> {
+    if are_moved(fleet.tires, moves, after) {
+      names_incomplete_trucks(incomplete, moves, after)
+        and (not has_no_shared_wheel(fleet.tires) or lists_changed_pairs(pairs, moves, after))
+    }
+  }
+}
+
 spec fn is_on(place: Place, truck: Code) -> Bool { place is :truck(wheel) and wheel.truck == truck }
 
 spec fn touches(moves: [Move], truck: Code) -> Bool {
@@ -377,34 +390,6 @@ pub spec fn lacks_a_tire(truck: Code, tires: Map<Code, Tire>) -> Bool {
   any position: Position {
     every _, tire in tires {
       not (tire.place is :truck(wheel) and wheel.truck == truck and wheel.position == position)
-    }
-  }
-}
-
-// ## Lemmas
-
-proof fn refusal_is_right(fleet: Fleet, earlier: [Move], tires: Map<Code, Tire>, move: Move) {
-  require are_moved(fleet.tires, earlier, tires)
-  claim (refuse_move(fleet, tires, move) is none) == can_make(fleet, earlier, move)
-}
-
-proof fn moved_tires_end_where_moves_lead(fleet: Fleet, moves: [Move], tires: Map<Code, Tire>) {
-  require can_make_all(fleet, moves), are_moved(fleet.tires, moves, tires)
-  claim every move in moves {
-    tires.get(move.tire) is some(tire) and moves.any(last => last.to == tire.place)
-  }
-
-  claim every serial, tire in tires {
-    if tire.place is :truck(_) and moves.any(move => move.to == tire.place) {
-      moves.any(move => move.tire == serial)
-    }
-  }
-
-  prove every at in 0..moves.size {
-    every serial, tire in fleet.tires {
-      moves.any(move => move.tire == serial)
-        or (last_place(serial, tire.place, moves[..at]) == tire.place
-          and last_place(serial, tire.place, moves) == tire.place)
     }
   }
 }

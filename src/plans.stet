@@ -6,7 +6,8 @@ import server/http
 import server/row_ids
 import server/verbs { Verbs }
 import ./access { Crew }
-import ./fleet { Code, Fleet, Position, Tire, Truck, Wheel, tire_on }
+import ./draft { saves_moves }
+import ./fleet { Code, Fleet, Position, Tire, Truck, Wheel, is_loaded, tire_on }
 import ./plan { Move, Moves, Outcome, Pair, Refusal }
 import ./records
 import ./rules { Fault }
@@ -80,12 +81,56 @@ data Chosen is Json { moves: Moves }
 
 // An offer reserves nothing, so the moves are judged against the fleet as it is now.
 fn carry_out(crew: Crew, edit tx: Tx, chosen: Chosen) -> Plan {
-  claim before records.save(_, _, _) { plan.carry_out(moves: chosen.moves) returned _ }
+  // Nothing is saved unless the whole fleet allows the moves, and then it's just those moves.
+  claim before records.save(_, _, draft) {
+    last records.part_of_fleet(_, names, serials) returned loaded and every stored: Fleet {
+      if is_loaded(loaded, stored, names, serials) {
+        plan.is_allowed(stored, chosen.moves) and saves_moves(stored, draft.writes, chosen.moves)
+      }
+    }
+  }
+
+  // Moves that the whole fleet allows are never refused.
+  claim after records.part_of_fleet(_, names, serials) returned loaded {
+    every stored: Fleet {
+      if is_loaded(loaded, stored, names, serials) and plan.is_allowed(stored, chosen.moves) {
+        records.save called
+      }
+    }
+  }
+
+  // The reply is true of the whole fleet.
+  claim if succeeds { records.save returned _ and result.moves == chosen.moves }
+  claim if succeeds {
+    last records.part_of_fleet(_, names, serials) returned loaded and every stored: Fleet {
+      if is_loaded(loaded, stored, names, serials) {
+        plan.reports(result.changed_pairs, result.incomplete_trucks, stored, chosen.moves)
+      }
+    }
+  }
 
   moves = chosen.moves
   (trucks, serials) = (plan.touched_trucks(moves), moves.map(move => move.tire))
   records.change(edit tx, crew, trucks, serials, (edit draft) => {
+    spec loaded = draft.fleet
+    prove plan.are_enough(trucks, serials, moves)
+    prove every stored: Fleet {
+      if is_loaded(loaded, stored, trucks, serials) {
+        plan.is_allowed(loaded, moves) == plan.is_allowed(stored, moves)
+      }
+    } by {
+      plan.part_decides(loaded, stored, trucks, serials, moves)
+    }
+
     outcome = draft.carry_out(moves) catch refusal { fail as_conflict(refusal) }
+    prove every stored: Fleet {
+      if is_loaded(loaded, stored, trucks, serials) {
+        plan.reports(outcome.changed_pairs, outcome.incomplete_trucks, stored, moves)
+      }
+    } by {
+      plan.part_reports(loaded, stored, trucks, serials, moves, outcome)
+    }
+
     Plan.of(moves, outcome)
   })
 }

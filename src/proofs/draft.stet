@@ -1,0 +1,38 @@
+// Lemmas for the claims in ../draft.stet.
+part of draft
+
+proof fn status_keeps_trucks_complete(
+  stored: Fleet,
+  writes: [Write],
+  part: Fleet,
+  before: Truck,
+  after: Truck,
+) {
+  require shows(part, stored, writes), working_trucks_are_complete(stored, writes)
+  require after.status is :parked or not plan.lacks_a_tire(after.name, part.tires)
+  claim working_trucks_are_complete(stored, writes + [:truck(before, after)])
+
+  spec more = writes + [:truck(before, after)]
+  prove every serial: Code {
+    saved_tire(serial, stored, more) == saved_tire(serial, stored, writes)
+  }
+
+  prove every wheel: Wheel {
+    if wheel.truck == after.name and after.status is :working {
+      any _, tire in part.tires { tire.place == :truck(wheel) }
+    }
+  }
+}
+
+proof fn moves_are_saved(stored: Fleet, writes: [Write], moves: [Move]) {
+  require are_moves(writes, moves)
+  require every at, write in writes { starts_from(write, stored, writes[..at]) }
+  claim saves_moves(stored, writes, moves)
+
+  if not moves.is_empty() {
+    spec last = moves.size - 1
+    prove every at in 0..last { writes[..last][..at] == writes[..at] }
+    moves_are_saved(stored, writes[..last], moves[..last])
+    prove starts_from(writes[last], stored, writes[..last])
+  }
+}
