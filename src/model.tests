@@ -2,8 +2,8 @@
 // model is written from the rules in words, and calls none of the program's code.
 import random
 import ./fleet { Fleet, Limits, Place, Position, Tire, Truck }
-import ./plan { Move }
-import ./samples { add, empty_fleet, on, size, tire }
+import ./plan { Move, Moves }
+import ./samples { add, empty_fleet, on, size, tire, usual_limits }
 import ./search
 import ./shortlist { Cost }
 
@@ -74,9 +74,9 @@ fn World.cost(self, places: [Int], trials: [Trial]) -> Cost? {
   if @still_needed(places) > 0 { return none }
   Cost {
     diameter_difference_mm: try @judge_pairs(places, trials),
-    trucks_grounded: [1, 2].count(
-      truck => count_on(truck, @places) == 6 and count_on(truck, places) < 6
-    ),
+    trucks_grounded: List
+      .filled_by(@trucks.size - 1, at => at + 1)
+      .count(truck => count_on(truck, @places) == 6 and count_on(truck, places) < 6),
     wheels_emptied: @places.count(place => place >= 6 and not places.has(place)),
     moves: trials.size,
   }
@@ -95,7 +95,7 @@ fn World.try_all(
   }
 
   if trials.size == 3 or trials.size + @still_needed(places) > 3 { return }
-  for to in yard..18 {
+  for to in yard..6 * @trucks.size {
     if to != yard and places.has(to) { continue }
     for tire in 0..@tires.size {
       if not @allows(places, Trial { tire, to }) { continue }
@@ -129,8 +129,9 @@ fn World.worthwhile_plans(self) -> Map<Int, Cost> {
 // ## Small worlds
 // Measurements come from a few values around the limits, so that ties and near misses are common.
 
-fn random_world(edit rng: random.Rng) -> World {
-  trucks = [0, 1, 2].map(at => Truck {
+// A mask has a bit for each tire, so there can be 62 in all.
+fn random_world(edit rng: random.Rng, truck_count: Int = 3, most_loose: Int = 5) -> World {
+  trucks = List.filled_by(truck_count, at => Truck {
     name: "T{at}",
     tire_size: if at > 0 and rng.below(10) == 0 { "53/80R63" } else { size },
     status: if at > 0 and rng.below(5) == 0 { :working } else { :parked },
@@ -147,12 +148,12 @@ fn random_world(edit rng: random.Rng) -> World {
   var empty = List<Int>()
   for _ in 0..=rng.below(2) * rng.below(4) { empty.push_unique(rng.below(6)) }
   var places = List<Int>()
-  for place in 0..18 {
-    is_bare = place >= 12 and trucks[2].status == :parked and rng.below(3) == 0
+  for place in 0..6 * truck_count {
+    is_bare = place >= 12 and trucks[place / 6].status == :parked and rng.below(3) == 0
     if not empty.has(place) and not is_bare { places.push(place) }
   }
 
-  for _ in 0..rng.below(6) {
+  for _ in 0..rng.below(most_loose + 1) {
     places.push(if rng.below(6) == 0 { workshop } else { yard })
   }
 
@@ -191,10 +192,12 @@ fn World.fleet(self) -> Fleet {
   }
 }
 
-fn as_trial(move: Move) -> Trial {
+fn World.as_trial(self, move: Move) -> Trial {
   Trial {
     tire: move.tire.to_int() else panic("a serial number is an index"),
-    to: List.filled_by(19, at => at - 1).first_where(to => place_for(to) == move.to)
+    to: List
+        .filled_by(6 * @trucks.size + 1, at => at - 1)
+        .first_where(to => place_for(to) == move.to)
       else panic("no such place"),
   }
 }
@@ -211,30 +214,99 @@ fn World.after(self, trials: [Trial]) -> List<Int>? {
   places
 }
 
+// Expects these to be the `count` best of the `expected` plans, in order.
+fn World.expect_best(self, found: [Moves], expected: Map<Int, Cost>, count: Int) -> List<Cost> {
+  var costs = List<Cost>()
+  for moves in found {
+    trials = moves.map(move => @as_trial(move))
+    places = @after(trials) else panic("a plan breaks a rule")
+    cost = @cost(places, trials) else panic("a plan leaves a wheel empty")
+    expect expected.get(mask_of(trials)) == cost
+    costs.push(cost)
+  }
+
+  expect costs == expected.values().sorted().first_items(count)
+  expect Set.of(found.map(moves => mask_of(moves.map(move => @as_trial(move))))).size == found.size
+  costs
+}
+
+// Compares shortlists of several sizes with the model, and returns the ten best plans.
+fn World.check_search(self) -> List<Moves> {
+  (fleet, expected) = (@fleet(), @worthwhile_plans())
+  var offered = List<Moves>()
+  for count in [1, 3, 10, 10_000] {
+    found = search.best_plans(fleet, @trucks[0], @wanted.map(at => Position.all[at]), count)
+    plans = found.map(entry => entry.moves)
+    expect found.map(entry => entry.cost) == @expect_best(plans, expected, count)
+    for moves in plans { _ = plan.carry_out(fleet, moves) }
+    if count == 10 { offered = plans }
+  }
+
+  offered
+}
+
 test "the search offers the best plans that there are" {
   set_time_limit(300s)
   var rng = random.new(1), best_lengths = Set<Int>()
   for _ in 0..400 {
-    world = random_world(edit rng)
-    (fleet, expected) = (world.fleet(), world.worthwhile_plans())
-    costs = expected.values().sorted()
-    best_lengths.add(costs.first()?.moves else 0)
-
-    for count in [1, 3, 10, 10_000] {
-      found =
-        search.best_plans(fleet, world.trucks[0], world.wanted.map(at => Position.all[at]), count)
-      expect found.map(entry => entry.cost) == costs.first_items(count)
-      for entry in found {
-        trials = entry.moves.map(as_trial)
-        places = world.after(trials) else panic("a plan breaks a rule")
-        expect world.cost(places, trials) == entry.cost
-          and expected.get(mask_of(trials)) == entry.cost
-        _ = plan.carry_out(fleet, entry.moves)
-      }
-    }
+    best_lengths.add(random_world(edit rng).check_search().first()?.size else 0)
   }
 
   expect best_lengths == Set.of([0, 1, 2, 3])
+}
+
+// The number of other trucks that a plan takes tires from.
+fn donor_count(moves: Moves) -> Int {
+  Set.of(moves.filter_map(move => move.from.wheel()?.truck)).count(name => name != "T0")
+}
+
+test "the search offers the best plans when they draw on three other trucks" {
+  set_time_limit(300s)
+  var rng = random.new(3), wheels_filled = Set<Int>()
+  for _ in 0..100 {
+    world = random_world(edit rng, truck_count: 4 + rng.below(2), most_loose: 2)
+    if world.check_search().any(moves => donor_count(moves) == 3) {
+      wheels_filled.add(world.wanted.size)
+    }
+  }
+
+  // To fill two wheels that way, one truck has to refill another. The next test has a single wheel.
+  expect wheels_filled.has(2) and wheels_filled.has(3)
+}
+
+// Random worlds seldom need this. Only T1's front tire matches T0's, only one of T2's has the tread
+// to replace that, and only a tire of T3, which is stripped already, can take its place in turn.
+test "one wheel is filled by a chain through three other trucks" {
+  var places = List.filled_by(19, place => place).filter(place => place != 3)
+  special = Map.of_pairs([
+    (2, (3900, 50)),
+    (6, (3905, 55)),
+    (14, (4000, 60)),
+    (15, (3995, 59)),
+    (18, (3990, 50)),
+  ])
+
+  tires = List.filled_by(places.size, at => {
+    (diameter_mm, tread_mm) = special.get(places[at]) else (3700, 10)
+    tire("{at}", diameter_mm, tread_mm, place: place_for(places[at]))
+  })
+
+  trucks = List.filled_by(4, at => Truck { name: "T{at}", tire_size: size, status: :parked })
+  world = World { trucks, tires, places, limits: usual_limits().values(), wanted: [3] }
+  expect world.check_search()[0].map(move => (move.from, move.to))
+    == [(6, 3), (14, 6), (18, 14)].map(((from, to)) => (place_for(from), place_for(to)))
+}
+
+test "the search offers the best plans when the yard has more tires than it shortlists" {
+  set_time_limit(300s)
+  var rng = random.new(4), full_lists = 0
+  for _ in 0..60 {
+    world = random_world(edit rng, truck_count: 2 + rng.below(3), most_loose: 36)
+    offered = world.check_search()
+    if offered.size == 10 and offered.all(moves => donor_count(moves) == 0) { full_lists += 1 }
+  }
+
+  expect full_lists >= 10
 }
 
 test "a plan is refused only if it breaks a rule" {
