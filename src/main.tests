@@ -2,12 +2,14 @@
 import error
 import json
 import keys { FakeKeys }
+import random
 import tasks
 import server/db { Schema }
 import server/scenarios { Reply, TestClient, anonymous, as_user }
 import server/test_db
-import ./fleet { Place, Position }
-import ./plan { Move }
+import ./fleet { Code, Place, Position, Tire }
+import ./model { Report, World, random_world }
+import ./plan { Move, Moves, Pair }
 import ./samples { on }
 
 with scenarios
@@ -495,5 +497,110 @@ test "a search that no tire could satisfy says why" {
     expect engineer().get("/trucks/T9/plans").status() == 404
     expect engineer().get("/trucks/T1/plans").text_at("code") == "too_many_empty"
     expect engineer().get("/trucks/T1/plans?position=front_left").text_at("code") == "no_limits"
+  })
+}
+
+// ## The server against the model
+
+// Replaces what's in the database. No route could do that, since some pairs are mismatched.
+fn store(world: World) {
+  with db.Pool = db.new_pool(), db.Db = test_db.of_scene() {
+    db.transaction(tx => {
+      tx.execute("delete from tire_event")
+      tx.execute("delete from tire")
+      tx.execute("delete from truck")
+      tx.execute("delete from position_limit")
+      for own in world.limits {
+        tx.execute("""
+          insert into position_limit values ({own.position}, {own.min_tread_mm}, {own.max_repairs},
+            {own.max_diameter_difference_mm}, {own.max_tread_difference_mm})
+          """)
+      }
+
+      for truck in world.trucks {
+        tx.execute("insert into truck values ({truck.name}, {truck.tire_size}, {truck.status})")
+      }
+
+      for tire in world.tires {
+        wheel = tire.place.wheel()
+        place: Text = if wheel is none { "{tire.place}" } else { "truck" }
+        tx.execute("""
+          insert into tire values ({tire.serial}, {tire.size}, {tire.diameter_mm}, {tire.tread_mm},
+            {tire.repairs}, {place}, {wheel?.truck}, {wheel?.position})
+          """)
+      }
+    })
+  }
+}
+
+fn expect_stored(world: World) {
+  tires = json.decode<List<Tire>>(engineer().get("/tires").json_at("items"))
+  expect tires == world.tires.sorted_by(tire => tire.serial[..])
+  expect test_db.rows("select status from truck order by name").map(row => row[0])
+    == world.trucks.map(truck => some("{truck.status}"))
+}
+
+data PlanReply is json.Json {
+  moves: Moves,
+  changed_pairs: List<Pair>,
+  incomplete_trucks: List<Text>,
+}
+
+fn PlanReply.report(self) -> Report {
+  Report {
+    changed_pairs: @changed_pairs.sorted_by(pair => pair.tires.join(" ")),
+    incomplete_trucks: @incomplete_trucks.sorted(),
+  }
+}
+
+test "the offers from a stored mine are the model's, and each is saved as it was offered" {
+  set_time_limit(300s)
+  with_server(() => {
+    var rng = random.new(5), donor_counts = Set<Int>(), pair_counts = Set<Int>()
+    for _ in 0..40 {
+      var world = random_world(edit rng, truck_count: 4, most_loose: 8)
+      if world.wanted.size > 3 { continue }
+      store(world)
+      only = if world.wanted is [wheel] { Position.all[wheel].name } else { "" }
+      reply = engineer().get("/trucks/T0/plans?position={only}")
+      offers = json.decode<List<PlanReply>>(reply.json_at("plans"))
+      _ = world.expect_best(offers.map(offer => offer.moves), world.worthwhile_plans(), 10)
+      for offer in offers {
+        expect offer.report() == world.report(offer.moves.map(move => world.as_trial(move)))
+        donor_counts.add(model.donor_count(offer.moves))
+        pair_counts.add(offer.changed_pairs.size)
+      }
+
+      chosen = rng.choice(offers) else continue
+      expect json.decode<PlanReply>(carry_out(chosen.moves).body) == chosen
+      places = world.after(chosen.moves.map(move => world.as_trial(move)))
+      world.move_to(places else panic("expect_best accepted this plan"))
+      expect_stored(world)
+    }
+
+    expect donor_counts == Set.of([0, 1, 2, 3]) and pair_counts == Set.of([0, 1, 2, 3])
+  })
+}
+
+// The proofs take this on trust, as fleet.is_loaded.
+test "a part of the fleet has the trucks and tires that are named, and all of those trucks' tires" {
+  with_server(() => {
+    var rng = random.new(6)
+    for _ in 0..20 {
+      world = random_world(edit rng, truck_count: 5)
+      store(world)
+      names = List.filled_by(rng.below(7), _ => Code("T{rng.below(6)}"))
+      serials = List.filled_by(rng.below(4), _ => Code("{rng.below(world.tires.size + 2)}"))
+
+      var expected = world.fleet()
+      expected.trucks.retain((name, _) => names.has(name))
+      expected.tires.retain((serial, tire) => {
+        serials.has(serial) or (tire.place is :truck(wheel) and names.has(wheel.truck))
+      })
+
+      with db.Pool = db.new_pool(), db.Db = test_db.of_scene() {
+        expect db.snapshot(tx => records.part_of_fleet(edit tx, names, serials)) == expected
+      }
+    }
   })
 }

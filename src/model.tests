@@ -2,7 +2,7 @@
 // model is written from the rules in words, and calls none of the program's code.
 import random
 import ./fleet { Fleet, Limits, Place, Position, Tire, Truck }
-import ./plan { Move, Moves }
+import ./plan { Move, Moves, Pair }
 import ./samples { add, empty_fleet, on, size, tire, usual_limits }
 import ./search
 import ./shortlist { Cost }
@@ -11,10 +11,10 @@ import ./shortlist { Cost }
 // A place is a number. Wheel w of truck t is 6t + w, and the target is truck 0. Wheels 0 and 1
 // steer, and 2 with 3 and 4 with 5 are the pairs.
 
-const yard = -1
-const workshop = -2
+pub const yard = -1
+pub const workshop = -2
 
-data World {
+pub data World {
   trucks: List<Truck>,
   tires: List<Tire>,
   places: List<Int>,  // One for each tire.
@@ -22,7 +22,7 @@ data World {
   wanted: List<Int>,  // The target's empty wheels that are to be filled.
 }
 
-data Trial { tire: Int, to: Int }
+pub data Trial { tire: Int, to: Int }
 
 fn World.can_reach(self, place: Int) -> Bool {
   place == yard or (place >= 0 and @trucks[place / 6].status == :parked)
@@ -65,7 +65,7 @@ fn World.still_needed(self, places: [Int]) -> Int {
   )
 }
 
-fn count_on(truck: Int, places: [Int]) -> Int {
+pub fn count_on(truck: Int, places: [Int]) -> Int {
   places.count(place => 6 * truck <= place < 6 * truck + 6)
 }
 
@@ -115,7 +115,7 @@ fn mask_of(trials: [Trial]) -> Int {
 }
 
 // The cost of each set of tires that does better than any part of it.
-fn World.worthwhile_plans(self) -> Map<Int, Cost> {
+pub fn World.worthwhile_plans(self) -> Map<Int, Cost> {
   var best = Map<Int, Cost>(), places = copy @places, trials = List<Trial>()
   @try_all(edit places, edit trials, edit best)
   var worthwhile = copy best
@@ -130,7 +130,7 @@ fn World.worthwhile_plans(self) -> Map<Int, Cost> {
 // Measurements come from a few values around the limits, so that ties and near misses are common.
 
 // A mask has a bit for each tire, so there can be 62 in all.
-fn random_world(edit rng: random.Rng, truck_count: Int = 3, most_loose: Int = 5) -> World {
+pub fn random_world(edit rng: random.Rng, truck_count: Int = 3, most_loose: Int = 5) -> World {
   trucks = List.filled_by(truck_count, at => Truck {
     name: "T{at}",
     tire_size: if at > 0 and rng.below(10) == 0 { "53/80R63" } else { size },
@@ -178,13 +178,13 @@ fn random_world(edit rng: random.Rng, truck_count: Int = 3, most_loose: Int = 5)
   World { trucks, tires, places, limits, wanted }
 }
 
-fn place_for(number: Int) -> Place {
+pub fn place_for(number: Int) -> Place {
   if number == yard { return :yard }
   if number == workshop { return :workshop }
   on("T{number / 6}", Position.all[number % 6])
 }
 
-fn World.fleet(self) -> Fleet {
+pub fn World.fleet(self) -> Fleet {
   Fleet {
     trucks: Map.of(@trucks, truck => (truck.name, truck)),
     tires: Map.of(@tires, tire => (tire.serial, tire)),
@@ -192,7 +192,7 @@ fn World.fleet(self) -> Fleet {
   }
 }
 
-fn World.as_trial(self, move: Move) -> Trial {
+pub fn World.as_trial(self, move: Move) -> Trial {
   Trial {
     tire: move.tire.to_int() else panic("a serial number is an index"),
     to: List
@@ -203,7 +203,7 @@ fn World.as_trial(self, move: Move) -> Trial {
 }
 
 // Returns where the tires end up, or none if the rules forbid the trials.
-fn World.after(self, trials: [Trial]) -> List<Int>? {
+pub fn World.after(self, trials: [Trial]) -> List<Int>? {
   var places = copy @places
   for trial in trials {
     if not @allows(places, trial) { return none }
@@ -214,8 +214,39 @@ fn World.after(self, trials: [Trial]) -> List<Int>? {
   places
 }
 
+// What a reply should say of a plan. Its lists are sorted, since the rules give them no order.
+pub data Report { changed_pairs: List<Pair>, incomplete_trucks: List<Text> }
+
+pub fn World.report(self, trials: [Trial]) -> Report {
+  places = @after(trials) else panic("a plan breaks a rule")
+  var report = Report { changed_pairs: [], incomplete_trucks: [] }
+  for truck in 0..@trucks.size {
+    for wheel in [6 * truck + 2, 6 * truck + 4] {
+      (a, b) = (places.find(wheel) else continue, places.find(wheel + 1) else continue)
+      if not trials.any(trial => trial.tire == a or trial.tire == b) { continue }
+      report.changed_pairs.push(Pair {
+        truck: "T{truck}",
+        tires: [@tires[a].serial, @tires[b].serial].sorted(),
+        diameter_difference_mm: (@tires[a].diameter_mm - @tires[b].diameter_mm).abs(),
+        tread_difference_mm: (@tires[a].tread_mm - @tires[b].tread_mm).abs(),
+      })
+    }
+
+    is_touched = trials.any(trial => count_on(truck, [@places[trial.tire], trial.to]) > 0)
+    if is_touched and count_on(truck, places) < 6 { report.incomplete_trucks.push("T{truck}") }
+  }
+
+  report.changed_pairs.sort_by(pair => pair.tires.join(" "))
+  report
+}
+
+pub fn World.move_to(edit self, places: [Int]) {
+  @places = copy places
+  for at, edit tire in @tires { tire.place = place_for(places[at]) }
+}
+
 // Expects these to be the `count` best of the `expected` plans, in order.
-fn World.expect_best(self, found: [Moves], expected: Map<Int, Cost>, count: Int) -> List<Cost> {
+pub fn World.expect_best(self, found: [Moves], expected: Map<Int, Cost>, count: Int) -> List<Cost> {
   var costs = List<Cost>()
   for moves in found {
     trials = moves.map(move => @as_trial(move))
@@ -256,7 +287,7 @@ test "the search offers the best plans that there are" {
 }
 
 // The number of other trucks that a plan takes tires from.
-fn donor_count(moves: Moves) -> Int {
+pub fn donor_count(moves: Moves) -> Int {
   Set.of(moves.filter_map(move => move.from.wheel()?.truck)).count(name => name != "T0")
 }
 
