@@ -8,7 +8,7 @@ import server/db { Schema }
 import server/scenarios { Reply, TestClient, anonymous, as_user }
 import server/test_db
 import ./fleet { Code, Place, Position, Tire }
-import ./model { Report, World, random_world }
+import ./model { Report, World, count_on, random_world, scrap, workshop, yard }
 import ./plan { Move, Moves, Pair }
 import ./samples { on }
 
@@ -201,6 +201,21 @@ test "a plan has one to three moves, and may be mismatched between them" {
     expect carry_out([]).status() == 400
     expect carry_out(moves + [move("A", :yard, on("T1", :front_left))]).status() == 400
     expect carry_out(moves).status() == 200 and place_of("A") == :yard
+  })
+}
+
+test "two tires swap wheels by way of the yard, and the history has each move" {
+  with_server(() => {
+    set_usual_limits()
+    fit_out("T1", 3950, 70)
+    (front, rear) = (on("T1", :front_left), on("T1", :rear_right_outer))
+    swap = [move("T1-6", rear, :yard), move("T1-1", front, rear), move("T1-6", :yard, front)]
+    expect carry_out(swap).json_at("incomplete_trucks") == "[]"
+    expect place_of("T1-6") == front and place_of("T1-1") == rear
+
+    history = engineer().get("/tires/T1-6/history")
+    expect [0, 1, 2].map(at => json.decode<Place>(history.json_at("items.{at}.tire.place")))
+      == [front, :yard, rear]
   })
 }
 
@@ -603,4 +618,132 @@ test "a part of the fleet has the trucks and tires that are named, and all of th
       }
     }
   })
+}
+
+type Job = plan | inspection | failure | repair | release | scrapping | status
+
+// Sends a random request for this job, does the same to the model, and expects the two to agree.
+// Returns whether the rules allowed it.
+fn try_job(job: Job, edit world: World, edit rng: random.Rng) -> Bool {
+  at = rng.below(world.tires.size)
+  (path, place) = ("/tires/{at}", world.places[at])
+  (reply, is_allowed) = match job {
+    :plan => {
+      (trials, moves, places) = world.random_plan(edit rng)
+      (reply, is_allowed) = (carry_out(moves), world.after(trials) is not none)
+      if is_allowed {
+        expect json.decode<PlanReply>(reply.body).report() == world.report(trials)
+        world.move_to(places)
+      }
+
+      (reply, is_allowed)
+    }
+    :inspection => {
+      (diameter_mm, tread_mm) = (3900 + 5 * rng.below(4), 30 + 10 * rng.below(4))
+      if place != scrap {
+        world.tires[at] = Tire { ..copy world.tires[at], diameter_mm, tread_mm }
+      }
+
+      (engineer().post("{path}/inspections", measurements(diameter_mm, tread_mm)), place != scrap)
+    }
+    :failure => {
+      if place != scrap { world.send(at, workshop) }
+      (report_failure("{at}"), place != scrap)
+    }
+    :repair => {
+      if place != scrap { world.tires[at].repairs += 1 }
+      if place >= 0 and place % 6 < 2 { world.send(at, workshop) }
+      (engineer().post("{path}/repairs", cut), place != scrap)
+    }
+    :release => {
+      if place == workshop { world.send(at, yard) }
+      (engineer().post("{path}/release", ""), place == workshop)
+    }
+    :scrapping => {
+      is_loose = place == yard or place == workshop
+      if is_loose { world.send(at, scrap) }
+      (engineer().post("{path}/scrap", ""), is_loose)
+    }
+    :status => {
+      (truck, works) = (rng.below(world.trucks.size), rng.below(2) == 0)
+      is_allowed = not works or count_on(truck, world.places) == 6
+      if is_allowed {
+        world.trucks[truck].status = if works { :working } else { :parked }
+      }
+
+      (set_status("T{truck}", if works { "working" } else { "parked" }), is_allowed)
+    }
+  }
+
+  expect reply.status() == if is_allowed { 200 } else { 409 }
+  is_allowed
+}
+
+test "the server agrees with the model through a day's jobs" {
+  set_time_limit(300s)
+  with_server(() => {
+    var rng = random.new(7), outcomes = Set<(Job, Bool)>()
+    for _ in 0..10 {
+      var world = random_world(edit rng)
+      store(world)
+      for _ in 0..80 {
+        job = if rng.below(2) == 0 { Job.plan } else { Job.all[rng.below(Job.all.size)] }
+        outcomes.add((job, try_job(job, edit world, edit rng)))
+        expect_stored(world)
+      }
+    }
+
+    expect outcomes.size == 2 * Job.all.size  // Each job has been both done and refused.
+  })
+}
+
+test "of crews who carry out offers at once, those who succeed do so as if in turn" {
+  set_time_limit(300s)
+  with_server(() => {
+    var rng = random.new(8), success_counts = Set<Int>()
+    for _ in 0..12 {
+      world = random_world(edit rng, truck_count: 4)
+      store(world)
+
+      // These may be for one wheel, or for the two of a pair, and may want the same tires.
+      rivals = List
+        .filled_by(3, crew => world.wanted[crew % world.wanted.size])
+        .filter_map(wheel => {
+          reply = engineer().get("/trucks/T0/plans?position={Position.all[wheel].name}")
+          (try rng.choice(json.decode<List<PlanReply>>(reply.json_at("plans")))).moves
+        })
+
+      replies = tasks.map_index(rivals.size, crew => carry_out(rivals[crew]))
+      expect replies.all(reply => reply.status() is 200 | 409)
+      done = replies
+        .filter(reply => reply.status() == 200)
+        .map(reply => json.decode<PlanReply>(reply.body))
+      expect done.is_empty() == rivals.is_empty()
+      success_counts.add(done.size)
+
+      tires = json.decode<List<Tire>>(engineer().get("/tires").json_at("items"))
+      expect can_lead_to(tires, world, done)
+    }
+
+    expect success_counts.has(1) and success_counts.has(2)
+  })
+}
+
+// Whether the model allows the plans in some order, with those replies, and ends with these tires.
+fn can_lead_to(tires: [Tire], world: World, plans: [PlanReply]) -> Bool {
+  if plans.is_empty() {
+    return tires == world.tires.sorted_by(tire => tire.serial[..])
+  }
+
+  for at, first in plans {
+    trials = first.moves.map(move => world.as_trial(move))
+    var next = copy world
+    next.move_to(world.after(trials) else continue)
+    if first.report() == world.report(trials)
+        and can_lead_to(tires, next, plans[..at] + plans[at + 1..]) {
+      return true
+    }
+  }
+
+  false
 }

@@ -13,6 +13,7 @@ import ./shortlist { Cost }
 
 pub const yard = -1
 pub const workshop = -2
+pub const scrap = -3
 
 pub data World {
   trucks: List<Truck>,
@@ -181,6 +182,7 @@ pub fn random_world(edit rng: random.Rng, truck_count: Int = 3, most_loose: Int 
 pub fn place_for(number: Int) -> Place {
   if number == yard { return :yard }
   if number == workshop { return :workshop }
+  if number == scrap { return :scrap }
   on("T{number / 6}", Position.all[number % 6])
 }
 
@@ -243,6 +245,13 @@ pub fn World.report(self, trials: [Trial]) -> Report {
 pub fn World.move_to(edit self, places: [Int]) {
   @places = copy places
   for at, edit tire in @tires { tire.place = place_for(places[at]) }
+}
+
+// Takes a tire to a place off the trucks, and parks the truck that it was on.
+pub fn World.send(edit self, tire: Int, to: Int) {
+  if @places[tire] >= 0 { @trucks[@places[tire] / 6].status = :parked }
+  @places[tire] = to
+  @tires[tire].place = place_for(to)
 }
 
 // Expects these to be the `count` best of the `expected` plans, in order.
@@ -340,6 +349,24 @@ test "the search offers the best plans when the yard has more tires than it shor
   expect full_lists >= 10
 }
 
+// Returns a plan that may break any rule, in both forms, and where it would leave the tires.
+pub fn World.random_plan(self, edit rng: random.Rng) -> (List<Trial>, List<Move>, List<Int>) {
+  var places = copy @places, trials = List<Trial>(), moves = List<Move>()
+  for _ in 0..=rng.below(3) {
+    // Most places are taken, so lean toward the ones that aren't.
+    to = List
+        .filled_by(6, _ => rng.below(6 * @trucks.size + 2) - 2)
+        .min_by(place => places.has(place) and place != yard)
+      else yard
+    tire = rng.below(places.size)
+    moves.push(Move { tire: "{tire}", from: place_for(places[tire]), to: place_for(to) })
+    trials.push(Trial { tire, to })
+    places[tire] = to
+  }
+
+  (trials, moves, places)
+}
+
 test "a plan is refused only if it breaks a rule" {
   set_time_limit(120s)
   var rng = random.new(2), accepted = 0
@@ -347,19 +374,7 @@ test "a plan is refused only if it breaks a rule" {
     world = random_world(edit rng)
     fleet = world.fleet()
     for _ in 0..100 {
-      var places = copy world.places, trials = List<Trial>(), moves = List<Move>()
-      for _ in 0..=rng.below(3) {
-        // Most places are taken, so lean toward the ones that aren't.
-        to = List
-            .filled_by(6, _ => rng.below(20) - 2)
-            .min_by(place => places.has(place) and place != yard)
-          else yard
-        tire = rng.below(places.size)
-        moves.push(Move { tire: "{tire}", from: place_for(places[tire]), to: place_for(to) })
-        trials.push(Trial { tire, to })
-        places[tire] = to
-      }
-
+      (trials, moves, places) = world.random_plan(edit rng)
       outcome = plan.carry_out(fleet, moves) catch _ {
         expect world.after(trials) is none
         continue
