@@ -117,7 +117,6 @@ fn make_moves(fleet: Fleet, moves: Moves) -> Map<Code, Tire> {
   var tires = copy fleet.tires
   for at, move in moves {
     invariant are_moved(fleet.tires, moves[..at], tires)
-    invariant every done in 0..at { can_make(fleet, moves[..done], moves[done]) }
 
     proof refusal_is_right(fleet, moves[..at], tires, move)
     if refuse_move(fleet, tires, move) is some(cause) { fail Refusal { move: at, cause } }

@@ -113,6 +113,8 @@ fn carry_out(crew: Crew, edit tx: Tx, chosen: Chosen) -> Plan {
   (trucks, serials) = (plan.touched_trucks(moves), moves.map(move => move.tire))
   records.change(edit tx, crew, trucks, serials, (edit draft) => {
     spec loaded = draft.fleet
+
+    // This is why the part that's loaded gives the same answers as the whole fleet.
     prove plan.are_enough(trucks, serials, moves)
     prove every stored: Fleet {
       if is_loaded(loaded, stored, trucks, serials) {

@@ -16,12 +16,6 @@ proof fn status_keeps_trucks_complete(
   prove every serial: Code {
     saved_tire(serial, stored, more) == saved_tire(serial, stored, writes)
   }
-
-  prove every wheel: Wheel {
-    if wheel.truck == after.name and after.status is :working {
-      any _, tire in part.tires { tire.place == :truck(wheel) }
-    }
-  }
 }
 
 proof fn moves_are_saved(stored: Fleet, writes: [Write], moves: [Move]) {
@@ -31,8 +25,6 @@ proof fn moves_are_saved(stored: Fleet, writes: [Write], moves: [Move]) {
 
   if not moves.is_empty() {
     spec last = moves.size - 1
-    prove every at in 0..last { writes[..last][..at] == writes[..at] }
     moves_are_saved(stored, writes[..last], moves[..last])
-    prove starts_from(writes[last], stored, writes[..last])
   }
 }

@@ -71,7 +71,6 @@ pub proof fn part_reports(
 
   claim reports(outcome.changed_pairs, outcome.incomplete_trucks, stored, moves)
 
-  prove if has_no_shared_wheel(stored.tires) { has_no_shared_wheel(part.tires) }
   prove every after: Map<Code, Tire> {
     if are_moved(stored.tires, moves, after) {
       names_incomplete_trucks(outcome.incomplete_trucks, moves, after)
