@@ -2,7 +2,7 @@
 // so the claims on this type are the rules about saved data, for routes that are added later too.
 part proofs/draft
 
-import ./fleet { Code, Fleet, Place, Status, Tire, Truck, Wheel, Position, has_rows, is_keyed }
+import ./fleet { Code, Fleet, Status, Tire, Truck, Wheel, has_rows, is_keyed }
 import ./plan { Move, Moves, Outcome }
 import ./records { EventKind, Note }
 
@@ -22,6 +22,11 @@ pub unique type Draft {
     if has_rows(stored, @loaded) and no_repaired_tire_steers(stored, []) {
       no_repaired_tire_steers(stored, @writes)
     }
+  }
+
+  // No tire comes to pass for unrepaired, which would let it steer.
+  claim every stored: Fleet {
+    if has_rows(stored, @loaded) { keeps_repairs(stored, @writes) }
   }
 
   // An incomplete truck is never at work.
@@ -138,9 +143,11 @@ fn Draft.write_tire(edit self, kind: EventKind, after: Tire, note: Note?) {
 
 // ## Terms for the claims
 
-// The write doesn't make a repaired steering tire, and only takes a tire off a parked truck.
+// The write doesn't forget a repair or make a repaired steering tire, and only takes a tire off a
+// parked truck.
 pub spec fn is_safe_to_write(after: Tire, fleet: Fleet) -> Bool {
   fleet.tires.get(after.serial) is some(before)
+    and after.repairs >= before.repairs
     and (is_repaired_and_steers(before) or not is_repaired_and_steers(after))
     and (after.place == before.place
       or before.place is not :truck(_)
@@ -189,6 +196,12 @@ pub spec fn saves_moves(stored: Fleet, writes: [Write], moves: [Move]) -> Bool {
 spec fn no_repaired_tire_steers(stored: Fleet, writes: [Write]) -> Bool {
   every serial: Code {
     not (saved_tire(serial, stored, writes) is some(tire) and is_repaired_and_steers(tire))
+  }
+}
+
+spec fn keeps_repairs(stored: Fleet, writes: [Write]) -> Bool {
+  every serial, before in stored.tires {
+    saved_tire(serial, stored, writes) is some(after) and after.repairs >= before.repairs
   }
 }
 

@@ -29,6 +29,17 @@ claim before records.save(_, _, draft) inside records.change {
     and identical(draft.loaded, loaded)
 }
 
+// Nothing else writes to the database. Before you list another, see that it leaves those two tables
+// alone.
+claim never uses Db.write except [
+  records.save,
+  records.add_tire,
+  records.add_truck,
+  limits.set_limits,
+  accounts.add_account,
+  accounts.replace_token,
+]
+
 fn add_routes(edit router: http.Router<Text>) {
   accounts.add_routes(edit router)
   trucks.add_routes(edit router)

@@ -111,6 +111,7 @@ fn record_report(
   report: Report,
 ) -> Reported {
   proved require draft.fleet.tires.get(after.serial) == some(before)
+  proved require after.repairs >= before.repairs
   proved require after.place is :workshop
     or (after.place == before.place and not is_repaired_and_steers(after))
 
