@@ -14,7 +14,7 @@ Each is followed by what the program does today.
 ## Rules that must always hold
 1. After a plan, every pair that it changed is within the permitted diameter difference, in whole
    millimeters.
-2. A repaired tire is never on a steering axle.
+2. A repaired tire is never on a steering axle, and a tire's count of repairs never falls.
 3. Each tire is in exactly one place, and no wheel position holds two tires.
 4. Any truck that a plan leaves incomplete is named, and an incomplete truck is never at work.
 5. A plan has at most three moves, and only moves tires that are in the yard or on parked trucks.
@@ -28,6 +28,8 @@ Each is followed by what the program does today.
 - A pair has to meet the stricter of its two positions' limits, for tread as well as diameter. A
   tire or a pair that's exactly at a limit passes.
 - Moves are made in order, each into a place that's empty by then. Pairs are judged at the end.
+- A tire that a plan takes off and puts back is judged like any other, and its pair is listed as
+  changed. A pair that's left with one tire isn't listed.
 - A tire that a plan doesn't move isn't judged against its own position's tread and repair limits.
 - A plan is the only way to put a tire on a truck, so fitting out a new truck takes two plans.
 - A failed tire goes to the workshop, and its truck is parked. So does a steering tire whose repair
