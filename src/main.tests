@@ -359,6 +359,23 @@ const cut: Str = `{"note":"cut in the sidewall"}`
 
 fn report_failure(serial: Str) -> Reply { engineer().post("/tires/{serial}/failures", cut) }
 
+test "a tire that breaks several limits shows them all" {
+  with_server(() => {
+    set_usual_limits()
+    fit_out("T1", 3950, 70)
+    for _ in 0..3 {
+      expect engineer().post("/tires/T1-3/repairs", cut).status() == 200
+    }
+
+    expect engineer().post("/tires/T1-3/inspections", measurements(3830, 10)).status() == 200
+
+    truck = engineer().get("/trucks/T1")
+    expect truck.json_at("wheels.2.faults")
+      == `["too_many_repairs","too_worn","diameters_differ","treads_differ"]`
+    expect truck.json_at("wheels.3.faults") == `["diameters_differ","treads_differ"]`
+  })
+}
+
 test "a failed tire comes off and parks its truck, and isn't used until it's released" {
   with_server(() => {
     set_usual_limits()
