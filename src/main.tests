@@ -10,6 +10,7 @@ import server/test_db
 import ./fleet { Code, Place, Position, Tire }
 import ./model { Report, World, count_on, random_world, scrap, workshop, yard }
 import ./plan { Move, Moves, Pair }
+import ./rules { Fault }
 import ./samples { on }
 
 with scenarios
@@ -611,6 +612,36 @@ test "the offers from a stored mine are the model's, and each is saved as it was
     }
 
     expect donor_counts == Set.of([0, 1, 2, 3]) and pair_counts == Set.of([0, 1, 2, 3])
+  })
+}
+
+data WheelReply is json.Json { position: Position, tire: Tire?, faults: List<Fault> }
+
+test "each wheel of a stored mine shows its tire, and exactly the limits that it breaks" {
+  set_time_limit(120s)
+  with_server(() => {
+    var rng = random.new(9), fault_counts = Set<Int>()
+    for _ in 0..20 {
+      world = random_world(edit rng)
+      store(world)
+      listed = engineer().get("/trucks")
+      for truck in 0..world.trucks.size {
+        shown = engineer().get("/trucks/T{truck}")
+        expect shown.body == listed.json_at("items.{truck}")
+        wheels = json.decode<List<WheelReply>>(shown.json_at("wheels"))
+        expect wheels.map(wheel => wheel.position) == Position.all
+        for at, wheel in wheels {
+          place = 6 * truck + at
+          tire = world.places.find(place)
+          expected = tire.map(found => world.faults(found, place, world.places)) else Set()
+          expect wheel.tire == tire.map(found => world.tires[found])
+          expect Set.of(wheel.faults) == expected and wheel.faults.size == expected.size
+          fault_counts.add(expected.size)
+        }
+      }
+    }
+
+    expect fault_counts == Set.of([0, 1, 2, 3, 4])
   })
 }
 

@@ -3,6 +3,7 @@
 import random
 import ./fleet { Fleet, Limits, Place, Position, Tire, Truck }
 import ./plan { Move, Moves, Pair }
+import ./rules { Fault }
 import ./samples { add, empty_fleet, on, size, tire, usual_limits }
 import ./search
 import ./shortlist { Cost }
@@ -58,6 +59,32 @@ fn World.judge_pairs(self, places: [Int], trials: [Trial]) -> Int? {
   }
 
   largest
+}
+
+// Each limit that a tire breaks by being on this wheel, with the other tires at `places`.
+pub fn World.faults(self, tire: Int, wheel: Int, places: [Int]) -> Set<Fault> {
+  (a, own, steers) = (@tires[tire], @limits[wheel % 6], wheel % 6 < 2)
+  var faults = Set<Fault>()
+  if a.size != @trucks[wheel / 6].tire_size { faults.add(:wrong_size) }
+  if steers and a.repairs > 0 { faults.add(:repaired_on_steering) }
+  if a.repairs > own.max_repairs { faults.add(:too_many_repairs) }
+  if a.tread_mm < own.min_tread_mm { faults.add(:too_worn) }
+  if steers { return faults }
+
+  beside = if wheel % 2 == 0 { wheel + 1 } else { wheel - 1 }
+  b = @tires[places.find(beside) else return faults]
+  for allowed in [own, @limits[beside % 6]] {
+    if allowed.max_diameter_difference_mm is some(mm)
+        and (a.diameter_mm - b.diameter_mm).abs() > mm {
+      faults.add(:diameters_differ)
+    }
+
+    if allowed.max_tread_difference_mm is some(mm) and (a.tread_mm - b.tread_mm).abs() > mm {
+      faults.add(:treads_differ)
+    }
+  }
+
+  faults
 }
 
 fn World.still_needed(self, places: [Int]) -> Int {
