@@ -134,7 +134,7 @@ fn check_pairs(tires: Map<Code, Tire>, moves: Moves, limits: Map<Position, Limit
 
   for at, move in moves {
     tire = tires.get(move.tire) else panic("make_moves found this tire")
-    if pair_fault(tire, tires, limits) is some(fault) {
+    if pair_faults(tire, tires, limits).first() is some(fault) {
       fail Refusal { move: at, cause: :fault(fault) }
     }
   }
@@ -151,7 +151,7 @@ fn refuse_move(fleet: Fleet, tires: Map<Code, Tire>, move: Move) -> Cause? {
   :truck(wheel) = move.to else return none
   if tires.any((_, other) => other.place == move.to) { return :obstacle(:place_taken) }
   truck = fleet.trucks.get(wheel.truck) else panic("out_of_reach found this truck")
-  :fault(try rules.misfit(tire, truck.tire_size, wheel.position, fleet.limits))
+  :fault(try rules.misfits(tire, truck.tire_size, wheel.position, fleet.limits).first())
 }
 
 fn out_of_reach(place: Place, trucks: Map<Code, Truck>) -> Obstacle? {
@@ -165,20 +165,24 @@ fn out_of_reach(place: Place, trucks: Map<Code, Truck>) -> Obstacle? {
   }
 }
 
-// Says why a tire can't run with the one beside it, if there is one.
-pub fn pair_fault(tire: Tire, tires: Map<Code, Tire>, limits: Map<Position, Limits>) -> Fault? {
-  claim (result is none) == matches_its_mate(tire, tires, limits)
+// Lists every reason why a tire can't run with the one beside it, if there is one.
+pub fn pair_faults(
+  tire: Tire,
+  tires: Map<Code, Tire>,
+  limits: Map<Position, Limits>,
+) -> List<Fault> {
+  claim result.is_empty() == matches_its_mate(tire, tires, limits)
 
-  wheel = try tire.place.wheel()
-  beside = Wheel { truck: wheel.truck, position: try wheel.position.mate() }
+  wheel = tire.place.wheel() else return []
+  beside = Wheel { truck: wheel.truck, position: wheel.position.mate() else return [] }
   tolerance = rules.tolerance(wheel.position, beside.position, limits)
   for _, other in tires {
-    if other.place == :truck(beside) and rules.mismatch(tire, other, tolerance) is some(fault) {
-      return fault
-    }
+    if other.place != :truck(beside) { continue }
+    faults = rules.mismatches(tire, other, tolerance)
+    if not faults.is_empty() { return faults }
   }
 
-  none
+  []
 }
 
 // These are in the order that the moves reach them.

@@ -14,22 +14,23 @@ pub table Fault        | reason: Literal {
 
 pub Fault is Json
 
-// Says why a tire can't go on this position of a truck that takes `size`, whatever it's paired
-// with.
-pub fn misfit(
+// Lists every reason why a tire can't go on this position of a truck that takes `size`, whatever
+// it's paired with.
+pub fn misfits(
   tire: Tire,
   size: TireSize,
   position: Position,
   limits: Map<Position, Limits>,
-) -> Fault? {
-  claim (result is none) == fits(tire, size, position, limits)
+) -> List<Fault> {
+  claim result.is_empty() == fits(tire, size, position, limits)
 
-  if tire.size != size { return :wrong_size }
-  if position.steers and tire.repairs > 0 { return :repaired_on_steering }
-  own = limits.get(position) else return :no_limits
-  if tire.repairs > own.max_repairs { return :too_many_repairs }
-  if tire.tread_mm < own.min_tread_mm { return :too_worn }
-  none
+  var faults = List<Fault>()
+  if tire.size != size { faults.push(:wrong_size) }
+  if position.steers and tire.repairs > 0 { faults.push(:repaired_on_steering) }
+  own = limits.get(position) else return faults + [:no_limits]
+  if tire.repairs > own.max_repairs { faults.push(:too_many_repairs) }
+  if tire.tread_mm < own.min_tread_mm { faults.push(:too_worn) }
+  faults
 }
 
 // Returns the tire with one more repair, or none if its count is full. A steering tire comes off,
@@ -64,12 +65,22 @@ pub fn tolerance(a: Position, b: Position, limits: Map<Position, Limits>) -> Tol
 pub fn diameter_difference(a: Tire, b: Tire) -> Int { (a.diameter_mm - b.diameter_mm).abs() }
 pub fn tread_difference(a: Tire, b: Tire) -> Int { (a.tread_mm - b.tread_mm).abs() }
 
-// Says why two tires can't run as a pair.
-pub fn mismatch(a: Tire, b: Tire, tolerance: Tolerance?) -> Fault? {
-  allowed = tolerance else return :no_limits
-  if diameter_difference(a, b) > allowed.diameter_mm { return :diameters_differ }
-  if tread_difference(a, b) > allowed.tread_mm { return :treads_differ }
-  none
+// Lists every reason why two tires can't run as a pair.
+pub fn mismatches(a: Tire, b: Tire, tolerance: Tolerance?) -> List<Fault> {
+  allowed = tolerance else return [:no_limits]
+  var faults = List<Fault>()
+  if diameter_difference(a, b) > allowed.diameter_mm { faults.push(:diameters_differ) }
+  if tread_difference(a, b) > allowed.tread_mm { faults.push(:treads_differ) }
+  faults
+}
+
+// The search asks this of millions of pairs, so it builds no list.
+pub fn are_matched(a: Tire, b: Tire, tolerance: Tolerance?) -> Bool {
+  claim result == mismatches(a, b, tolerance).is_empty()
+
+  tolerance is some(allowed)
+    and diameter_difference(a, b) <= allowed.diameter_mm
+    and tread_difference(a, b) <= allowed.tread_mm
 }
 
 // For claims: the tire is of this size, and within the limits that are set for this position.
@@ -109,6 +120,6 @@ pub proof fn a_match_meets_both_limits(
   second: Position,
   limits: Map<Position, Limits>,
 ) {
-  claim (mismatch(a, b, tolerance(first, second, limits)) is none)
+  claim mismatches(a, b, tolerance(first, second, limits)).is_empty()
     == (are_within(a, b, first, limits) and are_within(a, b, second, limits))
 }

@@ -2,28 +2,29 @@ import ./samples { size, tire, usual_limits }
 
 test "a tire has to meet its position's limits, and may be exactly at them" {
   limits = usual_limits()
-  expect misfit(tire("A", 3900, 60), size, :front_left, limits) is none
-  expect misfit(tire("A", 3900, 59), size, :front_left, limits) == :too_worn
-  expect misfit(tire("A", 3900, 20, repairs: 2), size, :rear_left_inner, limits) is none
-  expect misfit(tire("A", 3900, 20, repairs: 3), size, :rear_left_inner, limits)
-    == :too_many_repairs
-  expect misfit(tire("A", 3900, 60), "53/80R63", :front_left, limits) == :wrong_size
-  expect misfit(tire("A", 3900, 60), size, :front_left, Map()) == :no_limits
+  expect misfits(tire("A", 3900, 60), size, :front_left, limits).is_empty()
+  expect misfits(tire("A", 3900, 59), size, :front_left, limits) == [:too_worn]
+  expect misfits(tire("A", 3900, 20, repairs: 2), size, :rear_left_inner, limits).is_empty()
+  expect misfits(tire("A", 3900, 20, repairs: 3), size, :rear_left_inner, limits)
+    == [:too_many_repairs]
+  expect misfits(tire("A", 3900, 60), "53/80R63", :front_left, limits) == [:wrong_size]
+  expect misfits(tire("A", 3900, 60), size, :front_left, Map()) == [:no_limits]
 }
 
 test "no limit lets a repaired tire steer" {
   var limits = usual_limits()
   for _, edit own in limits { own.max_repairs = 5 }
   position: Position = each(:front_left, :front_right)
-  expect misfit(tire("A", 4000, 100, repairs: 1), size, position, limits) == :repaired_on_steering
+  expect misfits(tire("A", 4000, 100, repairs: 1), size, position, limits)
+    == [:repaired_on_steering]
 }
 
 test "a pair may differ by its limit, and not by a millimeter more" {
   allowed = tolerance(:rear_left_outer, :rear_left_inner, usual_limits())
   (a, sign) = (tire("A", 3900, 50), each(1, -1))
-  expect mismatch(a, tire("B", 3900 + sign * 20, 50 + sign * 15), allowed) is none
-  expect mismatch(a, tire("B", 3900 + sign * 21, 50), allowed) == :diameters_differ
-  expect mismatch(a, tire("B", 3900, 50 + sign * 16), allowed) == :treads_differ
+  expect mismatches(a, tire("B", 3900 + sign * 20, 50 + sign * 15), allowed).is_empty()
+  expect mismatches(a, tire("B", 3900 + sign * 21, 50), allowed) == [:diameters_differ]
+  expect mismatches(a, tire("B", 3900, 50 + sign * 16), allowed) == [:treads_differ]
 }
 
 test "a pair takes the stricter of its two positions' limits, and needs both" {

@@ -69,7 +69,7 @@ fn Search.new(fleet: Fleet, target: Truck, empty: [Position], count: Room) -> Se
 
     if home is some(spot) { trucks[spot.truck].spares[Int(spot.position)] = spares.size }
     fits = Position.all.map(position => {
-      rules.misfit(tire, target.tire_size, position, fleet.limits) is none
+      rules.misfits(tire, target.tire_size, position, fleet.limits).is_empty()
     })
 
     spares.push(Spare { tire, home, fits })
@@ -243,7 +243,7 @@ fn Search.outlook(self, left: Int) -> Outlook? {
 
 // Returns the difference in diameter, or none if the two can't be a pair there.
 fn Search.difference(self, a: Int, b: Int, position: Position) -> Int? {
-  if rules.mismatch(@spares[a].tire, @spares[b].tire, @tolerances[Int(position)]) is not none {
+  if not rules.are_matched(@spares[a].tire, @spares[b].tire, @tolerances[Int(position)]) {
     return none
   }
 

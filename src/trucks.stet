@@ -42,12 +42,9 @@ fn view(truck: Truck, fleet: Fleet) -> TruckView {
   wheels = Position.all.map(position => {
     tire = tire_on(Wheel { truck: truck.name, position }, fleet.tires)
       else return WheelView { position, tire: none, faults: [] }
-    faults = [
-      rules.misfit(tire, truck.tire_size, position, fleet.limits),
-      plan.pair_fault(tire, fleet.tires, fleet.limits),
-    ]
-
-    WheelView { position, tire, faults: faults.filter_map(fault => fault) }
+    faults = rules.misfits(tire, truck.tire_size, position, fleet.limits)
+      + plan.pair_faults(tire, fleet.tires, fleet.limits)
+    WheelView { position, tire, faults }
   })
 
   TruckView {
