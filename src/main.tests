@@ -220,6 +220,20 @@ test "two tires swap wheels by way of the yard, and the history has each move" {
   })
 }
 
+test "a swap that's refused names the move that makes the bad pair" {
+  with_server(() => {
+    set_usual_limits()
+    fit_out("T1", 3950, 70)
+    _ = engineer().post("/tires/T1-3/inspections", measurements(3935, 70))
+    _ = engineer().post("/tires/T1-5/inspections", measurements(3965, 70))
+
+    // T1-6 would match T1-4 on the left, but T1-3 is 30 mm smaller than T1-5 on the right.
+    (left, right) = (on("T1", :rear_left_outer), on("T1", :rear_right_outer))
+    swap = [move("T1-3", left, :yard), move("T1-6", right, left), move("T1-3", :yard, right)]
+    expect carry_out(swap).text_at("error") == "move 3: the pair's diameters are too far apart"
+  })
+}
+
 test "when two crews want one tire, or fill one pair, at once, only one succeeds" {
   with_server(() => {
     set_usual_limits()
