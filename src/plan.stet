@@ -45,6 +45,9 @@ pub fn carry_out(fleet: Fleet, moves: Moves) -> Outcome {
   // A plan is refused only if it breaks a rule.
   claim succeeds == is_allowed(fleet, moves)
 
+  // A refusal never blames a move that's sound.
+  claim if fails refusal { is_at_fault(refusal.move, fleet, moves) }
+
   // No tire is lost or gained, and each is where its last move put it, with nothing else changed.
   claim if succeeds { are_moved(fleet.tires, moves, result.tires) }
 
@@ -107,6 +110,10 @@ pub fn carry_out(fleet: Fleet, moves: Moves) -> Outcome {
 
 fn make_moves(fleet: Fleet, moves: Moves) -> Map<Code, Tire> {
   claim succeeds == can_make_all(fleet, moves)
+  claim if fails refusal {
+    moves.get(refusal.move) is some(move) and not can_make(fleet, moves[..refusal.move], move)
+  }
+
   claim if succeeds { are_moved(fleet.tires, moves, result) }
   claim if succeeds {
     every serial, tire in result {
@@ -130,6 +137,12 @@ fn make_moves(fleet: Fleet, moves: Moves) -> Map<Code, Tire> {
 fn check_pairs(tires: Map<Code, Tire>, moves: Moves, limits: Map<Position, Limits>) {
   claim succeeds == every move in moves {
     tires.get(move.tire) is some(tire) and matches_its_mate(tire, tires, limits)
+  }
+
+  claim if fails refusal {
+    is_last_of_its_tire(refusal.move, moves)
+      and tires.get(moves[refusal.move].tire) is some(tire)
+      and not matches_its_mate(tire, tires, limits)
   }
 
   for at, move in moves {
@@ -261,6 +274,17 @@ pub fn is_complete(truck: Code, tires: Map<Code, Tire>) -> Bool {
 // Each move can be made in its turn, and each tire that's moved ends beside one that it matches.
 pub spec fn is_allowed(fleet: Fleet, moves: [Move]) -> Bool {
   can_make_all(fleet, moves) and every move in moves { ends_matched(move.tire, fleet, moves) }
+}
+
+// The move can't be made in its turn, or it leaves its tire beside one that it doesn't match.
+spec fn is_at_fault(at: Int, fleet: Fleet, moves: [Move]) -> Bool {
+  move = moves.get(at) else return false
+  not can_make(fleet, moves[..at], move)
+    or (is_last_of_its_tire(at, moves) and not ends_matched(move.tire, fleet, moves))
+}
+
+spec fn is_last_of_its_tire(at: Int, moves: [Move]) -> Bool {
+  0 <= at < moves.size and every later in at + 1..moves.size { moves[later].tire != moves[at].tire }
 }
 
 spec fn can_make_all(fleet: Fleet, moves: [Move]) -> Bool {
