@@ -146,6 +146,8 @@ fn check_pairs(tires: Map<Code, Tire>, moves: Moves, limits: Map<Position, Limit
   }
 
   for at, move in moves {
+    // A tire that moves twice joins its pair by the later move.
+    if moves[at + 1..].any(later => later.tire == move.tire) { continue }
     tire = tires.get(move.tire) else panic("make_moves found this tire")
     if pair_faults(tire, tires, limits).first() is some(fault) {
       fail Refusal { move: at, cause: :fault(fault) }
