@@ -2,7 +2,7 @@
 // model is written from the rules in words, and calls none of the program's code.
 import random
 import ./fleet { Fleet, Limits, Place, Position, Tire, Truck }
-import ./plan { Move, Moves, Pair }
+import ./plan { Cause, Move, Moves, Pair }
 import ./rules { Fault }
 import ./samples { add, empty_fleet, on, size, tire, usual_limits }
 import ./search
@@ -414,4 +414,38 @@ test "a plan is refused only if it breaks a rule" {
   }
 
   expect accepted > 1_000
+}
+
+// Whether `cause` is true of the trial at this index. `last` is where all of them leave the tires.
+fn World.is_true_of(self, cause: Cause, trials: [Trial], at: Int, last: [Int]) -> Bool {
+  var places = copy @places
+  for earlier in trials[..at] { places[earlier.tire] = earlier.to }
+  (from, to) = (places[trials[at].tire], trials[at].to)
+  match cause {
+    :fault(fault) => to >= 0 and @faults(trials[at].tire, to, last).has(fault)
+    :obstacle(:out_of_service) => [from, to].any(place => place == workshop or place == scrap)
+    :obstacle(:truck_working) => [from, to].any(place => place >= 0 and not @can_reach(place))
+    :obstacle(:place_taken) => to == from or (to >= 0 and places.has(to))
+    // A random plan always knows where its tires and trucks are.
+    :obstacle(:unknown_tire | :unknown_truck | :tire_elsewhere) => false
+  }
+}
+
+test "a refusal's reason is true of the move that it names" {
+  set_time_limit(120s)
+  var rng = random.new(10), causes = Set<Cause>()
+  for _ in 0..200 {
+    world = random_world(edit rng)
+    fleet = world.fleet()
+    for _ in 0..100 {
+      (trials, moves, places) = world.random_plan(edit rng)
+      _ = plan.carry_out(fleet, moves) catch refusal {
+        expect world.is_true_of(refusal.cause, trials, refusal.move, places)
+        causes.add(refusal.cause)
+        continue
+      }
+    }
+  }
+
+  expect causes.size == 9  // Those three obstacles, and each fault but a lack of limits.
 }
