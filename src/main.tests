@@ -547,6 +547,85 @@ test "a search that no tire could satisfy says why" {
   })
 }
 
+// ## The mine in README.md's example
+
+// T1 has the tires A to F, and NEW is in the yard.
+fn with_example(scene: fn()) {
+  with_server(() => {
+    set_usual_limits()
+    _ = (add_truck("T1"), add_tire("NEW", 4030, 110))
+    _ = (add_tire("A", 3935, 62), add_tire("B", 4000, 95), add_tire("C", 3928, 58))
+    _ = (add_tire("D", 3925, 57), add_tire("E", 3880, 35), add_tire("F", 3884, 37))
+    for at, serial in ["A", "B", "C", "D", "E", "F"] {
+      expect carry_out([move(serial, :yard, on("T1", Position.all[at]))]).status() == 200
+    }
+
+    scene()
+  })
+}
+
+fn inspect(serial: Str, diameter_mm: Int, tread_mm: Int) {
+  reply = engineer().post("/tires/{serial}/inspections", measurements(diameter_mm, tread_mm))
+  expect reply.status() == 200
+}
+
+fn record_repair(serial: Str) {
+  expect engineer().post("/tires/{serial}/repairs", cut).status() == 200
+}
+
+// E is left alone with 8 mm of tread, where it needs 20. G matches it, and H and J match each
+// other.
+fn strand_with_worn_mate() {
+  inspect("E", 3826, 8)
+  _ = report_failure("F")
+  _ = (add_tire("G", 3840, 21), add_tire("H", 3900, 45), add_tire("J", 3904, 47))
+}
+
+test "an offer replaces a worn-out mate" {
+  with_example(() => {
+    strand_with_worn_mate()
+    (inner, outer) = (on("T1", :rear_right_inner), on("T1", :rear_right_outer))
+    offers = engineer().get("/trucks/T1/plans")
+    expect offers.json_at("plans.0.moves")
+      == json.encode([move("J", :yard, outer), move("E", inner, :yard), move("H", :yard, inner)])
+    expect offers.json_at("plans.0.changed_pairs")
+      == `[{"truck":"T1","tires":["H","J"],"diameter_difference_mm":4,"tread_difference_mm":2}]`
+    expect offers.json_at("plans.0.incomplete_trucks") == "[]" and offers.int_at("plans.size") == 1
+    expect accept(offers, 0).body == offers.json_at("plans.0")
+  })
+}
+
+test "a plan that keeps a worn-out mate is refused, and a mate that's at its limit may stay" {
+  with_example(() => {
+    strand_with_worn_mate()
+    moves: List<Move> = [move("G", :yard, on("T1", :rear_right_outer))]
+    before = engineer().get("/tires")
+    refused = carry_out(moves)
+    expect refused.status() == 409 and refused.text_at("code") == "too_worn"
+    expect refused.text_at("error")
+      == "move 1: the mate E can't stay: the tire has less tread than this position needs"
+    expect engineer().get("/tires").body == before.body
+
+    inspect("E", 3826, 20)
+    expect engineer().get("/trucks/T1/plans").json_at("plans.0.moves") == json.encode(moves)
+    expect carry_out(moves).json_at("changed_pairs")
+      == `[{"truck":"T1","tires":["E","G"],"diameter_difference_mm":14,"tread_difference_mm":1}]`
+  })
+}
+
+test "a mate with too many repairs gets no new partner, but may be taken off" {
+  with_example(() => {
+    for _ in 0..3 { record_repair("E") }
+    _ = (report_failure("F"), add_tire("H", 3900, 45))
+    expect engineer().get("/trucks/T1/plans").json_at("plans") == "[]"
+
+    refused = carry_out([move("H", :yard, on("T1", :rear_right_outer))])
+    expect refused.status() == 409 and refused.text_at("code") == "too_many_repairs"
+    taken_off = carry_out([move("E", on("T1", :rear_right_inner), :yard)])
+    expect taken_off.json_at("incomplete_trucks") == `["T1"]`
+  })
+}
+
 // ## The server against the model
 
 // Replaces what's in the database. No route could do that, since some pairs are mismatched.
