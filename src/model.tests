@@ -55,6 +55,8 @@ fn World.judge_pairs(self, places: [Int], trials: [Trial]) -> Int? {
       if treads > (try own.max_tread_difference_mm) { return none }
     }
 
+    if b.tread_mm < @limits[beside % 6].min_tread_mm { return none }
+    if b.repairs > @limits[beside % 6].max_repairs { return none }
     largest = max(largest, diameters)
   }
 

@@ -4,7 +4,7 @@ part proofs/plan
 
 import json { Json }
 import ./fleet { Code, Fleet, Limits, Place, Position, Tire, Truck, Wheel, is_loaded, tire_on }
-import ./rules { Fault, are_within, fits }
+import ./rules { Fault, are_within, fits, is_sound }
 
 // `from` is where the planner believes the tire to be, so that a stale plan is refused.
 pub data Move is Json { tire: Code, from: Place, to: Place }
@@ -74,6 +74,20 @@ pub fn carry_out(fleet: Fleet, moves: Moves) -> Outcome {
   claim if succeeds {
     every serial, tire in result.tires {
       fleet.tires.get(serial) == some(tire) or matches_its_mate(tire, result.tires, fleet.limits)
+    }
+  }
+
+  // Both tires of every changed pair are within their own positions' tread and repair limits.
+  claim if succeeds {
+    every move in moves {
+      every _, b in result.tires {
+        if result.tires.get(move.tire) is some(a)
+            and a.place is :truck(here)
+            and b.place is :truck(there)
+            and are_paired(here, there) {
+          is_sound(a, here.position, fleet.limits) and is_sound(b, there.position, fleet.limits)
+        }
+      }
     }
   }
 
@@ -273,9 +287,12 @@ pub fn is_complete(truck: Code, tires: Map<Code, Tire>) -> Bool {
 // ## Terms for the claims
 // These are written apart from the code, so that one slip can't change both.
 
-// Each move can be made in its turn, and each tire that's moved ends beside one that it matches.
+// Each move can be made in its turn, and each tire that's moved ends beside one that it matches,
+// and that's within its own limits.
 pub spec fn is_allowed(fleet: Fleet, moves: [Move]) -> Bool {
-  can_make_all(fleet, moves) and every move in moves { ends_matched(move.tire, fleet, moves) }
+  can_make_all(fleet, moves)
+    and (every move in moves { ends_matched(move.tire, fleet, moves) })
+    and every move in moves { ends_with_sound_mate(move.tire, fleet, moves) }
 }
 
 // The move can't be made in its turn, or it leaves its tire beside one that it doesn't match.
@@ -318,6 +335,17 @@ spec fn ends_matched(serial: Code, fleet: Fleet, moves: [Move]) -> Bool {
         and are_paired(here, there) {
       are_within(a, b, here.position, fleet.limits)
         and are_within(a, b, there.position, fleet.limits)
+    }
+  }
+}
+
+spec fn ends_with_sound_mate(serial: Code, fleet: Fleet, moves: [Move]) -> Bool {
+  a = fleet.tires.get(serial) else return false
+  every other, b in fleet.tires {
+    if last_place(serial, a.place, moves) is :truck(here)
+        and last_place(other, b.place, moves) is :truck(there)
+        and are_paired(here, there) {
+      is_sound(b, there.position, fleet.limits)
     }
   }
 }

@@ -97,6 +97,13 @@ pub spec fn fits(
     and (tire.repairs == 0 or position is not (:front_left | :front_right))
 }
 
+// For claims: the tire is within the tread and repair limits that are set for this position.
+pub spec fn is_sound(tire: Tire, position: Position, limits: Map<Position, Limits>) -> Bool {
+  limits.get(position) is some(own)
+    and tire.tread_mm >= own.min_tread_mm
+    and tire.repairs <= own.max_repairs
+}
+
 // For claims: the two tires are within the limits that are set for this position.
 pub spec fn are_within(
   a: Tire,
