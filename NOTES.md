@@ -2,9 +2,6 @@
 
 ## Open questions about the spec
 Each is followed by what the program does today.
-- **May a plan pair a tire with one that's worn out?** Yes. A tire that a plan doesn't move isn't
-  judged against its own position's tread and repair limits. So the best offer may keep a mate that
-  has 8 mm of tread where 20 mm is needed, and doesn't say so.
 - **Should a release keep a `note` that's sent without a sign-off?** It doesn't. So a `released`
   entry in the history has a note just when it's a sign-off.
 
@@ -19,6 +16,8 @@ Each is followed by what the program does today.
 7. A failed tire never returns to the yard without a later repair on record or an inspector's
    sign-off.
 8. A truck is never sent to work without the reply naming every fault that it has.
+9. After a plan, both tires of every changed pair are within their own positions' tread and repair
+   limits.
 
 ## Other rules
 - Names, serial numbers and tire sizes are in capitals. Another spelling is refused, not converted.
@@ -34,6 +33,9 @@ Each is followed by what the program does today.
 - A tire that a plan takes off and puts back is judged like any other, and its pair is listed as
   changed. A pair that's left with one tire isn't listed.
 - A refusal gives one reason. A bad pair is blamed on a move that puts a tire in it to stay.
+- A mate that's outside its own limits is the reason only if there's no other. The refusal names the
+  earliest move that puts a tire beside such a mate to stay, and that mate. Its code is
+  `too_many_repairs`, or else `too_worn`. Other wheels aren't judged, nor is a tire that's left alone.
 - A plan is the only way to put a tire on a truck, so fitting out a new truck takes two plans.
 - A plan names only the incomplete trucks that it takes a tire from or puts one on.
 - Taking off a failed tire isn't a move. Reporting the failure takes it off.

@@ -332,8 +332,12 @@ pub fn donor_count(moves: Moves) -> Int {
 test "the search offers the best plans when they draw on three other trucks" {
   set_time_limit(300s)
   var rng = random.new(3), wheels_filled = Set<Int>()
-  for _ in 0..100 {
+  for drawn in 0..400 {
     world = random_world(edit rng, truck_count: 4 + rng.below(2), most_loose: 2)
+
+    // Three wheels can seldom be filled, since no move is left for a bad mate. So try more of
+    // those.
+    if drawn >= 100 and world.wanted.size != 3 { continue }
     if world.check_search().any(moves => donor_count(moves) == 3) {
       wheels_filled.add(world.wanted.size)
     }
@@ -418,6 +422,21 @@ test "a plan is refused only if it breaks a rule" {
   expect accepted > 1_000
 }
 
+// Finds the earliest trial that leaves its tire beside a mate that's outside its own limits.
+fn World.first_unsound_mate(self, trials: [Trial], last: [Int]) -> (Int, Cause)? {
+  for at, trial in trials {
+    if trial.to < 0 or trial.to % 6 < 2 { continue }
+    if trials.find_last_where(other => other.tire == trial.tire) != at { continue }
+    beside = if trial.to % 2 == 0 { trial.to + 1 } else { trial.to - 1 }
+    mate = last.find(beside) else continue
+    for fault in [Fault.too_many_repairs, Fault.too_worn] {
+      if @faults(mate, beside, last).has(fault) { return (at, :unsound_mate("{mate}", fault)) }
+    }
+  }
+
+  none
+}
+
 // Whether `cause` is true of the trial at this index. `last` is where all of them leave the tires.
 fn World.is_true_of(self, cause: Cause, trials: [Trial], at: Int, last: [Int]) -> Bool {
   var places = copy @places
@@ -425,6 +444,7 @@ fn World.is_true_of(self, cause: Cause, trials: [Trial], at: Int, last: [Int]) -
   (from, to) = (places[trials[at].tire], trials[at].to)
   match cause {
     :fault(fault) => to >= 0 and @faults(trials[at].tire, to, last).has(fault)
+    :unsound_mate(_, _) => @first_unsound_mate(trials, last) == (at, cause)
     :obstacle(:out_of_service) => [from, to].any(place => place == workshop or place == scrap)
     :obstacle(:truck_working) => [from, to].any(place => place >= 0 and not @can_reach(place))
     :obstacle(:place_taken) => to == from or (to >= 0 and places.has(to))
@@ -443,11 +463,16 @@ test "a refusal's reason is true of the move that it names" {
       (trials, moves, places) = world.random_plan(edit rng)
       _ = plan.carry_out(fleet, moves) catch refusal {
         expect world.is_true_of(refusal.cause, trials, refusal.move, places)
-        causes.add(refusal.cause)
+        causes.add(match refusal.cause {
+          :unsound_mate(_, fault) => :unsound_mate("ANY", fault)
+          else => refusal.cause
+        })
+
         continue
       }
     }
   }
 
-  expect causes.size == 9  // Those three obstacles, and each fault but a lack of limits.
+  // Those three obstacles, each fault but a lack of limits, and a mate's two faults.
+  expect causes.size == 11
 }

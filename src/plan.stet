@@ -20,7 +20,7 @@ pub table Obstacle | reason: Literal {
   place_taken      | "there's a tire in that place already"
 }
 
-pub type Cause = obstacle(Obstacle) | fault(Fault)
+pub type Cause = obstacle(Obstacle) | fault(Fault) | unsound_mate(serial: Code, fault: Fault)
 
 // `move` is an index into the plan's moves.
 pub data Refusal { move: Int, cause: Cause }
@@ -47,6 +47,17 @@ pub fn carry_out(fleet: Fleet, moves: Moves) -> Outcome {
 
   // A refusal never blames a move that's sound.
   claim if fails refusal { is_at_fault(refusal.move, fleet, moves) }
+
+  // A mate is only blamed if nothing else is wrong, and then for the earliest move that joins one.
+  claim if fails refusal {
+    if refusal.cause is :unsound_mate(_, _) {
+      can_make_all(fleet, moves)
+        and (every move in moves { ends_matched(move.tire, fleet, moves) })
+        and every at in 0..refusal.move {
+          if is_last_of_its_tire(at, moves) { ends_with_sound_mate(moves[at].tire, fleet, moves) }
+        }
+    }
+  }
 
   // No tire is lost or gained, and each is where its last move put it, with nothing else changed.
   claim if succeeds { are_moved(fleet.tires, moves, result.tires) }
@@ -111,9 +122,11 @@ pub fn carry_out(fleet: Fleet, moves: Moves) -> Outcome {
   }
 
   tires = make_moves(fleet, moves)
+  proof pairs_are_as_moves_leave_them(fleet, moves, tires)
 
   // A pair may be mismatched between two moves, since the truck is parked.
   check_pairs(tires, moves, fleet.limits)
+  check_mates(tires, moves, fleet.limits)
   proof moved_tires_end_where_moves_lead(fleet, moves, tires)
   Outcome {
     changed_pairs: changed_pairs(moves, tires),
@@ -129,6 +142,13 @@ fn make_moves(fleet: Fleet, moves: Moves) -> Map<Code, Tire> {
   }
 
   claim if succeeds { are_moved(fleet.tires, moves, result) }
+  claim if succeeds {
+    every move in moves {
+      result.get(move.tire) is some(tire) and suits(tire, tire.place, fleet)
+    }
+  }
+
+  claim if succeeds and has_no_shared_wheel(fleet.tires) { has_no_shared_wheel(result) }
   claim if succeeds {
     every serial, tire in result {
       fleet.tires.get(serial) == some(tire) or moves.any(move => move.tire == serial)
@@ -157,16 +177,63 @@ fn check_pairs(tires: Map<Code, Tire>, moves: Moves, limits: Map<Position, Limit
     is_last_of_its_tire(refusal.move, moves)
       and tires.get(moves[refusal.move].tire) is some(tire)
       and not matches_its_mate(tire, tires, limits)
+      and refusal.cause is :fault(_)
   }
 
   for at, move in moves {
-    // A tire that moves twice joins its pair by the later move.
-    if moves[at + 1..].any(later => later.tire == move.tire) { continue }
+    if moves_again(at, moves) { continue }
     tire = tires.get(move.tire) else panic("make_moves found this tire")
     if pair_faults(tire, tires, limits).first() is some(fault) {
       fail Refusal { move: at, cause: :fault(fault) }
     }
   }
+}
+
+// A mate that has moved was judged as it went on, so this can only refuse one that stays.
+fn check_mates(tires: Map<Code, Tire>, moves: Moves, limits: Map<Position, Limits>) {
+  claim succeeds == every move in moves {
+    tires.get(move.tire) is some(tire) and has_sound_mate(tire, tires, limits)
+  }
+
+  claim if fails refusal {
+    is_last_of_its_tire(refusal.move, moves)
+      and tires.get(moves[refusal.move].tire) is some(tire)
+      and not has_sound_mate(tire, tires, limits)
+  }
+
+  claim if fails refusal {
+    every at in 0..refusal.move {
+      if is_last_of_its_tire(at, moves) {
+        tires.get(moves[at].tire) is some(tire) and has_sound_mate(tire, tires, limits)
+      }
+    }
+  }
+
+  for at, move in moves {
+    if moves_again(at, moves) { continue }
+    tire = tires.get(move.tire) else panic("make_moves found this tire")
+    if refuse_mate(tire, tires, limits) is some(cause) { fail Refusal { move: at, cause } }
+  }
+}
+
+// A tire that moves twice joins its pair by the later move.
+fn moves_again(at: Int, moves: Moves) -> Bool {
+  moves[at + 1..].any(later => later.tire == moves[at].tire)
+}
+
+fn refuse_mate(tire: Tire, tires: Map<Code, Tire>, limits: Map<Position, Limits>) -> Cause? {
+  claim (result is none) == has_sound_mate(tire, tires, limits)
+
+  wheel = try tire.place.wheel()
+  beside = Wheel { truck: wheel.truck, position: try wheel.position.mate() }
+  for _, mate in tires {
+    if mate.place != :truck(beside) { continue }
+    if rules.wear_faults(mate, beside.position, limits).first() is some(fault) {
+      return :unsound_mate(mate.serial, fault)
+    }
+  }
+
+  none
 }
 
 // `tires` are as the earlier moves left them.
@@ -295,11 +362,14 @@ pub spec fn is_allowed(fleet: Fleet, moves: [Move]) -> Bool {
     and every move in moves { ends_with_sound_mate(move.tire, fleet, moves) }
 }
 
-// The move can't be made in its turn, or it leaves its tire beside one that it doesn't match.
+// The move can't be made in its turn, or it leaves its tire beside one that it doesn't match
+// or that's outside its own limits.
 spec fn is_at_fault(at: Int, fleet: Fleet, moves: [Move]) -> Bool {
   move = moves.get(at) else return false
   not can_make(fleet, moves[..at], move)
-    or (is_last_of_its_tire(at, moves) and not ends_matched(move.tire, fleet, moves))
+    or (is_last_of_its_tire(at, moves)
+      and not (ends_matched(move.tire, fleet, moves)
+        and ends_with_sound_mate(move.tire, fleet, moves)))
 }
 
 spec fn is_last_of_its_tire(at: Int, moves: [Move]) -> Bool {
@@ -385,6 +455,14 @@ spec fn matches_its_mate(a: Tire, tires: Map<Code, Tire>, limits: Map<Position, 
   every _, b in tires {
     if a.place is :truck(here) and b.place is :truck(there) and are_paired(here, there) {
       are_within(a, b, here.position, limits) and are_within(a, b, there.position, limits)
+    }
+  }
+}
+
+spec fn has_sound_mate(a: Tire, tires: Map<Code, Tire>, limits: Map<Position, Limits>) -> Bool {
+  every _, b in tires {
+    if a.place is :truck(here) and b.place is :truck(there) and are_paired(here, there) {
+      is_sound(b, there.position, limits)
     }
   }
 }

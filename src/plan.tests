@@ -115,3 +115,52 @@ test "a front tire, a tire that's left alone and one that only passes through ma
   )
   expect carry_out(sample(), moves).changed_pairs.is_empty()
 }
+
+// Both of T2's inner tires are outside their limits, and its outer ones are in the yard. T2-4 has
+// too little tread, and T2-5 has too many repairs as well.
+fn with_unsound_mates() -> Fleet {
+  var fleet = sample()
+  for _, edit own in fleet.limits {
+    if own.position is (:rear_left_inner | :rear_right_inner) { own.min_tread_mm = 76 }
+  }
+
+  add(edit fleet, tire("T2-5", 3960, 75, repairs: 3, place: on("T2", :rear_right_inner)))
+  for serial in ["T2-3", "T2-6"] { add(edit fleet, tire(serial, 3960, 75)) }
+  fleet
+}
+
+test "an unsound mate is blamed on the earliest move that puts a tire beside one to stay" {
+  fleet = with_unsound_mates()
+  (left, right) = (on("T2", :rear_left_outer), on("T2", :rear_right_outer))
+  (to_left, to_right) = (move("T2-3", :yard, left), move("T2-6", :yard, right))
+  expect carry_out(fleet, [to_left, to_right]) fails Refusal {
+    move: 0,
+    cause: :unsound_mate("T2-4", :too_worn),
+  }
+
+  expect carry_out(fleet, [to_left, move("T2-3", left, right)]) fails Refusal {
+    move: 1,
+    cause: :unsound_mate("T2-5", :too_many_repairs),
+  }
+
+  expect carry_out(fleet, [to_left, move("T2-3", left, :yard), to_left]) fails Refusal {
+    move: 2,
+    ..,
+  }
+
+  expect carry_out(fleet, [to_left, move("T2-3", left, :yard)]).changed_pairs.is_empty()
+}
+
+test "any other refusal comes before an unsound mate, even for a later move" {
+  fleet = with_unsound_mates()
+  (first, right) = (move("T2-3", :yard, on("T2", :rear_left_outer)), on("T2", :rear_right_outer))
+  expect carry_out(fleet, [first, move("NEW", :yard, right)]) fails Refusal {
+    move: 1,
+    cause: :fault(:diameters_differ),
+  }
+
+  expect carry_out(fleet, [first, move("GHOST", :yard, right)]) fails Refusal {
+    move: 1,
+    cause: :obstacle(:unknown_tire),
+  }
+}

@@ -142,5 +142,10 @@ fn as_conflict(refusal: Refusal) -> error.Error {
   match refusal.cause {
     :obstacle(obstacle) => error.conflict("move {number}: {obstacle.reason}", code: "{obstacle}")
     :fault(fault) => error.conflict("move {number}: {fault.reason}", code: "{fault}")
+    // The message is logged too. That's safe, since a serial number is a Code and no secret.
+    :unsound_mate(serial, fault) => error.conflict(
+      error.any_text("move {number}: the mate {serial} can't stay: {fault.reason}"),
+      code: "{fault}",
+    )
   }
 }

@@ -27,7 +27,15 @@ pub fn misfits(
   var faults = List<Fault>()
   if tire.size != size { faults.push(:wrong_size) }
   if position.steers and tire.repairs > 0 { faults.push(:repaired_on_steering) }
-  own = limits.get(position) else return faults + [:no_limits]
+  faults + wear_faults(tire, position, limits)
+}
+
+// Lists those reasons that also count against a tire which stays where it is and gets a new mate.
+pub fn wear_faults(tire: Tire, position: Position, limits: Map<Position, Limits>) -> List<Fault> {
+  claim result.is_empty() == is_sound(tire, position, limits)
+
+  own = limits.get(position) else return [:no_limits]
+  var faults = List<Fault>()
   if tire.repairs > own.max_repairs { faults.push(:too_many_repairs) }
   if tire.tread_mm < own.min_tread_mm { faults.push(:too_worn) }
   faults

@@ -1,7 +1,7 @@
 // Finds the best plans for a truck that lacks tires.
 //
 // A plan grows one move at a time. Each move fills an empty wheel, which may empty another, or
-// takes away a tire that its new mate doesn't match. A branch ends once it can't reach the
+// takes away a tire that can't stay beside its new mate. A branch ends once it can't reach the
 // shortlist.
 import ./fleet { Fleet, Place, Position, Tire, Truck, Wheel }
 import ./plan { Move }
@@ -21,8 +21,9 @@ pub fn best_plans(fleet: Fleet, target: Truck, empty: [Position], count: Room) -
 data Spot { truck: Int, position: Position }
 const target_truck = 0
 
-// A tire that a plan could move, and whether it fits each position. A Spot that's none is the yard.
-data Spare { tire: Tire, home: Spot?, fits: List<Bool> }
+// A tire that a plan could move. For each position, `fits` says whether it may go there, and
+// `may_stay` whether it may be given a new mate there. A Spot that's none is the yard.
+data Spare { tire: Tire, home: Spot?, fits: List<Bool>, may_stay: List<Bool> }
 data Step { spare: Int, to: Spot? }
 
 // `spares` are those on its wheels after the steps so far.
@@ -72,7 +73,9 @@ fn Search.new(fleet: Fleet, target: Truck, empty: [Position], count: Room) -> Se
       rules.misfits(tire, target.tire_size, position, fleet.limits).is_empty()
     })
 
-    spares.push(Spare { tire, home, fits })
+    may_stay =
+      Position.all.map(position => rules.wear_faults(tire, position, fleet.limits).is_empty())
+    spares.push(Spare { tire, home, fits, may_stay })
   }
 
   for edit parked in trucks {
@@ -197,7 +200,7 @@ fn Search.next_spots(self) -> List<Spot> {
 }
 
 // `least_cost` is never more than that of a plan that begins with the steps so far, and is exact
-// once no moves are left. `must_move` is a tire whose new mate doesn't match it.
+// once no moves are left. `must_move` is a tire that can't stay beside its new mate.
 data Outlook { least_cost: Cost, must_move: Int? }
 
 // Returns none if `left` more moves can't finish the plan.
@@ -241,13 +244,14 @@ fn Search.outlook(self, left: Int) -> Outlook? {
   Outlook { least_cost, must_move }
 }
 
-// Returns the difference in diameter, or none if the two can't be a pair there.
-fn Search.difference(self, a: Int, b: Int, position: Position) -> Int? {
-  if not rules.are_matched(@spares[a].tire, @spares[b].tire, @tolerances[Int(position)]) {
+// Returns the difference in diameter, or none if `mate` can't stay beside `spare` at `position`.
+fn Search.difference(self, spare: Int, mate: Int, position: Position) -> Int? {
+  if not rules.are_matched(@spares[spare].tire, @spares[mate].tire, @tolerances[Int(position)]) {
     return none
   }
 
-  rules.diameter_difference(@spares[a].tire, @spares[b].tire)
+  if not @spares[mate].may_stay[Int(try position.mate())] { return none }
+  rules.diameter_difference(@spares[spare].tire, @spares[mate].tire)
 }
 
 // Returns the wheel of another truck that this step took a tire from, if it's still empty.

@@ -100,3 +100,22 @@ test "two robbed trucks become one, when the second refills the first" {
   for name in ["C", "D", "E"] { add_truck(edit fleet, name, 4060, 120) }
   expect offers(fleet, [:rear_left_inner, :rear_right_outer])[0] == "B-1>T1-6 A-1>T1-4 B-2>A-1"
 }
+
+test "a parked truck isn't refilled beside a mate that's outside its limits" {
+  var fleet = stranded()
+  add_truck(edit fleet, "T2", 3700, 10)
+  add(edit fleet, tire("T2-5", 3900, 50, place: on("T2", :rear_right_inner)))
+  add(edit fleet, tire("SMALL", 3700, 20))
+  expect offers(fleet) == ["T2-5>T1-4"]
+
+  add(edit fleet, tire("T2-6", 3700, 20, place: on("T2", :rear_right_outer)))
+  expect offers(fleet)[0] == "T2-5>T1-4 SMALL>T2-5"
+}
+
+test "a mate that's too worn for its own position may cross to the other of its pair" {
+  var fleet = stranded()
+  edit outer = fleet.limits.get(:rear_left_outer) else panic("every position has limits")
+  outer.min_tread_mm = 51
+  add(edit fleet, tire("A", 3900, 51))
+  expect offers(fleet) == ["T1-3>T1-4 A>T1-3"]
+}

@@ -25,6 +25,19 @@ proof fn moved_tires_end_where_moves_lead(fleet: Fleet, moves: [Move], tires: Ma
   }
 }
 
+proof fn pairs_are_as_moves_leave_them(fleet: Fleet, moves: [Move], tires: Map<Code, Tire>) {
+  require are_moved(fleet.tires, moves, tires)
+  claim every move in moves {
+    ends_matched(move.tire, fleet, moves)
+      == (tires.get(move.tire) is some(tire) and matches_its_mate(tire, tires, fleet.limits))
+  }
+
+  claim every move in moves {
+    ends_with_sound_mate(move.tire, fleet, moves)
+      == (tires.get(move.tire) is some(tire) and has_sound_mate(tire, tires, fleet.limits))
+  }
+}
+
 // ## The part of the fleet that a plan needs
 
 pub spec fn are_enough(names: [Code], serials: [Code], moves: [Move]) -> Bool {
@@ -51,6 +64,10 @@ pub proof fn part_decides(
 
   prove every move in moves {
     ends_matched(move.tire, part, moves) == ends_matched(move.tire, stored, moves)
+  }
+
+  prove every move in moves {
+    ends_with_sound_mate(move.tire, part, moves) == ends_with_sound_mate(move.tire, stored, moves)
   }
 }
 
