@@ -13,7 +13,10 @@ import ./shortlist { Cost, Entry, Room, Shortlist }
 pub fn best_plans(fleet: Fleet, target: Truck, empty: [Position], count: Room) -> List<Entry> {
   if empty.is_empty() { return [] }
   var search = Search(fleet, target, empty, count)
-  for length in 1..=3 { _ = search.extend(length) }
+
+  // It takes a move to fill each empty wheel, and one to replace each mate that can't stay.
+  fewest = empty.size + empty.count(position => search.has_unsound_mate(position))
+  for length in fewest..=3 { _ = search.extend(length) }
   search.shortlist.entries
 }
 
@@ -252,6 +255,13 @@ fn Search.difference(self, spare: Int, mate: Int, position: Position) -> Int? {
 
   if not @spares[mate].may_stay[Int(try position.mate())] { return none }
   rules.diameter_difference(@spares[spare].tire, @spares[mate].tire)
+}
+
+// Whether the tire beside this position of the target is outside its own limits.
+fn Search.has_unsound_mate(self, position: Position) -> Bool {
+  position.mate() is some(beside)
+    and @spare_on(Spot { truck: target_truck, position: beside }) is some(mate)
+    and not @spares[mate].may_stay[Int(beside)]
 }
 
 // Returns the wheel of another truck that this step took a tire from, if it's still empty.

@@ -106,6 +106,11 @@ def main():
     search("both tires of a pair", "T1", 2, 0)
     fail("T2-1", "T2-2", "T2-4")
     search("three wheels", "T2", 3, 1)
+    fail("T4-4")
+    call("POST", "/tires/T4-3/inspections", {"diameter_mm": 3838, "tread_mm": 19})
+    search("a worn-out mate is replaced, though the yard has matches for it", "T4", 3, 0)
+    fail("T4-5", "T4-6")
+    search("three wheels, and the last has a worn-out mate", "T4", None, None)
     fail("T3-1", "T3-3", "T3-4")
     set_limits(front_tread=101, difference=500)
     search("three wheels, and nothing fits the last", "T3", None, None)
