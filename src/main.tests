@@ -3,6 +3,7 @@ import error
 import json
 import keys { FakeKeys }
 import random
+import sql
 import tasks
 import server/db { Schema }
 import server/scenarios { Reply, TestClient, anonymous, as_user }
@@ -626,6 +627,118 @@ test "a mate with too many repairs gets no new partner, but may be taken off" {
   })
 }
 
+const sign_off: Str = `{"unrepaired":true,"note":"leaking valve, casing sound"}`
+
+fn release(serial: Str, body: Str = "") -> Reply {
+  engineer().post("/tires/{serial}/release", body)
+}
+
+fn conflict_code(reply: Reply) -> Text {
+  expect reply.status() == 409
+  reply.text_at("code")
+}
+
+test "a failed tire with no repair on record is only released by a sign-off" {
+  with_example(() => {
+    _ = report_failure("B")
+    for body in ["", `{}`, `{"unrepaired":false}`, `{"unrepaired":false,"note":"sound"}`, cut] {
+      expect conflict_code(release("B", body)) == "repair_not_recorded"
+    }
+
+    too_long = json.object().put("unrepaired", true).put("note", "x".repeat(2_001)).finish()
+    expect release("B", too_long).status() == 400
+    for body in [
+      `{"unrepaired":true}`,
+      `{"unrepaired":true,"note":""}`,
+      `{"unrepaired":"yes","note":"sound"}`,
+      `{`,
+    ] {
+      expect release("B", body).status() == 400
+    }
+
+    expect place_of("B") == :workshop
+
+    released = add_account("ana", "inspector").post("/tires/B/release", sign_off)
+    expect released.int_at("repairs") == 0 and place_of("B") == :yard
+    history = engineer().get("/tires/B/history")
+    expect history.text_at("items.0.kind") == "released"
+      and history.int_at("items.0.account_id") == 2
+    expect history.text_at("items.0.note") == "leaking valve, casing sound"
+    offers = json.decode<List<PlanReply>>(engineer().get("/trucks/T1/plans").json_at("plans"))
+    expect offers.any(offer => offer.moves == [move("B", :yard, on("T1", :front_right))])
+
+    // A sign-off only answers for the failure before it.
+    _ = report_failure("B")
+    expect conflict_code(release("B")) == "repair_not_recorded"
+  })
+}
+
+test "a release needs a repair after the latest failure, and then takes no sign-off" {
+  with_example(() => {
+    record_repair("D")
+    _ = report_failure("D")
+    expect conflict_code(release("D")) == "repair_not_recorded"
+
+    record_repair("D")
+    expect conflict_code(release("D", sign_off)) == "repair_recorded"
+    expect release("D").int_at("repairs") == 2 and place_of("D") == :yard
+    for body in ["", sign_off] {
+      expect conflict_code(release("D", body)) == "not_in_workshop"
+    }
+
+    expect release("GHOST").status() == 404
+  })
+}
+
+test "a release that's no sign-off leaves no note in the history" {
+  with_example(() => {
+    record_repair("A")
+    expect release("A", `{"unrepaired":false,"note":"looks sound"}`).status() == 200
+    expect not engineer().get("/tires/A/history").contains("looks sound")
+  })
+}
+
+test "a tire that fails again as it's released ends up in the workshop" {
+  with_server(() => {
+    _ = (add_tire("A", 4000, 100), report_failure("A"))
+    record_repair("A")
+    statuses = simulate(only: [], () => tasks.map_index(2, i => {
+      if i == 0 { release("A").status() } else { report_failure("A").status() }
+    }))
+
+    expect statuses is [200, 200] | [409, 200]
+    expect conflict_code(release("A")) == "repair_not_recorded"
+  })
+}
+
+// As the build before sign-offs left them: A was repaired, B failed, and C failed and was released.
+const earlier_rows: Sql = """
+  insert into tire (serial, size, diameter_mm, tread_mm, repairs, place) values
+    ('A', '59/80R63', 4000, 95, 1, 'workshop'),
+    ('B', '59/80R63', 4000, 95, 0, 'workshop'),
+    ('C', '59/80R63', 4000, 95, 0, 'yard');
+  insert into tire_event (kind, account_id, note, serial, size, diameter_mm, tread_mm, repairs, place)
+  values
+    ('failed', 1, 'cut', 'B', '59/80R63', 4000, 95, 0, 'workshop'),
+    ('repaired', 1, 'patched', 'A', '59/80R63', 4000, 95, 1, 'workshop'),
+    ('failed', 1, 'cut', 'C', '59/80R63', 4000, 95, 0, 'workshop'),
+    ('released', 1, null, 'C', '59/80R63', 4000, 95, 0, 'yard')
+  """
+
+test "after an upgrade, tires in the workshop go by their history, and released ones stay released" {
+  test_db.run(main, database.Migrations.steps[..10], inserts: [earlier_rows], () => {
+    expect release("A").status() == 200
+    expect conflict_code(release("B")) == "repair_not_recorded"
+    expect conflict_code(release("C")) == "not_in_workshop"
+
+    set_usual_limits()
+    _ = add_truck("T1")
+    front = on("T1", :front_left)
+    expect carry_out([move("C", :yard, front)]).status() == 200
+    expect carry_out([move("C", front, :yard)]).status() == 200
+  })
+}
+
 // ## The server against the model
 
 // Replaces what's in the database. No route could do that, since some pairs are mismatched.
@@ -761,12 +874,11 @@ test "a part of the fleet has the trucks and tires that are named, and all of th
   })
 }
 
-type Job = plan | inspection | failure | repair | release | scrapping | status
+type Job = plan | inspection | failure | repair | release | sign_off | scrapping | status
 
 // Sends a random request for this job, does the same to the model, and expects the two to agree.
-// Returns whether the rules allowed it.
-fn try_job(job: Job, edit world: World, edit rng: random.Rng) -> Bool {
-  at = rng.below(world.tires.size)
+// A job on a tire is for the one `at` this index. Returns whether the rules allowed it.
+fn try_job(job: Job, at: Int, edit world: World, edit rng: random.Rng) -> Bool {
   (path, place) = ("/tires/{at}", world.places[at])
   (reply, is_allowed) = match job {
     :plan => {
@@ -789,16 +901,19 @@ fn try_job(job: Job, edit world: World, edit rng: random.Rng) -> Bool {
     }
     :failure => {
       if place != scrap { world.send(at, workshop) }
+      world.unrepaired.add(at)
       (report_failure("{at}"), place != scrap)
     }
     :repair => {
       if place != scrap { world.tires[at].repairs += 1 }
+      _ = world.unrepaired.swap_remove(at)
       if place >= 0 and place % 6 < 2 { world.send(at, workshop) }
       (engineer().post("{path}/repairs", cut), place != scrap)
     }
-    :release => {
-      if place == workshop { world.send(at, yard) }
-      (engineer().post("{path}/release", ""), place == workshop)
+    :release | :sign_off => {
+      is_allowed = place == workshop and world.unrepaired.has(at) == (job == :sign_off)
+      if is_allowed { world.send(at, yard) }
+      (release("{at}", if job == :sign_off { sign_off } else { "" }), is_allowed)
     }
     :scrapping => {
       is_loose = place == yard or place == workshop
@@ -829,12 +944,32 @@ test "the server agrees with the model through a day's jobs" {
       store(world)
       for _ in 0..80 {
         job = if rng.below(2) == 0 { Job.plan } else { Job.all[rng.below(Job.all.size)] }
-        outcomes.add((job, try_job(job, edit world, edit rng)))
+        at = rng.below(world.tires.size)
+        outcomes.add((job, try_job(job, at, edit world, edit rng)))
         expect_stored(world)
       }
     }
 
     expect outcomes.size == 2 * Job.all.size  // Each job has been both done and refused.
+  })
+}
+
+test "the server agrees with the model as two tires go in and out of the workshop" {
+  set_time_limit(120s)
+  with_server(() => {
+    var rng = random.new(11), outcomes = Set<(Job, Bool)>()
+    var world = random_world(edit rng)
+    store(world)
+    jobs: List<Job> = [:inspection, :failure, :repair, :release, :sign_off]
+    for _ in 0..300 {
+      (job, at) = (jobs[rng.below(jobs.size)], rng.below(2))
+      was_in_workshop = world.places[at] == workshop
+      is_allowed = try_job(job, at, edit world, edit rng)
+      if was_in_workshop { outcomes.add((job, is_allowed)) }
+      expect_stored(world)
+    }
+
+    expect outcomes.size == jobs.size + 2  // Both kinds of release have also been refused there.
   })
 }
 

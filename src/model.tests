@@ -21,7 +21,8 @@ pub data World {
   tires: List<Tire>,
   places: List<Int>,  // One for each tire.
   limits: List<Limits>,
-  wanted: List<Int>,  // The target's empty wheels that are to be filled.
+  wanted: List<Int>,             // The target's empty wheels that are to be filled.
+  unrepaired: Set<Int> = Set(),  // The tires that have failed, and had no repair since.
 }
 
 pub data Trial { tire: Int, to: Int }

@@ -189,6 +189,15 @@ fn add_event(edit tx: Tx, by: Crew, kind: EventKind, tire: Tire, note: Note?) {
   tx.insert(access.events_for(by), NewEvent { kind, account_id, note, tire: TireRow.of(tire) })
 }
 
+// Whether the tire has failed, with no repair on record after its latest failure.
+pub fn lacks_repair(edit tx: Tx, serial: Code) -> Bool {
+  latest = tx.one<EventKind>("""
+    select kind from {access.events()} where serial = {serial} and kind in ('failed', 'repaired')
+    order by id desc limit 1
+    """)
+  latest == :failed
+}
+
 // The latest event comes first.
 pub fn page_of_events(edit tx: Tx, tire: Tire, wanted: db.PageRequest) -> Page<Event> {
   page = tx.page<EventRow>(access.events().where("serial = {tire.serial}"), "id desc", wanted)

@@ -125,15 +125,45 @@ fn record_report(
   Reported { tire: after, incomplete_trucks }
 }
 
-fn release(inspector: Inspector, edit tx: Tx, serial: Code) -> Tire {
+data Release is Json { unrepaired: Bool = false, note: Note? }
+
+// Returns the note of a sign-off. Any other is dropped, so that the history tells the two apart.
+fn Release.sign_off(self) -> Note? {
+  if not @unrepaired { return none }
+  error.check_field("note", @note, "is needed for a sign-off")
+}
+
+fn release(
+  inspector: Inspector,
+  edit tx: Tx,
+  serial: Code,
+  body: http.Body,
+  sent: http.Later<Release>,
+) -> Tire {
+  sign_off = if body.bytes.is_empty() { none } else { sent.read().sign_off() }
+  lacks_repair = records.lacks_repair(edit tx, serial)
   records.change(edit tx, inspector.caller, [], [serial], (edit draft) => {
     before = error.found(draft.fleet.tires.get(serial))
     if before.place != :workshop {
       fail error.conflict("the tire isn't in the workshop", code: "not_in_workshop")
     }
 
+    if lacks_repair and sign_off is none {
+      fail error.conflict(
+        "no repair is on record since the tire failed, so record one or sign it off",
+        code: "repair_not_recorded",
+      )
+    }
+
+    if not lacks_repair and sign_off is not none {
+      fail error.conflict(
+        "the tire's repair is on record, so it needs no sign-off",
+        code: "repair_recorded",
+      )
+    }
+
     after = Tire { ..copy before, place: :yard }
-    draft.record(:released, after)
+    draft.record(:released, after, sign_off)
     after
   })
 }
