@@ -138,5 +138,24 @@ pub Migrations is db.Schema {
             and new.repairs <= allowed.max_repairs)
         """,
     ),
+    // This backs up a release, for any code that puts a tire back in use. A `released` event with a
+    // note is a sign-off.
+    db_rules.on_update(
+      "failed_tire_is_vouched_for",
+      "tire",
+      """
+        old.place in ('yard', 'truck')
+        or new.place in ('workshop', 'scrap')
+        or not exists (
+          select 1 from tire_event failure
+          where failure.serial = new.serial
+            and failure.kind = 'failed'
+            and not exists (
+              select 1 from tire_event later
+              where later.serial = new.serial
+                and later.id > failure.id
+                and (later.kind = 'repaired' or (later.kind = 'released' and later.note is not null))))
+        """,
+    ),
   ]
 }

@@ -711,6 +711,28 @@ test "a tire that fails again as it's released ends up in the workshop" {
   })
 }
 
+test "the database keeps a failed tire out of use until it's repaired or signed off" {
+  with_server(() => {
+    set_usual_limits()
+    _ = (add_truck("T1"), add_tire("A", 4000, 100))
+    record_repair("A")
+    _ = report_failure("A")
+    expect release("A", sign_off).status() == 200
+    _ = report_failure("A")
+
+    with db.Pool = db.new_pool(), db.Db = test_db.of_scene() {
+      expect db.transaction(tx => tx.execute("update tire set place = 'yard'")) fails error.Error {
+        status: 500,
+        ..,
+      }
+
+      expect mount_unchecked("A", :rear_left_outer) fails error.Error { status: 500, .. }
+      record_repair("A")
+      mount_unchecked("A", :rear_left_outer)
+    }
+  })
+}
+
 // As the build before sign-offs left them: A was repaired, B failed, and C failed and was released.
 const earlier_rows: Sql = """
   insert into tire (serial, size, diameter_mm, tread_mm, repairs, place) values
