@@ -627,6 +627,28 @@ test "a mate with too many repairs gets no new partner, but may be taken off" {
   })
 }
 
+test "a worn-out tire on another wheel doesn't stop a plan, and the crew is warned of it" {
+  with_example(() => {
+    is_worn = each(true, false)
+    if is_worn { inspect("E", 3826, 8) }
+    _ = report_failure("D")
+    (offers, front) = (engineer().get("/trucks/T1/plans"), on("T1", :front_left))
+    expect offers.json_at("plans.0.moves")
+      == json.encode([move("A", front, on("T1", :rear_left_inner)), move("NEW", :yard, front)])
+    if is_worn { expect offers.int_at("plans.size") == 1 }
+    expect accept(offers, 0).status() == 200
+
+    warnings: List<Text> = [
+      `{"position":"rear_right_inner","tire":"E","faults":["too_worn","diameters_differ","treads_differ"]}`,
+      `{"position":"rear_right_outer","tire":"F","faults":["diameters_differ","treads_differ"]}`,
+    ]
+
+    listed = if is_worn { warnings.join(",") } else { "" }
+    expect set_status("T1", "working").body
+      == `{"name":"T1","tire_size":"59/80R63","status":"working","warnings":[` + listed + `]}`
+  })
+}
+
 const sign_off: Str = `{"unrepaired":true,"note":"leaking valve, casing sound"}`
 
 fn release(serial: Str, body: Str = "") -> Reply {
@@ -870,6 +892,38 @@ test "each wheel of a stored mine shows its tire, and exactly the limits that it
     }
 
     expect fault_counts == Set.of([0, 1, 2, 3, 4])
+  })
+}
+
+data WarningReply is json.Json { position: Position, tire: Text, faults: List<Fault> }
+
+// Expects a warning for each of the truck's wheels that the model finds faults in, in order.
+fn expect_warnings(reply: Reply, truck: Int, world: World) {
+  expected = Position.all.filter_map(position => {
+    wheel = 6 * truck + Int(position)
+    tire = try world.places.find(wheel)
+    faults = world.faults(tire, wheel, world.places)
+    if faults.is_empty() { return none }
+    WarningReply { position, tire: "{tire}", faults: Fault.all.filter(fault => faults.has(fault)) }
+  })
+
+  expect json.decode<List<WarningReply>>(reply.json_at("warnings")) == expected
+}
+
+test "each change of status in a stored mine warns of exactly the truck's faults" {
+  set_time_limit(120s)
+  with_server(() => {
+    var rng = random.new(12)
+    for _ in 0..20 {
+      world = random_world(edit rng)
+      store(world)
+      for truck in 0..world.trucks.size {
+        expect_warnings(set_status("T{truck}", "parked"), truck, world)
+        if count_on(truck, world.places) == 6 {
+          expect_warnings(set_status("T{truck}", "working"), truck, world)
+        }
+      }
+    }
   })
 }
 

@@ -4,6 +4,7 @@ import json { Json }
 import server/db { Page, Tx }
 import server/http { Created }
 import server/owned
+import server/row_ids
 import server/verbs { Verbs }
 import ./access { Crew, Engineer }
 import ./fleet { Code, Fleet, Position, Status, Tire, TireSize, Truck, Wheel, tire_on }
@@ -69,7 +70,23 @@ fn show_truck(_: Crew, edit tx: Tx, name: Code) -> TruckView {
 
 data NewStatus is Json { status: Status }
 
-fn set_status(crew: Crew, edit tx: Tx, name: Code, new: NewStatus) -> Truck {
+data Warning is Json { position: Position, tire: Code, faults: List<Fault> }
+
+data StatusReply is Json {
+  name: Code,
+  tire_size: TireSize,
+  status: Status,
+  warnings: List<Warning>,
+}
+
+StatusReply is row_ids.Searchable {
+  skip name
+  skip tire_size
+  skip warnings
+}
+
+// Whether a truck with faults goes to work is up to the crew, so they're warned and not refused.
+fn set_status(crew: Crew, edit tx: Tx, name: Code, new: NewStatus) -> StatusReply {
   records.change(edit tx, crew, [name], [], (edit draft) => {
     truck = error.found(draft.fleet.trucks.get(name))
     if new.status == :working and not plan.is_complete(name, draft.fleet.tires) {
@@ -77,6 +94,11 @@ fn set_status(crew: Crew, edit tx: Tx, name: Code, new: NewStatus) -> Truck {
     }
 
     draft.set_status(name, new.status)
-    Truck { ..copy truck, status: new.status }
+    warnings = view(truck, draft.fleet).wheels.filter_map(wheel => {
+      if wheel.faults.is_empty() { return none }
+      Warning { position: wheel.position, tire: try wheel.tire?.serial, faults: wheel.faults }
+    })
+
+    StatusReply { name, tire_size: truck.tire_size, status: new.status, warnings }
   })
 }
