@@ -1,14 +1,16 @@
-// Engineers add accounts, and hand out their tokens.
+// Engineers add and list accounts, and hand out their tokens.
 import json { Json }
 import sql { Row }
 import server/auth
-import server/db { Tx }
+import server/db { Page, Tx }
 import server/http { Created }
+import server/owned
 import server/row
 import server/verbs { Verbs }
 import ./access { Engineer, Role }
 
 pub fn add_routes(edit router: http.Router<Text>) {
+  router.query("GET /accounts", list_accounts)
   router.change("POST /accounts", add_account)
 
   // A token is never stored, so a retry can't be sent the same one. It gets a new one.
@@ -16,6 +18,12 @@ pub fn add_routes(edit router: http.Router<Text>) {
 }
 
 type Name = Text where 1 <= it.char_count() <= 100
+
+data Account is Json, Row { id: Int, name: Name, role: Role }
+
+fn list_accounts(engineer: Engineer, edit tx: Tx, paging: owned.Wanted<200>) -> Page<Account> {
+  tx.page<Account>(access.accounts_for(engineer), "id", paging.page())
+}
 
 data NewAccount is Json { name: Name, role: Role }
 data Added is Json, Row { id: Int }

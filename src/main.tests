@@ -50,6 +50,30 @@ test "only engineers hand out tokens, and a new token ends the last one" {
   })
 }
 
+test "only engineers list accounts, and the list has nothing of a token" {
+  with_server(() => {
+    night_shift = add_account("Night shift", "inspector")
+    expect engineer().get("/accounts").json_at("items")
+      == `[{"id":1,"name":"admin","role":"engineer"},{"id":2,"name":"Night shift","role":"inspector"}]`
+    expect night_shift.get("/accounts").status() == 403
+    expect add_account("beto", "crew").get("/accounts").status() == 403
+    expect anonymous().get("/accounts").status() == 401
+    expect add_account("carla", "engineer").get("/accounts").int_at("items.size") == 4
+  })
+}
+
+test "accounts are paged in order of id" {
+  with_server(() => {
+    for number in reverse 0..10 { _ = add_account("crew{number}", "crew") }
+    first = engineer().get("/accounts?limit=9")
+    expect first.int_at("items.size") == 9
+    for at in 0..9 { expect first.int_at("items.{at}.id") == at + 1 }
+
+    rest = engineer().get("/accounts?after={first.text_at("next")}")
+    expect rest.int_at("items.size") == 2 and rest.int_at("items.0.id") == 10
+  })
+}
+
 test "a truck is added once, under one spelling, and starts parked" {
   with_server(() => {
     expect add_truck("T1").text_at("status") == "parked"
