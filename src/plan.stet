@@ -430,6 +430,7 @@ pub spec fn are_moved(before: Map<Code, Tire>, moves: [Move], after: Map<Code, T
 
 pub spec fn last_place(serial: Code, start: Place, moves: [Move]) -> Place {
   claim result == start or moves.any(move => move.tire == serial and move.to == result)
+  claim if moves.any(move => move.tire == serial) { moves.any(move => move.to == result) }
 
   last = moves.last() else return start
   if last.tire == serial { last.to } else { last_place(serial, start, moves[..moves.size - 1]) }

@@ -62,6 +62,14 @@ pub proof fn part_decides(
     can_make(part, moves[..at], moves[at]) == can_make(stored, moves[..at], moves[at])
   }
 
+  // A tire that's moved ends on a truck that was loaded, and so any mate of it was loaded too.
+  prove every move in moves {
+    if stored.tires.get(move.tire) is some(tire)
+        and last_place(move.tire, tire.place, moves) is :truck(wheel) {
+      names.has(wheel.truck)
+    }
+  }
+
   prove every move in moves {
     ends_matched(move.tire, part, moves) == ends_matched(move.tire, stored, moves)
   }
@@ -97,7 +105,7 @@ pub proof fn part_reports(
   } by {
     part_stays_enough(part, stored, names, serials, moves, outcome.tires, after)
     same_trucks_are_incomplete(outcome.tires, after, moves)
-    same_pairs_are_changed(outcome.tires, after, moves)
+    same_pairs_are_changed(outcome.tires, after, moves)  // This is the reply's other half.
   }
 }
 
