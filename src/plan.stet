@@ -128,6 +128,7 @@ pub fn carry_out(fleet: Fleet, moves: Moves) -> Outcome {
   check_pairs(tires, moves, fleet.limits)
   check_mates(tires, moves, fleet.limits)
   proof moved_tires_end_where_moves_lead(fleet, moves, tires)
+  proof changed_pairs_are_listed(fleet, moves, tires)
   Outcome {
     changed_pairs: changed_pairs(moves, tires),
     incomplete_trucks: incomplete_trucks(moves, tires),

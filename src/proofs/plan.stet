@@ -25,6 +25,18 @@ proof fn moved_tires_end_where_moves_lead(fleet: Fleet, moves: [Move], tires: Ma
   }
 }
 
+// The code looks at the places that the moves lead to, and the claim at the tires that they move.
+proof fn changed_pairs_are_listed(fleet: Fleet, moves: Moves, tires: Map<Code, Tire>) {
+  require can_make_all(fleet, moves), are_moved(fleet.tires, moves, tires)
+  claim if has_no_shared_wheel(tires) {
+    every pair: Pair {
+      moves.any(move => pair_at(move.to, tires) == some(pair)) == is_changed(pair, moves, tires)
+    }
+  }
+
+  moved_tires_end_where_moves_lead(fleet, moves, tires)
+}
+
 proof fn pairs_are_as_moves_leave_them(fleet: Fleet, moves: [Move], tires: Map<Code, Tire>) {
   require are_moved(fleet.tires, moves, tires)
   claim every move in moves {
