@@ -84,9 +84,9 @@ test "a truck is added once, under one spelling, and starts parked" {
 
 const front_limits: Str = `{"min_tread_mm":60,"max_repairs":0}`
 
-fn rear_limits(max_diameter_difference_mm: Int) -> Text {
+fn rear_limits(max_diameter_difference_mm: Int, min_tread_mm: Int = 20) -> Text {
   json.object()
-    .put("min_tread_mm", 20)
+    .put("min_tread_mm", min_tread_mm)
     .put("max_repairs", 2)
     .put("max_diameter_difference_mm", max_diameter_difference_mm)
     .put("max_tread_difference_mm", 15)
@@ -804,6 +804,49 @@ test "after an upgrade, tires in the workshop go by their history, and released 
     front = on("T1", :front_left)
     expect carry_out([move("C", :yard, front)]).status() == 200
     expect carry_out([move("C", front, :yard)]).status() == 200
+  })
+}
+
+// ## The work list
+
+fn names_in(page: Reply) -> List<Text> {
+  List.filled_by(page.int_at("items.size"), at => page.text_at("items.{at}.name"))
+}
+
+data Paged is json.Json { next: Text? }
+
+fn is_last(page: Reply) -> Bool { json.decode<Paged>(page.body).next is none }
+
+test "the work list has the trucks with an empty or faulty wheel, by today's limits" {
+  set_time_limit(120s)
+  with_example(() => {
+    for number in 1..=60 { fit_out("S{number.zero_pad(2)}", 3950, 70) }
+    expect names_in(engineer().get("/trucks?needs_work=true")).is_empty()
+
+    _ = add_truck("T2")
+    listed = add_account("beto", "crew").get("/trucks?needs_work=true")
+    expect names_in(listed) == ["T2"] and is_last(listed)
+    expect listed.json_at("items.0") == engineer().get("/trucks/T2").body
+
+    expect set_status("T1", "working").status() == 200
+    _ = engineer().put("/limits/rear_right_inner", rear_limits(20, min_tread_mm: 36))
+    expect names_in(engineer().get("/trucks?needs_work=true")) == ["T1", "T2"]
+    expect engineer().get("/trucks?needs_work=false").body == engineer().get("/trucks").body
+    expect engineer().get("/trucks?needs_work=maybe").status() == 400
+
+    // A page is full though its trucks are far apart, and a full one may be the last.
+    inspect("S01-3", 3929, 70)
+    _ = report_failure("S59-1")
+    first = engineer().get("/trucks?needs_work=true&limit=2")
+    expect names_in(first) == ["S01", "S59"]
+    rest = engineer().get("/trucks?needs_work=true&limit=2&after={first.text_at("next")}")
+    expect names_in(rest) == ["T1", "T2"] and is_last(rest)
+
+    _ = engineer().put("/limits/rear_right_inner", rear_limits(20, min_tread_mm: 71))
+    full = engineer().get("/trucks?needs_work=true")
+    expect full.body == engineer().get("/trucks").body
+    expect names_in(engineer().get("/trucks?needs_work=true&after={full.text_at("next")}")).size
+      == 12
   })
 }
 

@@ -262,12 +262,21 @@ fn out_of_reach(place: Place, trucks: Map<Code, Truck>) -> Obstacle? {
   }
 }
 
+pub fn needs_work(wheel: Wheel, fleet: Fleet) -> Bool {
+  tire = tire_on(wheel, fleet.tires) else return true
+  not faults_shown(tire, fleet).is_empty()
+}
+
+// Lists the limits that a mounted tire breaks, alone or as one of a pair.
+pub fn faults_shown(tire: Tire, fleet: Fleet) -> List<Fault> {
+  wheel = tire.place.wheel() else return []
+  truck = fleet.trucks.get(wheel.truck) else panic("the tire's truck was loaded")
+  rules.misfits(tire, truck.tire_size, wheel.position, fleet.limits)
+    + pair_faults(tire, fleet.tires, fleet.limits)
+}
+
 // Lists every reason why a tire can't run with the one beside it, if there is one.
-pub fn pair_faults(
-  tire: Tire,
-  tires: Map<Code, Tire>,
-  limits: Map<Position, Limits>,
-) -> List<Fault> {
+fn pair_faults(tire: Tire, tires: Map<Code, Tire>, limits: Map<Position, Limits>) -> List<Fault> {
   claim result.is_empty() == matches_its_mate(tire, tires, limits)
 
   wheel = tire.place.wheel() else return []

@@ -43,9 +43,7 @@ fn view(truck: Truck, fleet: Fleet) -> TruckView {
   wheels = Position.all.map(position => {
     tire = tire_on(Wheel { truck: truck.name, position }, fleet.tires)
       else return WheelView { position, tire: none, faults: [] }
-    faults = rules.misfits(tire, truck.tire_size, position, fleet.limits)
-      + plan.pair_faults(tire, fleet.tires, fleet.limits)
-    WheelView { position, tire, faults }
+    WheelView { position, tire, faults: plan.faults_shown(tire, fleet) }
   })
 
   TruckView {
@@ -57,10 +55,38 @@ fn view(truck: Truck, fleet: Fleet) -> TruckView {
   }
 }
 
-fn list_trucks(_: Crew, edit tx: Tx, paging: owned.Wanted<50>) -> Page<TruckView> {
-  page = tx.page<Truck>(access.trucks(), "name", paging.page())
+data Filter is http.Query { needs_work: Bool = false }
+
+fn list_trucks(_: Crew, edit tx: Tx, filter: Filter, paging: owned.Wanted<50>) -> Page<TruckView> {
+  var rows = access.trucks()
+  if filter.needs_work {
+    names = next_needing_work(edit tx, paging.page())
+    rows = rows.where("name = any({names})")
+  }
+
+  page = tx.page<Truck>(rows, "name", paging.page())
   fleet = records.part_of_fleet(edit tx, page.items.map(truck => truck.name))
   Page { items: page.items.map(truck => view(truck, fleet)), next: page.next }
+}
+
+// Returns enough of the trucks that need work to fill this page, and to tell if it's the last. They
+// aren't picked in SQL, so that the list can't disagree with the faults that a truck shows.
+fn next_needing_work(edit tx: Tx, wanted: db.PageRequest) -> List<Code> {
+  var names = List<Code>(), after = copy wanted.after
+  while names.size <= wanted.limit {
+    batch = tx.page<Truck>(access.trucks(), "name", db.PageRequest { after, limit: 50 })
+    fleet = records.part_of_fleet(edit tx, batch.items.map(truck => truck.name))
+    for truck, _ in fleet.trucks {
+      if Position.all.any(position => plan.needs_work(Wheel { truck, position }, fleet)) {
+        names.push(truck)
+      }
+    }
+
+    if batch.next is none { break }
+    after = batch.next
+  }
+
+  names
 }
 
 fn show_truck(_: Crew, edit tx: Tx, name: Code) -> TruckView {
