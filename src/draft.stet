@@ -3,7 +3,7 @@
 part proofs/draft
 
 import ./fleet { Code, Fleet, Status, Tire, Truck, Wheel, has_rows, is_keyed }
-import ./plan { Move, Moves, Outcome }
+import ./plan { Move, Moves, Outcome, Removals }
 import ./records { EventKind, Note }
 
 // A write to a tire also goes in its history.
@@ -85,41 +85,46 @@ pub fn Draft.record(edit self, kind: EventKind, after: Tire, note: Note? = none)
   @write_tire(kind, after, note)
 }
 
-// Makes the moves if plan.carry_out accepts them, and fails with its Refusal if it doesn't.
-pub fn Draft.carry_out(edit self, moves: Moves) -> Outcome {
-  claim succeeds == plan.is_allowed(old @fleet, moves)
+// Makes the removals and the moves if plan.carry_out accepts them, and fails with its Refusal if it
+// doesn't.
+pub fn Draft.carry_out(edit self, moves: Moves, removals: Removals) -> Outcome {
+  claim succeeds == plan.is_allowed(old @fleet, plan.steps_of(removals, moves), removals.size)
   claim if succeeds {
-    plan.carry_out(old @fleet, moves) returns expected and identical(result, expected)
+    plan.carry_out(old @fleet, moves, removals) returns expected and identical(result, expected)
   }
 
   claim identical(@loaded, old @loaded)
   claim if succeeds and (old @writes).is_empty() {
     every stored: Fleet {
-      if has_rows(stored, @loaded) { saves_moves(stored, @writes, moves) }
+      if has_rows(stored, @loaded) {
+        saves_moves(stored, @writes, plan.steps_of(removals, moves), removals.size)
+      }
     }
   }
 
-  outcome = plan.carry_out(@fleet, moves)
+  outcome = plan.carry_out(@fleet, moves, removals)
+  steps = plan.steps_of(removals, moves)
 
   // Saving them in order keeps each wheel to one tire, and gives the history an event for each.
   spec start = @fleet
-  for at, move in moves {
-    invariant plan.are_moved(start.tires, moves[..at], @fleet.tires)
+  for at, step in steps {
+    invariant plan.are_moved(start.tires, steps[..at], @fleet.tires)
     invariant identical(@fleet.trucks, start.trucks) and identical(@loaded, old @loaded)
 
-    invariant if (old @writes).is_empty() { are_moves(@writes, moves[..at]) }
+    invariant if (old @writes).is_empty() { are_moves(@writes, steps[..at], removals.size) }
 
-    tire = @fleet.tires.get(move.tire) else panic("a plan with an unknown tire is refused")
-    prove plan.can_make(start, moves[..at], move)
-    @write_tire(:moved, Tire { ..copy tire, place: move.to }, none)
+    tire = @fleet.tires.get(step.tire) else panic("a plan with an unknown tire is refused")
+    prove plan.can_make(start, steps[..at], step)
+    kind: EventKind = if at < removals.size { :removed } else { :moved }
+    @write_tire(kind, Tire { ..copy tire, place: step.to }, none)
   }
 
   prove every stored: Fleet {
     if (old @writes).is_empty() and has_rows(stored, @loaded) {
-      saves_moves(stored, @writes, moves)
+      saves_moves(stored, @writes, steps, removals.size)
     }
   } by {
-    moves_are_saved(stored, @writes, moves)
+    moves_are_saved(stored, @writes, steps, removals.size)
   }
 
   outcome
@@ -173,19 +178,20 @@ pub spec fn saved_truck(name: Code, stored: Fleet, writes: [Write]) -> Truck? {
   saved_truck(name, stored, writes[..writes.size - 1])
 }
 
-// There's one write for each move, in order, and it changes nothing but that tire's place.
-pub spec fn are_moves(writes: [Write], moves: [Move]) -> Bool {
+// There's one write for each move, in order, and it changes nothing but that tire's place. The
+// first `removed` go in the history as removals.
+pub spec fn are_moves(writes: [Write], moves: [Move], removed: Int) -> Bool {
   writes.size == moves.size and every at, move in moves {
     writes[at] is :tire(write)
-      and write.kind is :moved
+      and (if at < removed { write.kind is :removed } else { write.kind is :moved })
       and write.before.serial == move.tire
       and write.after == Tire { ..write.before, place: move.to }
   }
 }
 
 // Once the writes are saved, each tire is where the moves lead, and nothing else has changed.
-pub spec fn saves_moves(stored: Fleet, writes: [Write], moves: [Move]) -> Bool {
-  are_moves(writes, moves)
+pub spec fn saves_moves(stored: Fleet, writes: [Write], moves: [Move], removed: Int) -> Bool {
+  are_moves(writes, moves, removed)
     and (every name: Code { saved_truck(name, stored, writes) == stored.trucks.get(name) })
     and every serial: Code {
       saved_tire(serial, stored, writes) == stored.tires.get(serial)

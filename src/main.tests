@@ -10,7 +10,7 @@ import server/scenarios { Reply, TestClient, anonymous, as_user }
 import server/test_db
 import ./fleet { Code, Place, Position, Tire }
 import ./model { Report, World, count_on, random_world, scrap, workshop, yard }
-import ./plan { Move, Moves, Pair }
+import ./plan { Move, Moves, Pair, Removal }
 import ./rules { Fault }
 import ./samples { on }
 
@@ -850,6 +850,129 @@ test "the work list has the trucks with an empty or faulty wheel, by today's lim
   })
 }
 
+// ## Removals
+
+fn removal(tire: Str, position: Position) -> Removal { Removal { tire, from: on("T1", position) } }
+
+fn change(removals: List<Removal>, moves: List<Move>) -> Reply {
+  engineer().post("/plans", json.object().put("removals", removals).put("moves", moves).finish())
+}
+
+// Returns what a refusal blames and its code, as in "removal 2 no_fault".
+fn blame(reply: Reply) -> Text {
+  code = conflict_code(reply)
+  message = reply.text_at("error")
+  "{message.cut(':').0} {code}"
+}
+
+fn kinds_in_history(serial: Str) -> List<Text> {
+  history = engineer().get("/tires/{serial}/history")
+  List.filled_by(history.int_at("items.size"), at => history.text_at("items.{at}.kind"))
+}
+
+// E and F are worn out, and H is in the yard.
+fn wear_out_pair() {
+  for serial in ["E", "F"] { inspect(serial, 3846, 18) }
+  _ = add_tire("H", 3900, 45)
+}
+
+test "removals come before the moves, and are in the reply and the history" {
+  with_example(() => {
+    wear_out_pair()
+    inspect("A", 3904, 47)
+    removals: List<Removal> = [
+      removal("A", :front_left),
+      removal("E", :rear_right_inner),
+      removal("F", :rear_right_outer),
+    ]
+    done = change(removals, [
+      move("H", :yard, on("T1", :rear_right_inner)),
+      move("A", :yard, on("T1", :rear_right_outer)),
+      move("NEW", :yard, on("T1", :front_left)),
+    ])
+
+    expect done.json_at("removals") == json.encode(removals) and done.int_at("moves.size") == 3
+    expect done.json_at("incomplete_trucks") == "[]" and place_of("E") == :yard
+    expect kinds_in_history("E")[0] == "removed"
+    expect kinds_in_history("A")[..2] == ["moved", "removed"]
+  })
+}
+
+test "a plan has at most three removals, each from a wheel, and still needs a move" {
+  with_example(() => {
+    wear_out_pair()
+    (e, mount) = (removal("E", :rear_right_inner), move("H", :yard, on("T1", :rear_right_inner)))
+    expect change([e, e, e, e], [mount]).status() == 400 and change([e], []).status() == 400
+    for place in ["yard", "workshop", "scrap", "truck"] {
+      body = `{"removals":[{"tire":"E","from":{"at":"`
+        + place
+        + `"}}],"moves":[`
+        + json.encode(mount)
+        + `]}`
+      expect engineer().post("/plans", body).status() == 400
+    }
+  })
+}
+
+test "removals are refused in turn, then moves, pairs and mates, and last a wheel that's left empty" {
+  with_example(() => {
+    wear_out_pair()
+    _ = add_tire("G", 3850, 20)
+    (b, e, f) =
+      (removal("B", :front_right), removal("E", :rear_right_inner), removal("F", :rear_right_outer))
+    (inner, outer) = (on("T1", :rear_right_inner), on("T1", :rear_right_outer))
+    (mount, ghost) = (move("H", :yard, inner), move("GHOST", :yard, outer))
+    (tires, history) = (engineer().get("/tires"), kinds_in_history("E"))
+
+    _ = set_status("T1", "working")
+    expect blame(change([b], [mount])) == "removal 1 truck_working"
+    _ = set_status("T1", "parked")
+    expect blame(change([removal("GHOST", :front_left), b], [mount])) == "removal 1 unknown_tire"
+    expect blame(change([b, removal("GHOST", :front_left)], [mount])) == "removal 1 no_fault"
+    expect blame(change([removal("B", :front_left)], [mount])) == "removal 1 tire_elsewhere"
+    expect blame(change([e, e], [mount])) == "removal 2 tire_elsewhere"
+    expect blame(change([e, f, b], [ghost])) == "removal 3 no_fault"
+    expect blame(change([e, f], [mount, ghost])) == "move 2 unknown_tire"
+    expect blame(change([e], [mount])) == "move 1 diameters_differ"
+    expect blame(change([e], [move("G", :yard, inner)])) == "move 1 too_worn"
+    expect blame(change([e, f], [mount])) == "removal 2 wheel_left_empty"
+    expect blame(change([e, f], [mount, move("H", inner, :yard)])) == "removal 1 wheel_left_empty"
+    expect engineer().get("/tires").body == tires.body and kinds_in_history("E") == history
+  })
+}
+
+test "both tires of a mismatched pair may be removed, though the first leaves the second alone" {
+  with_example(() => {
+    inspect("F", 3905, 47)
+    _ = (add_tire("H", 3900, 45), add_tire("J", 3904, 47))
+    expect change(
+      [removal("E", :rear_right_inner), removal("F", :rear_right_outer)],
+      [
+        move("H", :yard, on("T1", :rear_right_inner)),
+        move("J", :yard, on("T1", :rear_right_outer)),
+      ],
+    ).status() == 200
+  })
+}
+
+test "a tire isn't removed after an inspection that clears it, even if they're sent at once" {
+  with_example(() => {
+    inspect("A", 3929, 59)
+    planner = each(0, 1)
+    statuses = tasks.map_index(2, i => {
+      if i != planner {
+        return engineer().post("/tires/A/inspections", measurements(3935, 62)).status()
+      }
+
+      change([removal("A", :front_left)], [move("NEW", :yard, on("T1", :front_left))]).status()
+    })
+
+    latest = kinds_in_history("A")[..2].join(" ")
+    expect (statuses[planner], latest[..]) is (200, "inspected removed")
+      | (409, "inspected inspected")
+  })
+}
+
 // ## The server against the model
 
 // Replaces what's in the database. No route could do that, since some pairs are mismatched.
@@ -1017,16 +1140,17 @@ test "a part of the fleet has the trucks and tires that are named, and all of th
   })
 }
 
-type Job = plan | inspection | failure | repair | release | sign_off | scrapping | status
+type Job = plan | change | inspection | failure | repair | release | sign_off | scrapping | status
 
 // Sends a random request for this job, does the same to the model, and expects the two to agree.
 // A job on a tire is for the one `at` this index. Returns whether the rules allowed it.
 fn try_job(job: Job, at: Int, edit world: World, edit rng: random.Rng) -> Bool {
   (path, place) = ("/tires/{at}", world.places[at])
   (reply, is_allowed) = match job {
-    :plan => {
-      (trials, moves, places) = world.random_plan(edit rng)
-      (reply, is_allowed) = (carry_out(moves), world.after(trials) is not none)
+    :plan | :change => {
+      removed = if job == :change { 1 + rng.below(2) } else { 0 }
+      (trials, removals, moves, places) = world.random_plan(edit rng, removed)
+      (reply, is_allowed) = (change(removals, moves), world.after(trials) is not none)
       if is_allowed {
         expect json.decode<PlanReply>(reply.body).report() == world.report(trials)
         world.move_to(places)

@@ -2,7 +2,7 @@
 // model is written from the rules in words, and calls none of the program's code.
 import random
 import ./fleet { Fleet, Limits, Place, Position, Tire, Truck }
-import ./plan { Cause, Move, Moves, Pair }
+import ./plan { Cause, Move, Moves, Pair, Removal }
 import ./rules { Fault }
 import ./samples { add, empty_fleet, on, size, tire, usual_limits }
 import ./search
@@ -25,7 +25,7 @@ pub data World {
   unrepaired: Set<Int> = Set(),  // The tires that have failed, and had no repair since.
 }
 
-pub data Trial { tire: Int, to: Int }
+pub data Trial { tire: Int, to: Int, is_removal: Bool = false }
 
 fn World.can_reach(self, place: Int) -> Bool {
   place == yard or (place >= 0 and @trucks[place / 6].status == :parked)
@@ -34,6 +34,7 @@ fn World.can_reach(self, place: Int) -> Bool {
 fn World.allows(self, places: [Int], trial: Trial) -> Bool {
   (from, to, moved) = (places[trial.tire], trial.to, @tires[trial.tire])
   if from == to or not @can_reach(from) or not @can_reach(to) { return false }
+  if trial.is_removal { return @is_faulty(trial.tire, @places) }
   if to == yard { return true }
   not places.has(to)
     and moved.size == @trucks[to / 6].tire_size
@@ -88,6 +89,14 @@ pub fn World.faults(self, tire: Int, wheel: Int, places: [Int]) -> Set<Fault> {
   }
 
   faults
+}
+
+fn World.is_faulty(self, tire: Int, places: [Int]) -> Bool {
+  places[tire] >= 0 and not @faults(tire, places[tire], places).is_empty()
+}
+
+fn World.first_left_empty(self, trials: [Trial], last: [Int]) -> Int? {
+  trials.find_where(trial => trial.is_removal and not last.has(@places[trial.tire]))
 }
 
 fn World.still_needed(self, places: [Int]) -> Int {
@@ -243,6 +252,7 @@ pub fn World.after(self, trials: [Trial]) -> List<Int>? {
   }
 
   _ = try @judge_pairs(places, trials)
+  if @first_left_empty(trials, places) is not none { return none }
   places
 }
 
@@ -384,43 +394,57 @@ test "the search offers the best plans when the yard has more tires than it shor
 }
 
 // Returns a plan that may break any rule, in both forms, and where it would leave the tires.
-pub fn World.random_plan(self, edit rng: random.Rng) -> (List<Trial>, List<Move>, List<Int>) {
+pub fn World.random_plan(
+  self,
+  edit rng: random.Rng,
+  removed: Int,
+) -> (List<Trial>, List<Removal>, List<Move>, List<Int>) {
   var places = copy @places, trials = List<Trial>(), moves = List<Move>()
+  var removals = List<Removal>(), vacated = List<Int>()
+  for _ in 0..removed {
+    tire = rng.below(places.size)
+    if places[tire] < 0 { continue }
+    removals.push(Removal { tire: "{tire}", from: place_for(places[tire]) })
+    trials.push(Trial { tire, to: yard, is_removal: true })
+    vacated.push(replace(edit places[tire], yard))
+  }
+
   for _ in 0..=rng.below(3) {
     // Most places are taken, so lean toward the ones that aren't.
-    to = List
+    var to = List
         .filled_by(6, _ => rng.below(6 * @trucks.size + 2) - 2)
         .min_by(place => places.has(place) and place != yard)
       else yard
+    if vacated.pop() is some(wheel) and rng.below(8) > 0 { to = wheel }
     tire = rng.below(places.size)
     moves.push(Move { tire: "{tire}", from: place_for(places[tire]), to: place_for(to) })
     trials.push(Trial { tire, to })
     places[tire] = to
   }
 
-  (trials, moves, places)
+  (trials, removals, moves, places)
 }
 
 test "a plan is refused only if it breaks a rule" {
   set_time_limit(120s)
-  var rng = random.new(2), accepted = 0
+  var rng = random.new(2), accepted = [0; 4]
   for _ in 0..200 {
     world = random_world(edit rng)
     fleet = world.fleet()
-    for _ in 0..100 {
-      (trials, moves, places) = world.random_plan(edit rng)
-      outcome = plan.carry_out(fleet, moves) catch _ {
+    for drawn in 0..400 {
+      (trials, removals, moves, places) = world.random_plan(edit rng, drawn % 4)
+      outcome = plan.carry_out(fleet, moves, removals) catch _ {
         expect world.after(trials) is none
         continue
       }
 
       expect world.after(trials) == places
       expect outcome.tires.values().map(tire => tire.place) == places.map(place_for)
-      accepted += 1
+      accepted[removals.size] += 1
     }
   }
 
-  expect accepted > 1_000
+  expect accepted[0] > 1_000 and accepted.all(count => count > 0)
 }
 
 // Finds the earliest trial that leaves its tire beside a mate that's outside its own limits.
@@ -449,6 +473,10 @@ fn World.is_true_of(self, cause: Cause, trials: [Trial], at: Int, last: [Int]) -
     :obstacle(:out_of_service) => [from, to].any(place => place == workshop or place == scrap)
     :obstacle(:truck_working) => [from, to].any(place => place >= 0 and not @can_reach(place))
     :obstacle(:place_taken) => to == from or (to >= 0 and places.has(to))
+    :obstacle(:no_fault) =>
+      trials[at].is_removal and @can_reach(from) and not @is_faulty(trials[at].tire, @places)
+    :obstacle(:wheel_left_empty) =>
+      @first_left_empty(trials, last) == at and @judge_pairs(last, trials) is not none
     // A random plan always knows where its tires and trucks are.
     :obstacle(:unknown_tire | :unknown_truck | :tire_elsewhere) => false
   }
@@ -460,9 +488,9 @@ test "a refusal's reason is true of the move that it names" {
   for _ in 0..200 {
     world = random_world(edit rng)
     fleet = world.fleet()
-    for _ in 0..100 {
-      (trials, moves, places) = world.random_plan(edit rng)
-      _ = plan.carry_out(fleet, moves) catch refusal {
+    for drawn in 0..400 {
+      (trials, removals, moves, places) = world.random_plan(edit rng, drawn % 4)
+      _ = plan.carry_out(fleet, moves, removals) catch refusal {
         expect world.is_true_of(refusal.cause, trials, refusal.move, places)
         causes.add(match refusal.cause {
           :unsound_mate(_, fault) => :unsound_mate("ANY", fault)
@@ -474,6 +502,6 @@ test "a refusal's reason is true of the move that it names" {
     }
   }
 
-  // Those three obstacles, each fault but a lack of limits, and a mate's two faults.
-  expect causes.size == 11
+  // Those five obstacles, each fault but a lack of limits, and a mate's two faults.
+  expect causes.size == 13
 }

@@ -11,6 +11,22 @@ pub data Move is Json { tire: Code, from: Place, to: Place }
 
 pub type Moves = List<Move> where 1 <= it.size <= 3, "must have one to three moves"
 
+// Takes a faulty tire off to the yard. That doesn't count as one of a plan's moves.
+pub data Removal is Json { tire: Code, from: Mounted }
+
+pub type Mounted = Place where it is :truck(_), "must be a wheel"
+pub type Removals = List<Removal> where it.size <= 3, "must have at most three removals"
+
+// A plan's steps are its removals, each as a move to the yard, and then its moves.
+pub fn steps_of(removals: Removals, moves: Moves) -> List<Move> {
+  claim result.size == removals.size + moves.size and result[removals.size..] == moves
+  claim every at, removal in removals {
+    result[at].tire == removal.tire and result[at].from == removal.from and result[at].to is :yard
+  }
+
+  removals.map(removal => Move { tire: removal.tire, from: removal.from, to: :yard }) + moves
+}
+
 pub table Obstacle | reason: Literal {
   unknown_tire     | "no tire has that serial number"
   unknown_truck    | "no truck has that name"
@@ -18,11 +34,13 @@ pub table Obstacle | reason: Literal {
   out_of_service   | "a plan can't move a tire from or to the workshop or the scrap heap"
   truck_working    | "the truck is at work, and has to be parked first"
   place_taken      | "there's a tire in that place already"
+  no_fault         | "the tire's wheel shows no fault, so it takes a move to take it off"
+  wheel_left_empty | "the plan leaves the tire's wheel empty"
 }
 
 pub type Cause = obstacle(Obstacle) | fault(Fault) | unsound_mate(serial: Code, fault: Fault)
 
-// `move` is an index into the plan's moves.
+// `move` is an index into the plan's steps.
 pub data Refusal { move: Int, cause: Cause }
 
 // Two tires that run side by side, in the order of their serial numbers.
@@ -39,28 +57,42 @@ pub type Outcome {
   pub readonly incomplete_trucks: List<Code>,
 }
 
-// Makes the moves in order, each into a place that's empty by then. The fleet needs only the tires
-// that the moves name, the trucks that they touch, and all of those trucks' tires.
-pub fn carry_out(fleet: Fleet, moves: Moves) -> Outcome {
+// Makes the removals and then the moves, in order, each into a place that's empty by then. The
+// fleet needs only the tires that they name, the trucks that they touch, and all of those trucks'
+// tires.
+pub fn carry_out(fleet: Fleet, moves: Moves, removals: Removals = []) -> Outcome {
+  spec steps = steps_of(removals, moves)
+
   // A plan is refused only if it breaks a rule.
-  claim succeeds == is_allowed(fleet, moves)
+  claim succeeds == is_allowed(fleet, steps, removals.size)
 
-  // A refusal never blames a move that's sound.
-  claim if fails refusal { is_at_fault(refusal.move, fleet, moves) }
+  // A refusal never blames a removal or a move that's sound.
+  claim if fails refusal { is_at_fault(refusal.move, fleet, steps, removals.size) }
 
-  // A mate is only blamed if nothing else is wrong, and then for the earliest move that joins one.
+  // A removal only takes off a tire that showed a fault, and its wheel is never left empty.
+  claim if succeeds {
+    every removal in removals {
+      fleet.tires.get(removal.tire) is some(tire)
+        and tire.place == removal.from
+        and shows_fault(removal.tire, fleet)
+        and any _, other in result.tires { other.place == removal.from }
+    }
+  }
+
+  // A mate is only blamed if no move or pair is wrong, and then for the earliest move that joins
+  // one.
   claim if fails refusal {
     if refusal.cause is :unsound_mate(_, _) {
-      can_make_all(fleet, moves)
-        and (every move in moves { ends_matched(move.tire, fleet, moves) })
+      can_make_all(fleet, steps)
+        and (every move in steps { ends_matched(move.tire, fleet, steps) })
         and every at in 0..refusal.move {
-          if is_last_of_its_tire(at, moves) { ends_with_sound_mate(moves[at].tire, fleet, moves) }
+          if is_last_of_its_tire(at, steps) { ends_with_sound_mate(steps[at].tire, fleet, steps) }
         }
     }
   }
 
   // No tire is lost or gained, and each is where its last move put it, with nothing else changed.
-  claim if succeeds { are_moved(fleet.tires, moves, result.tires) }
+  claim if succeeds { are_moved(fleet.tires, steps, result.tires) }
 
   // No two tires come to share a wheel.
   claim if succeeds and has_no_shared_wheel(fleet.tires) { has_no_shared_wheel(result.tires) }
@@ -90,7 +122,7 @@ pub fn carry_out(fleet: Fleet, moves: Moves) -> Outcome {
 
   // Both tires of every changed pair are within their own positions' tread and repair limits.
   claim if succeeds {
-    every move in moves {
+    every move in steps {
       every _, b in result.tires {
         if result.tires.get(move.tire) is some(a)
             and a.place is :truck(here)
@@ -113,33 +145,38 @@ pub fn carry_out(fleet: Fleet, moves: Moves) -> Outcome {
 
   // The trucks that are named are exactly those that a move touches and that now lack a tire.
   claim if succeeds {
-    names_incomplete_trucks(result.incomplete_trucks, moves, result.tires)
+    names_incomplete_trucks(result.incomplete_trucks, steps, result.tires)
   }
 
   // Each pair that a moved tire ends in is listed once, with its true differences, and no other is.
   claim if succeeds and has_no_shared_wheel(fleet.tires) {
-    lists_changed_pairs(result.changed_pairs, moves, result.tires)
+    lists_changed_pairs(result.changed_pairs, steps, result.tires)
   }
 
-  tires = make_moves(fleet, moves)
-  proof pairs_are_as_moves_leave_them(fleet, moves, tires)
+  all = steps_of(removals, moves)
+  tires = make_moves(fleet, all, removals.size)
+  proof pairs_are_as_moves_leave_them(fleet, all, tires)
 
   // A pair may be mismatched between two moves, since the truck is parked.
-  check_pairs(tires, moves, fleet.limits)
-  check_mates(tires, moves, fleet.limits)
-  proof moved_tires_end_where_moves_lead(fleet, moves, tires)
-  proof changed_pairs_are_listed(fleet, moves, tires)
+  check_pairs(tires, all, fleet.limits)
+  check_mates(tires, all, fleet.limits)
+  check_refilled(tires, removals)
+  proof moved_tires_end_where_moves_lead(fleet, all, tires)
+  proof changed_pairs_are_listed(fleet, all, tires)
   Outcome {
-    changed_pairs: changed_pairs(moves, tires),
-    incomplete_trucks: incomplete_trucks(moves, tires),
+    changed_pairs: changed_pairs(all, tires),
+    incomplete_trucks: incomplete_trucks(all, tires),
     tires,
   }
 }
 
-fn make_moves(fleet: Fleet, moves: Moves) -> Map<Code, Tire> {
-  claim succeeds == can_make_all(fleet, moves)
+// The first `removed` of the moves stand for removals.
+fn make_moves(fleet: Fleet, moves: [Move], removed: Int) -> Map<Code, Tire> {
+  claim succeeds == (can_make_all(fleet, moves) and removes_only_faulty(fleet, moves, removed))
   claim if fails refusal {
-    moves.get(refusal.move) is some(move) and not can_make(fleet, moves[..refusal.move], move)
+    moves.get(refusal.move) is some(move)
+      and (not can_make(fleet, moves[..refusal.move], move)
+        or (refusal.move < removed and not shows_fault(move.tire, fleet)))
   }
 
   claim if succeeds { are_moved(fleet.tires, moves, result) }
@@ -162,6 +199,10 @@ fn make_moves(fleet: Fleet, moves: Moves) -> Map<Code, Tire> {
 
     proof refusal_is_right(fleet, moves[..at], tires, move)
     if refuse_move(fleet, tires, move) is some(cause) { fail Refusal { move: at, cause } }
+    if at < removed and not is_faulty(move.tire, fleet) {
+      fail Refusal { move: at, cause: :obstacle(:no_fault) }
+    }
+
     edit tire = tires.get(move.tire) else panic("refuse_move found this tire")
     tire.place = move.to
   }
@@ -169,7 +210,7 @@ fn make_moves(fleet: Fleet, moves: Moves) -> Map<Code, Tire> {
   tires
 }
 
-fn check_pairs(tires: Map<Code, Tire>, moves: Moves, limits: Map<Position, Limits>) {
+fn check_pairs(tires: Map<Code, Tire>, moves: [Move], limits: Map<Position, Limits>) {
   claim succeeds == every move in moves {
     tires.get(move.tire) is some(tire) and matches_its_mate(tire, tires, limits)
   }
@@ -191,7 +232,7 @@ fn check_pairs(tires: Map<Code, Tire>, moves: Moves, limits: Map<Position, Limit
 }
 
 // A mate that has moved was judged as it went on, so this can only refuse one that stays.
-fn check_mates(tires: Map<Code, Tire>, moves: Moves, limits: Map<Position, Limits>) {
+fn check_mates(tires: Map<Code, Tire>, moves: [Move], limits: Map<Position, Limits>) {
   claim succeeds == every move in moves {
     tires.get(move.tire) is some(tire) and has_sound_mate(tire, tires, limits)
   }
@@ -217,8 +258,16 @@ fn check_mates(tires: Map<Code, Tire>, moves: Moves, limits: Map<Position, Limit
   }
 }
 
+fn check_refilled(tires: Map<Code, Tire>, removals: [Removal]) {
+  for at, removal in removals {
+    if not tires.any((_, tire) => tire.place == removal.from) {
+      fail Refusal { move: at, cause: :obstacle(:wheel_left_empty) }
+    }
+  }
+}
+
 // A tire that moves twice joins its pair by the later move.
-fn moves_again(at: Int, moves: Moves) -> Bool {
+fn moves_again(at: Int, moves: [Move]) -> Bool {
   moves[at + 1..].any(later => later.tire == moves[at].tire)
 }
 
@@ -265,6 +314,12 @@ fn out_of_reach(place: Place, trucks: Map<Code, Truck>) -> Obstacle? {
 pub fn needs_work(wheel: Wheel, fleet: Fleet) -> Bool {
   tire = tire_on(wheel, fleet.tires) else return true
   not faults_shown(tire, fleet).is_empty()
+}
+
+fn is_faulty(serial: Code, fleet: Fleet) -> Bool {
+  claim result == shows_fault(serial, fleet)
+
+  fleet.tires.get(serial) is some(tire) and not faults_shown(tire, fleet).is_empty()
 }
 
 // Lists the limits that a mounted tire breaks, alone or as one of a pair.
@@ -364,19 +419,46 @@ pub fn is_complete(truck: Code, tires: Map<Code, Tire>) -> Bool {
 // ## Terms for the claims
 // These are written apart from the code, so that one slip can't change both.
 
+// The first `removed` of the steps are removals.
+pub spec fn is_allowed(fleet: Fleet, steps: [Move], removed: Int) -> Bool {
+  are_sound_moves(fleet, steps)
+    and removes_only_faulty(fleet, steps, removed)
+    and every at, step in steps {
+      if at < removed { ends_filled(step.from, fleet, steps) }
+    }
+}
+
+spec fn removes_only_faulty(fleet: Fleet, steps: [Move], removed: Int) -> Bool {
+  every at, step in steps {
+    if at < removed { shows_fault(step.tire, fleet) }
+  }
+}
+
+// The tire is on a wheel that it doesn't suit, or beside one that it doesn't match.
+spec fn shows_fault(serial: Code, fleet: Fleet) -> Bool {
+  fleet.tires.get(serial) is some(tire)
+    and not (suits(tire, tire.place, fleet) and matches_its_mate(tire, fleet.tires, fleet.limits))
+}
+
+spec fn ends_filled(place: Place, fleet: Fleet, moves: [Move]) -> Bool {
+  any serial, tire in fleet.tires { last_place(serial, tire.place, moves) == place }
+}
+
 // Each move can be made in its turn, and each tire that's moved ends beside one that it matches,
 // and that's within its own limits.
-pub spec fn is_allowed(fleet: Fleet, moves: [Move]) -> Bool {
+spec fn are_sound_moves(fleet: Fleet, moves: [Move]) -> Bool {
   can_make_all(fleet, moves)
     and (every move in moves { ends_matched(move.tire, fleet, moves) })
     and every move in moves { ends_with_sound_mate(move.tire, fleet, moves) }
 }
 
 // The move can't be made in its turn, or it leaves its tire beside one that it doesn't match
-// or that's outside its own limits.
-spec fn is_at_fault(at: Int, fleet: Fleet, moves: [Move]) -> Bool {
+// or that's outside its own limits. Or it's a removal whose wheel had no fault, or ends empty.
+spec fn is_at_fault(at: Int, fleet: Fleet, moves: [Move], removed: Int) -> Bool {
   move = moves.get(at) else return false
   not can_make(fleet, moves[..at], move)
+    or (at < removed
+      and not (shows_fault(move.tire, fleet) and ends_filled(move.from, fleet, moves)))
     or (is_last_of_its_tire(at, moves)
       and not (ends_matched(move.tire, fleet, moves)
         and ends_with_sound_mate(move.tire, fleet, moves)))

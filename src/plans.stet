@@ -8,7 +8,7 @@ import server/verbs { Verbs }
 import ./access { Crew }
 import ./draft { saves_moves }
 import ./fleet { Code, Fleet, Position, Tire, Truck, Wheel, is_loaded, tire_on }
-import ./plan { Move, Moves, Outcome, Pair, Refusal }
+import ./plan { Move, Moves, Outcome, Pair, Refusal, Removal, Removals }
 import ./records
 import ./rules { Fault }
 import ./search
@@ -19,16 +19,27 @@ pub fn add_routes(edit router: http.Router<Text>) {
   router.change("POST /plans", carry_out)
 }
 
-data Plan is Json { moves: List<Move>, changed_pairs: List<Pair>, incomplete_trucks: List<Code> }
+data Plan is Json {
+  removals: List<Removal>,
+  moves: List<Move>,
+  changed_pairs: List<Pair>,
+  incomplete_trucks: List<Code>,
+}
 
 Plan is row_ids.Searchable {
+  skip removals
   skip moves
   skip changed_pairs
   skip incomplete_trucks
 }
 
-fn Plan.of(moves: Moves, outcome: Outcome) -> Plan {
-  Plan { moves, changed_pairs: outcome.changed_pairs, incomplete_trucks: outcome.incomplete_trucks }
+fn Plan.of(removals: Removals, moves: Moves, outcome: Outcome) -> Plan {
+  Plan {
+    removals,
+    moves,
+    changed_pairs: outcome.changed_pairs,
+    incomplete_trucks: outcome.incomplete_trucks,
+  }
 }
 
 const most_offers = 10
@@ -43,10 +54,10 @@ fn offer(_: Crew, request: http.Request, name: Code, wanted: Wanted) -> Offers {
   found = request.compute(() => search.best_plans(fleet, truck, positions, most_offers))
   plans = found.map(entry => {
     outcome = plan.carry_out(fleet, entry.moves) catch e {
-      panic("the search proposed a plan that's refused: {as_conflict(e)}")
+      panic("the search proposed a plan that's refused: {as_conflict(e, 0)}")
     }
 
-    Plan.of(entry.moves, outcome)
+    Plan.of([], entry.moves, outcome)
   })
 
   Offers { positions, plans }
@@ -77,74 +88,86 @@ fn positions_to_fill(fleet: Fleet, truck: Truck, only: Position?) -> List<Positi
   positions
 }
 
-data Chosen is Json { moves: Moves }
+data Chosen is Json { removals: Removals = [], moves: Moves }
 
-// An offer reserves nothing, so the moves are judged against the fleet as it is now.
+fn Chosen.steps(self) -> List<Move> { plan.steps_of(@removals, @moves) }
+
+// An offer reserves nothing, so the plan is judged against the fleet as it is now.
 fn carry_out(crew: Crew, edit tx: Tx, chosen: Chosen) -> Plan {
-  // Nothing is saved unless the whole fleet allows the moves, and then it's just those moves.
+  // Nothing is saved unless the whole fleet allows the plan, and then it's just its steps.
   claim before records.save(_, _, draft) {
     last records.part_of_fleet(_, names, serials) returned loaded and every stored: Fleet {
       if is_loaded(loaded, stored, names, serials) {
-        plan.is_allowed(stored, chosen.moves) and saves_moves(stored, draft.writes, chosen.moves)
+        plan.is_allowed(stored, chosen.steps(), chosen.removals.size)
+          and saves_moves(stored, draft.writes, chosen.steps(), chosen.removals.size)
       }
     }
   }
 
-  // Moves that the whole fleet allows are never refused.
+  // A plan that the whole fleet allows is never refused.
   claim after records.part_of_fleet(_, names, serials) returned loaded {
     every stored: Fleet {
-      if is_loaded(loaded, stored, names, serials) and plan.is_allowed(stored, chosen.moves) {
+      if is_loaded(loaded, stored, names, serials)
+          and plan.is_allowed(stored, chosen.steps(), chosen.removals.size) {
         records.save called
       }
     }
   }
 
   // The reply is true of the whole fleet.
-  claim if succeeds { records.save returned _ and result.moves == chosen.moves }
+  claim if succeeds {
+    records.save returned _ and result.moves == chosen.moves and result.removals == chosen.removals
+  }
+
   claim if succeeds {
     last records.part_of_fleet(_, names, serials) returned loaded and every stored: Fleet {
       if is_loaded(loaded, stored, names, serials) {
-        plan.reports(result.changed_pairs, result.incomplete_trucks, stored, chosen.moves)
+        plan.reports(result.changed_pairs, result.incomplete_trucks, stored, chosen.steps())
       }
     }
   }
 
-  moves = chosen.moves
-  (trucks, serials) = (plan.touched_trucks(moves), moves.map(move => move.tire))
+  (steps, removed) = (chosen.steps(), chosen.removals.size)
+  (trucks, serials) = (plan.touched_trucks(steps), steps.map(step => step.tire))
   records.change(edit tx, crew, trucks, serials, (edit draft) => {
     spec loaded = draft.fleet
 
     // This is why the part that's loaded gives the same answers as the whole fleet.
-    prove plan.are_enough(trucks, serials, moves)
+    prove plan.are_enough(trucks, serials, steps)
     prove every stored: Fleet {
       if is_loaded(loaded, stored, trucks, serials) {
-        plan.is_allowed(loaded, moves) == plan.is_allowed(stored, moves)
+        plan.is_allowed(loaded, steps, removed) == plan.is_allowed(stored, steps, removed)
       }
     } by {
-      plan.part_decides(loaded, stored, trucks, serials, moves)
+      plan.part_decides(loaded, stored, trucks, serials, steps, removed)
     }
 
-    outcome = draft.carry_out(moves) catch refusal { fail as_conflict(refusal) }
+    outcome = draft.carry_out(chosen.moves, chosen.removals) catch refusal {
+      fail as_conflict(refusal, removed)
+    }
+
     prove every stored: Fleet {
       if is_loaded(loaded, stored, trucks, serials) {
-        plan.reports(outcome.changed_pairs, outcome.incomplete_trucks, stored, moves)
+        plan.reports(outcome.changed_pairs, outcome.incomplete_trucks, stored, steps)
       }
     } by {
-      plan.part_reports(loaded, stored, trucks, serials, moves, outcome)
+      plan.part_reports(loaded, stored, trucks, serials, steps, outcome)
     }
 
-    Plan.of(moves, outcome)
+    Plan.of(chosen.removals, chosen.moves, outcome)
   })
 }
 
-fn as_conflict(refusal: Refusal) -> error.Error {
-  number = refusal.move + 1
+// `removed` is the number of the plan's removals. They and its moves are each numbered from 1.
+fn as_conflict(refusal: Refusal, removed: Int) -> error.Error {
+  step: Literal = if refusal.move < removed { "removal" } else { "move" }
+  number = 1 + if refusal.move < removed { refusal.move } else { refusal.move - removed }
   match refusal.cause {
-    :obstacle(obstacle) => error.conflict("move {number}: {obstacle.reason}", code: "{obstacle}")
-    :fault(fault) => error.conflict("move {number}: {fault.reason}", code: "{fault}")
+    :obstacle(obstacle) => error.conflict("{step} {number}: {obstacle.reason}", code: "{obstacle}")
+    :fault(fault) => error.conflict("{step} {number}: {fault.reason}", code: "{fault}")
     // The message is logged too. That's safe, since a serial number is a Code and no secret.
     :unsound_mate(serial, fault) => error.conflict(
-      error.any_text("move {number}: the mate {serial} can't stay: {fault.reason}"),
+      error.any_text("{step} {number}: the mate {serial} can't stay: {fault.reason}"),
       code: "{fault}",
     )
   }

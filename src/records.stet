@@ -172,7 +172,16 @@ fn save_write(edit tx: Tx, by: Crew, write: Write) {
 
 // ## History
 
-pub type EventKind = registered | inspected | moved | failed | repaired | released | scrapped
+pub type EventKind =
+  | registered
+  | inspected
+  | moved
+  | failed
+  | repaired
+  | released
+  | scrapped
+  | removed
+
 pub EventKind is Json
 pub EventKind is Row
 

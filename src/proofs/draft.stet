@@ -18,13 +18,13 @@ proof fn status_keeps_trucks_complete(
   }
 }
 
-proof fn moves_are_saved(stored: Fleet, writes: [Write], moves: [Move]) {
-  require are_moves(writes, moves)
+proof fn moves_are_saved(stored: Fleet, writes: [Write], moves: [Move], removed: Int) {
+  require are_moves(writes, moves, removed)
   require every at, write in writes { starts_from(write, stored, writes[..at]) }
-  claim saves_moves(stored, writes, moves)
+  claim saves_moves(stored, writes, moves, removed)
 
   if not moves.is_empty() {
     spec last = moves.size - 1
-    moves_are_saved(stored, writes[..last], moves[..last])
+    moves_are_saved(stored, writes[..last], moves[..last], removed)
   }
 }

@@ -26,7 +26,7 @@ proof fn moved_tires_end_where_moves_lead(fleet: Fleet, moves: [Move], tires: Ma
 }
 
 // The code looks at the places that the moves lead to, and the claim at the tires that they move.
-proof fn changed_pairs_are_listed(fleet: Fleet, moves: Moves, tires: Map<Code, Tire>) {
+proof fn changed_pairs_are_listed(fleet: Fleet, moves: [Move], tires: Map<Code, Tire>) {
   require can_make_all(fleet, moves), are_moved(fleet.tires, moves, tires)
   claim if has_no_shared_wheel(tires) {
     every pair: Pair {
@@ -66,9 +66,10 @@ pub proof fn part_decides(
   names: [Code],
   serials: [Code],
   moves: [Move],
+  removed: Int,
 ) {
   require is_loaded(part, stored, names, serials), are_enough(names, serials, moves)
-  claim is_allowed(part, moves) == is_allowed(stored, moves)
+  claim is_allowed(part, moves, removed) == is_allowed(stored, moves, removed)
 
   prove every at in 0..moves.size {
     can_make(part, moves[..at], moves[at]) == can_make(stored, moves[..at], moves[at])
@@ -100,7 +101,7 @@ pub proof fn part_reports(
   outcome: Outcome,
 ) {
   require is_loaded(part, stored, names, serials), are_enough(names, serials, moves)
-  require is_allowed(part, moves), are_moved(part.tires, moves, outcome.tires)
+  require can_make_all(part, moves), are_moved(part.tires, moves, outcome.tires)
   require names_incomplete_trucks(outcome.incomplete_trucks, moves, outcome.tires)
   require if has_no_shared_wheel(part.tires) {
     lists_changed_pairs(outcome.changed_pairs, moves, outcome.tires)
