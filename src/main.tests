@@ -1037,7 +1037,11 @@ test "the offers from a stored mine are the model's, and each is saved as it was
       only = if world.wanted is [wheel] { Position.all[wheel].name } else { "" }
       reply = engineer().get("/trucks/T0/plans?position={only}")
       offers = json.decode<List<PlanReply>>(reply.json_at("plans"))
-      _ = world.expect_best(offers.map(offer => offer.moves), world.worthwhile_plans(), 10)
+      _ = world.expect_best(
+        offers.map(offer => world.as_trials([], offer.moves)),
+        world.worthwhile_plans(),
+        10,
+      )
       for offer in offers {
         expect offer.report() == world.report(offer.moves.map(move => world.as_trial(move)))
         donor_counts.add(model.donor_count(offer.moves))

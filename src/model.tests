@@ -21,7 +21,8 @@ pub data World {
   tires: List<Tire>,
   places: List<Int>,  // One for each tire.
   limits: List<Limits>,
-  wanted: List<Int>,             // The target's empty wheels that are to be filled.
+  wanted: List<Int>,  // The target's empty wheels that are to be filled.
+  asked: List<Int> = [],  // In a search for changes, the target's wheels that are asked about.
   unrepaired: Set<Int> = Set(),  // The tires that have failed, and had no repair since.
 }
 
@@ -95,6 +96,30 @@ fn World.is_faulty(self, tire: Int, places: [Int]) -> Bool {
   places[tire] >= 0 and not @faults(tire, places[tire], places).is_empty()
 }
 
+pub fn World.needs_work(self, wheel: Int, places: [Int]) -> Bool {
+  @is_faulty(places.find(wheel) else return true, places)
+}
+
+pub fn World.positions_to_change(self) -> List<Position> {
+  @asked.filter(wheel => @needs_work(wheel, @places)).map(wheel => Position.all[wheel])
+}
+
+// One for each wheel asked about that's empty or outside its own limits, and one for a pair whose
+// only fault is that it's mismatched.
+pub fn World.tires_needed(self) -> Int {
+  unfit = @asked.filter(wheel => {
+    tire = @places.find(wheel) else return true
+    @faults(tire, wheel, @places).any(fault => fault is not (:diameters_differ | :treads_differ))
+  })
+
+  unfit.size + [2, 4].count(wheel => {
+    @asked.has(wheel)
+      and @needs_work(wheel, @places)
+      and not unfit.has(wheel)
+      and not unfit.has(wheel + 1)
+  })
+}
+
 fn World.first_left_empty(self, trials: [Trial], last: [Int]) -> Int? {
   trials.find_where(trial => trial.is_removal and not last.has(@places[trial.tire]))
 }
@@ -112,13 +137,16 @@ pub fn count_on(truck: Int, places: [Int]) -> Int {
 // Returns none unless the trials are a plan for the target.
 fn World.cost(self, places: [Int], trials: [Trial]) -> Cost? {
   if @still_needed(places) > 0 { return none }
+  diameter_difference_mm = try @judge_pairs(places, trials)
+  if @asked.any(wheel => @needs_work(wheel, places)) { return none }
   Cost {
-    diameter_difference_mm: try @judge_pairs(places, trials),
+    diameter_difference_mm,
     trucks_grounded: List
       .filled_by(@trucks.size - 1, at => at + 1)
       .count(truck => count_on(truck, @places) == 6 and count_on(truck, places) < 6),
     wheels_emptied: @places.count(place => place >= 6 and not places.has(place)),
-    moves: trials.size,
+    moves: trials.count(trial => not trial.is_removal),
+    removals: trials.count(trial => trial.is_removal),
   }
 }
 
@@ -134,7 +162,8 @@ fn World.try_all(
     if not (best.get(moved) is some(known) and known <= cost) { best[moved] = cost }
   }
 
-  if trials.size == 3 or trials.size + @still_needed(places) > 3 { return }
+  made = trials.count(trial => not trial.is_removal)
+  if made == 3 or made + @still_needed(places) > 3 { return }
   for to in yard..6 * @trucks.size {
     if to != yard and places.has(to) { continue }
     for tire in 0..@tires.size {
@@ -156,8 +185,19 @@ fn mask_of(trials: [Trial]) -> Int {
 
 // The cost of each set of tires that does better than any part of it.
 pub fn World.worthwhile_plans(self) -> Map<Int, Cost> {
-  var best = Map<Int, Cost>(), places = copy @places, trials = List<Trial>()
-  @try_all(edit places, edit trials, edit best)
+  var best = Map<Int, Cost>()
+  faulty = @asked.filter_map(wheel => @places.find(wheel)).filter(tire => @is_faulty(tire, @places))
+  for chosen in 0..(1 << faulty.size) {
+    var places = copy @places, trials = List<Trial>()
+    for at, tire in faulty {
+      if (chosen & (1 << at)) == 0 { continue }
+      places[tire] = yard
+      trials.push(Trial { tire, to: yard, is_removal: true })
+    }
+
+    @try_all(edit places, edit trials, edit best)
+  }
+
   var worthwhile = copy best
   worthwhile.retain((tires, cost) => {
     not best.any((fewer, theirs) => fewer != tires and (fewer & tires) == fewer and theirs <= cost)
@@ -218,6 +258,38 @@ pub fn random_world(edit rng: random.Rng, truck_count: Int = 3, most_loose: Int 
   World { trucks, tires, places, limits, wanted }
 }
 
+// Most trucks in a random world are past helping. In this one, most of the target's empty wheels
+// are filled and many tires are made sound, but some wheel that's asked about needs work.
+pub fn worn_world(edit rng: random.Rng, truck_count: Int, most_loose: Int) -> World {
+  loop {
+    var world = random_world(edit rng, truck_count, most_loose)
+    for wheel in 0..6 {
+      if world.places.has(wheel) or rng.below(4) == 0 { continue }
+      like = copy world.tires[rng.below(world.tires.size)]
+      world.tires.push(
+        tire("{world.places.size}", like.diameter_mm, like.tread_mm, place: place_for(wheel))
+      )
+      world.places.push(wheel)
+    }
+
+    for at, place in world.places {
+      if place < 0 or rng.below(2) == 0 { continue }
+      world.tires[at].tread_mm = 50
+      world.tires[at].repairs = 0
+      if place % 6 >= 2 and world.places.find(place ^ 1) is some(mate) and rng.below(2) == 0 {
+        world.tires[at].diameter_mm = world.tires[mate].diameter_mm + 5 * rng.below(2)
+      }
+    }
+
+    wheel = rng.below(12)
+    world.asked = [0, 1, 2, 3, 4, 5].filter(
+      other => wheel >= 6 or other == wheel or (wheel >= 2 and other == (wheel ^ 1))
+    )
+    world.wanted = world.asked.filter(other => not world.places.has(other))
+    if world.tires_needed() > 0 { return world }
+  }
+}
+
 pub fn place_for(number: Int) -> Place {
   if number == yard { return :yard }
   if number == workshop { return :workshop }
@@ -241,6 +313,13 @@ pub fn World.as_trial(self, move: Move) -> Trial {
         .first_where(to => place_for(to) == move.to)
       else panic("no such place"),
   }
+}
+
+pub fn World.as_trials(self, removals: [Removal], moves: [Move]) -> List<Trial> {
+  removals.map(removal => Trial {
+    ..@as_trial(Move { tire: removal.tire, from: removal.from, to: :yard }),
+    is_removal: true,
+  }) + moves.map(move => @as_trial(move))
 }
 
 // Returns where the tires end up, or none if the rules forbid the trials.
@@ -295,10 +374,14 @@ pub fn World.send(edit self, tire: Int, to: Int) {
 }
 
 // Expects these to be the `count` best of the `expected` plans, in order.
-pub fn World.expect_best(self, found: [Moves], expected: Map<Int, Cost>, count: Int) -> List<Cost> {
+pub fn World.expect_best(
+  self,
+  found: [List<Trial>],
+  expected: Map<Int, Cost>,
+  count: Int,
+) -> List<Cost> {
   var costs = List<Cost>()
-  for moves in found {
-    trials = moves.map(move => @as_trial(move))
+  for trials in found {
     places = @after(trials) else panic("a plan breaks a rule")
     cost = @cost(places, trials) else panic("a plan leaves a wheel empty")
     expect expected.get(mask_of(trials)) == cost
@@ -306,7 +389,7 @@ pub fn World.expect_best(self, found: [Moves], expected: Map<Int, Cost>, count: 
   }
 
   expect costs == expected.values().sorted().first_items(count)
-  expect Set.of(found.map(moves => mask_of(moves.map(move => @as_trial(move))))).size == found.size
+  expect Set.of(found.map(trials => mask_of(trials))).size == found.size
   costs
 }
 
@@ -315,11 +398,16 @@ fn World.check_search(self) -> List<Moves> {
   (fleet, expected) = (@fleet(), @worthwhile_plans())
   var offered = List<Moves>()
   for count in [1, 3, 10, 10_000] {
-    found = search.best_plans(fleet, @trucks[0], @wanted.map(at => Position.all[at]), count)
-    plans = found.map(entry => entry.moves)
+    found = if @asked.is_empty() {
+      search.best_plans(fleet, @trucks[0], @wanted.map(at => Position.all[at]), count)
+    } else {
+      search.best_changes(fleet, @trucks[0], @positions_to_change(), count)
+    }
+
+    plans = found.map(entry => @as_trials(entry.removals, entry.moves))
     expect found.map(entry => entry.cost) == @expect_best(plans, expected, count)
-    for moves in plans { _ = plan.carry_out(fleet, moves) }
-    if count == 10 { offered = plans }
+    for entry in found { _ = plan.carry_out(fleet, entry.moves, entry.removals) }
+    if count == 10 { offered = found.map(entry => entry.moves) }
   }
 
   offered
@@ -391,6 +479,34 @@ test "the search offers the best plans when the yard has more tires than it shor
   }
 
   expect full_lists >= 10
+}
+
+test "the search offers the best changes that there are" {
+  set_time_limit(300s)
+  var rng = random.new(13), best_lengths = Set<Int>()
+  for _ in 0..300 {
+    world = worn_world(edit rng, truck_count: 1 + rng.below(3), most_loose: 5)
+    best_lengths.add(world.check_search().first()?.size else 0)
+    choices = search.ways_to_lift(world.fleet(), world.trucks[0], world.positions_to_change())
+    expect choices.is_empty() == (world.tires_needed() > 3)
+  }
+
+  expect best_lengths == Set.of([0, 1, 2, 3])
+}
+
+test "the search offers the best changes from several trucks, or from a large yard" {
+  set_time_limit(300s)
+  var rng = random.new(14), donor_counts = Set<Int>(), full_lists = 0
+  for _ in 0..40 {
+    for moves in worn_world(edit rng, truck_count: 4, most_loose: 2).check_search() {
+      donor_counts.add(donor_count(moves))
+    }
+
+    offered = worn_world(edit rng, truck_count: 2, most_loose: 36).check_search()
+    if offered.size == 10 and offered.all(moves => donor_count(moves) == 0) { full_lists += 1 }
+  }
+
+  expect donor_counts == Set.of([0, 1, 2, 3]) and full_lists >= 5
 }
 
 // Returns a plan that may break any rule, in both forms, and where it would leave the tires.

@@ -1,10 +1,14 @@
-// Finds the best plans for a truck that lacks tires.
+// Finds the best plans for a truck that lacks tires, or has faulty ones.
 //
 // A plan grows one move at a time. Each move fills an empty wheel, which may empty another, or
 // takes away a tire that can't stay beside its new mate. A branch ends once it can't reach the
 // shortlist.
-import ./fleet { Fleet, Place, Position, Tire, Truck, Wheel }
-import ./plan { Move }
+//
+// Faulty tires are lifted off first, which leaves just empty wheels to fill. Only when a plan is
+// finished is it settled which of them need a removal, and which can move straight to another
+// wheel.
+import ./fleet { Fleet, Place, Position, Tire, Truck, Wheel, tire_on }
+import ./plan { Move, Removal }
 import ./rules { Tolerance }
 import ./shortlist { Cost, Entry, Room, Shortlist }
 
@@ -18,6 +22,52 @@ pub fn best_plans(fleet: Fleet, target: Truck, empty: [Position], count: Room) -
   fewest = empty.size + empty.count(position => search.has_unsound_mate(position))
   for length in fewest..=3 { _ = search.extend(length) }
   search.shortlist.entries
+}
+
+// Returns up to `count` plans, best first, after which none of these positions of the parked truck
+// `target` needs work. Each does now, and both of a mismatched pair are listed.
+pub fn best_changes(
+  fleet: Fleet,
+  target: Truck,
+  positions: [Position],
+  count: Room,
+) -> List<Entry> {
+  var search = Search(fleet, target, positions, count)
+  choices = ways_to_lift(fleet, target, positions)
+
+  // The shortlist takes plans in order of how many tires they handle.
+  for handled in 1..=6 {
+    for length in 1..=3 {
+      for lifted in choices {
+        remounts = lifted.size + length - handled
+        if 0 <= remounts <= lifted.size { search.try_lifting(lifted, remounts, length) }
+      }
+    }
+  }
+
+  search.shortlist.entries
+}
+
+// Lists each choice of these positions whose tires could come off to leave no fault, and at most
+// three wheels to fill. There's none if more than three need another tire.
+pub fn ways_to_lift(fleet: Fleet, target: Truck, positions: [Position]) -> List<List<Position>> {
+  var choices: List<List<Position>> = [[]], empty = 0
+  for position in positions {
+    tire = tire_on(Wheel { truck: target.name, position }, fleet.tires) else {
+      empty += 1
+      continue
+    }
+
+    // A tire that's only mismatched may stay, unless its mate has been chosen to stay already.
+    fits = rules.misfits(tire, target.tire_size, position, fleet.limits).is_empty()
+    staying = choices.filter(lifted => {
+      fits and position.mate() is some(mate) and (Int(mate) > Int(position) or lifted.has(mate))
+    })
+
+    choices = staying + choices.map(lifted => lifted + [position])
+  }
+
+  choices.filter(lifted => lifted.size + empty <= 3)
 }
 
 // Trucks and tires go by their indexes in a Search's lists, and the target is the first truck.
@@ -43,6 +93,8 @@ type Search {
   trucks: List<Parked>,
   tolerances: List<Tolerance?>,  // By position.
   wanted: List<Position>,        // Where the target has to have tires in the end.
+  lifted: List<Int> = [],        // The target's spares that came off before the first step.
+  remounts: Int = 0,             // How many more of those the plan has to put on a wheel.
   steps: List<Step> = [],
   finishers: Map<Opening, List<Int>> = Map(),  // What `cheapest_for` has returned.
   shortlist: Shortlist,
@@ -95,6 +147,17 @@ fn Search.new(fleet: Fleet, target: Truck, empty: [Position], count: Room) -> Se
   Search { spares, trucks, tolerances, wanted, shortlist: Shortlist(count) }
 }
 
+// Shortlists the plans of `length` moves that begin with the tires off these positions of the
+// target, and mount exactly `remounts` of them again.
+fn Search.try_lifting(edit self, positions: [Position], remounts: Int, length: Int) {
+  mounted = copy @trucks[target_truck].spares
+  @lifted = positions.filter_map(position => mounted[Int(position)])
+  @remounts = remounts
+  for position in positions { @place(Spot { truck: target_truck, position }, none) }
+  _ = @extend(length)
+  @trucks[target_truck].spares = mounted
+}
+
 // Shortlists the plans that add exactly `left` more moves to the steps so far. Returns false if
 // those steps are ruled out or cost too much.
 // allow(may-not-terminate): `left` starts at 3 or less, falls with each step, and stops this at 0.
@@ -103,11 +166,14 @@ fn Search.extend(edit self, left: Int) -> Bool {
   if not @shortlist.has_room_for(outlook.least_cost) { return false }
 
   if left == 0 {
-    moves = @steps.map(step => @as_move(step))
-    @shortlist.add(Entry { cost: outlook.least_cost, moves })
+    @shortlist.add(@as_entry(outlook.least_cost))
   } else if outlook.must_move is some(spare) {
     _ = @try_step(Step { spare, to: none }, left)
     for spot in @next_spots() { _ = @try_step(Step { spare, to: spot }, left) }
+  } else if left == @remounts {
+    for spot in @next_spots() {
+      for spare in copy @lifted { _ = @try_step(Step { spare, to: spot }, left) }
+    }
   } else if left == 1 {
     for spot in @next_spots() { @finish_at(spot, outlook.least_cost) }
   } else {
@@ -123,7 +189,9 @@ fn Search.try_step(edit self, step: Step, left: Int) -> Bool {
   if step.to is some(spot) and not @spares[step.spare].fits[Int(spot.position)] { return false }
   if @has_moved(step.spare) { return false }
 
-  home = @spares[step.spare].home
+  is_lifted = @lifted.has(step.spare)
+  home = if is_lifted { none } else { @spares[step.spare].home }
+  if is_lifted { @remounts -= 1 }
   @place(home, none)
   @place(step.to, step.spare)
   @steps.push(step)
@@ -131,6 +199,7 @@ fn Search.try_step(edit self, step: Step, left: Int) -> Bool {
   _ = @steps.pop()
   @place(step.to, none)
   @place(home, step.spare)
+  if is_lifted { @remounts += 1 }
   was_promising
 }
 
@@ -202,8 +271,9 @@ fn Search.next_spots(self) -> List<Spot> {
   @steps.filter_map(step => @emptied_by(step))
 }
 
-// `least_cost` is never more than that of a plan that begins with the steps so far, and is exact
-// once no moves are left. `must_move` is a tire that can't stay beside its new mate.
+// `least_cost` is never more than that of a plan that begins with the steps so far. Once no
+// moves are left, it's exact in all but removals. `must_move` is a tire that can't stay beside its
+// new mate.
 data Outlook { least_cost: Cost, must_move: Int? }
 
 // Returns none if `left` more moves can't finish the plan.
@@ -211,7 +281,7 @@ fn Search.outlook(self, left: Int) -> Outlook? {
   // These are the moves that the target's empty wheels don't need.
   extra =
     left - @wanted.count(position => @spare_on(Spot { truck: target_truck, position }) is none)
-  if extra < 0 { return none }
+  if extra < 0 or not (0 <= @remounts <= left) { return none }
 
   var emptied = 0, grounded = 0, difference = 0
   var must_move: Int? = none
@@ -241,6 +311,7 @@ fn Search.outlook(self, left: Int) -> Outlook? {
     trucks_grounded: max(grounded - extra, 0),
     wheels_emptied: max(emptied - extra, 0),
     moves: @steps.size + left,
+    removals: @lifted.count(spare => not @has_moved(spare)) - @remounts,
     diameter_difference_mm: difference,
   }
 
@@ -281,12 +352,40 @@ fn Search.place(edit self, at: Spot?, spare: Int?) {
   if at is some(spot) { @trucks[spot.truck].spares[Int(spot.position)] = spare }
 }
 
-fn Search.as_move(self, step: Step) -> Move {
+// Orders the steps so that a lifted tire can move straight from its wheel. It only needs a removal
+// if it ends in the yard, or to make room for tires that go round in a ring.
+fn Search.as_entry(self, least_cost: Cost) -> Entry {
+  var removed = @lifted.filter(spare => not @has_moved(spare))
+  var waiting = copy @steps, moves = List<Move>()
+  while not waiting.is_empty() {
+    blockers = waiting.map(step => step.spare).filter(spare => not removed.has(spare))
+    ready = waiting.find_where(step => {
+      step.to is none or blockers.all(spare => @spares[spare].home != step.to)
+    })
+
+    if ready is some(at) {
+      step = waiting.remove(at)
+      moves.push(@as_move(step, removed.has(step.spare)))
+    } else {
+      removed.push(
+        @lifted.first_where(spare => blockers.has(spare))
+          else panic("a ring starts at a lifted tire")
+      )
+    }
+  }
+
+  removals = @lifted
+    .filter(spare => removed.has(spare))
+    .map(spare => Removal { tire: @spares[spare].tire.serial, from: @spares[spare].tire.place })
+  Entry { cost: Cost { ..least_cost, removals: removals.size }, removals, moves }
+}
+
+fn Search.as_move(self, step: Step, is_removed: Bool) -> Move {
   to: Place = match step.to {
     none => :yard
     some(spot) => :truck(Wheel { truck: @trucks[spot.truck].truck.name, position: spot.position })
   }
 
   tire = @spares[step.spare].tire
-  Move { tire: tire.serial, from: tire.place, to }
+  Move { tire: tire.serial, from: if is_removed { :yard } else { tire.place }, to }
 }

@@ -1,17 +1,19 @@
 // Keeps the best few plans that a search has found.
-import ./plan { Moves }
+import ./fleet { Code }
+import ./plan { Moves, Removals }
 
 // Lower is better, and an earlier field outweighs all of the later ones.
 pub data Cost {
   trucks_grounded: Int,  // Other trucks that were complete, and no longer are.
   wheels_emptied: Int,   // On other trucks.
   moves: Int,
+  removals: Int,
   diameter_difference_mm: Int,  // The largest in any pair that's changed.
 }
 
 pub Cost is Ordered
 
-pub data Entry { cost: Cost, moves: Moves }
+pub data Entry { cost: Cost, removals: Removals, moves: Moves }
 
 pub type Room = Int where it >= 1
 
@@ -25,7 +27,7 @@ pub fn Shortlist.has_room_for(self, cost: Cost) -> Bool {
 }
 
 // A plan is left out if one that's no worse needs only some or all of its tires. That drops plans
-// with a needless move, and mirror images. Add shorter plans before longer ones.
+// with a needless move, and mirror images. Add plans in order of how many tires they handle.
 pub fn Shortlist.add(edit self, take entry: Entry) {
   if @entries.any(kept => kept.makes_needless(entry)) { return }
   @entries.retain(kept => not entry.makes_needless(kept))
@@ -35,5 +37,11 @@ pub fn Shortlist.add(edit self, take entry: Entry) {
 }
 
 fn Entry.makes_needless(self, other: Entry) -> Bool {
-  @cost <= other.cost and @moves.all(move => other.moves.any(theirs => theirs.tire == move.tire))
+  @cost <= other.cost
+    and @moves.all(move => other.handles(move.tire))
+    and @removals.all(removal => other.handles(removal.tire))
+}
+
+fn Entry.handles(self, tire: Code) -> Bool {
+  @moves.any(move => move.tire == tire) or @removals.any(removal => removal.tire == tire)
 }
