@@ -973,6 +973,151 @@ test "a tire isn't removed after an inspection that clears it, even if they're s
   })
 }
 
+// ## The search for changes
+
+fn changes(position: Str = "") -> Reply { engineer().get("/trucks/T1/changes?position={position}") }
+
+fn offers_in(reply: Reply) -> List<PlanReply> {
+  json.decode<List<PlanReply>>(reply.json_at("plans"))
+}
+
+// Shows each offer as its removals, and then where each move puts its tire, as in "-E K>T1-5".
+fn outline(reply: Reply) -> List<Text> {
+  offers_in(reply).map(offer => {
+    moves = offer.moves.map(move => match move.to {
+      :truck(wheel) => "{move.tire}>{wheel.truck}-{Int(wheel.position) + 1}"
+      else => "{move.tire}>yard"
+    })
+
+    (offer.removals.map(removal => "-{removal.tire}") + moves).join(" ")
+  })
+}
+
+fn accept_first(offers: Reply) -> Reply {
+  offer = offers_in(offers)[0]
+  change(offer.removals, offer.moves)
+}
+
+test "a worn pair's change is found while its truck works, and carried out once it's parked" {
+  with_example(() => {
+    wear_out_pair()
+    _ = (add_tire("J", 3904, 47), set_status("T1", "working"))
+    expect conflict_code(engineer().get("/trucks/T1/plans")) == "nothing_to_fill"
+    expect anonymous().get("/trucks/T1/changes").status() == 401
+
+    offers = add_account("beto", "crew").get("/trucks/T1/changes")
+    expect offers.json_at("positions") == `["rear_right_inner","rear_right_outer"]`
+    expect outline(offers) == ["-E -F J>T1-6 H>T1-5"]
+    expect offers.json_at("plans.0.changed_pairs")
+      == `[{"truck":"T1","tires":["H","J"],"diameter_difference_mm":4,"tread_difference_mm":2}]`
+    expect blame(accept_first(offers)) == "removal 1 truck_working"
+
+    _ = set_status("T1", "parked")
+    done = accept_first(offers)
+    expect done.body == offers.json_at("plans.0") and done.json_at("incomplete_trucks") == "[]"
+    for serial in ["E", "F"] {
+      expect place_of(serial) == :yard and kinds_in_history(serial)[0] == "removed"
+    }
+
+    expect conflict_code(changes()) == "nothing_to_change"
+  })
+}
+
+test "a worn pair stays on until two tires are found, which may take a parked truck's" {
+  with_example(() => {
+    wear_out_pair()
+    _ = set_status("T1", "working")
+    before = engineer().get("/trucks/T1")
+    expect changes().json_at("plans") == "[]" and engineer().get("/trucks/T1").body == before.body
+
+    _ = (set_status("T1", "parked"), add_truck("T2"), add_tire("J", 3904, 47))
+    expect carry_out([move("J", :yard, on("T2", :rear_left_outer))]).status() == 200
+    expect outline(changes()) == ["-E -F J>T1-6 H>T1-5 NEW>T2-3", "-E -F J>T1-6 H>T1-5"]
+    expect offers_in(changes()).all(offer => offer.incomplete_trucks == ["T2"])
+  })
+}
+
+test "a front tire that's too worn to steer moves to the rear without a removal" {
+  with_example(() => {
+    inspect("A", 3929, 59)
+    has_failed = each(false, true)
+    if has_failed {
+      _ = report_failure("D")
+    } else {
+      for _ in 0..3 { record_repair("D") }
+    }
+
+    offers = changes()
+    expect offers.json_at("positions") == `["front_left","rear_left_inner"]`
+    expect outline(offers) == [if has_failed { "A>T1-4 NEW>T1-1" } else { "-D A>T1-4 NEW>T1-1" }]
+    expect accept_first(offers).body == offers.json_at("plans.0")
+  })
+}
+
+test "either tire of a mismatched pair may be changed, until an inspection finds that they match" {
+  with_example(() => {
+    inspect("F", 3905, 47)
+    _ = (add_tire("G", 3885, 38), add_tire("K", 3902, 45))
+    offers = changes()
+    expect outline(offers) == ["-E K>T1-5", "-F G>T1-6", "-E G>T1-5", "-E D>T1-5 A>T1-4 NEW>T1-1"]
+
+    inspect("F", 3884, 37)
+    (before, inner) = (engineer().get("/tires"), on("T1", :rear_right_inner))
+    expect blame(accept_first(offers)) == "removal 1 no_fault"
+    expect engineer().get("/tires").body == before.body
+    expect carry_out([move("E", inner, :yard), move("K", :yard, inner)]).json_at("removals") == "[]"
+  })
+}
+
+test "two of a truck's tires swap wheels by way of a removal, unless a repaired one would steer" {
+  with_example(() => {
+    _ = engineer().post("/tires/NEW/scrap", "")
+    inspect("A", 3929, 59)
+    inspect("D", 3935, 62)
+    if each(false, true) {
+      record_repair("D")
+      expect changes().json_at("plans") == "[]"
+      return
+    }
+
+    offers = changes()
+    expect offers.json_at("positions") == `["front_left"]`
+    expect outline(offers) == ["-A D>T1-1 A>T1-4"]
+    expect offers.text_at("plans.0.moves.1.from.at") == "yard"
+    expect accept_first(offers).status() == 200
+    expect kinds_in_history("A")[..2] == ["moved", "removed"]
+  })
+}
+
+test "a truck with four worn tires is changed a pair at a time" {
+  with_example(() => {
+    wear_out_pair()
+    for serial in ["C", "D"] { inspect(serial, 3846, 18) }
+    _ = add_tire("J", 3904, 47)
+    expect conflict_code(changes()) == "too_many_wheels"
+    expect conflict_code(changes("front_left")) == "nothing_to_change"
+
+    offers = changes("rear_left_inner")
+    expect offers.json_at("positions") == `["rear_left_outer","rear_left_inner"]`
+    expect outline(offers) == ["-C -D J>T1-4 H>T1-3"] and accept_first(offers).status() == 200
+    expect names_in(engineer().get("/trucks?needs_work=true")) == ["T1"]
+  })
+}
+
+test "a search for changes is refused for too many wheels before a lack of limits" {
+  with_server(() => {
+    expect changes().status() == 404
+    _ = add_truck("T1")
+    expect changes("spare").status() == 400
+    expect conflict_code(changes()) == "too_many_wheels"
+
+    _ = engineer().put("/limits/rear_left_inner", rear_limits(20))
+    expect conflict_code(changes("rear_left_inner")) == "no_limits"
+    _ = engineer().put("/limits/rear_left_outer", rear_limits(20))
+    expect changes("rear_left_inner").json_at("plans") == "[]"
+  })
+}
+
 // ## The server against the model
 
 // Replaces what's in the database. No route could do that, since some pairs are mismatched.
@@ -1014,6 +1159,7 @@ fn expect_stored(world: World) {
 }
 
 data PlanReply is json.Json {
+  removals: List<Removal>,
   moves: Moves,
   changed_pairs: List<Pair>,
   incomplete_trucks: List<Text>,
@@ -1038,7 +1184,7 @@ test "the offers from a stored mine are the model's, and each is saved as it was
       reply = engineer().get("/trucks/T0/plans?position={only}")
       offers = json.decode<List<PlanReply>>(reply.json_at("plans"))
       _ = world.expect_best(
-        offers.map(offer => world.as_trials([], offer.moves)),
+        offers.map(offer => world.as_trials(offer.removals, offer.moves)),
         world.worthwhile_plans(),
         10,
       )
@@ -1056,6 +1202,53 @@ test "the offers from a stored mine are the model's, and each is saved as it was
     }
 
     expect donor_counts == Set.of([0, 1, 2, 3]) and pair_counts == Set.of([0, 1, 2, 3])
+  })
+}
+
+test "the changes offered from a stored mine are the model's, and each is saved as it was offered" {
+  set_time_limit(300s)
+  with_server(() => {
+    var rng = random.new(15), removal_counts = Set<Int>()
+    for _ in 0..80 {
+      var world = model.worn_world(edit rng, truck_count: 2, most_loose: 12)
+      store(world)
+      if count_on(0, world.places) == 6 { expect set_status("T0", "working").status() == 200 }
+      only = if world.asked.size < 6 {
+        Position.all[world.asked[rng.below(world.asked.size)]].name
+      } else {
+        ""
+      }
+
+      reply = engineer().get("/trucks/T0/changes?position={only}")
+      if world.tires_needed() > 3 {
+        expect conflict_code(reply) == "too_many_wheels"
+        continue
+      }
+
+      expect reply.json_at("positions") == json.encode(world.positions_to_change())
+      offers = offers_in(reply)
+      plans = offers.map(offer => world.as_trials(offer.removals, offer.moves))
+      _ = world.expect_best(plans, world.worthwhile_plans(), 10)
+      for at, offer in offers {
+        expect offer.report() == world.report(plans[at])
+        removal_counts.add(offer.removals.size)
+      }
+
+      chosen = rng.choice(offers) else continue
+      _ = set_status("T0", "parked")
+      expect json.decode<PlanReply>(change(chosen.removals, chosen.moves).body) == chosen
+      places = world.after(world.as_trials(chosen.removals, chosen.moves))
+      world.move_to(places else panic("expect_best accepted this plan"))
+      expect_stored(world)
+
+      listed = names_in(engineer().get("/trucks?needs_work=true"))
+      for truck in 0..2 {
+        expect listed.has("T{truck}")
+          == [0, 1, 2, 3, 4, 5].any(wheel => world.needs_work(6 * truck + wheel, world.places))
+      }
+    }
+
+    expect removal_counts == Set.of([0, 1, 2, 3])
   })
 }
 

@@ -12,10 +12,15 @@ import ./plan { Move, Moves, Outcome, Pair, Refusal, Removal, Removals }
 import ./records
 import ./rules { Fault }
 import ./search
+import ./shortlist { Entry }
 
 pub fn add_routes(edit router: http.Router<Text>) {
   // In a very large mine, a search can take longer than a request's usual share of the CPU.
-  router.with(http.Options { slow: :finish }, group => group.read("GET /trucks/:name/plans", offer))
+  router.with(http.Options { slow: :finish }, group => {
+    group.read("GET /trucks/:name/plans", offer)
+    group.read("GET /trucks/:name/changes", offer_changes)
+  })
+
   router.change("POST /plans", carry_out)
 }
 
@@ -52,15 +57,35 @@ fn offer(_: Crew, request: http.Request, name: Code, wanted: Wanted) -> Offers {
   truck = error.found(fleet.trucks.get(name))
   positions = positions_to_fill(fleet, truck, wanted.position)
   found = request.compute(() => search.best_plans(fleet, truck, positions, most_offers))
-  plans = found.map(entry => {
-    outcome = plan.carry_out(fleet, entry.moves) catch e {
-      panic("the search proposed a plan that's refused: {as_conflict(e, 0)}")
-    }
+  Offers { positions, plans: found.map(entry => as_offer(entry, fleet, [])) }
+}
 
-    Plan.of([], entry.moves, outcome)
-  })
+fn offer_changes(_: Crew, request: http.Request, name: Code, wanted: Wanted) -> Offers {
+  var fleet = db.snapshot(tx => records.within_reach_of(edit tx, name))
+  truck = Truck { ..error.found(fleet.trucks.get(name)), status: :parked }
+  fleet.trucks[name] = truck
 
-  Offers { positions, plans }
+  only = wanted.position
+  asked = Position.all
+    .filter(position => only is none or only == position or only == position.mate())
+    .map(position => Wheel { truck: name, position })
+  positions = positions_to_change(fleet, truck, asked)
+  found = request.compute(() => search.best_changes(fleet, truck, positions, most_offers))
+  Offers { positions, plans: found.map(entry => as_offer(entry, fleet, asked)) }
+}
+
+// The search isn't proved, so this checks that its plan is accepted, and mends these wheels.
+fn as_offer(entry: Entry, fleet: Fleet, to_mend: [Wheel]) -> Plan {
+  outcome = plan.carry_out(fleet, entry.moves, entry.removals) catch e {
+    panic("the search proposed a plan that's refused: {as_conflict(e, entry.removals.size)}")
+  }
+
+  after = Fleet { trucks: fleet.trucks, tires: outcome.tires, limits: fleet.limits }
+  if to_mend.any(wheel => plan.needs_work(wheel, after)) {
+    panic("the search proposed a change that leaves a wheel needing work")
+  }
+
+  Plan.of(entry.removals, entry.moves, outcome)
 }
 
 // Fails where no tire could help, so that an empty list of plans always means that nothing matches.
@@ -81,11 +106,31 @@ fn positions_to_fill(fleet: Fleet, truck: Truck, only: Position?) -> List<Positi
     )
   }
 
+  check_limits_are_set(fleet, positions)
+  positions
+}
+
+fn positions_to_change(fleet: Fleet, truck: Truck, asked: [Wheel]) -> List<Position> {
+  positions = asked.filter(wheel => plan.needs_work(wheel, fleet)).map(wheel => wheel.position)
+  if positions.is_empty() {
+    fail error.conflict("no wheel there is empty or shows a fault", code: "nothing_to_change")
+  }
+
+  if search.ways_to_lift(fleet, truck, positions).is_empty() {
+    fail error.conflict(
+      "more than three wheels need another tire, so ask for one position",
+      code: "too_many_wheels",
+    )
+  }
+
+  check_limits_are_set(fleet, positions)
+  positions
+}
+
+fn check_limits_are_set(fleet: Fleet, positions: [Position]) {
   if not positions.all(position => fleet.limits.has(position)) {
     fail error.conflict("{Fault.no_limits.reason}", code: "no_limits")
   }
-
-  positions
 }
 
 data Chosen is Json { removals: Removals = [], moves: Moves }
