@@ -7,7 +7,7 @@
 // Faulty tires are lifted off first, which leaves just empty wheels to fill. Only when a plan is
 // finished is it settled which of them need a removal, and which can move straight to another
 // wheel.
-import ./fleet { Fleet, Place, Position, Tire, Truck, Wheel, tire_on }
+import ./fleet { Code, Fleet, Place, Position, Tire, Truck, Wheel, tire_on }
 import ./plan { Move, Removal }
 import ./rules { Tolerance }
 import ./shortlist { Cost, Entry, Room, Shortlist }
@@ -20,7 +20,11 @@ pub fn best_plans(fleet: Fleet, target: Truck, empty: [Position], count: Room) -
 
   // It takes a move to fill each empty wheel, and one to replace each mate that can't stay.
   fewest = empty.size + empty.count(position => search.has_unsound_mate(position))
-  for length in fewest..=3 { _ = search.extend(length) }
+  for length in fewest..=3 {
+    search.prepare_for(length)
+    _ = search.extend(length)
+  }
+
   search.shortlist.entries
 }
 
@@ -97,6 +101,7 @@ type Search {
   remounts: Int = 0,             // How many more of those the plan has to put on a wheel.
   steps: List<Step> = [],
   finishers: Map<Opening, List<Int>> = Map(),  // What `cheapest_for` has returned.
+  suffices: List<Bool> = [],                   // By spare. See `prepare_for`.
   shortlist: Shortlist,
 }
 
@@ -154,8 +159,41 @@ fn Search.try_lifting(edit self, positions: [Position], remounts: Int, length: I
   @lifted = positions.filter_map(position => mounted[Int(position)])
   @remounts = remounts
   for position in positions { @place(Spot { truck: target_truck, position }, none) }
+  @prepare_for(length)
+
+  // The dearest wheel comes first, or every way to fill the others would be tried in vain.
+  var by_price = List<((Int, Int), Position)>()
+  for position in Position.all {
+    if not @wanted.has(position) { continue }
+    opening = @opening_at(Spot { truck: target_truck, position })
+    cheapest = @cheapest_for(opening).filter_map(spare => @price(spare, opening))
+    by_price.push((cheapest.first() else (Source.all.size, 0), position))
+  }
+
+  @wanted = by_price.sorted_by(priced => priced.0).reversed().map(priced => priced.1)
   _ = @extend(length)
   @trucks[target_truck].spares = mounted
+}
+
+// Marks the tires that it's no use ending a plan of this length with, since each is all that a plan
+// on the shortlist needs. Millions of chains through parked trucks could end in one of those.
+fn Search.prepare_for(edit self, length: Int) {
+  @finishers = Map()
+  @suffices = List.filled_by(@spares.size, spare => {
+    source = @source_of(spare)
+    least_cost = Cost {
+      trucks_grounded: if source == :complete_truck { 1 } else { 0 },
+      wheels_emptied: if source == :yard { 0 } else { 1 },
+      moves: length,
+      removals: 0,
+      diameter_difference_mm: 0,
+    }
+
+    @shortlist.is_needless(
+      least_cost,
+      serial => serial == @spares[spare].tire.serial or @handles(serial),
+    )
+  })
 }
 
 // Shortlists the plans that add exactly `left` more moves to the steps so far. Returns false if
@@ -165,24 +203,55 @@ fn Search.extend(edit self, left: Int) -> Bool {
   outlook = @outlook(left) else return false
   if not @shortlist.has_room_for(outlook.least_cost) { return false }
 
+  // This is down to which tires they move, so a dearer tire may still be worth trying. With one
+  // move left, asking takes longer than it saves.
+  if left != 1 and @shortlist.is_needless(outlook.least_cost, serial => @handles(serial)) {
+    return true
+  }
+
   if left == 0 {
     @shortlist.add(@as_entry(outlook.least_cost))
   } else if outlook.must_move is some(spare) {
     _ = @try_step(Step { spare, to: none }, left)
     for spot in @next_spots() { _ = @try_step(Step { spare, to: spot }, left) }
-  } else if left == @remounts {
-    for spot in @next_spots() {
-      for spare in copy @lifted { _ = @try_step(Step { spare, to: spot }, left) }
-    }
+  } else if @remounts > 0 and @empty_spots().size == left {
+    // The rest of the moves can be made in any order, so the few lifted tires go first.
+    @remount(@empty_spots(), left)
+  } else if @remounts == left {
+    @remount(@next_spots(), left)
   } else if left == 1 {
     for spot in @next_spots() { @finish_at(spot, outlook.least_cost) }
   } else {
-    for spot in @next_spots() {
-      for spare in 0..@spares.size { _ = @try_step(Step { spare, to: spot }, left) }
-    }
+    for spot in @next_spots() { @continue_at(spot, left) }
   }
 
   true
+}
+
+fn Search.remount(edit self, spots: [Spot], left: Int) {
+  for spot in spots {
+    for at in 0..@lifted.size { _ = @try_step(Step { spare: @lifted[at], to: spot }, left) }
+  }
+}
+
+// Tries each tire for a move that isn't the last. Once one is ruled out, so is any from the same
+// source that's no closer to the mate, unless the plan has robbed its truck already.
+fn Search.continue_at(edit self, spot: Spot, left: Int) {
+  opening = @opening_at(spot)
+  robbed = @steps.filter_map(step => @spares[step.spare].home?.truck)
+  var ruled_out: [Int?; 3] = [none; 3]  // By source.
+  for spare in 0..@spares.size {
+    if not @spares[spare].fits[Int(spot.position)] or @has_moved(spare) { continue }
+    step = Step { spare, to: spot }
+    is_robbed = @spares[spare].home is some(home) and robbed.has(home.truck)
+    if not is_robbed and @source_of(spare) is some(source) {
+      gap = @gap(spare, opening) else Int.max_value()
+      if ruled_out[Int(source)] is some(least) and gap >= least { continue }
+      if not @try_step(step, left) { ruled_out[Int(source)] = gap }
+    } else {
+      _ = @try_step(step, left)
+    }
+  }
 }
 
 fn Search.try_step(edit self, step: Step, left: Int) -> Bool {
@@ -206,7 +275,7 @@ fn Search.try_step(edit self, step: Step, left: Int) -> Bool {
 // Tries the last move of a plan. Trying every tire here would make the search cubic in the number
 // of tires, so this only tries those that could reach the shortlist.
 fn Search.finish_at(edit self, spot: Spot, least_cost: Cost) {
-  opening = Opening { position: spot.position, mate: @mate_of(spot) }
+  opening = @opening_at(spot)
   if not @finishers.has(opening) { @finishers[opening] = @cheapest_for(opening) }
   var at = 0
   while @finishers.get(opening)?.get(at) is some(spare) {
@@ -234,21 +303,8 @@ fn Search.finish_at(edit self, spot: Spot, least_cost: Cost) {
 fn Search.cheapest_for(self, opening: Opening) -> List<Int> {
   var best = List<((Int, Int), Int)>()
   for at, spare in @spares {
-    if not spare.fits[Int(opening.position)] { continue }
-    source: Source = match spare.home {
-      none => :yard
-      some(home) if home.truck == target_truck => continue
-      some(home) if @trucks[home.truck].was_complete => :complete_truck
-      some(_) => :incomplete_truck
-    }
-
-    difference = if opening.mate is some(mate) {
-      @difference(at, mate, opening.position) else continue
-    } else {
-      0
-    }
-
-    cost = (Int(source), difference)
+    if @suffices[at] or not spare.fits[Int(opening.position)] { continue }
+    cost = @price(at, opening) else continue
     if best.size == @shortlist.room + 2 {
       if cost >= best[best.size - 1].0 { continue }
       _ = best.pop()
@@ -258,6 +314,38 @@ fn Search.cheapest_for(self, opening: Opening) -> List<Int> {
   }
 
   best.map(kept => kept.1)
+}
+
+// Lower is cheaper. It's none for a tire of the target, and one that the mate can't stay beside.
+fn Search.price(self, spare: Int, opening: Opening) -> (Int, Int)? {
+  (Int(try @source_of(spare)), try @gap(spare, opening))
+}
+
+// Returns none for a tire of the target.
+fn Search.source_of(self, spare: Int) -> Source? {
+  match @spares[spare].home {
+    none => :yard
+    some(home) if home.truck == target_truck => none
+    some(home) if @trucks[home.truck].was_complete => :complete_truck
+    some(_) => :incomplete_truck
+  }
+}
+
+// This is `difference`, or 0 if there's no mate.
+fn Search.gap(self, spare: Int, opening: Opening) -> Int? {
+  @difference(spare, opening.mate else return 0, opening.position)
+}
+
+fn Search.opening_at(self, spot: Spot) -> Opening {
+  Opening { position: spot.position, mate: @mate_of(spot) }
+}
+
+// The target's wheels that are still to be filled.
+fn Search.empty_spots(self) -> List<Spot> {
+  @wanted.filter_map(position => {
+    spot = Spot { truck: target_truck, position }
+    if @spare_on(spot) is none { some(spot) } else { none }
+  })
 }
 
 // The target's empty wheels all have to be filled, so it's enough to try them in one order. After
@@ -339,6 +427,11 @@ fn Search.has_unsound_mate(self, position: Position) -> Bool {
 fn Search.emptied_by(self, step: Step) -> Spot? {
   home = try @spares[step.spare].home
   if home.truck != target_truck and @spare_on(home) is none { home } else { none }
+}
+
+fn Search.handles(self, serial: Code) -> Bool {
+  @steps.any(step => @spares[step.spare].tire.serial == serial)
+    or @lifted.any(spare => @spares[spare].tire.serial == serial)
 }
 
 fn Search.has_moved(self, spare: Int) -> Bool { @steps.any(step => step.spare == spare) }

@@ -29,17 +29,22 @@ pub fn Shortlist.has_room_for(self, cost: Cost) -> Bool {
 // A plan is left out if one that's no worse needs only some or all of its tires. That drops plans
 // with a needless move, and mirror images. Add plans in order of how many tires they handle.
 pub fn Shortlist.add(edit self, take entry: Entry) {
-  if @entries.any(kept => kept.makes_needless(entry)) { return }
-  @entries.retain(kept => not entry.makes_needless(kept))
+  if @is_needless(entry.cost, tire => entry.handles(tire)) { return }
+  @entries.retain(
+    kept => kept.cost < entry.cost or not entry.handles_only(tire => kept.handles(tire))
+  )
   at = @entries.partition_point(kept => kept.cost <= entry.cost)
   @entries.insert(at, entry)
   @entries.truncate(@room)
 }
 
-fn Entry.makes_needless(self, other: Entry) -> Bool {
-  @cost <= other.cost
-    and @moves.all(move => other.handles(move.tire))
-    and @removals.all(removal => other.handles(removal.tire))
+// Whether `add` would leave out every plan that costs this much or more, and handles these tires.
+pub fn Shortlist.is_needless(self, cost: Cost, is_handled: fn(Code) -> Bool) -> Bool {
+  @entries.any(kept => kept.cost <= cost and kept.handles_only(is_handled))
+}
+
+fn Entry.handles_only(self, is_listed: fn(Code) -> Bool) -> Bool {
+  @moves.all(move => is_listed(move.tire)) and @removals.all(removal => is_listed(removal.tire))
 }
 
 fn Entry.handles(self, tire: Code) -> Bool {

@@ -69,11 +69,13 @@ def fill_mine():
         add_tire(f"Y{number}", rng.randint(20, 59), rng.randint(0, 2))
 
 
-def search(title, truck, moves, incomplete):
+def search(title, truck, moves, incomplete, route="plans"):
     """Expects the best plan to have this many moves, and to leave this many trucks incomplete."""
     started = time.monotonic()
-    plans = call("GET", f"/trucks/{truck}/plans")["plans"]
-    print(f"{time.monotonic() - started:6.2f} s  {title}", flush=True)
+    plans = call("GET", f"/trucks/{truck}/{route}")["plans"]
+    seconds = time.monotonic() - started
+    print(f"{seconds:6.2f} s  {title}", flush=True)
+    assert seconds < 10
     if moves is None:
         assert plans == [], plans
         return None
@@ -85,6 +87,35 @@ def search(title, truck, moves, incomplete):
 def fail(*serials):
     for serial in serials:
         call("POST", f"/tires/{serial}/failures", {"note": "rock cut"})
+
+
+def wear(tread, *serials):
+    for serial in serials:
+        call("POST", f"/tires/{serial}/inspections",
+             {"diameter_mm": 3800 + 2 * tread, "tread_mm": tread})
+
+
+def work_list():
+    return [truck["name"] for truck in call("GET", "/trucks?needs_work=true")["items"]]
+
+
+def search_for_changes():
+    set_limits()
+    wear(19, "T5-3", "T5-4")
+    change = search("a worn pair is changed", "T5", 2, 0, "changes")
+    assert work_list() == ["T1", "T2", "T3", "T4", "T5"]
+    assert call("POST", "/plans", {key: change[key] for key in ["removals", "moves"]}) == change
+    assert work_list() == ["T1", "T2", "T3", "T4"]
+
+    wear(59, "T6-1")
+    search("a worn front tire, and every long chain ends in the one good spare", "T6", 1, 0, "changes")
+    wear(40, "T7-3", "T7-5")
+    search("two mismatched pairs", "T7", 2, 0, "changes")
+    wear(59, "T7-1")
+    search("two mismatched pairs and a worn front tire", "T7", 3, 0, "changes")
+    wear(110, "T7-2")
+    set_limits(front_tread=101, difference=500)
+    search("the same, and nothing fits the front", "T7", None, None, "changes")
 
 
 def main():
@@ -117,6 +148,7 @@ def main():
 
     assert len(call("GET", "/trucks")["items"]) == 50
     assert len(call("GET", "/tires?at=yard")["items"]) == 200
+    search_for_changes()
 
 
 server = subprocess.Popen([os.environ["PROGRAM"]], env={**os.environ, "ADMIN_TOKEN": TOKEN})
