@@ -93,6 +93,10 @@ pub fn Draft.carry_out(edit self, moves: Moves, removals: Removals) -> Outcome {
     plan.carry_out(old @fleet, moves, removals) returns expected and identical(result, expected)
   }
 
+  claim if succeeds {
+    plan.is_outcome(result, old @fleet, plan.steps_of(removals, moves))
+  }
+
   claim identical(@loaded, old @loaded)
   claim if succeeds and (old @writes).is_empty() {
     every stored: Fleet {

@@ -75,7 +75,7 @@ pub fn carry_out(fleet: Fleet, moves: Moves, removals: Removals = []) -> Outcome
       fleet.tires.get(removal.tire) is some(tire)
         and tire.place == removal.from
         and shows_fault(removal.tire, fleet)
-        and any _, other in result.tires { other.place == removal.from }
+        and is_filled(removal.from, result.tires)
     }
   }
 
@@ -160,7 +160,9 @@ pub fn carry_out(fleet: Fleet, moves: Moves, removals: Removals = []) -> Outcome
   // A pair may be mismatched between two moves, since the truck is parked.
   check_pairs(tires, all, fleet.limits)
   check_mates(tires, all, fleet.limits)
-  check_refilled(tires, removals)
+  proof wheels_are_as_moves_leave_them(fleet, all, tires)
+  check_refilled(tires, all, removals.size)
+  proof removed_tires_start_on_their_wheels(fleet, all, removals.size)
   proof moved_tires_end_where_moves_lead(fleet, all, tires)
   proof changed_pairs_are_listed(fleet, all, tires)
   Outcome {
@@ -258,9 +260,20 @@ fn check_mates(tires: Map<Code, Tire>, moves: [Move], limits: Map<Position, Limi
   }
 }
 
-fn check_refilled(tires: Map<Code, Tire>, removals: [Removal]) {
-  for at, removal in removals {
-    if not tires.any((_, tire) => tire.place == removal.from) {
+fn check_refilled(tires: Map<Code, Tire>, steps: [Move], removed: Int) {
+  claim succeeds == every at, step in steps {
+    if at < removed { is_filled(step.from, tires) }
+  }
+
+  claim if fails refusal {
+    refusal.move < removed
+      and steps.get(refusal.move) is some(step)
+      and not is_filled(step.from, tires)
+      and refusal.cause is :obstacle(:wheel_left_empty)
+  }
+
+  for at, step in steps {
+    if at < removed and not tires.any((_, tire) => tire.place == step.from) {
       fail Refusal { move: at, cause: :obstacle(:wheel_left_empty) }
     }
   }
@@ -312,6 +325,13 @@ fn out_of_reach(place: Place, trucks: Map<Code, Truck>) -> Obstacle? {
 }
 
 pub fn needs_work(wheel: Wheel, fleet: Fleet) -> Bool {
+  // It does unless it has a tire that shows no fault.
+  claim if has_no_shared_wheel(fleet.tires) {
+    result == every serial, tire in fleet.tires {
+      if tire.place == :truck(wheel) { shows_fault(serial, fleet) }
+    }
+  }
+
   tire = tire_on(wheel, fleet.tires) else return true
   not faults_shown(tire, fleet).is_empty()
 }
@@ -438,6 +458,10 @@ spec fn removes_only_faulty(fleet: Fleet, steps: [Move], removed: Int) -> Bool {
 spec fn shows_fault(serial: Code, fleet: Fleet) -> Bool {
   fleet.tires.get(serial) is some(tire)
     and not (suits(tire, tire.place, fleet) and matches_its_mate(tire, fleet.tires, fleet.limits))
+}
+
+spec fn is_filled(place: Place, tires: Map<Code, Tire>) -> Bool {
+  any _, tire in tires { tire.place == place }
 }
 
 spec fn ends_filled(place: Place, fleet: Fleet, moves: [Move]) -> Bool {

@@ -50,6 +50,27 @@ proof fn pairs_are_as_moves_leave_them(fleet: Fleet, moves: [Move], tires: Map<C
   }
 }
 
+proof fn wheels_are_as_moves_leave_them(fleet: Fleet, moves: [Move], tires: Map<Code, Tire>) {
+  require are_moved(fleet.tires, moves, tires)
+  claim every move in moves {
+    ends_filled(move.from, fleet, moves) == is_filled(move.from, tires)
+  }
+}
+
+// Only removals come before a removal, and they put no tire on a wheel.
+proof fn removed_tires_start_on_their_wheels(fleet: Fleet, steps: [Move], removed: Int) {
+  require can_make_all(fleet, steps)
+  require every at, step in steps {
+    if at < removed { step.to is :yard }
+  }
+
+  claim every at, step in steps {
+    if at < removed {
+      fleet.tires.get(step.tire) is some(tire) and tire.place == step.from
+    }
+  }
+}
+
 // ## The part of the fleet that a plan needs
 
 pub spec fn are_enough(names: [Code], serials: [Code], moves: [Move]) -> Bool {
@@ -69,7 +90,59 @@ pub proof fn part_decides(
   removed: Int,
 ) {
   require is_loaded(part, stored, names, serials), are_enough(names, serials, moves)
+  require every at, move in moves {
+    if at < removed { move.from is :truck(_) }
+  }
+
   claim is_allowed(part, moves, removed) == is_allowed(stored, moves, removed)
+
+  part_decides_moves(part, stored, names, serials, moves)
+  part_decides_removals(part, stored, names, serials, moves)
+}
+
+proof fn part_decides_removals(
+  part: Fleet,
+  stored: Fleet,
+  names: [Code],
+  serials: [Code],
+  moves: [Move],
+) {
+  require is_loaded(part, stored, names, serials), are_enough(names, serials, moves)
+  claim every move in moves {
+    if move.from is :truck(_) {
+      ends_filled(move.from, part, moves) == ends_filled(move.from, stored, moves)
+    }
+  }
+
+  claim if can_make_all(part, moves) {
+    every move in moves {
+      shows_fault(move.tire, part) == shows_fault(move.tire, stored)
+    }
+  }
+
+  if can_make_all(part, moves) { moved_tires_start_where_moves_do(part, moves) }
+}
+
+proof fn moved_tires_start_where_moves_do(fleet: Fleet, moves: [Move]) {
+  require can_make_all(fleet, moves)
+  claim every move in moves {
+    fleet.tires.get(move.tire) is some(tire) and moves.any(first => first.from == tire.place)
+  }
+
+  if not moves.is_empty() {
+    moved_tires_start_where_moves_do(fleet, moves[..moves.size - 1])
+  }
+}
+
+proof fn part_decides_moves(
+  part: Fleet,
+  stored: Fleet,
+  names: [Code],
+  serials: [Code],
+  moves: [Move],
+) {
+  require is_loaded(part, stored, names, serials), are_enough(names, serials, moves)
+  claim are_sound_moves(part, moves) == are_sound_moves(stored, moves)
 
   prove every at in 0..moves.size {
     can_make(part, moves[..at], moves[at]) == can_make(stored, moves[..at], moves[at])
@@ -92,6 +165,14 @@ pub proof fn part_decides(
   }
 }
 
+pub spec fn is_outcome(outcome: Outcome, fleet: Fleet, moves: [Move]) -> Bool {
+  can_make_all(fleet, moves)
+    and are_moved(fleet.tires, moves, outcome.tires)
+    and names_incomplete_trucks(outcome.incomplete_trucks, moves, outcome.tires)
+    and (not has_no_shared_wheel(fleet.tires)
+      or lists_changed_pairs(outcome.changed_pairs, moves, outcome.tires))
+}
+
 pub proof fn part_reports(
   part: Fleet,
   stored: Fleet,
@@ -101,12 +182,7 @@ pub proof fn part_reports(
   outcome: Outcome,
 ) {
   require is_loaded(part, stored, names, serials), are_enough(names, serials, moves)
-  require can_make_all(part, moves), are_moved(part.tires, moves, outcome.tires)
-  require names_incomplete_trucks(outcome.incomplete_trucks, moves, outcome.tires)
-  require if has_no_shared_wheel(part.tires) {
-    lists_changed_pairs(outcome.changed_pairs, moves, outcome.tires)
-  }
-
+  require is_outcome(outcome, part, moves)
   claim reports(outcome.changed_pairs, outcome.incomplete_trucks, stored, moves)
 
   prove every after: Map<Code, Tire> {
