@@ -71,3 +71,5 @@ There are none.
 - An offer is left out if one that's no worse handles only some or all of its tires, counting those
   removed.
 - Any engineer may issue any account's token, and so act under its id.
+- A retry with an `Idempotency-Key` gets the first reply as it was, so one for a plan that was carried
+  out before plans had `removals` lacks them.
