@@ -1,7 +1,11 @@
 # Notes
 
 ## Open questions about the spec
-There are none.
+- **What should happen when an inspector finds a repaired tire on a front wheel?** The ticket on
+  registering tires on wheels accepts a tire that's outside the limits for repairs, but rule 2 says
+  that a repaired tire is never on a steering axle. Rule 2 is kept, so that registration is refused as
+  `repaired_on_steering`. The tire has to come off and be registered in the yard, and its truck can't
+  work until the wheel is filled. Should such a tire be recorded where it was found instead?
 
 ## Rules that must always hold
 1. After a plan, every pair that it changed is within the permitted diameter difference, in whole
@@ -21,6 +25,9 @@ There are none.
 11. An offered change is accepted once its truck is parked, if nothing else has changed, and then no
     wheel asked about needs work. A wheel needs work if it's empty or shows a fault.
 12. If a change of up to three moves would do that, the search offers one.
+13. A tire that's registered on a wheel is on record there, with the measurements and repairs that
+    were sent.
+14. A refused registration saves nothing.
 
 ## Other rules
 - Names, serial numbers and tire sizes are in capitals. Another spelling is refused, not converted.
@@ -40,7 +47,13 @@ There are none.
   `wheel_left_empty`. The refusal names the earliest move that puts a tire beside such a mate to stay,
   and that mate. Its code is `too_many_repairs`, or else `too_worn`. Other wheels aren't judged, nor
   is a tire that's left alone.
-- A plan is the only way to put a tire on a truck, so fitting out a new truck takes two plans.
+- A plan is the only way to mount a tire that's already on record, even one that was registered in
+  the wrong place.
+- A registration on a wheel isn't judged by the limits for tread, repairs or differences, and doesn't
+  need the limits of the pair's other position. It changes no other tire, nor the truck's status.
+- A registration is refused for a bad body first, which includes a `place` that's null, the workshop
+  or the scrap heap. Next come `serial_taken`, `unknown_truck`, `place_taken` (even if the truck is
+  working), `wrong_size`, `no_limits` and last `repaired_on_steering`.
 - A plan names only the incomplete trucks that it takes a tire from or puts one on.
 - Taking off a failed tire isn't a move. Reporting the failure takes it off.
 - Nor is a removal a move. Removals come first, in order, and put their tires in the yard, from where
