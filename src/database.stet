@@ -84,7 +84,7 @@ pub Migrations is db.Schema {
         """,
     ),
     // This backs up plan.carry_out, in case it's ever given too few tires. A new measurement may
-    // put a pair outside its limits, so only a tire that arrives at a wheel is checked.
+    // put a pair outside its limits, so only a tire that moves to a wheel is checked.
     db_rules.on_update(
       "moved_tire_matches_its_pair",
       "tire",

@@ -12,7 +12,7 @@ import ./fleet { Code, Place, Position, Tire }
 import ./model { Report, World, count_on, random_world, scrap, workshop, yard }
 import ./plan { Move, Moves, Pair, Removal }
 import ./rules { Fault }
-import ./samples { on }
+import ./samples { on, tire }
 
 with scenarios
 
@@ -1115,6 +1115,208 @@ test "a search for changes is refused for too many wheels before a lack of limit
     expect conflict_code(changes("rear_left_inner")) == "no_limits"
     _ = engineer().put("/limits/rear_left_outer", rear_limits(20))
     expect changes("rear_left_inner").json_at("plans") == "[]"
+  })
+}
+
+// ## Registering a tire on its wheel
+
+// A registration's body has the same fields as a tire in a reply.
+fn register(found: Tire, client: TestClient = engineer()) -> Reply {
+  client.post("/tires", json.encode(found))
+}
+
+fn register_all(tires: [Tire]) {
+  for found in tires {
+    reply = register(found)
+    expect reply.status() == 201 and json.decode<Tire>(reply.body) == found
+    expect engineer().get("/tires/{found.serial}").body == reply.body
+  }
+}
+
+// Sound and matched tires for all of T1's wheels, in order of position.
+fn the_six() -> List<Tire> {
+  [
+    tire("P", 4000, 95, place: on("T1", :front_left)),
+    tire("Q", 4004, 97, place: on("T1", :front_right)),
+    tire("R", 3900, 45, place: on("T1", :rear_left_outer)),
+    tire("S", 3904, 47, place: on("T1", :rear_left_inner)),
+    tire("U", 3880, 35, place: on("T1", :rear_right_inner)),
+    tire("V", 3884, 37, place: on("T1", :rear_right_outer)),
+  ]
+}
+
+const other_size: Str = "50/80R57"
+
+fn with_bare_truck(scene: fn()) {
+  with_server(() => {
+    set_usual_limits()
+    _ = add_truck("T1")
+    scene()
+  })
+}
+
+fn expect_no_tires() {
+  expect engineer().get("/tires").json_at("items") == "[]"
+  expect test_db.rows("select id from tire_event").is_empty()
+}
+
+test "a truck whose tires are registered on their wheels is complete, and stays parked" {
+  with_bare_truck(() => {
+    front = `{"at":"truck","truck":"T1","position":"front_left"}`
+    first = register(the_six()[0], add_account("ana", "inspector"))
+    expect first.status() == 201 and first.json_at("place") == front
+    register_all(the_six()[1..])
+
+    history = engineer().get("/tires/P/history")
+    expect kinds_in_history("P") == ["registered"] and history.int_at("items.0.account_id") == 2
+    expect history.json_at("items.0.tire") == first.body
+    expect engineer().get("/tires?at=yard").json_at("items") == "[]"
+
+    truck = engineer().get("/trucks/T1")
+    expect truck.json_at("is_complete") == "true" and truck.text_at("status") == "parked"
+    expect names_in(engineer().get("/trucks?needs_work=true")).is_empty()
+    sent = set_status("T1", "working")
+    expect sent.text_at("status") == "working" and sent.json_at("warnings") == "[]"
+  })
+}
+
+test "a mismatched pair is registered as it's found, and is then offered a change" {
+  with_bare_truck(() => {
+    register_all(the_six()[..5] + [tire("V", 3901, 46, place: on("T1", :rear_right_outer))])
+    truck = engineer().get("/trucks/T1")
+    expect [0, 1, 2, 3, 4, 5].map(at => truck.json_at("wheels.{at}.faults"))
+      == ["[]", "[]", "[]", "[]", `["diameters_differ"]`, `["diameters_differ"]`]
+    expect names_in(engineer().get("/trucks?needs_work=true")) == ["T1"]
+
+    expect add_tire("K", 3902, 45).status() == 201 and place_of("K") == :yard
+    offers = changes()
+    expect outline(offers)[0] == "-U K>T1-5"
+    expect offers.int_at("plans.0.changed_pairs.0.diameter_difference_mm") == 1
+    expect accept_first(offers).body == offers.json_at("plans.0")
+  })
+}
+
+test "a tire that's worn or has too many repairs is registered, and so is its mate" {
+  with_bare_truck(() => {
+    var found = the_six()
+    found[0] = tire("P", 3929, 59, place: on("T1", :front_left))
+    found[3].repairs = 3
+    found.swap(2, 3)
+    register_all(found)
+
+    warnings: List<Text> = [
+      `{"position":"front_left","tire":"P","faults":["too_worn"]}`,
+      `{"position":"rear_left_inner","tire":"S","faults":["too_many_repairs"]}`,
+    ]
+
+    sent = set_status("T1", "working")
+    expect sent.text_at("status") == "working"
+    expect sent.json_at("warnings") == "[{warnings.join(",")}]"
+  })
+}
+
+test "a registration is refused for its serial number, then its truck, and then a wheel that's taken" {
+  with_bare_truck(() => {
+    register_all(the_six())
+    (x, nowhere) =
+      (tire("X", 3884, 37, place: on("T1", :rear_right_outer)), on("T9", :rear_right_outer))
+    refusals: List<(Tire, Text)> = [
+      (copy x, "place_taken"),
+      (Tire { ..copy x, size: other_size }, "place_taken"),
+      (Tire { ..copy x, place: nowhere }, "unknown_truck"),
+      (Tire { ..copy the_six()[0], place: nowhere }, "serial_taken"),
+    ]
+
+    for status in ["working", "parked"] {
+      expect set_status("T1", status).status() == 200
+      before = engineer().get("/trucks/T1")
+      for (found, code) in refusals {
+        expect conflict_code(register(found)) == code
+        expect engineer().get("/tires/X").status() == 404
+        expect engineer().get("/trucks/T1").body == before.body
+      }
+    }
+
+    expect kinds_in_history("P") == ["registered"]
+    register_all([Tire { ..copy x, place: :yard }])
+  })
+}
+
+test "a tire that's on record isn't mounted by registering it again" {
+  with_bare_truck(() => {
+    outer = on("T1", :rear_right_outer)
+    register_all(the_six()[..5] + [tire("V", 3901, 46)])
+    again = tire("V", 3901, 46, place: outer)
+    expect conflict_code(register(again)) == "serial_taken"
+    expect conflict_code(carry_out([move("V", :yard, outer)])) == "diameters_differ"
+    expect place_of("V") == :yard
+    expect conflict_code(set_status("T1", "working")) == "truck_incomplete"
+
+    _ = report_failure("V")
+    expect conflict_code(register(again)) == "serial_taken" and place_of("V") == :workshop
+    _ = engineer().post("/tires/V/scrap", "")
+    expect conflict_code(register(again)) == "serial_taken" and place_of("V") == :scrap
+  })
+}
+
+test "a registration needs the truck's size, a wheel or the yard, and an inspector" {
+  with_bare_truck(() => {
+    r = copy the_six()[2]
+    expect conflict_code(register(Tire { ..copy r, size: other_size })) == "wrong_size"
+    expect register(r, add_account("beto", "crew")).status() == 403
+    for place in [
+      `{"at":"workshop"}`,
+      `{"at":"scrap"}`,
+      `null`,
+      `{"at":"truck","truck":"T1"}`,
+      `{"at":"truck","truck":"T1","position":"spare"}`,
+      `{"at":"truck","truck":"t1","position":"rear_left_outer"}`,
+      `{"at":"yard","truck":"T1","position":"rear_left_outer"}`,
+    ] {
+      body = json.encode(r).replace(json.encode(r.place), place)
+      expect engineer().post("/tires", body).status() == 400
+    }
+
+    expect_no_tires()
+    register_all([r])
+    expect register(Tire { ..copy r, place: :workshop }).status() == 400
+  })
+}
+
+test "a registration needs its own position's limits, and the wrong size is refused before that" {
+  with_server(() => {
+    _ = add_truck("T1")
+    (r, s) = (copy the_six()[2], copy the_six()[3])
+    expect conflict_code(register(r)) == "no_limits"
+    expect conflict_code(register(Tire { ..copy r, size: other_size })) == "wrong_size"
+    expect_no_tires()
+
+    if each(true, false) {
+      set_usual_limits()
+    } else {
+      _ = engineer().put("/limits/rear_left_outer", rear_limits(20))
+      expect conflict_code(register(s)) == "no_limits"
+    }
+
+    register_all([r])
+  })
+}
+
+test "a repaired tire isn't registered on a steering wheel, and that's the last refusal" {
+  with_server(() => {
+    _ = add_truck("T1")
+    sound = copy the_six()[each(0, 1)]
+    patched = Tire { ..copy sound, serial: "X", repairs: 1 }
+    expect conflict_code(register(patched)) == "no_limits"
+
+    set_usual_limits()
+    expect conflict_code(register(Tire { ..copy patched, size: other_size })) == "wrong_size"
+    expect conflict_code(register(patched)) == "repaired_on_steering"
+    expect_no_tires()
+
+    register_all([sound])
+    expect conflict_code(register(patched)) == "place_taken"
+    register_all([Tire { ..copy patched, place: :yard }])
   })
 }
 

@@ -5,7 +5,7 @@ import json { Json }
 import sql { Row }
 import server/db { Page, Tx }
 import ./access { Crew, Engineer }
-import ./draft { Draft, Write }
+import ./draft { Draft, Write, is_repaired_and_steers }
 import ./fleet {
   Code, Diameter, Fleet, Place, Position, RepairCount, Tire, TireSize, Tread, Truck, Wheel,
   is_keyed,
@@ -76,6 +76,10 @@ pub fn tire(edit tx: Tx, serial: Code) -> Tire {
   error.found(tx.find<TireRow>(access.tires(), serial)).tire()
 }
 
+pub fn has_tire(edit tx: Tx, serial: Code) -> Bool {
+  tx.find<TireRow>(access.tires(), serial) is not none
+}
+
 pub fn page_of_tires(edit tx: Tx, at: PlaceKind?, wanted: db.PageRequest) -> Page<Tire> {
   var rows = access.tires()
   if at is some(kind) { rows = rows.where("place = {kind}") }
@@ -126,12 +130,9 @@ pub fn add_truck(edit tx: Tx, by: Engineer, truck: Truck) {
   tx.insert(access.trucks_to_add(by), truck)
 }
 
+// A new row can't undo a repair or empty a wheel, so only one of a Draft's rules is at stake here.
 pub fn add_tire(edit tx: Tx, by: Crew, tire: Tire) {
-  proved require tire.place is not :truck(_)
-
-  if tx.find<TireRow>(access.tires(), tire.serial) is not none {
-    fail error.conflict("a tire has that serial number already", code: "serial_taken")
-  }
+  proved require not is_repaired_and_steers(tire)
 
   tx.insert(access.tires_for(by), TireRow.of(tire))
   add_event(edit tx, by, :registered, tire, none)

@@ -8,9 +8,10 @@ import server/row_ids
 import server/verbs { Verbs }
 import ./access { Crew, Inspector }
 import ./draft { Draft, is_repaired_and_steers }
-import ./fleet { Code, Diameter, RepairCount, Tire, TireSize, Tread }
+import ./fleet { Code, Diameter, Fleet, Place, RepairCount, Tire, TireSize, Tread, Wheel, tire_on }
+import ./plan { Obstacle }
 import ./records { Event, EventKind, Note, PlaceKind }
-import ./rules
+import ./rules { Fault }
 
 pub fn add_routes(edit router: http.Router<Text>) {
   router.query("GET /tires", list_tires)
@@ -38,6 +39,8 @@ fn show_history(_: Crew, edit tx: Tx, serial: Code, paging: Paging) -> Page<Even
   records.page_of_events(edit tx, tire, paging.page())
 }
 
+type FirstPlace = Place where it is :yard | :truck(_), "must be the yard or a wheel"
+
 // `repairs` has no default, since a used tire that was taken for unrepaired could end up steering.
 data NewTire is Json {
   serial: Code,
@@ -45,6 +48,7 @@ data NewTire is Json {
   diameter_mm: Diameter,
   tread_mm: Tread,
   repairs: RepairCount,
+  place: FirstPlace = :yard,
 }
 
 fn add_tire(inspector: Inspector, edit tx: Tx, new: NewTire) -> Created<Tire> {
@@ -54,11 +58,34 @@ fn add_tire(inspector: Inspector, edit tx: Tx, new: NewTire) -> Created<Tire> {
     diameter_mm: new.diameter_mm,
     tread_mm: new.tread_mm,
     repairs: new.repairs,
-    place: :yard,
+    place: new.place,
+  }
+
+  if records.has_tire(edit tx, tire.serial) {
+    fail error.conflict("a tire has that serial number already", code: "serial_taken")
+  }
+
+  if tire.place is :truck(wheel) {
+    check_wheel(tire, wheel, records.part_of_fleet(edit tx, [wheel.truck]))
   }
 
   records.add_tire(edit tx, inspector.caller, tire)
   Created(tire)
+}
+
+// Fails unless a new tire may be registered on this wheel. That records what the inspector found,
+// so wear and a mismatch are no bar, and nor are repairs unless the wheel steers.
+fn check_wheel(tire: Tire, wheel: Wheel, fleet: Fleet) {
+  truck = fleet.trucks.get(wheel.truck)
+    else fail error.conflict("{Obstacle.unknown_truck.reason}", code: "unknown_truck")
+  if tire_on(wheel, fleet.tires) is not none {
+    fail error.conflict("{Obstacle.place_taken.reason}", code: "place_taken")
+  }
+
+  faults = rules.misfits(tire, truck.tire_size, wheel.position, fleet.limits)
+  for fault in [Fault.wrong_size, Fault.no_limits, Fault.repaired_on_steering] {
+    if faults.has(fault) { fail error.conflict("{fault.reason}", code: "{fault}") }
+  }
 }
 
 data Inspection is Json { diameter_mm: Diameter, tread_mm: Tread, note: Note? }

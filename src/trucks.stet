@@ -28,7 +28,7 @@ fn add_truck(engineer: Engineer, edit tx: Tx, new: NewTruck) -> Created<Truck> {
   Created(truck)
 }
 
-// `faults` are the limits that a tire has come to break since it was mounted.
+// `faults` are the limits that a tire now breaks, alone or as one of a pair.
 data WheelView is Json { position: Position, tire: Tire?, faults: List<Fault> }
 
 data TruckView is Json {
