@@ -1320,9 +1320,61 @@ test "a repaired tire isn't registered on a steering wheel, and that's the last 
   })
 }
 
+test "of two inspectors who register one wheel or one serial number at once, only one succeeds" {
+  with_bare_truck(() => {
+    (outer, inner) = (on("T1", :rear_left_outer), on("T1", :rear_left_inner))
+    (serial, place, code) = each(("B", copy outer, "place_taken"), ("A", inner, "serial_taken"))
+    rivals = [tire("A", 3900, 45, place: outer), tire(serial, 3904, 47, place: place)]
+    replies = simulate(only: [], () => tasks.map_index(2, i => register(rivals[i])))
+
+    winner = if replies[0].status() == 201 { 0 } else { 1 }
+    expect replies[winner].status() == 201 and conflict_code(replies[1 - winner]) == code
+    expect engineer().get("/tires").json_at("items") == json.encode([rivals[winner]])
+    expect test_db.rows("select id from tire_event").size == 1
+  })
+}
+
+test "a plan and a registration for one wheel or one pair, sent at once, act as if in turn" {
+  with_bare_truck(() => {
+    _ = add_tire("A", 4000, 95)
+    (outer, inner) = (on("T1", :rear_left_outer), on("T1", :rear_left_inner))
+    is_same_wheel = each(true, false)
+    found = tire("B", 3900, 45, place: if is_same_wheel { outer } else { inner })
+    replies = simulate(only: [], () => tasks.map_index(2, i => {
+      if i == 0 { carry_out([move("A", :yard, outer)]) } else { register(found) }
+    }))
+
+    if replies[0].status() != 200 {
+      expect conflict_code(replies[0])
+        == if is_same_wheel { "place_taken" } else { "diameters_differ" }
+      expect replies[1].status() == 201 and place_of("A") == :yard and place_of("B") == found.place
+      return
+    }
+
+    // The plan came first, so it didn't change a pair.
+    expect replies[0].json_at("changed_pairs") == "[]" and place_of("A") == outer
+    if is_same_wheel {
+      expect conflict_code(replies[1]) == "place_taken"
+        and engineer().get("/tires/B").status() == 404
+    } else {
+      expect replies[1].status() == 201 and place_of("B") == inner
+    }
+  })
+}
+
+test "a retry of a registration gets the first reply, and isn't refused for its own tire" {
+  with_bare_truck(() => {
+    (found, ana) = (copy the_six()[0], engineer().with_header("idempotency-key", "k"))
+    _ = simulate(only: [:lost_reply], () => register(found, ana))
+    again = register(found, ana)
+    expect again.status() == 201 and json.decode<Tire>(again.body) == found
+    expect kinds_in_history("P") == ["registered"]
+  })
+}
+
 // ## The server against the model
 
-// Replaces what's in the database. No route could do that, since some pairs are mismatched.
+// Replaces what's in the database.
 fn store(world: World) {
   with db.Pool = db.new_pool(), db.Db = test_db.of_scene() {
     db.transaction(tx => {
@@ -1636,6 +1688,49 @@ test "the server agrees with the model as two tires go in and out of the worksho
     }
 
     expect outcomes.size == jobs.size + 2  // Both kinds of release have also been refused there.
+  })
+}
+
+// Registers a random tire, does the same in the model, and expects the two to agree. Returns the
+// code of a refusal.
+fn try_registering(edit world: World, edit rng: random.Rng) -> Text? {
+  // Most wheels are taken, so lean toward the ones that aren't. The last is on an unknown truck.
+  place = List
+      .filled_by(4, _ => rng.below(6 * world.trucks.size + 2) - 1)
+      .min_by(drawn => world.places.has(drawn))
+    else yard
+  number = if rng.below(8) == 0 { rng.below(world.tires.size) } else { world.tires.size }
+  var found = tire("{number}", 3900 + 5 * rng.below(8), 10 * rng.below(7), rng.below(4))
+  found.place = model.place_for(place)
+  if rng.below(4) == 0 { found.size = "53/80R63" }
+
+  (reply, refusal) = (register(found), world.register(found, place))
+  if refusal is some(code) {
+    expect conflict_code(reply) == code
+  } else {
+    expect reply.status() == 201 and json.decode<Tire>(reply.body) == found
+    expect kinds_in_history(found.serial) == ["registered"]
+  }
+
+  refusal
+}
+
+test "the server agrees with the model as tires are registered between other jobs" {
+  set_time_limit(300s)
+  with_server(() => {
+    var rng = random.new(16), outcomes = Set<Text?>()
+    for _ in 0..8 {
+      var world = random_world(edit rng)
+      store(world)
+      for _ in 0..25 {
+        outcomes.add(try_registering(edit world, edit rng))
+        expect_stored(world)
+        (job, at) = (Job.all[rng.below(Job.all.size)], rng.below(world.tires.size))
+        _ = try_job(job, at, edit world, edit rng)
+      }
+    }
+
+    expect outcomes.size == 6  // Acceptance, and each refusal but a lack of limits.
   })
 }
 

@@ -366,6 +366,21 @@ pub fn World.move_to(edit self, places: [Int]) {
   for at, edit tire in @tires { tire.place = place_for(places[at]) }
 }
 
+// Adds a tire that's found in the yard or on a wheel, or else returns the code of its refusal.
+pub fn World.register(edit self, found: Tire, place: Int) -> Text? {
+  if @tires.any(known => known.serial == found.serial) { return "serial_taken" }
+  if place != yard {
+    if place / 6 >= @trucks.size { return "unknown_truck" }
+    if @places.has(place) { return "place_taken" }
+    if found.size != @trucks[place / 6].tire_size { return "wrong_size" }
+    if place % 6 < 2 and found.repairs > 0 { return "repaired_on_steering" }
+  }
+
+  @tires.push(found)
+  @places.push(place)
+  none
+}
+
 // Takes a tire to a place off the trucks, and parks the truck that it was on.
 pub fn World.send(edit self, tire: Int, to: Int) {
   if @places[tire] >= 0 { @trucks[@places[tire] / 6].status = :parked }
