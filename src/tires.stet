@@ -8,7 +8,9 @@ import server/row_ids
 import server/verbs { Verbs }
 import ./access { Crew, Inspector }
 import ./draft { Draft, is_repaired_and_steers }
-import ./fleet { Code, Diameter, Fleet, Place, RepairCount, Tire, TireSize, Tread, Wheel, tire_on }
+import ./fleet {
+  Code, Diameter, Fleet, Place, RepairCount, Tire, TireSize, Tread, Wheel, is_loaded, tire_on,
+}
 import ./plan { Obstacle }
 import ./records { Event, EventKind, Note, PlaceKind }
 import ./rules { Fault }
@@ -52,6 +54,41 @@ data NewTire is Json {
 }
 
 fn add_tire(inspector: Inspector, edit tx: Tx, new: NewTire) -> Created<Tire> {
+  // What's saved is what was sent, and so is the reply.
+  claim before records.add_tire(_, _, saved) { is_as_sent(saved, new) }
+  claim if succeeds {
+    records.add_tire returned _ and is_as_sent(result.value, new)
+  }
+
+  // Nothing is saved unless the serial number is new, and the whole fleet allows any wheel.
+  claim before records.add_tire(_, _, _) { records.has_tire(_, new.serial) returned false }
+  claim before records.add_tire(_, _, saved) {
+    if saved.place is :truck(wheel) {
+      last records.part_of_fleet(_, names, serials) returned loaded and every stored: Fleet {
+        if is_loaded(loaded, stored, names, serials) { may_be_found_on(wheel, saved, stored) }
+      }
+    }
+  }
+
+  // Nor is a tire refused for any other reason.
+  claim records.has_tire(_, new.serial) called
+  claim after records.has_tire returned false {
+    if new.place is :yard { records.add_tire called } else { records.part_of_fleet called }
+  }
+
+  claim after records.part_of_fleet(_, names, serials) returned loaded {
+    every stored: Fleet {
+      every sent: Tire {
+        if is_loaded(loaded, stored, names, serials)
+            and is_as_sent(sent, new)
+            and sent.place is :truck(wheel)
+            and may_be_found_on(wheel, sent, stored) {
+          records.add_tire called
+        }
+      }
+    }
+  }
+
   tire = Tire {
     serial: new.serial,
     size: new.size,
@@ -76,6 +113,8 @@ fn add_tire(inspector: Inspector, edit tx: Tx, new: NewTire) -> Created<Tire> {
 // Fails unless a new tire may be registered on this wheel. That records what the inspector found,
 // so wear and a mismatch are no bar, and nor are repairs unless the wheel steers.
 fn check_wheel(tire: Tire, wheel: Wheel, fleet: Fleet) {
+  claim succeeds == may_be_found_on(wheel, tire, fleet)
+
   truck = fleet.trucks.get(wheel.truck)
     else fail error.conflict("{Obstacle.unknown_truck.reason}", code: "unknown_truck")
   if tire_on(wheel, fleet.tires) is not none {
@@ -215,4 +254,24 @@ fn unscrapped_tire(draft: Draft, serial: Code) -> Tire {
   }
 
   tire
+}
+
+// ## Terms for the claims
+
+spec fn is_as_sent(tire: Tire, new: NewTire) -> Bool {
+  tire.serial == new.serial
+    and tire.size == new.size
+    and tire.diameter_mm == new.diameter_mm
+    and tire.tread_mm == new.tread_mm
+    and tire.repairs == new.repairs
+    and tire.place == new.place
+}
+
+// The wheel is empty, has limits and takes the tire's size, and doesn't steer if it's repaired.
+spec fn may_be_found_on(wheel: Wheel, tire: Tire, fleet: Fleet) -> Bool {
+  fleet.trucks.get(wheel.truck) is some(truck)
+    and tire.size == truck.tire_size
+    and fleet.limits.has(wheel.position)
+    and (tire.repairs == 0 or wheel.position is not (:front_left | :front_right))
+    and every _, other in fleet.tires { other.place != :truck(wheel) }
 }
