@@ -46,9 +46,9 @@ def set_limits(front_tread=60, rear_tread=20, difference=20):
         call("PUT", f"/limits/{position}", limits)
 
 
-def add_tire(serial, tread, repairs=0):
+def add_tire(serial, tread, repairs=0, **optional):
     call("POST", "/tires", {"serial": serial, "size": SIZE, "diameter_mm": 3800 + 2 * tread,
-                            "tread_mm": tread, "repairs": repairs})
+                            "tread_mm": tread, "repairs": repairs, **optional})
 
 
 def fill_mine():
@@ -118,6 +118,17 @@ def search_for_changes():
     search("the same, and nothing fits the front", "T7", None, None, "changes")
 
 
+def enter_worn_truck():
+    set_limits()
+    call("POST", "/trucks", {"name": "OLD", "tire_size": SIZE})
+    started = time.monotonic()
+    for at, (position, tread) in enumerate(zip(POSITIONS, [95, 95, 19, 19, 40, 40])):
+        add_tire(f"OLD-{at + 1}", tread, place={"at": "truck", "truck": "OLD", "position": position})
+    print(f"{time.monotonic() - started:6.2f} s  six tires are registered on their wheels", flush=True)
+    assert "OLD" in work_list()
+    search("a pair that was registered worn is changed", "OLD", 2, 0, "changes")
+
+
 def main():
     wait_for_server()
     set_limits()
@@ -149,6 +160,7 @@ def main():
     assert len(call("GET", "/trucks")["items"]) == 50
     assert len(call("GET", "/tires?at=yard")["items"]) == 200
     search_for_changes()
+    enter_worn_truck()
 
 
 server = subprocess.Popen([os.environ["PROGRAM"]], env={**os.environ, "ADMIN_TOKEN": TOKEN})
