@@ -1372,6 +1372,87 @@ test "a retry of a registration gets the first reply, and isn't refused for its 
   })
 }
 
+// ## Doubted measurements
+
+fn measure(serial: Str, diameter_mm: Int, tread_mm: Int, confirmed: Bool? = none) -> Reply {
+  var body = json.object().put("diameter_mm", diameter_mm).put("tread_mm", tread_mm)
+  if confirmed is some(answer) { body = body.put("confirmed", answer) }
+  engineer().post("/tires/{serial}/inspections", body.finish())
+}
+
+fn measurements_of(serial: Str) -> (Int, Int) {
+  shown = engineer().get("/tires/{serial}")
+  (shown.int_at("diameter_mm"), shown.int_at("tread_mm"))
+}
+
+test "a mistyped measurement is doubted, and doesn't hide a worn steering tire" {
+  with_example(() => {
+    inspect("A", 3900, 45)
+    history = kinds_in_history("A")
+    for confirmed in [none, some(false)] {
+      refused = measure("A", 390, 440, confirmed)
+      expect conflict_code(refused) == "measurement_doubted"
+      expect refused.text_at("error").contains("a diameter of 3900 mm and a tread of 45 mm")
+    }
+
+    expect measurements_of("A") == (3900, 45) and kinds_in_history("A") == history
+    expect names_in(engineer().get("/trucks?needs_work=true")) == ["T1"]
+    inspect("A", 3898, 44)
+  })
+}
+
+test "a tread may deepen by 5 mm and a diameter change by 250 mm, and more has to be confirmed" {
+  with_server(() => {
+    for at, (diameter_mm, tread_mm, is_doubted) in [
+      (4030, 115, false),
+      (4280, 110, false),
+      (3780, 0, false),
+      (4030, 116, true),
+      (4281, 110, true),
+      (3779, 110, true),
+    ] {
+      (plain, sure) = ("PLAIN{at}", "SURE{at}")
+      _ = (add_tire(plain, 4030, 110), add_tire(sure, 4030, 110))
+      reply = measure(plain, diameter_mm, tread_mm)
+      if is_doubted {
+        expect conflict_code(reply) == "measurement_doubted"
+        expect measurements_of(plain) == (4030, 110)
+      } else {
+        expect reply.status() == 200 and measurements_of(plain) == (diameter_mm, tread_mm)
+      }
+
+      expect measure(sure, diameter_mm, tread_mm, confirmed: true).status() == 200
+      expect measurements_of(sure) == (diameter_mm, tread_mm)
+      expect kinds_in_history(sure) == ["inspected", "registered"]
+    }
+  })
+}
+
+test "a measurement is only doubted if there's no other reason to refuse it" {
+  with_example(() => {
+    expect measure("GHOST", 390, 440).status() == 404
+    expect measure("A", 390, 501).status() == 400
+    unsure = `{"diameter_mm":390,"tread_mm":440,"confirmed":"yes"}`
+    expect engineer().post("/tires/A/inspections", unsure).status() == 400
+
+    _ = engineer().post("/tires/NEW/scrap", "")
+    for confirmed in [none, some(false), some(true)] {
+      expect conflict_code(measure("NEW", 390, 440, confirmed)) == "scrapped"
+    }
+  })
+}
+
+test "a worn spare isn't offered for the front until its deeper tread is confirmed" {
+  with_example(() => {
+    _ = (engineer().post("/tires/NEW/scrap", ""), add_tire("K", 3850, 19), report_failure("B"))
+    expect conflict_code(measure("K", 3848, 91)) == "measurement_doubted"
+    expect engineer().get("/trucks/T1/plans").json_at("plans") == "[]"
+
+    expect measure("K", 3848, 91, confirmed: true).status() == 200
+    expect outline(engineer().get("/trucks/T1/plans")) == ["K>T1-2"]
+  })
+}
+
 // ## The server against the model
 
 // Replaces what's in the database.
