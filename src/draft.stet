@@ -6,8 +6,9 @@ import ./fleet { Code, Fleet, Status, Tire, Truck, Wheel, has_rows, is_keyed }
 import ./plan { Move, Moves, Outcome, Removals }
 import ./records { EventKind, Note }
 
-// A write to a tire also goes in its history.
-pub data TireWrite { kind: EventKind, before: Tire, after: Tire, note: Note? }
+// A write to a tire also goes in its history. `is_confirmed` is whether an inspector confirmed its
+// measurements.
+pub data TireWrite { kind: EventKind, before: Tire, after: Tire, note: Note?, is_confirmed: Bool }
 pub type Write = tire(TireWrite) | truck(before: Truck, after: Truck)
 
 // `fleet` is the rows that were loaded, as the writes leave them. In the claims, `stored` is the
@@ -33,6 +34,13 @@ pub unique type Draft {
   claim every stored: Fleet {
     if has_rows(stored, @loaded) and working_trucks_are_complete(stored, []) {
       working_trucks_are_complete(stored, @writes)
+    }
+  }
+
+  // A tire's measurements never jump, unless that's confirmed.
+  claim every write in @writes {
+    if write is :tire(change) {
+      change.is_confirmed or is_no_jump(change.before, change.after)
     }
   }
 
@@ -77,12 +85,18 @@ pub fn Draft.set_status(edit self, name: Code, status: Status) {
 }
 
 // Records anything but a move onto a wheel, which takes a plan.
-pub fn Draft.record(edit self, kind: EventKind, after: Tire, note: Note? = none) {
+pub fn Draft.record(
+  edit self,
+  kind: EventKind,
+  after: Tire,
+  note: Note? = none,
+  is_confirmed: Bool = false,
+) {
   proved require @fleet.tires.get(after.serial) is some(before)
     and (after.place == before.place or after.place is not :truck(_))
-  proved require is_safe_to_write(after, @fleet)
+  proved require is_safe_to_write(after, @fleet, is_confirmed)
 
-  @write_tire(kind, after, note)
+  @write_tire(kind, after, note, is_confirmed)
 }
 
 // Makes the removals and the moves if plan.carry_out accepts them, and fails with its Refusal if it
@@ -120,7 +134,7 @@ pub fn Draft.carry_out(edit self, moves: Moves, removals: Removals) -> Outcome {
     tire = @fleet.tires.get(step.tire) else panic("a plan with an unknown tire is refused")
     prove plan.can_make(start, steps[..at], step)
     kind: EventKind = if at < removals.size { :removed } else { :moved }
-    @write_tire(kind, Tire { ..copy tire, place: step.to }, none)
+    @write_tire(kind, Tire { ..copy tire, place: step.to }, none, is_confirmed: false)
   }
 
   prove every stored: Fleet {
@@ -134,11 +148,11 @@ pub fn Draft.carry_out(edit self, moves: Moves, removals: Removals) -> Outcome {
   outcome
 }
 
-fn Draft.write_tire(edit self, kind: EventKind, after: Tire, note: Note?) {
-  proved require is_safe_to_write(after, @fleet)
+fn Draft.write_tire(edit self, kind: EventKind, after: Tire, note: Note?, is_confirmed: Bool) {
+  proved require is_safe_to_write(after, @fleet, is_confirmed)
   claim identical(@loaded, old @loaded)
   claim (old @fleet).tires.get(after.serial) is some(before)
-    and @writes == old @writes + [:tire(TireWrite { kind, before, after, note })]
+    and @writes == old @writes + [:tire(TireWrite { kind, before, after, note, is_confirmed })]
   claim identical(@fleet.trucks, old @fleet.trucks) and identical(@fleet.limits, old @fleet.limits)
   claim every serial: Code {
     @fleet.tires.get(serial)
@@ -147,20 +161,26 @@ fn Draft.write_tire(edit self, kind: EventKind, after: Tire, note: Note?) {
 
   before = copy @fleet.tires.get(after.serial) else panic("the tire was loaded")
   @fleet.tires[after.serial] = after
-  @writes.push(:tire(TireWrite { kind, before, after, note }))
+  @writes.push(:tire(TireWrite { kind, before, after, note, is_confirmed }))
 }
 
 // ## Terms for the claims
 
-// The write doesn't forget a repair or make a repaired steering tire, and only takes a tire off a
-// parked truck.
-pub spec fn is_safe_to_write(after: Tire, fleet: Fleet) -> Bool {
+// The write makes no jump that isn't confirmed, doesn't forget a repair or make a repaired steering
+// tire, and only takes a tire off a parked truck.
+pub spec fn is_safe_to_write(after: Tire, fleet: Fleet, is_confirmed: Bool) -> Bool {
   fleet.tires.get(after.serial) is some(before)
+    and (is_confirmed or is_no_jump(before, after))
     and after.repairs >= before.repairs
     and (is_repaired_and_steers(before) or not is_repaired_and_steers(after))
     and (after.place == before.place
       or before.place is not :truck(_)
       or plan.is_in_reach(before.place, fleet.trucks))
+}
+
+pub spec fn is_no_jump(before: Tire, after: Tire) -> Bool {
+  after.tread_mm <= before.tread_mm + 5
+    and before.diameter_mm - 250 <= after.diameter_mm <= before.diameter_mm + 250
 }
 
 pub spec fn is_repaired_and_steers(tire: Tire) -> Bool {

@@ -89,6 +89,8 @@ pub fn page_of_tires(edit tx: Tx, at: PlaceKind?, wanted: db.PageRequest) -> Pag
 
 // Loads these trucks with all of their tires, and these other tires. Unknown names are left out.
 pub fn part_of_fleet(edit tx: Tx, names: [Code], serials: [Code] = []) -> Fleet {
+  claim if succeeds { is_keyed(result) }
+
   trucks = tx.all<Truck>("select * from {access.trucks()} where name = any({names})")
   tires = tx.all<TireRow>(
     "select * from {access.tires()} where truck = any({names}) or serial = any({serials})"

@@ -7,7 +7,7 @@ import server/owned
 import server/row_ids
 import server/verbs { Verbs }
 import ./access { Crew, Inspector }
-import ./draft { Draft, is_repaired_and_steers }
+import ./draft { Draft, is_no_jump, is_repaired_and_steers }
 import ./fleet {
   Code, Diameter, Fleet, Place, RepairCount, Tire, TireSize, Tread, Wheel, is_loaded, tire_on,
 }
@@ -177,7 +177,7 @@ fn record_report(
   report: Report,
 ) -> Reported {
   proved require draft.fleet.tires.get(after.serial) == some(before)
-  proved require after.repairs >= before.repairs
+  proved require after.repairs >= before.repairs and is_no_jump(before, after)
   proved require after.place is :workshop
     or (after.place == before.place and not is_repaired_and_steers(after))
 
