@@ -28,11 +28,15 @@
 13. A tire that's registered on a wheel is on record there, with the measurements and repairs that
     were sent.
 14. A refused registration saves nothing.
+15. No inspection deepens a tread by over 5 mm, or changes a diameter by over 250 mm, unless it's
+    confirmed.
 
 ## Other rules
 - Names, serial numbers and tire sizes are in capitals. Another spelling is refused, not converted.
 - The measurement that was recorded last is the one that counts. It's accepted even if it puts a
   mounted tire outside its limits.
+- An inspection is refused for a bad body first, which includes a `confirmed` that's null, then as
+  `scrapped`, and last as `measurement_doubted`. The history doesn't show which were confirmed.
 - No route corrects a repair, a scrapping, a tire's size or a truck's tire size.
 - Each wheel position has one set of limits, for the whole fleet. The front tires needn't match.
 - A truck with faults may go to work. That's the crew's decision.

@@ -522,7 +522,7 @@ test "after a failure, a front tire moves to the rear and the truck goes back to
     fit_out("T1", 3950, 70)
     _ = (add_tire("NEW", 4030, 110), add_tire("PATCHED", 4030, 110, repairs: 1))
     _ = engineer().post("/tires/T1-1/inspections", measurements(3957, 73))
-    _ = engineer().post("/tires/T1-2/inspections", measurements(4000, 95))
+    inspect("T1-2", 4000, 95, confirmed: true)
     _ = (set_status("T1", "working"), report_failure("T1-4"))
 
     offers = engineer().get("/trucks/T1/plans")
@@ -589,9 +589,8 @@ fn with_example(scene: fn()) {
   })
 }
 
-fn inspect(serial: Str, diameter_mm: Int, tread_mm: Int) {
-  reply = engineer().post("/tires/{serial}/inspections", measurements(diameter_mm, tread_mm))
-  expect reply.status() == 200
+fn inspect(serial: Str, diameter_mm: Int, tread_mm: Int, confirmed: Bool? = none) {
+  expect measure(serial, diameter_mm, tread_mm, confirmed).status() == 200
 }
 
 fn record_repair(serial: Str) {
@@ -631,7 +630,7 @@ test "a plan that keeps a worn-out mate is refused, and a mate that's at its lim
       == "move 1: the mate E can't stay: the tire has less tread than this position needs"
     expect engineer().get("/tires").body == before.body
 
-    inspect("E", 3826, 20)
+    inspect("E", 3826, 20, confirmed: true)
     expect engineer().get("/trucks/T1/plans").json_at("plans.0.moves") == json.encode(moves)
     expect carry_out(moves).json_at("changed_pairs")
       == `[{"truck":"T1","tires":["E","G"],"diameter_difference_mm":14,"tread_difference_mm":1}]`
@@ -943,7 +942,7 @@ test "removals are refused in turn, then moves, pairs and mates, and last a whee
 
 test "both tires of a mismatched pair may be removed, though the first leaves the second alone" {
   with_example(() => {
-    inspect("F", 3905, 47)
+    inspect("F", 3905, 47, confirmed: true)
     _ = (add_tire("H", 3900, 45), add_tire("J", 3904, 47))
     expect change(
       [removal("E", :rear_right_inner), removal("F", :rear_right_outer)],
@@ -1056,7 +1055,7 @@ test "a front tire that's too worn to steer moves to the rear without a removal"
 
 test "either tire of a mismatched pair may be changed, until an inspection finds that they match" {
   with_example(() => {
-    inspect("F", 3905, 47)
+    inspect("F", 3905, 47, confirmed: true)
     _ = (add_tire("G", 3885, 38), add_tire("K", 3902, 45))
     offers = changes()
     expect outline(offers) == ["-E K>T1-5", "-F G>T1-6", "-E G>T1-5", "-E D>T1-5 A>T1-4 NEW>T1-1"]
@@ -1421,7 +1420,7 @@ test "a tread may deepen by 5 mm and a diameter change by 250 mm, and more has t
         expect reply.status() == 200 and measurements_of(plain) == (diameter_mm, tread_mm)
       }
 
-      expect measure(sure, diameter_mm, tread_mm, confirmed: true).status() == 200
+      inspect(sure, diameter_mm, tread_mm, confirmed: true)
       expect measurements_of(sure) == (diameter_mm, tread_mm)
       expect kinds_in_history(sure) == ["inspected", "registered"]
     }
@@ -1442,13 +1441,26 @@ test "a measurement is only doubted if there's no other reason to refuse it" {
   })
 }
 
+test "of two inspections that are sent at once, the later is judged by the earlier" {
+  with_server(() => {
+    _ = add_tire("A", 4000, 100)
+    rivals = [(4000, 105), (4000, 95)]
+    statuses = simulate(only: [], () => tasks.map_index(2, i => {
+      measure("A", rivals[i].0, rivals[i].1).status()
+    }))
+
+    expect statuses is [200, 200] | [409, 200]
+    expect measurements_of("A") == (4000, 95)
+  })
+}
+
 test "a worn spare isn't offered for the front until its deeper tread is confirmed" {
   with_example(() => {
     _ = (engineer().post("/tires/NEW/scrap", ""), add_tire("K", 3850, 19), report_failure("B"))
     expect conflict_code(measure("K", 3848, 91)) == "measurement_doubted"
     expect engineer().get("/trucks/T1/plans").json_at("plans") == "[]"
 
-    expect measure("K", 3848, 91, confirmed: true).status() == 200
+    inspect("K", 3848, 91, confirmed: true)
     expect outline(engineer().get("/trucks/T1/plans")) == ["K>T1-2"]
   })
 }
@@ -1691,12 +1703,10 @@ fn try_job(job: Job, at: Int, edit world: World, edit rng: random.Rng) -> Bool {
       (reply, is_allowed)
     }
     :inspection => {
-      (diameter_mm, tread_mm) = (3900 + 5 * rng.below(4), 30 + 10 * rng.below(4))
-      if place != scrap {
-        world.tires[at] = Tire { ..copy world.tires[at], diameter_mm, tread_mm }
-      }
-
-      (engineer().post("{path}/inspections", measurements(diameter_mm, tread_mm)), place != scrap)
+      diameter_mm = (if rng.below(6) == 0 { 3650 } else { 3900 }) + 5 * rng.below(4)
+      (tread_mm, confirmed) = (30 + 5 * rng.below(7), [none, some(false), some(true)][rng.below(3)])
+      is_allowed = world.inspect(at, diameter_mm, tread_mm, confirmed == true)
+      (measure("{at}", diameter_mm, tread_mm, confirmed), is_allowed)
     }
     :failure => {
       if place != scrap { world.send(at, workshop) }
@@ -1768,7 +1778,8 @@ test "the server agrees with the model as two tires go in and out of the worksho
       expect_stored(world)
     }
 
-    expect outcomes.size == jobs.size + 2  // Both kinds of release have also been refused there.
+    // Inspections and both kinds of release have also been refused there.
+    expect outcomes.size == jobs.size + 3
   })
 }
 

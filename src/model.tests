@@ -381,6 +381,15 @@ pub fn World.register(edit self, found: Tire, place: Int) -> Text? {
   none
 }
 
+// Records an inspection, or else returns false.
+pub fn World.inspect(edit self, at: Int, diameter_mm: Int, tread_mm: Int, is_confirmed: Bool) -> Bool {
+  (deeper, larger) = (tread_mm - @tires[at].tread_mm, diameter_mm - @tires[at].diameter_mm)
+  if @places[at] == scrap { return false }
+  if not is_confirmed and (deeper > 5 or larger > 250 or larger < -250) { return false }
+  @tires[at] = Tire { ..copy @tires[at], diameter_mm, tread_mm }
+  true
+}
+
 // Takes a tire to a place off the trucks, and parks the truck that it was on.
 pub fn World.send(edit self, tire: Int, to: Int) {
   if @places[tire] >= 0 { @trucks[@places[tire] / 6].status = :parked }

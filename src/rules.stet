@@ -1,4 +1,4 @@
-// Which tires may go on a wheel, and which may run together.
+// Which tires may go on a wheel, which may run together, and which measurements are doubted.
 import json { Json }
 import ./fleet { Difference, Limits, Position, RepairCount, Tire, TireSize }
 
@@ -56,6 +56,12 @@ pub fn repaired(tire: Tire) -> Tire? {
     repairs: try RepairCount.of(tire.repairs + 1),
     place: if steers { :workshop } else { tire.place },
   }
+}
+
+// Whether new measurements are so far from a tire's record that they were probably mistyped. Tread
+// only wears away, so any loss of it is believed.
+pub fn is_doubtful(recorded: Tire, measured: Tire) -> Bool {
+  measured.tread_mm - recorded.tread_mm > 5 or diameter_difference(recorded, measured) > 250
 }
 
 // How far apart the two tires of a pair may be.

@@ -127,14 +127,29 @@ fn check_wheel(tire: Tire, wheel: Wheel, fleet: Fleet) {
   }
 }
 
-data Inspection is Json { diameter_mm: Diameter, tread_mm: Tread, note: Note? }
+data Inspection is Json { diameter_mm: Diameter, tread_mm: Tread, note: Note?, confirmed: Bool = false }
 
-// A measurement is a fact, so it's recorded even if it puts the tire outside its limits.
+// A measurement that's believed is recorded even if it puts the tire outside its limits.
 fn inspect(inspector: Inspector, edit tx: Tx, serial: Code, found: Inspection) -> Tire {
+  // What's saved is what was measured, and it only counts as confirmed if the inspector said so.
+  claim before records.save(_, _, draft) {
+    draft.writes is [:tire(write)]
+      and write.after.serial == serial
+      and write.after == Tire { ..write.before, diameter_mm: found.diameter_mm, tread_mm: found.tread_mm }
+      and write.is_confirmed == found.confirmed
+  }
+
   records.change(edit tx, inspector.caller, [], [serial], (edit draft) => {
     before = unscrapped_tire(draft, serial)
     after = Tire { ..copy before, diameter_mm: found.diameter_mm, tread_mm: found.tread_mm }
-    draft.record(:inspected, after, found.note)
+    if rules.is_doubtful(before, after) and not found.confirmed {
+      fail error.conflict(
+        "the record has a diameter of {before.diameter_mm} mm and a tread of {before.tread_mm} mm, so measure again or confirm",
+        code: "measurement_doubted",
+      )
+    }
+
+    draft.record(:inspected, after, found.note, found.confirmed)
     after
   })
 }

@@ -89,10 +89,10 @@ def fail(*serials):
         call("POST", f"/tires/{serial}/failures", {"note": "rock cut"})
 
 
-def wear(tread, *serials):
+def wear(tread, *serials, **optional):
     for serial in serials:
         call("POST", f"/tires/{serial}/inspections",
-             {"diameter_mm": 3800 + 2 * tread, "tread_mm": tread})
+             {"diameter_mm": 3800 + 2 * tread, "tread_mm": tread, **optional})
 
 
 def work_list():
@@ -113,7 +113,7 @@ def search_for_changes():
     search("two mismatched pairs", "T7", 2, 0, "changes")
     wear(59, "T7-1")
     search("two mismatched pairs and a worn front tire", "T7", 3, 0, "changes")
-    wear(110, "T7-2")
+    wear(110, "T7-2", confirmed=True)
     set_limits(front_tread=101, difference=500)
     search("the same, and nothing fits the front", "T7", None, None, "changes")
 
