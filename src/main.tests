@@ -1465,6 +1465,62 @@ test "a worn spare isn't offered for the front until its deeper tread is confirm
   })
 }
 
+// ## Notes
+
+fn expect_bad_note(reply: Reply) {
+  expect reply.status() == 400 and reply.text_at("field") == "note"
+}
+
+fn sign_off_with(note: Str) -> Text {
+  json.object().put("unrepaired", true).put("note", note).finish()
+}
+
+test "a sign-off needs a note that isn't blank, and keeps its spaces" {
+  with_example(() => {
+    _ = report_failure("B")
+    for note in [" ", "\t\n", "\u{a0}", "\u{200b}"] {
+      expect_bad_note(release("B", sign_off_with(note)))
+      expect place_of("B") == :workshop
+    }
+
+    expect release("B", sign_off_with(" válvula con fuga ")).status() == 200
+    expect engineer().get("/tires/B/history").text_at("items.0.note") == " válvula con fuga "
+  })
+}
+
+test "a failure, a repair or an inspection with a blank note is refused" {
+  with_example(() => {
+    before = engineer().get("/tires/D")
+    expect_bad_note(engineer().post("/tires/D/failures", `{"note":" "}`))
+    expect_bad_note(engineer().post("/tires/D/repairs", `{"note":" "}`))
+    expect_bad_note(
+      engineer().post("/tires/D/inspections", `{"diameter_mm":3924,"tread_mm":56,"note":" "}`)
+    )
+    expect engineer().get("/tires/D").body == before.body
+  })
+}
+
+// As the build that took blank notes left them.
+const blank_sign_off: Sql = """
+  insert into tire (serial, size, diameter_mm, tread_mm, repairs, place) values
+    ('B', '59/80R63', 4000, 95, 0, 'yard');
+  insert into tire_event (kind, account_id, note, serial, size, diameter_mm, tread_mm, repairs, place)
+  values
+    ('failed', 1, ' ', 'B', '59/80R63', 4000, 95, 0, 'workshop'),
+    ('released', 1, ' ', 'B', '59/80R63', 4000, 95, 0, 'yard')
+  """
+
+test "after an upgrade, a history still shows its blank notes, and their tire stays released" {
+  test_db.run(main, database.Migrations.steps, inserts: [blank_sign_off], () => {
+    history = engineer().get("/tires/B/history")
+    expect history.text_at("items.0.note") == " " and history.text_at("items.1.note") == " "
+
+    set_usual_limits()
+    _ = add_truck("T1")
+    expect carry_out([move("B", :yard, on("T1", :front_right))]).status() == 200
+  })
+}
+
 // ## The server against the model
 
 // Replaces what's in the database.
