@@ -1500,6 +1500,54 @@ test "a failure, a repair or an inspection with a blank note is refused" {
   })
 }
 
+// Returns the route of a job on this tire, and a body for it that has this note.
+fn request_with_note(job: Job, serial: Str, note: Str) -> (Text, Text) {
+  body = json.object().put("note", note)
+  (route, sent) = match job {
+    :inspection => ("inspections", body.put("diameter_mm", 4000).put("tread_mm", 100))
+    :failure => ("failures", body)
+    :repair => ("repairs", body)
+    :sign_off => ("release", body.put("unrepaired", true))
+    else => panic("that job takes no note")
+  }
+
+  ("/tires/{serial}/{route}", sent.finish())
+}
+
+// Unicode's white space, and then the spaces and joiners that have no width.
+const spaces: Text = "\t\n\u{b}\u{c}\r \u{85}\u{a0}\u{1680}\u{2028}\u{2029}\u{202f}\u{205f}\u{3000}"
+  + "\u{2000}\u{2001}\u{2002}\u{2003}\u{2004}\u{2005}\u{2006}\u{2007}\u{2008}\u{2009}\u{200a}"
+  + "\u{200b}\u{200c}\u{200d}\u{2060}\u{feff}"
+
+fn random_spaces(edit rng: random.Rng) -> Text {
+  choices = spaces.char_list()
+  List.filled_by(rng.below(3), _ => "{choices[rng.below(choices.size)]}").join("")
+}
+
+test "each job refuses a blank note as it does an empty one, and keeps any other as it was sent" {
+  set_time_limit(120s)
+  with_server(() => {
+    var rng = random.new(17)
+    jobs: List<Job> = [:inspection, :failure, :repair, :sign_off]
+    for at, space in spaces.char_list() {
+      for job in jobs {
+        serial = "{at}-{Int(job)}"
+        _ = (add_tire(serial, 4000, 100), report_failure(serial))
+        (path, empty) = request_with_note(job, serial, "")
+        blank = "{random_spaces(edit rng)}{space}{random_spaces(edit rng)}"
+        refused = engineer().post(path, request_with_note(job, serial, blank).1)
+        expect_bad_note(refused)
+        expect refused.body == engineer().post(path, empty).body
+        expect kinds_in_history(serial) == ["failed", "registered"]
+
+        note = blank + ["x", ".", "á", "e\u{301}", "👍"][rng.below(5)] + random_spaces(edit rng)
+        expect engineer().post(path, request_with_note(job, serial, note).1).status() == 200
+        expect engineer().get("/tires/{serial}/history").text_at("items.0.note") == note
+      }
+    }
+  })
+}
+
 // As the build that took blank notes left them.
 const blank_sign_off: Sql = """
   insert into tire (serial, size, diameter_mm, tread_mm, repairs, place) values
