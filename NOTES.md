@@ -30,6 +30,7 @@
 14. A refused registration saves nothing.
 15. No inspection deepens a tread by over 5 mm, or changes a diameter by over 250 mm, unless it's
     confirmed.
+16. A note that's accepted is never blank.
 
 ## Other rules
 - Names, serial numbers and tire sizes are in capitals. Another spelling is refused, not converted.
@@ -71,6 +72,9 @@
 - A release goes by the tire's history. Each failure needs a repair or a sign-off after it, even one
   that's reported while the tire is in the workshop. A tire that was released before rule 7 applied
   stays released.
+- A note is blank if it has only white space, counting no-break and zero-width spaces and joiners.
+  Any other is kept as it was sent, even one that's only a soft hyphen or a direction mark. Blank notes
+  from before rule 16 stay in the history, and still count as sign-offs.
 - A release's `note` is dropped unless it's a sign-off. So a `released` entry in the history has a
   note just when it's a sign-off.
 - A sign-off never changes the count of repairs, so a tire that has none may steer again.

@@ -188,9 +188,11 @@ pub type EventKind =
 pub EventKind is Json
 pub EventKind is Row
 
-pub type Note = Text where 1 <= it.char_count() <= 2_000
+pub type Note = Text where is_note(it), "must have 1 to 2000 characters, and not be blank"
 
-// `tire` is as the event left it.
+fn is_note(text: Str) -> Bool { not text.is_blank() and text.char_count() <= 2_000 }
+
+// `tire` is as the event left it. `note` isn't a Note, since an old one may be blank.
 pub data Event is Json { kind: EventKind, at: Moment, account_id: Int, note: Text?, tire: Tire }
 
 data NewEvent is Row { kind: EventKind, account_id: Int, note: Text?, tire: TireRow }
