@@ -1569,6 +1569,54 @@ test "after an upgrade, a history still shows its blank notes, and their tire st
   })
 }
 
+// ## Warnings after an inspection, a repair or a failure
+
+test "an inspection or a failure warns of all its truck's faults, as the truck then stands" {
+  with_example(() => {
+    _ = set_status("T1", "working")
+    warnings = `[{"position":"rear_right_inner","tire":"E","faults":["too_worn","diameters_differ","treads_differ"]},`
+      + `{"position":"rear_right_outer","tire":"F","faults":["diameters_differ","treads_differ"]}]`
+    expect measure("E", 3826, 8).body
+      == `{"serial":"E","size":"59/80R63","diameter_mm":3826,"tread_mm":8,"repairs":0,`
+        + `"place":{"at":"truck","truck":"T1","position":"rear_right_inner"},"warnings":`
+        + warnings
+        + `}`
+    expect engineer().get("/trucks/T1").text_at("status") == "working"
+    expect measure("B", 3998, 94).json_at("warnings") == warnings
+    expect measure("NEW", 4030, 110).json_at("warnings") == "[]"
+    expect report_failure("F").json_at("warnings")
+      == `[{"position":"rear_right_inner","tire":"E","faults":["too_worn"]}]`
+  })
+}
+
+test "a repair warns of the faults of the truck that its tire was on, and a warning parks nothing" {
+  with_example(() => {
+    _ = set_status("T1", "working")
+    warnings = `[{"position":"rear_left_outer","tire":"C","faults":["too_many_repairs"]}]`
+    replies = List.filled_by(3, _ => engineer().post("/tires/C/repairs", cut))
+    expect replies.map(reply => reply.json_at("warnings")) == ["[]", "[]", warnings]
+    expect engineer().get("/trucks/T1").text_at("status") == "working"
+
+    taken_off = engineer().post("/tires/A/repairs", cut)
+    expect taken_off.text_at("tire.place.at") == "workshop"
+    expect taken_off.json_at("incomplete_trucks") == `["T1"]`
+    expect taken_off.json_at("warnings") == warnings
+    expect engineer().post("/tires/A/repairs", cut).json_at("warnings") == "[]"
+  })
+}
+
+test "when two inspections at once leave a pair mismatched, the later one warns of it" {
+  with_example(() => {
+    // Either would match the other tire as it was.
+    rivals = [("C", 3940, 58), ("D", 3915, 57)]
+    replies = simulate(only: [], () => tasks.map_index(2, i => {
+      measure(rivals[i].0, rivals[i].1, rivals[i].2)
+    }))
+
+    expect replies.map(reply => reply.int_at("warnings.size")).sorted() == [0, 2]
+  })
+}
+
 // ## The server against the model
 
 // Replaces what's in the database.
