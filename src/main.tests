@@ -1893,6 +1893,14 @@ fn try_job(job: Job, at: Int, edit world: World, edit rng: random.Rng) -> Bool {
   }
 
   expect reply.status() == if is_allowed { 200 } else { 409 }
+  if is_allowed and job is :inspection | :failure | :repair {
+    if place >= 0 {
+      expect_warnings(reply, place / 6, world)
+    } else {
+      expect reply.json_at("warnings") == "[]"
+    }
+  }
+
   is_allowed
 }
 
@@ -1932,6 +1940,23 @@ test "the server agrees with the model as two tires go in and out of the worksho
 
     // Inspections and both kinds of release have also been refused there.
     expect outcomes.size == jobs.size + 3
+  })
+}
+
+test "each inspection, repair or failure in a stored mine warns of exactly its truck's faults" {
+  set_time_limit(120s)
+  with_server(() => {
+    var rng = random.new(18)
+    jobs: List<Job> = [:inspection, :repair, :failure]
+    for _ in 0..10 {
+      var world = random_world(edit rng)
+      store(world)
+      for at in 0..world.tires.size {
+        _ = try_job(jobs[rng.below(jobs.size)], at, edit world, edit rng)
+      }
+
+      expect_stored(world)
+    }
   })
 }
 
