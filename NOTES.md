@@ -31,6 +31,8 @@
 15. No inspection deepens a tread by over 5 mm, or changes a diameter by over 250 mm, unless it's
     confirmed.
 16. A note that's accepted is never blank.
+17. The reply to an inspection, repair or failure of a mounted tire names every fault that its truck
+    then shows.
 
 ## Other rules
 - Names, serial numbers and tire sizes are in capitals. Another spelling is refused, not converted.
@@ -40,7 +42,8 @@
   `scrapped`, and last as `measurement_doubted`. The history doesn't show which were confirmed.
 - No route corrects a repair, a scrapping, a tire's size or a truck's tire size.
 - Each wheel position has one set of limits, for the whole fleet. The front tires needn't match.
-- A truck with faults may go to work. That's the crew's decision.
+- A truck with faults may go to work. That's the crew's decision, and a warning parks nothing.
+- An empty wheel isn't a fault, so it gets no warning. Setting limits warns of nothing.
 - A tire only goes on a position whose limits have been set, on a truck that takes its size.
 - A pair has to meet the stricter of its two positions' limits, for tread as well as diameter. A
   tire or a pair that's exactly at a limit passes.
@@ -92,5 +95,5 @@
 - An offer is left out if one that's no worse handles only some or all of its tires, counting those
   removed.
 - Any engineer may issue any account's token, and so act under its id.
-- A retry with an `Idempotency-Key` gets the first reply as it was, so one for a plan that was carried
-  out before plans had `removals` lacks them.
+- A retry with an `Idempotency-Key` gets the first reply as it was. So its `warnings` may be out of
+  date, and one from before an upgrade may lack `warnings` or `removals`.

@@ -1,5 +1,6 @@
 // The routes for tires, and for what inspectors record about them.
 import error
+import format { Flat }
 import json { Json }
 import server/db { Page, Tx }
 import server/http { Created }
@@ -14,6 +15,7 @@ import ./fleet {
 import ./plan { Obstacle }
 import ./records { Event, EventKind, Note, PlaceKind }
 import ./rules { Fault }
+import ./trucks { Warning }
 
 pub fn add_routes(edit router: http.Router<Text>) {
   router.query("GET /tires", list_tires)
@@ -129,8 +131,11 @@ fn check_wheel(tire: Tire, wheel: Wheel, fleet: Fleet) {
 
 data Inspection is Json { diameter_mm: Diameter, tread_mm: Tread, note: Note?, confirmed: Bool = false }
 
+data Inspected is Json { tire: Flat<Tire>, warnings: List<Warning> }
+Inspected is row_ids.Searchable { skip warnings }
+
 // A measurement that's believed is recorded even if it puts the tire outside its limits.
-fn inspect(inspector: Inspector, edit tx: Tx, serial: Code, found: Inspection) -> Tire {
+fn inspect(inspector: Inspector, edit tx: Tx, serial: Code, found: Inspection) -> Inspected {
   // What's saved is what was measured, and it only counts as confirmed if the inspector said so.
   claim before records.save(_, _, draft) {
     draft.writes is [:tire(write)]
@@ -139,7 +144,8 @@ fn inspect(inspector: Inspector, edit tx: Tx, serial: Code, found: Inspection) -
       and write.is_confirmed == found.confirmed
   }
 
-  records.change(edit tx, inspector.caller, [], [serial], (edit draft) => {
+  names = trucks_carrying(edit tx, serial)
+  records.change(edit tx, inspector.caller, names, [serial], (edit draft) => {
     before = unscrapped_tire(draft, serial)
     after = Tire { ..copy before, diameter_mm: found.diameter_mm, tread_mm: found.tread_mm }
     if rules.is_doubtful(before, after) and not found.confirmed {
@@ -150,27 +156,31 @@ fn inspect(inspector: Inspector, edit tx: Tx, serial: Code, found: Inspection) -
     }
 
     draft.record(:inspected, after, found.note, found.confirmed)
-    after
+    Inspected { tire: Flat(after), warnings: warnings_at(before.place, draft.fleet) }
   })
 }
 
 data Report is Json { note: Note }
 
 // The tire as it now is, and the truck that it was taken off, if any.
-data Reported is Json { tire: Tire, incomplete_trucks: List<Code> }
-Reported is row_ids.Searchable { skip incomplete_trucks }
+data Reported is Json { tire: Tire, incomplete_trucks: List<Code>, warnings: List<Warning> }
+
+Reported is row_ids.Searchable {
+  skip incomplete_trucks
+  skip warnings
+}
 
 fn report_failure(crew: Crew, edit tx: Tx, serial: Code, report: Report) -> Reported {
-  trucks = trucks_carrying(edit tx, serial)
-  records.change(edit tx, crew, trucks, [serial], (edit draft) => {
+  names = trucks_carrying(edit tx, serial)
+  records.change(edit tx, crew, names, [serial], (edit draft) => {
     before = unscrapped_tire(draft, serial)
     record_report(edit draft, :failed, before, Tire { ..copy before, place: :workshop }, report)
   })
 }
 
 fn record_repair(inspector: Inspector, edit tx: Tx, serial: Code, report: Report) -> Reported {
-  trucks = trucks_carrying(edit tx, serial)
-  records.change(edit tx, inspector.caller, trucks, [serial], (edit draft) => {
+  names = trucks_carrying(edit tx, serial)
+  records.change(edit tx, inspector.caller, names, [serial], (edit draft) => {
     before = unscrapped_tire(draft, serial)
     after = rules.repaired(before)
       else fail error.conflict("no more repairs can be recorded", code: "too_many_repairs")
@@ -181,6 +191,11 @@ fn record_repair(inspector: Inspector, edit tx: Tx, serial: Code, report: Report
 // Returns the truck that the tire is on, if there is one.
 fn trucks_carrying(edit tx: Tx, serial: Code) -> List<Code> {
   if records.tire(edit tx, serial).place is :truck(wheel) { [wheel.truck] } else { [] }
+}
+
+// The warnings for the whole truck that has this place, if it's a wheel.
+fn warnings_at(place: Place, fleet: Fleet) -> List<Warning> {
+  if place is :truck(wheel) { trucks.warnings_for(wheel.truck, fleet) } else { [] }
 }
 
 // A truck that loses a tire is parked.
@@ -203,7 +218,7 @@ fn record_report(
   }
 
   draft.record(kind, after, report.note)
-  Reported { tire: after, incomplete_trucks }
+  Reported { tire: after, incomplete_trucks, warnings: warnings_at(before.place, draft.fleet) }
 }
 
 data Release is Json { unrepaired: Bool = false, note: Note? }

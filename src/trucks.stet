@@ -94,9 +94,18 @@ fn show_truck(_: Crew, edit tx: Tx, name: Code) -> TruckView {
   view(error.found(fleet.trucks.get(name)), fleet)
 }
 
-data NewStatus is Json { status: Status }
+pub data Warning is Json { position: Position, tire: Code, faults: List<Fault> }
 
-data Warning is Json { position: Position, tire: Code, faults: List<Fault> }
+// Has one for each of the truck's wheels that shows a fault. `fleet` needs all of its tires.
+pub fn warnings_for(name: Code, fleet: Fleet) -> List<Warning> {
+  truck = fleet.trucks.get(name) else panic("the truck was loaded")
+  view(truck, fleet).wheels.filter_map(wheel => {
+    if wheel.faults.is_empty() { return none }
+    Warning { position: wheel.position, tire: try wheel.tire?.serial, faults: wheel.faults }
+  })
+}
+
+data NewStatus is Json { status: Status }
 
 data StatusReply is Json {
   name: Code,
@@ -120,11 +129,7 @@ fn set_status(crew: Crew, edit tx: Tx, name: Code, new: NewStatus) -> StatusRepl
     }
 
     draft.set_status(name, new.status)
-    warnings = view(truck, draft.fleet).wheels.filter_map(wheel => {
-      if wheel.faults.is_empty() { return none }
-      Warning { position: wheel.position, tire: try wheel.tire?.serial, faults: wheel.faults }
-    })
-
+    warnings = warnings_for(name, draft.fleet)
     StatusReply { name, tire_size: truck.tire_size, status: new.status, warnings }
   })
 }
