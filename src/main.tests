@@ -1500,6 +1500,50 @@ test "a failure, a repair or an inspection with a blank note is refused" {
   })
 }
 
+fn scrap_tire(serial: Str, body: Str = "") -> Reply {
+  engineer().post("/tires/{serial}/scrap", body)
+}
+
+data Noted is json.Json { kind: Text, note: Text? }
+
+fn latest_entry(serial: Str) -> Noted {
+  json.decode<Noted>(engineer().get("/tires/{serial}/history").json_at("items.0"))
+}
+
+test "a scrapping keeps its note, and a bad body is refused before anything else" {
+  with_example(() => {
+    for serial in ["NEW", "A"] {
+      expect scrap_tire(serial, `{not json`).status() == 400
+      expect scrap_tire(serial, `{"serial":"D"}`).status() == 400
+      expect_bad_note(scrap_tire(serial, `{"note":" "}`))
+    }
+
+    expect place_of("NEW") == :yard
+
+    damaged = `{"note":"bead damage"}`
+    expect scrap_tire("NEW", damaged).status() == 200 and place_of("NEW") == :scrap
+    expect latest_entry("NEW") == Noted { kind: "scrapped", note: "bead damage" }
+    expect conflict_code(scrap_tire("A", damaged)) == "tire_mounted"
+    expect conflict_code(scrap_tire("NEW", damaged)) == "scrapped"
+    expect scrap_tire("NEW", `{not json`).status() == 400
+  })
+}
+
+test "only a sign-off gives a release a note, and a scrapping needs none" {
+  with_example(() => {
+    _ = report_failure("D")
+    record_repair("D")
+    expect_bad_note(release("D", `{"note":"rear use only"}`))
+    expect place_of("D") == :workshop
+
+    body = each("", `{}`)
+    expect release("D", body).status() == 200
+    expect latest_entry("D") == Noted { kind: "released", note: none }
+    expect scrap_tire("D", body).status() == 200
+    expect latest_entry("D") == Noted { kind: "scrapped", note: none }
+  })
+}
+
 // Returns the route of a job on this tire, and a body for it that has this note.
 fn request_with_note(job: Job, serial: Str, note: Str) -> (Text, Text) {
   body = json.object().put("note", note)
