@@ -1551,11 +1551,47 @@ fn request_with_note(job: Job, serial: Str, note: Str) -> (Text, Text) {
     :inspection => ("inspections", body.put("diameter_mm", 4000).put("tread_mm", 100))
     :failure => ("failures", body)
     :repair => ("repairs", body)
+    :release => ("release", body)
     :sign_off => ("release", body.put("unrepaired", true))
-    else => panic("that job takes no note")
+    :scrapping => ("scrap", body)
+    :plan | :change | :status => panic("that job isn't on one tire")
   }
 
   ("/tires/{serial}/{route}", sent.finish())
+}
+
+test "whatever the job and the tire's past, a note is in the history unless its request is refused" {
+  set_time_limit(120s)
+  with_server(() => {
+    jobs: List<Job> = [:inspection, :failure, :repair, :release, :sign_off, :scrapping]
+    var accepted = Set<Job>()
+    pasts: List<List<Job>> = [[], [:failure], [:failure, :repair], [:scrapping]]
+    for at, past in pasts {
+      for job in jobs {
+        serial = "{at}-{Int(job)}"
+        _ = add_tire(serial, 4000, 100)
+        for earlier in past {
+          (path, body) = request_with_note(earlier, serial, "earlier")
+          expect engineer().post(path, body).status() == 200
+        }
+
+        (path, body) = request_with_note(job, serial, "bead damage")
+        before = kinds_in_history(serial)
+        for mangled in [body.replace("}", ""), body.replace("note", "notes")] {
+          expect engineer().post(path, mangled).status() == 400
+        }
+
+        if engineer().post(path, body).status() == 200 {
+          expect latest_entry(serial).note == "bead damage"
+          accepted.add(job)
+        } else {
+          expect kinds_in_history(serial) == before
+        }
+      }
+    }
+
+    expect accepted == Set.of(jobs.filter(job => job != :release))
+  })
 }
 
 // Unicode's white space, and then the spaces and joiners that have no width.
