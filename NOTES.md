@@ -30,7 +30,7 @@
 14. A refused registration saves nothing.
 15. No inspection deepens a tread by over 5 mm, or changes a diameter by over 250 mm, unless it's
     confirmed.
-16. A note that's accepted is never blank.
+16. A note that's accepted is never blank, and is always in the tire's history.
 17. The reply to an inspection, repair or failure of a mounted tire names every fault that its truck
     then shows.
 
@@ -78,8 +78,8 @@
 - A note is blank if it has only white space, counting no-break and zero-width spaces and joiners.
   Any other is kept as it was sent, even one that's only a soft hyphen or a direction mark. Blank notes
   from before rule 16 stay in the history, and still count as sign-offs.
-- A release's `note` is dropped unless it's a sign-off. So a `released` entry in the history has a
-  note just when it's a sign-off.
+- A release that has a `note` and isn't a sign-off is a bad body. So a `released` entry in the history
+  has a note just when it's a sign-off.
 - A sign-off never changes the count of repairs, so a tire that has none may steer again.
 - A release is refused for a bad body first, then as `not_in_workshop`, and only then by its history.
 - `/plans` only fills empty wheels, and offers no removals. `/changes` also deals with faults, and
@@ -88,7 +88,8 @@
   `too_many_wheels`, and then as `no_limits` if a wheel that needs work has none.
 - `too_many_wheels` means that over three need another tire: one for each wheel that's empty or
   outside its own limits, and one for a pair whose only fault is that it's mismatched.
-- Only an unmounted tire can be scrapped, and that's final.
+- Only an unmounted tire can be scrapped, and that's final. A scrapping needs no body, but one that's
+  malformed or has an unknown field is refused first.
 - An offer reserves nothing. A plan is judged again when it's carried out, and that reply has the
   trucks that are really left incomplete.
 - An offer never leaves a wheel newly empty on the truck that it's for.

@@ -89,7 +89,7 @@ pub fn Draft.record(
   edit self,
   kind: EventKind,
   after: Tire,
-  note: Note? = none,
+  note: Note?,
   is_confirmed: Bool = false,
 ) {
   proved require @fleet.tires.get(after.serial) is some(before)

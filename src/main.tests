@@ -686,9 +686,11 @@ fn conflict_code(reply: Reply) -> Text {
 test "a failed tire with no repair on record is only released by a sign-off" {
   with_example(() => {
     _ = report_failure("B")
-    for body in ["", `{}`, `{"unrepaired":false}`, `{"unrepaired":false,"note":"sound"}`, cut] {
+    for body in ["", `{}`, `{"unrepaired":false}`] {
       expect conflict_code(release("B", body)) == "repair_not_recorded"
     }
+
+    for body in [`{"unrepaired":false,"note":"sound"}`, cut] { expect_bad_note(release("B", body)) }
 
     too_long = json.object().put("unrepaired", true).put("note", "x".repeat(2_001)).finish()
     expect release("B", too_long).status() == 400
@@ -738,7 +740,8 @@ test "a release needs a repair after the latest failure, and then takes no sign-
 test "a release that's no sign-off leaves no note in the history" {
   with_example(() => {
     record_repair("A")
-    expect release("A", `{"unrepaired":false,"note":"looks sound"}`).status() == 200
+    expect_bad_note(release("A", `{"unrepaired":false,"note":"looks sound"}`))
+    expect release("A", `{"unrepaired":false}`).status() == 200
     expect not engineer().get("/tires/A/history").contains("looks sound")
   })
 }
@@ -1608,7 +1611,7 @@ test "each job refuses a blank note as it does an empty one, and keeps any other
   set_time_limit(120s)
   with_server(() => {
     var rng = random.new(17)
-    jobs: List<Job> = [:inspection, :failure, :repair, :sign_off]
+    jobs: List<Job> = [:inspection, :failure, :repair, :sign_off, :scrapping]
     for at, space in spaces.char_list() {
       for job in jobs {
         serial = "{at}-{Int(job)}"

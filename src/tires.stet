@@ -223,10 +223,11 @@ fn record_report(
 
 data Release is Json { unrepaired: Bool = false, note: Note? }
 
-// Returns the note of a sign-off. Any other is dropped, so that the history tells the two apart.
+// Returns the note of a sign-off. Any other is refused, so that the history tells the two apart.
 fn Release.sign_off(self) -> Note? {
-  if not @unrepaired { return none }
-  error.check_field("note", @note, "is needed for a sign-off")
+  if @unrepaired { return error.check_field("note", @note, "is needed for a sign-off") }
+  if @note is not none { fail error.with_field(error.bad_request("is only taken with a sign-off"), "note") }
+  none
 }
 
 fn release(
@@ -264,7 +265,10 @@ fn release(
   })
 }
 
-fn scrap(inspector: Inspector, edit tx: Tx, serial: Code) -> Tire {
+data Scrapping is Json { note: Note? }
+
+fn scrap(inspector: Inspector, edit tx: Tx, serial: Code, body: http.Body, sent: http.Later<Scrapping>) -> Tire {
+  note = if body.bytes.is_empty() { none } else { sent.read().note }
   records.change(edit tx, inspector.caller, [], [serial], (edit draft) => {
     before = unscrapped_tire(draft, serial)
     if before.place is :truck(_) {
@@ -272,7 +276,7 @@ fn scrap(inspector: Inspector, edit tx: Tx, serial: Code) -> Tire {
     }
 
     after = Tire { ..copy before, place: :scrap }
-    draft.record(:scrapped, after)
+    draft.record(:scrapped, after, note)
     after
   })
 }
