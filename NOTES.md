@@ -1,11 +1,7 @@
 # Notes
 
 ## Open questions about the spec
-- **What should happen when an inspector finds a repaired tire on a front wheel?** The ticket on
-  registering tires on wheels accepts a tire that's outside the limits for repairs, but rule 2 says
-  that a repaired tire is never on a steering axle. Rule 2 is kept, so that registration is refused as
-  `repaired_on_steering`. The tire has to come off and be registered in the yard, and its truck can't
-  work until the wheel is filled. Should such a tire be recorded where it was found instead?
+None.
 
 ## Rules that must always hold
 1. After a plan, every pair that it changed is within the permitted diameter difference, in whole
@@ -59,6 +55,8 @@
   the wrong place.
 - A registration on a wheel isn't judged by the limits for tread, repairs or differences, and doesn't
   need the limits of the pair's other position. It changes no other tire, nor the truck's status.
+- A repaired tire that's found on a front wheel can't be registered there. It has to come off and be
+  registered in the yard, and its truck can't work until the wheel is filled.
 - A registration is refused for a bad body first, which includes a `place` that's null, the workshop
   or the scrap heap. Next come `serial_taken`, `unknown_truck`, `place_taken` (even if the truck is
   working), `wrong_size`, `no_limits` and last `repaired_on_steering`.
