@@ -382,7 +382,13 @@ pub fn World.register(edit self, found: Tire, place: Int) -> Text? {
 }
 
 // Records an inspection, or else returns false.
-pub fn World.inspect(edit self, at: Int, diameter_mm: Int, tread_mm: Int, is_confirmed: Bool) -> Bool {
+pub fn World.inspect(
+  edit self,
+  at: Int,
+  diameter_mm: Int,
+  tread_mm: Int,
+  is_confirmed: Bool,
+) -> Bool {
   (deeper, larger) = (tread_mm - @tires[at].tread_mm, diameter_mm - @tires[at].diameter_mm)
   if @places[at] == scrap { return false }
   if not is_confirmed and (deeper > 5 or larger > 250 or larger < -250) { return false }

@@ -129,7 +129,12 @@ fn check_wheel(tire: Tire, wheel: Wheel, fleet: Fleet) {
   }
 }
 
-data Inspection is Json { diameter_mm: Diameter, tread_mm: Tread, note: Note?, confirmed: Bool = false }
+data Inspection is Json {
+  diameter_mm: Diameter,
+  tread_mm: Tread,
+  note: Note?,
+  confirmed: Bool = false,
+}
 
 data Inspected is Json { tire: Flat<Tire>, warnings: List<Warning> }
 Inspected is row_ids.Searchable { skip warnings }
@@ -140,7 +145,8 @@ fn inspect(inspector: Inspector, edit tx: Tx, serial: Code, found: Inspection) -
   claim before records.save(_, _, draft) {
     draft.writes is [:tire(write)]
       and write.after.serial == serial
-      and write.after == Tire { ..write.before, diameter_mm: found.diameter_mm, tread_mm: found.tread_mm }
+      and write.after
+        == Tire { ..write.before, diameter_mm: found.diameter_mm, tread_mm: found.tread_mm }
       and write.is_confirmed == found.confirmed
   }
 
@@ -225,8 +231,14 @@ data Release is Json { unrepaired: Bool = false, note: Note? }
 
 // Returns the note of a sign-off. Any other is refused, so that the history tells the two apart.
 fn Release.sign_off(self) -> Note? {
-  if @unrepaired { return error.check_field("note", @note, "is needed for a sign-off") }
-  if @note is not none { fail error.with_field(error.bad_request("is only taken with a sign-off"), "note") }
+  if @unrepaired {
+    return error.check_field("note", @note, "is needed for a sign-off")
+  }
+
+  if @note is not none {
+    fail error.with_field(error.bad_request("is only taken with a sign-off"), "note")
+  }
+
   none
 }
 
@@ -267,7 +279,13 @@ fn release(
 
 data Scrapping is Json { note: Note? }
 
-fn scrap(inspector: Inspector, edit tx: Tx, serial: Code, body: http.Body, sent: http.Later<Scrapping>) -> Tire {
+fn scrap(
+  inspector: Inspector,
+  edit tx: Tx,
+  serial: Code,
+  body: http.Body,
+  sent: http.Later<Scrapping>,
+) -> Tire {
   note = if body.bytes.is_empty() { none } else { sent.read().note }
   records.change(edit tx, inspector.caller, [], [serial], (edit draft) => {
     before = unscrapped_tire(draft, serial)
