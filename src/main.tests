@@ -1,44 +1,31 @@
 // These tests run the real server beside an empty database, on a simulated network and clock.
 import error
 import json
-import keys { FakeKeys }
 import random
 import sql
 import tasks
-import server/db { Schema }
-import server/scenarios { Reply, TestClient, anonymous, as_user }
+import server/scenarios { Reply, anonymous }
 import server/test_db
 import ./fleet { Code, Place, Position, Tire }
 import ./model { Report, World, count_on, random_world, scrap, workshop, yard }
-import ./plan { Move, Moves, Pair, Removal }
+import ./plan { Move, Removal }
 import ./rules { Fault }
 import ./samples { on, tire }
-
-with scenarios
-
-const admin_token: Str = "the admin's token for tests"
-
-// The test database accepts any client, so its password is empty.
-with Keys, KeyChecks =
-  FakeKeys.with_keys([("DATABASE_URL", "".bytes), ("ADMIN_TOKEN", admin_token.bytes)])
-
-fn with_server(scene: fn()) { test_db.run(main, database.Migrations.steps, scene) }
-
-fn with_token(name: Str, token: Str) -> TestClient {
-  as_user(name).with_header("authorization", "Bearer {token}")
+import ./scenes/mines {
+  fit_out, register_all, set_usual_limits, strand_with_worn_mate, wear_out_pair, with_bare_truck,
+  with_example,
+}
+import ./scenes/replies {
+  PlanReply, blame, conflict_code, expect_bad_note, kinds_in_history, names_in, offers_in, outline,
+  place_of,
+}
+import ./scenes/requests {
+  accept, accept_first, add_account, add_tire, add_truck, carry_out, change, changes, cut, engineer,
+  front_limits, inspect, measure, measurements, move, rear_limits, record_repair, register, release,
+  removal, report_failure, scrap_tire, set_status, sign_off,
 }
 
-fn engineer() -> TestClient { with_token("admin", admin_token) }
-
-fn add_account(name: Str, role: Str) -> TestClient {
-  body = json.object().put("name", name).put("role", role).finish()
-  id = engineer().post("/accounts", body).int_at("id")
-  with_token(name, engineer().post("/accounts/{id}/token", "").text_at("token"))
-}
-
-fn add_truck(name: Str) -> Reply {
-  engineer().post("/trucks", json.object().put("name", name).put("tire_size", "59/80R63").finish())
-}
+with main
 
 test "only engineers hand out tokens, and a new token ends the last one" {
   with_server(() => {
@@ -82,17 +69,6 @@ test "a truck is added once, under one spelling, and starts parked" {
   })
 }
 
-const front_limits: Str = `{"min_tread_mm":60,"max_repairs":0}`
-
-fn rear_limits(max_diameter_difference_mm: Int, min_tread_mm: Int = 20) -> Text {
-  json.object()
-    .put("min_tread_mm", min_tread_mm)
-    .put("max_repairs", 2)
-    .put("max_diameter_difference_mm", max_diameter_difference_mm)
-    .put("max_tread_difference_mm", 15)
-    .finish()
-}
-
 test "only an engineer sets a position's limits, and new ones replace the old" {
   with_server(() => {
     ana = add_account("ana", "inspector")
@@ -124,26 +100,6 @@ test "limits have to suit their position" {
   })
 }
 
-fn add_tire(
-  serial: Str,
-  diameter_mm: Int,
-  tread_mm: Int,
-  repairs: Int = 0,
-  size: Str = "59/80R63",
-) -> Reply {
-  body = json.object()
-    .put("serial", serial)
-    .put("size", size)
-    .put("diameter_mm", diameter_mm)
-    .put("tread_mm", tread_mm)
-    .put("repairs", repairs)
-  engineer().post("/tires", body.finish())
-}
-
-fn measurements(diameter_mm: Int, tread_mm: Int) -> Text {
-  json.object().put("diameter_mm", diameter_mm).put("tread_mm", tread_mm).finish()
-}
-
 test "a tire is registered once, and starts in the yard" {
   with_server(() => {
     expect add_tire("A", 4020, 110).text_at("place.at") == "yard"
@@ -173,23 +129,6 @@ test "an inspector's measurements replace the last ones, which stay in the histo
     earlier = beto.get("/tires/A/history?after={latest.text_at("next")}")
     expect earlier.int_at("items.size") == 1 and earlier.int_at("items.0.tire.tread_mm") == 110
   })
-}
-
-fn set_usual_limits() {
-  for position in Position.all {
-    body = if position.steers { copy front_limits } else { rear_limits(20) }
-    expect engineer().put("/limits/{position.name}", body).status() == 200
-  }
-}
-
-fn move(tire: Str, from: Place, to: Place) -> Move { Move { tire, from, to } }
-
-fn carry_out(moves: List<Move>, client: TestClient = engineer()) -> Reply {
-  client.post("/plans", json.object().put("moves", moves).finish())
-}
-
-fn place_of(serial: Str) -> Place {
-  json.decode<Place>(engineer().get("/tires/{serial}").json_at("place"))
 }
 
 test "a plan is saved whole or not at all" {
@@ -337,20 +276,6 @@ fn mount_unchecked(serial: Str, position: Position) {
   )
 }
 
-// Adds a parked truck with six like tires, from NAME-1 at the front left to NAME-6 at the rear
-// right.
-fn fit_out(name: Str, diameter_mm: Int, tread_mm: Int) {
-  _ = add_truck(name)
-  for at, position in Position.all {
-    _ = add_tire("{name}-{at + 1}", diameter_mm, tread_mm)
-    expect carry_out([move("{name}-{at + 1}", :yard, on(name, position))]).status() == 200
-  }
-}
-
-fn set_status(name: Str, status: Str) -> Reply {
-  engineer().put("/trucks/{name}/status", json.object().put("status", status).finish())
-}
-
 test "only a complete truck goes to work, and its tires then stay on it" {
   with_server(() => {
     set_usual_limits()
@@ -394,10 +319,6 @@ test "a truck shows the tires that have worn out of their limits" {
     expect truck.text_at("wheels.3.tire.serial") == "T1-4"
   })
 }
-
-const cut: Str = `{"note":"cut in the sidewall"}`
-
-fn report_failure(serial: Str) -> Reply { engineer().post("/tires/{serial}/failures", cut) }
 
 test "a tire that breaks several limits shows them all" {
   with_server(() => {
@@ -512,10 +433,6 @@ test "each role is refused the work of those above it" {
   })
 }
 
-fn accept(offers: Reply, at: Int) -> Reply {
-  carry_out(json.decode<List<Move>>(offers.json_at("plans.{at}.moves")))
-}
-
 test "after a failure, a front tire moves to the rear and the truck goes back to work" {
   with_server(() => {
     set_usual_limits()
@@ -570,39 +487,6 @@ test "a search that no tire could satisfy says why" {
     expect engineer().get("/trucks/T1/plans").text_at("code") == "too_many_empty"
     expect engineer().get("/trucks/T1/plans?position=front_left").text_at("code") == "no_limits"
   })
-}
-
-// ## The mine in README.md's example
-
-// T1 has the tires A to F, and NEW is in the yard.
-fn with_example(scene: fn()) {
-  with_server(() => {
-    set_usual_limits()
-    _ = (add_truck("T1"), add_tire("NEW", 4030, 110))
-    _ = (add_tire("A", 3935, 62), add_tire("B", 4000, 95), add_tire("C", 3928, 58))
-    _ = (add_tire("D", 3925, 57), add_tire("E", 3880, 35), add_tire("F", 3884, 37))
-    for at, serial in ["A", "B", "C", "D", "E", "F"] {
-      expect carry_out([move(serial, :yard, on("T1", Position.all[at]))]).status() == 200
-    }
-
-    scene()
-  })
-}
-
-fn inspect(serial: Str, diameter_mm: Int, tread_mm: Int, confirmed: Bool? = none) {
-  expect measure(serial, diameter_mm, tread_mm, confirmed).status() == 200
-}
-
-fn record_repair(serial: Str) {
-  expect engineer().post("/tires/{serial}/repairs", cut).status() == 200
-}
-
-// E is left alone with 8 mm of tread, where it needs 20. G matches it, and H and J match each
-// other.
-fn strand_with_worn_mate() {
-  inspect("E", 3826, 8)
-  _ = report_failure("F")
-  _ = (add_tire("G", 3840, 21), add_tire("H", 3900, 45), add_tire("J", 3904, 47))
 }
 
 test "an offer replaces a worn-out mate" {
@@ -670,17 +554,6 @@ test "a worn-out tire on another wheel doesn't stop a plan, and the crew is warn
     expect set_status("T1", "working").body
       == `{"name":"T1","tire_size":"59/80R63","status":"working","warnings":[` + listed + `]}`
   })
-}
-
-const sign_off: Str = `{"unrepaired":true,"note":"leaking valve, casing sound"}`
-
-fn release(serial: Str, body: Str = "") -> Reply {
-  engineer().post("/tires/{serial}/release", body)
-}
-
-fn conflict_code(reply: Reply) -> Text {
-  expect reply.status() == 409
-  reply.text_at("code")
 }
 
 test "a failed tire with no repair on record is only released by a sign-off" {
@@ -796,7 +669,7 @@ const earlier_rows: Sql = """
   """
 
 test "after an upgrade, tires in the workshop go by their history, and released ones stay released" {
-  test_db.run(main, database.Migrations.steps[..10], inserts: [earlier_rows], () => {
+  with_server(rows: [earlier_rows], migrations: 10, () => {
     expect release("A").status() == 200
     expect conflict_code(release("B")) == "repair_not_recorded"
     expect conflict_code(release("C")) == "not_in_workshop"
@@ -810,10 +683,6 @@ test "after an upgrade, tires in the workshop go by their history, and released 
 }
 
 // ## The work list
-
-fn names_in(page: Reply) -> List<Text> {
-  List.filled_by(page.int_at("items.size"), at => page.text_at("items.{at}.name"))
-}
 
 data Paged is json.Json { next: Text? }
 
@@ -853,30 +722,6 @@ test "the work list has the trucks with an empty or faulty wheel, by today's lim
 }
 
 // ## Removals
-
-fn removal(tire: Str, position: Position) -> Removal { Removal { tire, from: on("T1", position) } }
-
-fn change(removals: List<Removal>, moves: List<Move>) -> Reply {
-  engineer().post("/plans", json.object().put("removals", removals).put("moves", moves).finish())
-}
-
-// Returns what a refusal blames and its code, as in "removal 2 no_fault".
-fn blame(reply: Reply) -> Text {
-  code = conflict_code(reply)
-  message = reply.text_at("error")
-  "{message.cut(':').0} {code}"
-}
-
-fn kinds_in_history(serial: Str) -> List<Text> {
-  history = engineer().get("/tires/{serial}/history")
-  List.filled_by(history.int_at("items.size"), at => history.text_at("items.{at}.kind"))
-}
-
-// E and F are worn out, and H is in the yard.
-fn wear_out_pair() {
-  for serial in ["E", "F"] { inspect(serial, 3846, 18) }
-  _ = add_tire("H", 3900, 45)
-}
 
 test "removals come before the moves, and are in the reply and the history" {
   with_example(() => {
@@ -976,29 +821,6 @@ test "a tire isn't removed after an inspection that clears it, even if they're s
 }
 
 // ## The search for changes
-
-fn changes(position: Str = "") -> Reply { engineer().get("/trucks/T1/changes?position={position}") }
-
-fn offers_in(reply: Reply) -> List<PlanReply> {
-  json.decode<List<PlanReply>>(reply.json_at("plans"))
-}
-
-// Shows each offer as its removals, and then where each move puts its tire, as in "-E K>T1-5".
-fn outline(reply: Reply) -> List<Text> {
-  offers_in(reply).map(offer => {
-    moves = offer.moves.map(move => match move.to {
-      :truck(wheel) => "{move.tire}>{wheel.truck}-{Int(wheel.position) + 1}"
-      else => "{move.tire}>yard"
-    })
-
-    (offer.removals.map(removal => "-{removal.tire}") + moves).join(" ")
-  })
-}
-
-fn accept_first(offers: Reply) -> Reply {
-  offer = offers_in(offers)[0]
-  change(offer.removals, offer.moves)
-}
 
 test "a worn pair's change is found while its truck works, and carried out once it's parked" {
   with_example(() => {
@@ -1122,19 +944,6 @@ test "a search for changes is refused for too many wheels before a lack of limit
 
 // ## Registering a tire on its wheel
 
-// A registration's body has the same fields as a tire in a reply.
-fn register(found: Tire, client: TestClient = engineer()) -> Reply {
-  client.post("/tires", json.encode(found))
-}
-
-fn register_all(tires: [Tire]) {
-  for found in tires {
-    reply = register(found)
-    expect reply.status() == 201 and json.decode<Tire>(reply.body) == found
-    expect engineer().get("/tires/{found.serial}").body == reply.body
-  }
-}
-
 // Sound and matched tires for all of T1's wheels, in order of position.
 fn the_six() -> List<Tire> {
   [
@@ -1148,14 +957,6 @@ fn the_six() -> List<Tire> {
 }
 
 const other_size: Str = "50/80R57"
-
-fn with_bare_truck(scene: fn()) {
-  with_server(() => {
-    set_usual_limits()
-    _ = add_truck("T1")
-    scene()
-  })
-}
 
 fn expect_no_tires() {
   expect engineer().get("/tires").json_at("items") == "[]"
@@ -1376,12 +1177,6 @@ test "a retry of a registration gets the first reply, and isn't refused for its 
 
 // ## Doubted measurements
 
-fn measure(serial: Str, diameter_mm: Int, tread_mm: Int, confirmed: Bool? = none) -> Reply {
-  var body = json.object().put("diameter_mm", diameter_mm).put("tread_mm", tread_mm)
-  if confirmed is some(answer) { body = body.put("confirmed", answer) }
-  engineer().post("/tires/{serial}/inspections", body.finish())
-}
-
 fn measurements_of(serial: Str) -> (Int, Int) {
   shown = engineer().get("/tires/{serial}")
   (shown.int_at("diameter_mm"), shown.int_at("tread_mm"))
@@ -1470,10 +1265,6 @@ test "a worn spare isn't offered for the front until its deeper tread is confirm
 
 // ## Notes
 
-fn expect_bad_note(reply: Reply) {
-  expect reply.status() == 400 and reply.text_at("field") == "note"
-}
-
 fn sign_off_with(note: Str) -> Text {
   json.object().put("unrepaired", true).put("note", note).finish()
 }
@@ -1501,10 +1292,6 @@ test "a failure, a repair or an inspection with a blank note is refused" {
     )
     expect engineer().get("/tires/D").body == before.body
   })
-}
-
-fn scrap_tire(serial: Str, body: Str = "") -> Reply {
-  engineer().post("/tires/{serial}/scrap", body)
 }
 
 data Noted is json.Json { kind: Text, note: Text? }
@@ -1642,7 +1429,7 @@ const blank_sign_off: Sql = """
   """
 
 test "after an upgrade, a history still shows its blank notes, and their tire stays released" {
-  test_db.run(main, database.Migrations.steps, inserts: [blank_sign_off], () => {
+  with_server(rows: [blank_sign_off], () => {
     history = engineer().get("/tires/B/history")
     expect history.text_at("items.0.note") == " " and history.text_at("items.1.note") == " "
 
@@ -1738,13 +1525,6 @@ fn expect_stored(world: World) {
   expect tires == world.tires.sorted_by(tire => tire.serial[..])
   expect test_db.rows("select status from truck order by name").map(row => row[0])
     == world.trucks.map(truck => some("{truck.status}"))
-}
-
-data PlanReply is json.Json {
-  removals: List<Removal>,
-  moves: Moves,
-  changed_pairs: List<Pair>,
-  incomplete_trucks: List<Text>,
 }
 
 fn PlanReply.report(self) -> Report {
