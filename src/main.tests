@@ -20,9 +20,9 @@ import ./scenes/replies {
   place_of,
 }
 import ./scenes/requests {
-  accept, accept_first, add_account, add_tire, add_truck, carry_out, change, changes, cut, engineer,
-  front_limits, inspect, measure, measurements, move, rear_limits, record_repair, register, release,
-  removal, report_failure, scrap_tire, set_status, sign_off,
+  accept, accept_first, add_account, add_truck, carry_out, change, changes, cut, engineer,
+  front_limits, inspect, move, rear_limits, record_repair, register, release, removal,
+  report_failure, scrap_tire, set_status, sign_off,
 }
 
 with main
@@ -102,12 +102,17 @@ test "limits have to suit their position" {
 
 test "a tire is registered once, and starts in the yard" {
   with_server(() => {
-    expect add_tire("A", 4020, 110).text_at("place.at") == "yard"
-    expect add_tire("A", 4000, 100).text_at("code") == "serial_taken"
-    expect add_tire("B", 0, 100).status() == 400 and add_tire("B", 4000, -1).status() == 400
+    no_place = `{"serial":"A","size":"59/80R63","diameter_mm":4020,"tread_mm":110,"repairs":0}`
+    expect engineer().post("/tires", no_place).text_at("place.at") == "yard"
+    expect register(tire("A", 4000, 100)).text_at("code") == "serial_taken"
+    for body in [
+      `{"serial":"B","size":"59/80R63","diameter_mm":0,"tread_mm":100,"repairs":0}`,
+      `{"serial":"B","size":"59/80R63","diameter_mm":4000,"tread_mm":-1,"repairs":0}`,
+      `{"serial":"B","size":"59/80R63","diameter_mm":4000,"tread_mm":100}`,
+    ] {
+      expect engineer().post("/tires", body).status() == 400
+    }
 
-    silent_on_repairs = `{"serial":"B","size":"59/80R63","diameter_mm":4000,"tread_mm":100}`
-    expect engineer().post("/tires", silent_on_repairs).status() == 400
     expect engineer().get("/tires?at=yard").int_at("items.size") == 1
     expect engineer().get("/tires?at=truck").int_at("items.size") == 0
     expect engineer().get("/tires/B").status() == 404
@@ -117,10 +122,10 @@ test "a tire is registered once, and starts in the yard" {
 test "an inspector's measurements replace the last ones, which stay in the history" {
   with_server(() => {
     (ana, beto) = (add_account("ana", "inspector"), add_account("beto", "crew"))
-    _ = add_tire("A", 4020, 110)
-    expect beto.post("/tires/A/inspections", measurements(3990, 95)).status() == 403
+    _ = register(tire("A", 4020, 110))
+    expect inspect("A", 3990, 95, by: beto).status() == 403
     expect ana.post("/tires/A/inspections", `{"diameter_mm":3990.5,"tread_mm":95}`).status() == 400
-    expect ana.post("/tires/A/inspections", measurements(3990, 95)).status() == 200
+    expect inspect("A", 3990, 95, by: ana).status() == 200
     expect beto.get("/tires/A").int_at("diameter_mm") == 3990
 
     latest = beto.get("/tires/A/history?limit=1")
@@ -134,7 +139,8 @@ test "an inspector's measurements replace the last ones, which stay in the histo
 test "a plan is saved whole or not at all" {
   with_server(() => {
     (outer, inner) = (on("T1", :rear_left_outer), on("T1", :rear_left_inner))
-    _ = (add_truck("T1"), add_tire("A", 3950, 70), add_tire("B", 3971, 70), add_tire("C", 3970, 70))
+    _ = add_truck("T1")
+    register_all([tire("A", 3950, 70), tire("B", 3971, 70), tire("C", 3970, 70)])
     expect carry_out([move("A", :yard, outer)]).text_at("code") == "no_limits"
 
     set_usual_limits()
@@ -159,7 +165,8 @@ test "a plan has one to three moves, and may be mismatched between them" {
   with_server(() => {
     set_usual_limits()
     (outer, inner) = (on("T1", :rear_left_outer), on("T1", :rear_left_inner))
-    _ = (add_truck("T1"), add_tire("A", 3900, 70), add_tire("B", 4000, 70), add_tire("C", 4000, 70))
+    _ = add_truck("T1")
+    register_all([tire("A", 3900, 70), tire("B", 4000, 70), tire("C", 4000, 70)])
     expect carry_out([move("A", :yard, outer)]).status() == 200
 
     moves: List<Move> = [move("B", :yard, inner), move("A", outer, :yard), move("C", :yard, outer)]
@@ -188,8 +195,8 @@ test "a swap that's refused names the move that makes the bad pair" {
   with_server(() => {
     set_usual_limits()
     fit_out("T1", 3950, 70)
-    _ = engineer().post("/tires/T1-3/inspections", measurements(3935, 70))
-    _ = engineer().post("/tires/T1-5/inspections", measurements(3965, 70))
+    _ = inspect("T1-3", 3935, 70)
+    _ = inspect("T1-5", 3965, 70)
 
     // T1-6 would match T1-4 on the left, but T1-3 is 30 mm smaller than T1-5 on the right.
     (left, right) = (on("T1", :rear_left_outer), on("T1", :rear_right_outer))
@@ -202,7 +209,7 @@ test "when two crews want one tire, or fill one pair, at once, only one succeeds
   with_server(() => {
     set_usual_limits()
     _ = (add_truck("T1"), add_truck("T2"))
-    _ = (add_tire("A", 4000, 100), add_tire("B", 3900, 70), add_tire("C", 3950, 70))
+    register_all([tire("A", 4000, 100), tire("B", 3900, 70), tire("C", 3950, 70)])
     for rivals in [
       [move("A", :yard, on("T1", :front_left)), move("A", :yard, on("T2", :front_left))],
       [move("B", :yard, on("T1", :rear_left_outer)), move("C", :yard, on("T1", :rear_left_inner))],
@@ -216,7 +223,8 @@ test "when two crews want one tire, or fill one pair, at once, only one succeeds
 test "the database refuses a write that would break a rule" {
   with_server(() => {
     set_usual_limits()
-    _ = (add_truck("T1"), add_tire("A", 3900, 70), add_tire("B", 3921, 70, repairs: 1))
+    _ = add_truck("T1")
+    register_all([tire("A", 3900, 70), tire("B", 3921, 70, repairs: 1)])
     expect carry_out([move("A", :yard, on("T1", :rear_left_outer))]).status() == 200
 
     with db.Pool = db.new_pool(), db.Db = test_db.of_scene() {
@@ -242,10 +250,17 @@ test "the database refuses a write that would break a rule" {
 test "the database refuses a tire that's just outside its limits, and takes one that's at them" {
   with_server(() => {
     set_usual_limits()
-    _ = (add_truck("T1"), add_tire("A", 3900, 70), add_tire("SMALL", 3900, 70, size: "53/80R63"))
-    _ = (add_tire("DEEP", 3900, 86), add_tire("SHALLOW", 3900, 54), add_tire("NEAR", 3920, 55))
-    _ = (add_tire("WORN", 3900, 19), add_tire("PATCHED", 3900, 20, repairs: 3))
-    _ = add_tire("EDGE", 3900, 20, repairs: 2)
+    _ = add_truck("T1")
+    register_all([
+      tire("A", 3900, 70),
+      Tire { ..tire("SMALL", 3900, 70), size: "53/80R63" },
+      tire("DEEP", 3900, 86),
+      tire("SHALLOW", 3900, 54),
+      tire("NEAR", 3920, 55),
+      tire("WORN", 3900, 19),
+      tire("PATCHED", 3900, 20, repairs: 3),
+      tire("EDGE", 3900, 20, repairs: 2),
+    ])
     expect carry_out([move("A", :yard, on("T1", :rear_left_outer))]).status() == 200
 
     refused: List<(Text, Position)> = [
@@ -309,8 +324,8 @@ test "a truck shows the tires that have worn out of their limits" {
   with_server(() => {
     set_usual_limits()
     fit_out("T1", 3950, 70)
-    expect engineer().post("/tires/T1-1/inspections", measurements(3928, 59)).status() == 200
-    expect engineer().post("/tires/T1-4/inspections", measurements(3929, 60)).status() == 200
+    expect inspect("T1-1", 3928, 59).status() == 200
+    expect inspect("T1-4", 3929, 60).status() == 200
 
     truck = engineer().get("/trucks/T1")
     faults = [0, 1, 2, 3, 4, 5].map(at => truck.json_at("wheels.{at}.faults"))
@@ -324,11 +339,9 @@ test "a tire that breaks several limits shows them all" {
   with_server(() => {
     set_usual_limits()
     fit_out("T1", 3950, 70)
-    for _ in 0..3 {
-      expect engineer().post("/tires/T1-3/repairs", cut).status() == 200
-    }
+    for _ in 0..3 { expect record_repair("T1-3").status() == 200 }
 
-    expect engineer().post("/tires/T1-3/inspections", measurements(3830, 10)).status() == 200
+    expect inspect("T1-3", 3830, 10).status() == 200
 
     truck = engineer().get("/trucks/T1")
     expect truck.json_at("wheels.2.faults")
@@ -343,13 +356,13 @@ test "a failed tire comes off and parks its truck, and isn't used until it's rel
     fit_out("T1", 3950, 70)
     (front, beto) = (on("T1", :front_left), add_account("beto", "crew"))
     expect set_status("T1", "working").status() == 200
-    expect beto.post("/tires/T1-1/failures", cut).json_at("incomplete_trucks") == `["T1"]`
+    expect report_failure("T1-1", by: beto).json_at("incomplete_trucks") == `["T1"]`
     expect beto.get("/trucks/T1").text_at("status") == "parked"
     expect beto.get("/tires/T1-1/history").text_at("items.0.note") == "cut in the sidewall"
     expect carry_out([move("T1-1", :workshop, front)]).text_at("code") == "out_of_service"
 
-    expect engineer().post("/tires/T1-1/repairs", cut).int_at("tire.repairs") == 1
-    expect engineer().post("/tires/T1-1/release", "").text_at("place.at") == "yard"
+    expect record_repair("T1-1").int_at("tire.repairs") == 1
+    expect release("T1-1").text_at("place.at") == "yard"
     expect carry_out([move("T1-1", :yard, front)]).text_at("code") == "repaired_on_steering"
   })
 }
@@ -359,10 +372,10 @@ test "a repair takes a tire off a steering axle, and leaves a rear one on" {
     set_usual_limits()
     fit_out("T1", 3950, 70)
     expect set_status("T1", "working").status() == 200
-    expect engineer().post("/tires/T1-3/repairs", cut).json_at("incomplete_trucks") == "[]"
+    expect record_repair("T1-3").json_at("incomplete_trucks") == "[]"
     expect engineer().get("/trucks/T1").text_at("status") == "working"
 
-    expect engineer().post("/tires/T1-2/repairs", cut).json_at("incomplete_trucks") == `["T1"]`
+    expect record_repair("T1-2").json_at("incomplete_trucks") == `["T1"]`
     expect place_of("T1-2") == :workshop and place_of("T1-3") == on("T1", :rear_left_outer)
     expect engineer().get("/trucks/T1").text_at("status") == "parked"
   })
@@ -371,13 +384,13 @@ test "a repair takes a tire off a steering axle, and leaves a rear one on" {
 test "a tire that's repaired while a plan mounts it doesn't end up steering" {
   with_server(() => {
     set_usual_limits()
-    _ = (add_truck("T1"), add_tire("A", 4000, 100))
+    _ = (add_truck("T1"), register(tire("A", 4000, 100)))
     statuses = tasks.map_index(2, i => {
       if i == 0 {
         return carry_out([move("A", :yard, on("T1", :front_left))]).status()
       }
 
-      engineer().post("/tires/A/repairs", cut).status()
+      record_repair("A").status()
     })
 
     expect (statuses, place_of("A")) is ([200, 200], :workshop) | ([409, 200], :yard)
@@ -399,10 +412,10 @@ test "a truck that's sent to work as its tire fails ends up parked" {
 
 test "a retry doesn't count a repair twice, even if a reply is lost" {
   with_server(() => {
-    _ = add_tire("A", 4000, 100)
+    _ = register(tire("A", 4000, 100))
     ana = engineer().with_header("idempotency-key", "k")
-    _ = simulate(only: [:lost_reply], () => ana.post("/tires/A/repairs", cut))
-    expect ana.post("/tires/A/repairs", cut).status() == 200
+    _ = simulate(only: [:lost_reply], () => record_repair("A", by: ana))
+    expect record_repair("A", by: ana).status() == 200
     expect engineer().get("/tires/A").int_at("repairs") == 1
   })
 }
@@ -410,13 +423,13 @@ test "a retry doesn't count a repair twice, even if a reply is lost" {
 test "only an unmounted tire is scrapped, and it never comes back" {
   with_server(() => {
     set_usual_limits()
-    _ = (add_truck("T1"), add_tire("A", 4000, 100))
+    _ = (add_truck("T1"), register(tire("A", 4000, 100)))
     _ = carry_out([move("A", :yard, on("T1", :front_left))])
-    expect engineer().post("/tires/A/scrap", "").text_at("code") == "tire_mounted"
+    expect scrap_tire("A").text_at("code") == "tire_mounted"
 
     _ = report_failure("A")
-    expect engineer().post("/tires/A/scrap", "").text_at("place.at") == "scrap"
-    expect engineer().post("/tires/A/release", "").text_at("code") == "not_in_workshop"
+    expect scrap_tire("A").text_at("place.at") == "scrap"
+    expect release("A").text_at("code") == "not_in_workshop"
     expect report_failure("A").text_at("code") == "scrapped"
   })
 }
@@ -437,9 +450,9 @@ test "after a failure, a front tire moves to the rear and the truck goes back to
   with_server(() => {
     set_usual_limits()
     fit_out("T1", 3950, 70)
-    _ = (add_tire("NEW", 4030, 110), add_tire("PATCHED", 4030, 110, repairs: 1))
-    _ = engineer().post("/tires/T1-1/inspections", measurements(3957, 73))
-    inspect("T1-2", 4000, 95, confirmed: true)
+    register_all([tire("NEW", 4030, 110), tire("PATCHED", 4030, 110, repairs: 1)])
+    _ = inspect("T1-1", 3957, 73)
+    expect inspect("T1-2", 4000, 95, confirmed: true).status() == 200
     _ = (set_status("T1", "working"), report_failure("T1-4"))
 
     offers = engineer().get("/trucks/T1/plans")
@@ -463,7 +476,7 @@ test "an offer names the parked truck that it robs, and is refused once it's sta
     fit_out("T1", 3950, 70)
     fit_out("T2", 3960, 75)
     _ = report_failure("T1-1")
-    _ = engineer().post("/tires/T1-2/repairs", cut)
+    _ = record_repair("T1-2")
     _ = set_status("T2", "working")
     expect engineer().get("/trucks/T1/plans").json_at("plans") == "[]"
 
@@ -472,8 +485,7 @@ test "an offer names the parked truck that it robs, and is refused once it's sta
     offers = engineer().get("/trucks/T1/plans?position=front_left")
     expect offers.json_at("plans.0.incomplete_trucks") == `["T2","T1"]`
 
-    _ = engineer()
-      .post("/tires/{offers.text_at("plans.0.moves.0.tire")}/inspections", measurements(3928, 59))
+    _ = inspect(offers.text_at("plans.0.moves.0.tire"), 3928, 59)
     expect accept(offers, 0).text_at("code") == "too_worn"
     expect accept(offers, 1).json_at("incomplete_trucks") == `["T2","T1"]`
     expect accept(offers, 1).text_at("code") == "tire_elsewhere"
@@ -514,7 +526,7 @@ test "a plan that keeps a worn-out mate is refused, and a mate that's at its lim
       == "move 1: the mate E can't stay: the tire has less tread than this position needs"
     expect engineer().get("/tires").body == before.body
 
-    inspect("E", 3826, 20, confirmed: true)
+    expect inspect("E", 3826, 20, confirmed: true).status() == 200
     expect engineer().get("/trucks/T1/plans").json_at("plans.0.moves") == json.encode(moves)
     expect carry_out(moves).json_at("changed_pairs")
       == `[{"truck":"T1","tires":["E","G"],"diameter_difference_mm":14,"tread_difference_mm":1}]`
@@ -523,8 +535,8 @@ test "a plan that keeps a worn-out mate is refused, and a mate that's at its lim
 
 test "a mate with too many repairs gets no new partner, but may be taken off" {
   with_example(() => {
-    for _ in 0..3 { record_repair("E") }
-    _ = (report_failure("F"), add_tire("H", 3900, 45))
+    for _ in 0..3 { expect record_repair("E").status() == 200 }
+    _ = (report_failure("F"), register(tire("H", 3900, 45)))
     expect engineer().get("/trucks/T1/plans").json_at("plans") == "[]"
 
     refused = carry_out([move("H", :yard, on("T1", :rear_right_outer))])
@@ -537,7 +549,7 @@ test "a mate with too many repairs gets no new partner, but may be taken off" {
 test "a worn-out tire on another wheel doesn't stop a plan, and the crew is warned of it" {
   with_example(() => {
     is_worn = each(true, false)
-    if is_worn { inspect("E", 3826, 8) }
+    if is_worn { expect inspect("E", 3826, 8).status() == 200 }
     _ = report_failure("D")
     (offers, front) = (engineer().get("/trucks/T1/plans"), on("T1", :front_left))
     expect offers.json_at("plans.0.moves")
@@ -578,7 +590,7 @@ test "a failed tire with no repair on record is only released by a sign-off" {
 
     expect place_of("B") == :workshop
 
-    released = add_account("ana", "inspector").post("/tires/B/release", sign_off)
+    released = release("B", sign_off, by: add_account("ana", "inspector"))
     expect released.int_at("repairs") == 0 and place_of("B") == :yard
     history = engineer().get("/tires/B/history")
     expect history.text_at("items.0.kind") == "released"
@@ -595,11 +607,11 @@ test "a failed tire with no repair on record is only released by a sign-off" {
 
 test "a release needs a repair after the latest failure, and then takes no sign-off" {
   with_example(() => {
-    record_repair("D")
+    expect record_repair("D").status() == 200
     _ = report_failure("D")
     expect conflict_code(release("D")) == "repair_not_recorded"
 
-    record_repair("D")
+    expect record_repair("D").status() == 200
     expect conflict_code(release("D", sign_off)) == "repair_recorded"
     expect release("D").int_at("repairs") == 2 and place_of("D") == :yard
     for body in ["", sign_off] {
@@ -612,7 +624,7 @@ test "a release needs a repair after the latest failure, and then takes no sign-
 
 test "a release that's no sign-off leaves no note in the history" {
   with_example(() => {
-    record_repair("A")
+    expect record_repair("A").status() == 200
     expect_bad_note(release("A", `{"unrepaired":false,"note":"looks sound"}`))
     expect release("A", `{"unrepaired":false}`).status() == 200
     expect not engineer().get("/tires/A/history").contains("looks sound")
@@ -621,8 +633,8 @@ test "a release that's no sign-off leaves no note in the history" {
 
 test "a tire that fails again as it's released ends up in the workshop" {
   with_server(() => {
-    _ = (add_tire("A", 4000, 100), report_failure("A"))
-    record_repair("A")
+    _ = (register(tire("A", 4000, 100)), report_failure("A"))
+    expect record_repair("A").status() == 200
     statuses = simulate(only: [], () => tasks.map_index(2, i => {
       if i == 0 { release("A").status() } else { report_failure("A").status() }
     }))
@@ -635,8 +647,8 @@ test "a tire that fails again as it's released ends up in the workshop" {
 test "the database keeps a failed tire out of use until it's repaired or signed off" {
   with_server(() => {
     set_usual_limits()
-    _ = (add_truck("T1"), add_tire("A", 4000, 100))
-    record_repair("A")
+    _ = (add_truck("T1"), register(tire("A", 4000, 100)))
+    expect record_repair("A").status() == 200
     _ = report_failure("A")
     expect release("A", sign_off).status() == 200
     _ = report_failure("A")
@@ -648,7 +660,7 @@ test "the database keeps a failed tire out of use until it's repaired or signed 
       }
 
       expect mount_unchecked("A", :rear_left_outer) fails error.Error { status: 500, .. }
-      record_repair("A")
+      expect record_repair("A").status() == 200
       mount_unchecked("A", :rear_left_outer)
     }
   })
@@ -706,7 +718,7 @@ test "the work list has the trucks with an empty or faulty wheel, by today's lim
     expect engineer().get("/trucks?needs_work=maybe").status() == 400
 
     // A page is full though its trucks are far apart, and a full one may be the last.
-    inspect("S01-3", 3929, 70)
+    expect inspect("S01-3", 3929, 70).status() == 200
     _ = report_failure("S59-1")
     first = engineer().get("/trucks?needs_work=true&limit=2")
     expect names_in(first) == ["S01", "S59"]
@@ -726,7 +738,7 @@ test "the work list has the trucks with an empty or faulty wheel, by today's lim
 test "removals come before the moves, and are in the reply and the history" {
   with_example(() => {
     wear_out_pair()
-    inspect("A", 3904, 47)
+    expect inspect("A", 3904, 47).status() == 200
     removals: List<Removal> = [
       removal("A", :front_left),
       removal("E", :rear_right_inner),
@@ -764,7 +776,7 @@ test "a plan has at most three removals, each from a wheel, and still needs a mo
 test "removals are refused in turn, then moves, pairs and mates, and last a wheel that's left empty" {
   with_example(() => {
     wear_out_pair()
-    _ = add_tire("G", 3850, 20)
+    _ = register(tire("G", 3850, 20))
     (b, e, f) =
       (removal("B", :front_right), removal("E", :rear_right_inner), removal("F", :rear_right_outer))
     (inner, outer) = (on("T1", :rear_right_inner), on("T1", :rear_right_outer))
@@ -790,8 +802,8 @@ test "removals are refused in turn, then moves, pairs and mates, and last a whee
 
 test "both tires of a mismatched pair may be removed, though the first leaves the second alone" {
   with_example(() => {
-    inspect("F", 3905, 47, confirmed: true)
-    _ = (add_tire("H", 3900, 45), add_tire("J", 3904, 47))
+    expect inspect("F", 3905, 47, confirmed: true).status() == 200
+    register_all([tire("H", 3900, 45), tire("J", 3904, 47)])
     expect change(
       [removal("E", :rear_right_inner), removal("F", :rear_right_outer)],
       [
@@ -804,12 +816,10 @@ test "both tires of a mismatched pair may be removed, though the first leaves th
 
 test "a tire isn't removed after an inspection that clears it, even if they're sent at once" {
   with_example(() => {
-    inspect("A", 3929, 59)
+    expect inspect("A", 3929, 59).status() == 200
     planner = each(0, 1)
     statuses = tasks.map_index(2, i => {
-      if i != planner {
-        return engineer().post("/tires/A/inspections", measurements(3935, 62)).status()
-      }
+      if i != planner { return inspect("A", 3935, 62).status() }
 
       change([removal("A", :front_left)], [move("NEW", :yard, on("T1", :front_left))]).status()
     })
@@ -825,7 +835,7 @@ test "a tire isn't removed after an inspection that clears it, even if they're s
 test "a worn pair's change is found while its truck works, and carried out once it's parked" {
   with_example(() => {
     wear_out_pair()
-    _ = (add_tire("J", 3904, 47), set_status("T1", "working"))
+    _ = (register(tire("J", 3904, 47)), set_status("T1", "working"))
     expect conflict_code(engineer().get("/trucks/T1/plans")) == "nothing_to_fill"
     expect anonymous().get("/trucks/T1/changes").status() == 401
 
@@ -854,7 +864,7 @@ test "a worn pair stays on until two tires are found, which may take a parked tr
     before = engineer().get("/trucks/T1")
     expect changes().json_at("plans") == "[]" and engineer().get("/trucks/T1").body == before.body
 
-    _ = (set_status("T1", "parked"), add_truck("T2"), add_tire("J", 3904, 47))
+    _ = (set_status("T1", "parked"), add_truck("T2"), register(tire("J", 3904, 47)))
     expect carry_out([move("J", :yard, on("T2", :rear_left_outer))]).status() == 200
     expect outline(changes()) == ["-E -F J>T1-6 H>T1-5 NEW>T2-3", "-E -F J>T1-6 H>T1-5"]
     expect offers_in(changes()).all(offer => offer.incomplete_trucks == ["T2"])
@@ -863,12 +873,12 @@ test "a worn pair stays on until two tires are found, which may take a parked tr
 
 test "a front tire that's too worn to steer moves to the rear without a removal" {
   with_example(() => {
-    inspect("A", 3929, 59)
+    expect inspect("A", 3929, 59).status() == 200
     has_failed = each(false, true)
     if has_failed {
       _ = report_failure("D")
     } else {
-      for _ in 0..3 { record_repair("D") }
+      for _ in 0..3 { expect record_repair("D").status() == 200 }
     }
 
     offers = changes()
@@ -880,12 +890,12 @@ test "a front tire that's too worn to steer moves to the rear without a removal"
 
 test "either tire of a mismatched pair may be changed, until an inspection finds that they match" {
   with_example(() => {
-    inspect("F", 3905, 47, confirmed: true)
-    _ = (add_tire("G", 3885, 38), add_tire("K", 3902, 45))
+    expect inspect("F", 3905, 47, confirmed: true).status() == 200
+    register_all([tire("G", 3885, 38), tire("K", 3902, 45)])
     offers = changes()
     expect outline(offers) == ["-E K>T1-5", "-F G>T1-6", "-E G>T1-5", "-E D>T1-5 A>T1-4 NEW>T1-1"]
 
-    inspect("F", 3884, 37)
+    expect inspect("F", 3884, 37).status() == 200
     (before, inner) = (engineer().get("/tires"), on("T1", :rear_right_inner))
     expect blame(accept_first(offers)) == "removal 1 no_fault"
     expect engineer().get("/tires").body == before.body
@@ -895,11 +905,11 @@ test "either tire of a mismatched pair may be changed, until an inspection finds
 
 test "two of a truck's tires swap wheels by way of a removal, unless a repaired one would steer" {
   with_example(() => {
-    _ = engineer().post("/tires/NEW/scrap", "")
-    inspect("A", 3929, 59)
-    inspect("D", 3935, 62)
+    _ = scrap_tire("NEW")
+    expect inspect("A", 3929, 59).status() == 200
+    expect inspect("D", 3935, 62).status() == 200
     if each(false, true) {
-      record_repair("D")
+      expect record_repair("D").status() == 200
       expect changes().json_at("plans") == "[]"
       return
     }
@@ -916,8 +926,8 @@ test "two of a truck's tires swap wheels by way of a removal, unless a repaired 
 test "a truck with four worn tires is changed a pair at a time" {
   with_example(() => {
     wear_out_pair()
-    for serial in ["C", "D"] { inspect(serial, 3846, 18) }
-    _ = add_tire("J", 3904, 47)
+    for serial in ["C", "D"] { expect inspect(serial, 3846, 18).status() == 200 }
+    _ = register(tire("J", 3904, 47))
     expect conflict_code(changes()) == "too_many_wheels"
     expect conflict_code(changes("front_left")) == "nothing_to_change"
 
@@ -966,7 +976,7 @@ fn expect_no_tires() {
 test "a truck whose tires are registered on their wheels is complete, and stays parked" {
   with_bare_truck(() => {
     front = `{"at":"truck","truck":"T1","position":"front_left"}`
-    first = register(the_six()[0], add_account("ana", "inspector"))
+    first = register(the_six()[0], by: add_account("ana", "inspector"))
     expect first.status() == 201 and first.json_at("place") == front
     register_all(the_six()[1..])
 
@@ -991,7 +1001,7 @@ test "a mismatched pair is registered as it's found, and is then offered a chang
       == ["[]", "[]", "[]", "[]", `["diameters_differ"]`, `["diameters_differ"]`]
     expect names_in(engineer().get("/trucks?needs_work=true")) == ["T1"]
 
-    expect add_tire("K", 3902, 45).status() == 201 and place_of("K") == :yard
+    expect register(tire("K", 3902, 45)).status() == 201 and place_of("K") == :yard
     offers = changes()
     expect outline(offers)[0] == "-U K>T1-5"
     expect offers.int_at("plans.0.changed_pairs.0.diameter_difference_mm") == 1
@@ -1057,7 +1067,7 @@ test "a tire that's on record isn't mounted by registering it again" {
 
     _ = report_failure("V")
     expect conflict_code(register(again)) == "serial_taken" and place_of("V") == :workshop
-    _ = engineer().post("/tires/V/scrap", "")
+    _ = scrap_tire("V")
     expect conflict_code(register(again)) == "serial_taken" and place_of("V") == :scrap
   })
 }
@@ -1066,7 +1076,7 @@ test "a registration needs the truck's size, a wheel or the yard, and an inspect
   with_bare_truck(() => {
     r = copy the_six()[2]
     expect conflict_code(register(Tire { ..copy r, size: other_size })) == "wrong_size"
-    expect register(r, add_account("beto", "crew")).status() == 403
+    expect register(r, by: add_account("beto", "crew")).status() == 403
     for place in [
       `{"at":"workshop"}`,
       `{"at":"scrap"}`,
@@ -1139,7 +1149,7 @@ test "of two inspectors who register one wheel or one serial number at once, onl
 
 test "a plan and a registration for one wheel or one pair, sent at once, act as if in turn" {
   with_bare_truck(() => {
-    _ = add_tire("A", 4000, 95)
+    _ = register(tire("A", 4000, 95))
     (outer, inner) = (on("T1", :rear_left_outer), on("T1", :rear_left_inner))
     is_same_wheel = each(true, false)
     found = tire("B", 3900, 45, place: if is_same_wheel { outer } else { inner })
@@ -1168,8 +1178,8 @@ test "a plan and a registration for one wheel or one pair, sent at once, act as 
 test "a retry of a registration gets the first reply, and isn't refused for its own tire" {
   with_bare_truck(() => {
     (found, ana) = (copy the_six()[0], engineer().with_header("idempotency-key", "k"))
-    _ = simulate(only: [:lost_reply], () => register(found, ana))
-    again = register(found, ana)
+    _ = simulate(only: [:lost_reply], () => register(found, by: ana))
+    again = register(found, by: ana)
     expect again.status() == 201 and json.decode<Tire>(again.body) == found
     expect kinds_in_history("P") == ["registered"]
   })
@@ -1184,17 +1194,17 @@ fn measurements_of(serial: Str) -> (Int, Int) {
 
 test "a mistyped measurement is doubted, and doesn't hide a worn steering tire" {
   with_example(() => {
-    inspect("A", 3900, 45)
+    expect inspect("A", 3900, 45).status() == 200
     history = kinds_in_history("A")
     for confirmed in [none, some(false)] {
-      refused = measure("A", 390, 440, confirmed)
+      refused = inspect("A", 390, 440, confirmed)
       expect conflict_code(refused) == "measurement_doubted"
       expect refused.text_at("error").contains("a diameter of 3900 mm and a tread of 45 mm")
     }
 
     expect measurements_of("A") == (3900, 45) and kinds_in_history("A") == history
     expect names_in(engineer().get("/trucks?needs_work=true")) == ["T1"]
-    inspect("A", 3898, 44)
+    expect inspect("A", 3898, 44).status() == 200
   })
 }
 
@@ -1209,8 +1219,8 @@ test "a tread may deepen by 5 mm and a diameter change by 250 mm, and more has t
       (3779, 110, true),
     ] {
       (plain, sure) = ("PLAIN{at}", "SURE{at}")
-      _ = (add_tire(plain, 4030, 110), add_tire(sure, 4030, 110))
-      reply = measure(plain, diameter_mm, tread_mm)
+      register_all([tire(plain, 4030, 110), tire(sure, 4030, 110)])
+      reply = inspect(plain, diameter_mm, tread_mm)
       if is_doubted {
         expect conflict_code(reply) == "measurement_doubted"
         expect measurements_of(plain) == (4030, 110)
@@ -1218,7 +1228,7 @@ test "a tread may deepen by 5 mm and a diameter change by 250 mm, and more has t
         expect reply.status() == 200 and measurements_of(plain) == (diameter_mm, tread_mm)
       }
 
-      inspect(sure, diameter_mm, tread_mm, confirmed: true)
+      expect inspect(sure, diameter_mm, tread_mm, confirmed: true).status() == 200
       expect measurements_of(sure) == (diameter_mm, tread_mm)
       expect kinds_in_history(sure) == ["inspected", "registered"]
     }
@@ -1227,24 +1237,24 @@ test "a tread may deepen by 5 mm and a diameter change by 250 mm, and more has t
 
 test "a measurement is only doubted if there's no other reason to refuse it" {
   with_example(() => {
-    expect measure("GHOST", 390, 440).status() == 404
-    expect measure("A", 390, 501).status() == 400
+    expect inspect("GHOST", 390, 440).status() == 404
+    expect inspect("A", 390, 501).status() == 400
     unsure = `{"diameter_mm":390,"tread_mm":440,"confirmed":"yes"}`
     expect engineer().post("/tires/A/inspections", unsure).status() == 400
 
-    _ = engineer().post("/tires/NEW/scrap", "")
+    _ = scrap_tire("NEW")
     for confirmed in [none, some(false), some(true)] {
-      expect conflict_code(measure("NEW", 390, 440, confirmed)) == "scrapped"
+      expect conflict_code(inspect("NEW", 390, 440, confirmed)) == "scrapped"
     }
   })
 }
 
 test "of two inspections that are sent at once, the later is judged by the earlier" {
   with_server(() => {
-    _ = add_tire("A", 4000, 100)
+    _ = register(tire("A", 4000, 100))
     rivals = [(4000, 105), (4000, 95)]
     statuses = simulate(only: [], () => tasks.map_index(2, i => {
-      measure("A", rivals[i].0, rivals[i].1).status()
+      inspect("A", rivals[i].0, rivals[i].1).status()
     }))
 
     expect statuses is [200, 200] | [409, 200]
@@ -1254,11 +1264,11 @@ test "of two inspections that are sent at once, the later is judged by the earli
 
 test "a worn spare isn't offered for the front until its deeper tread is confirmed" {
   with_example(() => {
-    _ = (engineer().post("/tires/NEW/scrap", ""), add_tire("K", 3850, 19), report_failure("B"))
-    expect conflict_code(measure("K", 3848, 91)) == "measurement_doubted"
+    _ = (scrap_tire("NEW"), register(tire("K", 3850, 19)), report_failure("B"))
+    expect conflict_code(inspect("K", 3848, 91)) == "measurement_doubted"
     expect engineer().get("/trucks/T1/plans").json_at("plans") == "[]"
 
-    inspect("K", 3848, 91, confirmed: true)
+    expect inspect("K", 3848, 91, confirmed: true).status() == 200
     expect outline(engineer().get("/trucks/T1/plans")) == ["K>T1-2"]
   })
 }
@@ -1285,8 +1295,8 @@ test "a sign-off needs a note that isn't blank, and keeps its spaces" {
 test "a failure, a repair or an inspection with a blank note is refused" {
   with_example(() => {
     before = engineer().get("/tires/D")
-    expect_bad_note(engineer().post("/tires/D/failures", `{"note":" "}`))
-    expect_bad_note(engineer().post("/tires/D/repairs", `{"note":" "}`))
+    expect_bad_note(report_failure("D", `{"note":" "}`))
+    expect_bad_note(record_repair("D", `{"note":" "}`))
     expect_bad_note(
       engineer().post("/tires/D/inspections", `{"diameter_mm":3924,"tread_mm":56,"note":" "}`)
     )
@@ -1322,7 +1332,7 @@ test "a scrapping keeps its note, and a bad body is refused before anything else
 test "only a sign-off gives a release a note, and a scrapping needs none" {
   with_example(() => {
     _ = report_failure("D")
-    record_repair("D")
+    expect record_repair("D").status() == 200
     expect_bad_note(release("D", `{"note":"rear use only"}`))
     expect place_of("D") == :workshop
 
@@ -1359,7 +1369,7 @@ test "whatever the job and the tire's past, a note is in the history unless its 
     for at, past in pasts {
       for job in jobs {
         serial = "{at}-{Int(job)}"
-        _ = add_tire(serial, 4000, 100)
+        _ = register(tire(serial, 4000, 100))
         for earlier in past {
           (path, body) = request_with_note(earlier, serial, "earlier")
           expect engineer().post(path, body).status() == 200
@@ -1402,7 +1412,7 @@ test "each job refuses a blank note as it does an empty one, and keeps any other
     for at, space in spaces.char_list() {
       for job in jobs {
         serial = "{at}-{Int(job)}"
-        _ = (add_tire(serial, 4000, 100), report_failure(serial))
+        _ = (register(tire(serial, 4000, 100)), report_failure(serial))
         (path, empty) = request_with_note(job, serial, "")
         blank = "{random_spaces(edit rng)}{space}{random_spaces(edit rng)}"
         refused = engineer().post(path, request_with_note(job, serial, blank).1)
@@ -1446,14 +1456,14 @@ test "an inspection or a failure warns of all its truck's faults, as the truck t
     _ = set_status("T1", "working")
     warnings = `[{"position":"rear_right_inner","tire":"E","faults":["too_worn","diameters_differ","treads_differ"]},`
       + `{"position":"rear_right_outer","tire":"F","faults":["diameters_differ","treads_differ"]}]`
-    expect measure("E", 3826, 8).body
+    expect inspect("E", 3826, 8).body
       == `{"serial":"E","size":"59/80R63","diameter_mm":3826,"tread_mm":8,"repairs":0,`
         + `"place":{"at":"truck","truck":"T1","position":"rear_right_inner"},"warnings":`
         + warnings
         + `}`
     expect engineer().get("/trucks/T1").text_at("status") == "working"
-    expect measure("B", 3998, 94).json_at("warnings") == warnings
-    expect measure("NEW", 4030, 110).json_at("warnings") == "[]"
+    expect inspect("B", 3998, 94).json_at("warnings") == warnings
+    expect inspect("NEW", 4030, 110).json_at("warnings") == "[]"
     expect report_failure("F").json_at("warnings")
       == `[{"position":"rear_right_inner","tire":"E","faults":["too_worn"]}]`
   })
@@ -1463,15 +1473,15 @@ test "a repair warns of the faults of the truck that its tire was on, and a warn
   with_example(() => {
     _ = set_status("T1", "working")
     warnings = `[{"position":"rear_left_outer","tire":"C","faults":["too_many_repairs"]}]`
-    replies = List.filled_by(3, _ => engineer().post("/tires/C/repairs", cut))
+    replies = List.filled_by(3, _ => record_repair("C"))
     expect replies.map(reply => reply.json_at("warnings")) == ["[]", "[]", warnings]
     expect engineer().get("/trucks/T1").text_at("status") == "working"
 
-    taken_off = engineer().post("/tires/A/repairs", cut)
+    taken_off = record_repair("A")
     expect taken_off.text_at("tire.place.at") == "workshop"
     expect taken_off.json_at("incomplete_trucks") == `["T1"]`
     expect taken_off.json_at("warnings") == warnings
-    expect engineer().post("/tires/A/repairs", cut).json_at("warnings") == "[]"
+    expect record_repair("A").json_at("warnings") == "[]"
   })
 }
 
@@ -1480,7 +1490,7 @@ test "when two inspections at once leave a pair mismatched, the later one warns 
     // Either would match the other tire as it was.
     rivals = [("C", 3940, 58), ("D", 3915, 57)]
     replies = simulate(only: [], () => tasks.map_index(2, i => {
-      measure(rivals[i].0, rivals[i].1, rivals[i].2)
+      inspect(rivals[i].0, rivals[i].1, rivals[i].2)
     }))
 
     expect replies.map(reply => reply.int_at("warnings.size")).sorted() == [0, 2]
@@ -1704,7 +1714,7 @@ type Job = plan | change | inspection | failure | repair | release | sign_off | 
 // Sends a random request for this job, does the same to the model, and expects the two to agree.
 // A job on a tire is for the one `at` this index. Returns whether the rules allowed it.
 fn try_job(job: Job, at: Int, edit world: World, edit rng: random.Rng) -> Bool {
-  (path, place) = ("/tires/{at}", world.places[at])
+  place = world.places[at]
   (reply, is_allowed) = match job {
     :plan | :change => {
       removed = if job == :change { 1 + rng.below(2) } else { 0 }
@@ -1721,7 +1731,7 @@ fn try_job(job: Job, at: Int, edit world: World, edit rng: random.Rng) -> Bool {
       diameter_mm = (if rng.below(6) == 0 { 3650 } else { 3900 }) + 5 * rng.below(4)
       (tread_mm, confirmed) = (30 + 5 * rng.below(7), [none, some(false), some(true)][rng.below(3)])
       is_allowed = world.inspect(at, diameter_mm, tread_mm, confirmed == true)
-      (measure("{at}", diameter_mm, tread_mm, confirmed), is_allowed)
+      (inspect("{at}", diameter_mm, tread_mm, confirmed), is_allowed)
     }
     :failure => {
       if place != scrap { world.send(at, workshop) }
@@ -1732,7 +1742,7 @@ fn try_job(job: Job, at: Int, edit world: World, edit rng: random.Rng) -> Bool {
       if place != scrap { world.tires[at].repairs += 1 }
       _ = world.unrepaired.swap_remove(at)
       if place >= 0 and place % 6 < 2 { world.send(at, workshop) }
-      (engineer().post("{path}/repairs", cut), place != scrap)
+      (record_repair("{at}"), place != scrap)
     }
     :release | :sign_off => {
       is_allowed = place == workshop and world.unrepaired.has(at) == (job == :sign_off)
@@ -1742,7 +1752,7 @@ fn try_job(job: Job, at: Int, edit world: World, edit rng: random.Rng) -> Bool {
     :scrapping => {
       is_loose = place == yard or place == workshop
       if is_loose { world.send(at, scrap) }
-      (engineer().post("{path}/scrap", ""), is_loose)
+      (scrap_tire("{at}"), is_loose)
     }
     :status => {
       (truck, works) = (rng.below(world.trucks.size), rng.below(2) == 0)

@@ -2,9 +2,9 @@
 import json
 import ../fleet { Position, Tire }
 import ../main { with_server }
-import ../samples { on }
+import ../samples { on, tire }
 import ./requests {
-  add_tire, add_truck, carry_out, engineer, front_limits, inspect, move, rear_limits, register,
+  add_truck, carry_out, engineer, front_limits, inspect, move, rear_limits, register,
   report_failure,
 }
 
@@ -28,7 +28,7 @@ pub fn register_all(tires: [Tire]) {
 pub fn fit_out(name: Str, diameter_mm: Int, tread_mm: Int) {
   _ = add_truck(name)
   for at, position in Position.all {
-    _ = add_tire("{name}-{at + 1}", diameter_mm, tread_mm)
+    _ = register(tire("{name}-{at + 1}", diameter_mm, tread_mm))
     expect carry_out([move("{name}-{at + 1}", :yard, on(name, position))]).status() == 200
   }
 }
@@ -47,11 +47,17 @@ pub fn with_bare_truck(scene: fn()) {
 pub fn with_example(scene: fn()) {
   with_server(() => {
     set_usual_limits()
-    _ = (add_truck("T1"), add_tire("NEW", 4030, 110))
-    _ = (add_tire("A", 3935, 62), add_tire("B", 4000, 95), add_tire("C", 3928, 58))
-    _ = (add_tire("D", 3925, 57), add_tire("E", 3880, 35), add_tire("F", 3884, 37))
-    for at, serial in ["A", "B", "C", "D", "E", "F"] {
-      expect carry_out([move(serial, :yard, on("T1", Position.all[at]))]).status() == 200
+    _ = (add_truck("T1"), register(tire("NEW", 4030, 110)))
+    for at, found in [
+      tire("A", 3935, 62),
+      tire("B", 4000, 95),
+      tire("C", 3928, 58),
+      tire("D", 3925, 57),
+      tire("E", 3880, 35),
+      tire("F", 3884, 37),
+    ] {
+      _ = register(found)
+      expect carry_out([move(found.serial, :yard, on("T1", Position.all[at]))]).status() == 200
     }
 
     scene()
@@ -60,14 +66,14 @@ pub fn with_example(scene: fn()) {
 
 // E and F are worn out, and H is in the yard.
 pub fn wear_out_pair() {
-  for serial in ["E", "F"] { inspect(serial, 3846, 18) }
-  _ = add_tire("H", 3900, 45)
+  for serial in ["E", "F"] { expect inspect(serial, 3846, 18).status() == 200 }
+  _ = register(tire("H", 3900, 45))
 }
 
 // E is left alone with 8 mm of tread, where it needs 20. G matches it, and H and J match each
 // other.
 pub fn strand_with_worn_mate() {
-  inspect("E", 3826, 8)
+  expect inspect("E", 3826, 8).status() == 200
   _ = report_failure("F")
-  _ = (add_tire("G", 3840, 21), add_tire("H", 3900, 45), add_tire("J", 3904, 47))
+  register_all([tire("G", 3840, 21), tire("H", 3900, 45), tire("J", 3904, 47)])
 }

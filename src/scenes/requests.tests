@@ -44,57 +44,40 @@ pub fn set_status(name: Str, status: Str) -> Reply {
 
 // ## Tires
 
-pub fn add_tire(
+// A registration's body has the same fields as a tire in a reply.
+pub fn register(found: Tire, by: TestClient = engineer()) -> Reply {
+  by.post("/tires", json.encode(found))
+}
+
+pub fn inspect(
   serial: Str,
   diameter_mm: Int,
   tread_mm: Int,
-  repairs: Int = 0,
-  size: Str = "59/80R63",
+  confirmed: Bool? = none,
+  by: TestClient = engineer(),
 ) -> Reply {
-  body = json.object()
-    .put("serial", serial)
-    .put("size", size)
-    .put("diameter_mm", diameter_mm)
-    .put("tread_mm", tread_mm)
-    .put("repairs", repairs)
-  engineer().post("/tires", body.finish())
-}
-
-// A registration's body has the same fields as a tire in a reply.
-pub fn register(found: Tire, client: TestClient = engineer()) -> Reply {
-  client.post("/tires", json.encode(found))
-}
-
-pub fn measurements(diameter_mm: Int, tread_mm: Int) -> Text {
-  json.object().put("diameter_mm", diameter_mm).put("tread_mm", tread_mm).finish()
-}
-
-pub fn measure(serial: Str, diameter_mm: Int, tread_mm: Int, confirmed: Bool? = none) -> Reply {
   var body = json.object().put("diameter_mm", diameter_mm).put("tread_mm", tread_mm)
   if confirmed is some(answer) { body = body.put("confirmed", answer) }
-  engineer().post("/tires/{serial}/inspections", body.finish())
-}
-
-pub fn inspect(serial: Str, diameter_mm: Int, tread_mm: Int, confirmed: Bool? = none) {
-  expect measure(serial, diameter_mm, tread_mm, confirmed).status() == 200
+  by.post("/tires/{serial}/inspections", body.finish())
 }
 
 pub const cut: Str = `{"note":"cut in the sidewall"}`
-
-pub fn report_failure(serial: Str) -> Reply { engineer().post("/tires/{serial}/failures", cut) }
-
-pub fn record_repair(serial: Str) {
-  expect engineer().post("/tires/{serial}/repairs", cut).status() == 200
-}
-
 pub const sign_off: Str = `{"unrepaired":true,"note":"leaking valve, casing sound"}`
 
-pub fn release(serial: Str, body: Str = "") -> Reply {
-  engineer().post("/tires/{serial}/release", body)
+pub fn report_failure(serial: Str, body: Str = cut, by: TestClient = engineer()) -> Reply {
+  by.post("/tires/{serial}/failures", body)
 }
 
-pub fn scrap_tire(serial: Str, body: Str = "") -> Reply {
-  engineer().post("/tires/{serial}/scrap", body)
+pub fn record_repair(serial: Str, body: Str = cut, by: TestClient = engineer()) -> Reply {
+  by.post("/tires/{serial}/repairs", body)
+}
+
+pub fn release(serial: Str, body: Str = "", by: TestClient = engineer()) -> Reply {
+  by.post("/tires/{serial}/release", body)
+}
+
+pub fn scrap_tire(serial: Str, body: Str = "", by: TestClient = engineer()) -> Reply {
+  by.post("/tires/{serial}/scrap", body)
 }
 
 // ## Plans
