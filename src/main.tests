@@ -6,23 +6,23 @@ import sql
 import tasks
 import server/scenarios { Reply, anonymous }
 import server/test_db
-import ./fleet { Code, Place, Position, Tire }
+import ./fleet { Code, Limits, Place, Position, Tire }
 import ./model { Report, World, count_on, random_world, scrap, workshop, yard }
 import ./plan { Move, Removal }
 import ./rules { Fault }
-import ./samples { on, tire }
+import ./samples { move, on, removal, tire, usual_limits_at }
 import ./scenes/mines {
   fit_out, register_all, set_usual_limits, strand_with_worn_mate, wear_out_pair, with_bare_truck,
   with_example,
 }
 import ./scenes/replies {
-  PlanReply, blame, conflict_code, expect_bad_note, kinds_in_history, names_in, offers_in, outline,
+  PlanReply, blame, conflict_code, expect_bad_note, kinds_in_history, names_in, offers_in, outlines,
   place_of,
 }
 import ./scenes/requests {
-  accept, accept_first, add_account, add_truck, carry_out, change, changes, cut, engineer,
-  front_limits, inspect, move, rear_limits, record_repair, register, release, removal,
-  report_failure, scrap_tire, set_status, sign_off,
+  accept, add_account, add_truck, carry_out, changes_for, cut, engineer, inspect, issue_token,
+  plans_for, record_repair, register, release, report_failure, scrap_tire, set_limits, set_status,
+  sign_off,
 }
 
 with main
@@ -30,10 +30,10 @@ with main
 test "only engineers hand out tokens, and a new token ends the last one" {
   with_server(() => {
     ana = add_account("ana", "inspector")
-    expect anonymous().post("/accounts/2/token", "").status() == 401
-    expect ana.post("/accounts/2/token", "").status() == 403
-    expect engineer().post("/accounts/2/token", "").status() == 201
-    expect ana.post("/accounts/2/token", "").status() == 401
+    expect issue_token(2, by: anonymous()).status() == 401
+    expect issue_token(2, by: ana).status() == 403
+    expect issue_token(2).status() == 201
+    expect issue_token(2, by: ana).status() == 401
   })
 }
 
@@ -72,10 +72,11 @@ test "a truck is added once, under one spelling, and starts parked" {
 test "only an engineer sets a position's limits, and new ones replace the old" {
   with_server(() => {
     ana = add_account("ana", "inspector")
-    expect ana.put("/limits/front_left", front_limits).status() == 403
-    expect engineer().put("/limits/rear_left_inner", rear_limits(30)).status() == 200
-    expect engineer().put("/limits/rear_left_inner", rear_limits(20)).status() == 200
-    expect engineer().put("/limits/front_left", front_limits).status() == 200
+    (front, rear) = (usual_limits_at(:front_left), usual_limits_at(:rear_left_inner))
+    expect set_limits(front, by: ana).status() == 403
+    expect set_limits(Limits { ..rear, max_diameter_difference_mm: 30 }).status() == 200
+    expect set_limits(rear).status() == 200
+    expect set_limits(front).status() == 200
 
     listed = ana.get("/limits")
     expect listed.int_at("items.size") == 2 and listed.int_at("items.0.min_tread_mm") == 60
@@ -85,17 +86,20 @@ test "only an engineer sets a position's limits, and new ones replace the old" {
 
 test "limits have to suit their position" {
   with_server(() => {
-    for (position, body) in [
-      ("front_left", `{"min_tread_mm":60,"max_repairs":1}`),
-      ("front_left", `{"min_tread_mm":60,"max_repairs":0,"max_tread_difference_mm":5}`),
-      ("rear_left_outer", `{"min_tread_mm":20,"max_repairs":0,"max_tread_difference_mm":5}`),
-      ("front_left", `{"min_tread_mm":60.5,"max_repairs":0}`),
+    (front, rear) = (usual_limits_at(:front_left), usual_limits_at(:rear_left_outer))
+    for unsuited in [
+      Limits { ..front, max_repairs: 1 },
+      Limits { ..front, max_tread_difference_mm: 5 },
+      Limits { ..rear, max_diameter_difference_mm: none },
     ] {
-      expect engineer().put("/limits/{position}", body).status() == 400
+      expect set_limits(unsuited).status() == 400
     }
 
-    expect engineer().put("/limits/rear_left_outer", rear_limits(-1)).status() == 400
-    expect engineer().put("/limits/spare", front_limits).status() == 404
+    fraction = `{"min_tread_mm":60.5,"max_repairs":0}`
+    negative = `{"min_tread_mm":20,"max_repairs":2,"max_diameter_difference_mm":-1,"max_tread_difference_mm":15}`
+    expect engineer().put("/limits/front_left", fraction).status() == 400
+    expect engineer().put("/limits/rear_left_outer", negative).status() == 400
+    expect engineer().put("/limits/spare", `{"min_tread_mm":60,"max_repairs":0}`).status() == 404
     expect engineer().get("/limits").int_at("items.size") == 0
   })
 }
@@ -150,7 +154,7 @@ test "a plan is saved whole or not at all" {
     expect place_of("A") == :yard and place_of("B") == :yard
 
     done =
-      carry_out([move("A", :yard, outer), move("C", :yard, inner)], add_account("beto", "crew"))
+      carry_out([move("A", :yard, outer), move("C", :yard, inner)], by: add_account("beto", "crew"))
     expect done.json_at("incomplete_trucks") == `["T1"]`
     expect place_of("A") == outer and place_of("C") == inner
     expect engineer().get("/tires/C/history").text_at("items.0.kind") == "moved"
@@ -172,7 +176,10 @@ test "a plan has one to three moves, and may be mismatched between them" {
     moves: List<Move> = [move("B", :yard, inner), move("A", outer, :yard), move("C", :yard, outer)]
     expect carry_out([]).status() == 400
     expect carry_out(moves + [move("A", :yard, on("T1", :front_left))]).status() == 400
-    expect carry_out(moves).status() == 200 and place_of("A") == :yard
+
+    // `removals` may be left out.
+    expect engineer().post("/plans", json.object().put("moves", moves).finish()).status() == 200
+    expect place_of("A") == :yard
   })
 }
 
@@ -455,7 +462,7 @@ test "after a failure, a front tire moves to the rear and the truck goes back to
     expect inspect("T1-2", 4000, 95, confirmed: true).status() == 200
     _ = (set_status("T1", "working"), report_failure("T1-4"))
 
-    offers = engineer().get("/trucks/T1/plans")
+    offers = plans_for("T1")
     front = on("T1", :front_left)
     expect offers.json_at("positions") == `["rear_left_inner"]`
     expect offers.json_at("plans.0.moves")
@@ -464,9 +471,9 @@ test "after a failure, a front tire moves to the rear and the truck goes back to
       == `[{"truck":"T1","tires":["T1-1","T1-3"],"diameter_difference_mm":7,"tread_difference_mm":3}]`
     expect offers.json_at("plans.0.incomplete_trucks") == "[]"
 
-    expect accept(offers, 0).body == offers.json_at("plans.0")
+    expect accept(offers).body == offers.json_at("plans.0")
     expect set_status("T1", "working").status() == 200
-    expect engineer().get("/trucks/T1/plans").text_at("code") == "nothing_to_fill"
+    expect plans_for("T1").text_at("code") == "nothing_to_fill"
   })
 }
 
@@ -478,15 +485,15 @@ test "an offer names the parked truck that it robs, and is refused once it's sta
     _ = report_failure("T1-1")
     _ = record_repair("T1-2")
     _ = set_status("T2", "working")
-    expect engineer().get("/trucks/T1/plans").json_at("plans") == "[]"
+    expect plans_for("T1").json_at("plans") == "[]"
 
     _ = set_status("T2", "parked")
-    expect engineer().get("/trucks/T1/plans").json_at("plans.0.incomplete_trucks") == `["T2"]`
-    offers = engineer().get("/trucks/T1/plans?position=front_left")
+    expect plans_for("T1").json_at("plans.0.incomplete_trucks") == `["T2"]`
+    offers = plans_for("T1", "front_left")
     expect offers.json_at("plans.0.incomplete_trucks") == `["T2","T1"]`
 
     _ = inspect(offers.text_at("plans.0.moves.0.tire"), 3928, 59)
-    expect accept(offers, 0).text_at("code") == "too_worn"
+    expect accept(offers).text_at("code") == "too_worn"
     expect accept(offers, 1).json_at("incomplete_trucks") == `["T2","T1"]`
     expect accept(offers, 1).text_at("code") == "tire_elsewhere"
   })
@@ -495,9 +502,9 @@ test "an offer names the parked truck that it robs, and is refused once it's sta
 test "a search that no tire could satisfy says why" {
   with_server(() => {
     _ = add_truck("T1")
-    expect engineer().get("/trucks/T9/plans").status() == 404
-    expect engineer().get("/trucks/T1/plans").text_at("code") == "too_many_empty"
-    expect engineer().get("/trucks/T1/plans?position=front_left").text_at("code") == "no_limits"
+    expect plans_for("T9").status() == 404
+    expect plans_for("T1").text_at("code") == "too_many_empty"
+    expect plans_for("T1", "front_left").text_at("code") == "no_limits"
   })
 }
 
@@ -505,13 +512,13 @@ test "an offer replaces a worn-out mate" {
   with_example(() => {
     strand_with_worn_mate()
     (inner, outer) = (on("T1", :rear_right_inner), on("T1", :rear_right_outer))
-    offers = engineer().get("/trucks/T1/plans")
+    offers = plans_for("T1")
     expect offers.json_at("plans.0.moves")
       == json.encode([move("J", :yard, outer), move("E", inner, :yard), move("H", :yard, inner)])
     expect offers.json_at("plans.0.changed_pairs")
       == `[{"truck":"T1","tires":["H","J"],"diameter_difference_mm":4,"tread_difference_mm":2}]`
     expect offers.json_at("plans.0.incomplete_trucks") == "[]" and offers.int_at("plans.size") == 1
-    expect accept(offers, 0).body == offers.json_at("plans.0")
+    expect accept(offers).body == offers.json_at("plans.0")
   })
 }
 
@@ -527,7 +534,7 @@ test "a plan that keeps a worn-out mate is refused, and a mate that's at its lim
     expect engineer().get("/tires").body == before.body
 
     expect inspect("E", 3826, 20, confirmed: true).status() == 200
-    expect engineer().get("/trucks/T1/plans").json_at("plans.0.moves") == json.encode(moves)
+    expect plans_for("T1").json_at("plans.0.moves") == json.encode(moves)
     expect carry_out(moves).json_at("changed_pairs")
       == `[{"truck":"T1","tires":["E","G"],"diameter_difference_mm":14,"tread_difference_mm":1}]`
   })
@@ -537,7 +544,7 @@ test "a mate with too many repairs gets no new partner, but may be taken off" {
   with_example(() => {
     for _ in 0..3 { expect record_repair("E").status() == 200 }
     _ = (report_failure("F"), register(tire("H", 3900, 45)))
-    expect engineer().get("/trucks/T1/plans").json_at("plans") == "[]"
+    expect plans_for("T1").json_at("plans") == "[]"
 
     refused = carry_out([move("H", :yard, on("T1", :rear_right_outer))])
     expect refused.status() == 409 and refused.text_at("code") == "too_many_repairs"
@@ -551,11 +558,11 @@ test "a worn-out tire on another wheel doesn't stop a plan, and the crew is warn
     is_worn = each(true, false)
     if is_worn { expect inspect("E", 3826, 8).status() == 200 }
     _ = report_failure("D")
-    (offers, front) = (engineer().get("/trucks/T1/plans"), on("T1", :front_left))
+    (offers, front) = (plans_for("T1"), on("T1", :front_left))
     expect offers.json_at("plans.0.moves")
       == json.encode([move("A", front, on("T1", :rear_left_inner)), move("NEW", :yard, front)])
     if is_worn { expect offers.int_at("plans.size") == 1 }
-    expect accept(offers, 0).status() == 200
+    expect accept(offers).status() == 200
 
     warnings: List<Text> = [
       `{"position":"rear_right_inner","tire":"E","faults":["too_worn","diameters_differ","treads_differ"]}`,
@@ -596,7 +603,7 @@ test "a failed tire with no repair on record is only released by a sign-off" {
     expect history.text_at("items.0.kind") == "released"
       and history.int_at("items.0.account_id") == 2
     expect history.text_at("items.0.note") == "leaking valve, casing sound"
-    offers = json.decode<List<PlanReply>>(engineer().get("/trucks/T1/plans").json_at("plans"))
+    offers = offers_in(plans_for("T1"))
     expect offers.any(offer => offer.moves == [move("B", :yard, on("T1", :front_right))])
 
     // A sign-off only answers for the failure before it.
@@ -712,7 +719,7 @@ test "the work list has the trucks with an empty or faulty wheel, by today's lim
     expect listed.json_at("items.0") == engineer().get("/trucks/T2").body
 
     expect set_status("T1", "working").status() == 200
-    _ = engineer().put("/limits/rear_right_inner", rear_limits(20, min_tread_mm: 36))
+    _ = set_limits(Limits { ..usual_limits_at(:rear_right_inner), min_tread_mm: 36 })
     expect names_in(engineer().get("/trucks?needs_work=true")) == ["T1", "T2"]
     expect engineer().get("/trucks?needs_work=false").body == engineer().get("/trucks").body
     expect engineer().get("/trucks?needs_work=maybe").status() == 400
@@ -725,7 +732,7 @@ test "the work list has the trucks with an empty or faulty wheel, by today's lim
     rest = engineer().get("/trucks?needs_work=true&limit=2&after={first.text_at("next")}")
     expect names_in(rest) == ["T1", "T2"] and is_last(rest)
 
-    _ = engineer().put("/limits/rear_right_inner", rear_limits(20, min_tread_mm: 71))
+    _ = set_limits(Limits { ..usual_limits_at(:rear_right_inner), min_tread_mm: 71 })
     full = engineer().get("/trucks?needs_work=true")
     expect full.body == engineer().get("/trucks").body
     expect names_in(engineer().get("/trucks?needs_work=true&after={full.text_at("next")}")).size
@@ -744,11 +751,14 @@ test "removals come before the moves, and are in the reply and the history" {
       removal("E", :rear_right_inner),
       removal("F", :rear_right_outer),
     ]
-    done = change(removals, [
-      move("H", :yard, on("T1", :rear_right_inner)),
-      move("A", :yard, on("T1", :rear_right_outer)),
-      move("NEW", :yard, on("T1", :front_left)),
-    ])
+    done = carry_out(
+      [
+        move("H", :yard, on("T1", :rear_right_inner)),
+        move("A", :yard, on("T1", :rear_right_outer)),
+        move("NEW", :yard, on("T1", :front_left)),
+      ],
+      removals,
+    )
 
     expect done.json_at("removals") == json.encode(removals) and done.int_at("moves.size") == 3
     expect done.json_at("incomplete_trucks") == "[]" and place_of("E") == :yard
@@ -761,7 +771,8 @@ test "a plan has at most three removals, each from a wheel, and still needs a mo
   with_example(() => {
     wear_out_pair()
     (e, mount) = (removal("E", :rear_right_inner), move("H", :yard, on("T1", :rear_right_inner)))
-    expect change([e, e, e, e], [mount]).status() == 400 and change([e], []).status() == 400
+    expect carry_out([mount], removals: [e, e, e, e]).status() == 400
+      and carry_out([], removals: [e]).status() == 400
     for place in ["yard", "workshop", "scrap", "truck"] {
       body = `{"removals":[{"tire":"E","from":{"at":"`
         + place
@@ -784,18 +795,22 @@ test "removals are refused in turn, then moves, pairs and mates, and last a whee
     (tires, history) = (engineer().get("/tires"), kinds_in_history("E"))
 
     _ = set_status("T1", "working")
-    expect blame(change([b], [mount])) == "removal 1 truck_working"
+    expect blame(carry_out([mount], removals: [b])) == "removal 1 truck_working"
     _ = set_status("T1", "parked")
-    expect blame(change([removal("GHOST", :front_left), b], [mount])) == "removal 1 unknown_tire"
-    expect blame(change([b, removal("GHOST", :front_left)], [mount])) == "removal 1 no_fault"
-    expect blame(change([removal("B", :front_left)], [mount])) == "removal 1 tire_elsewhere"
-    expect blame(change([e, e], [mount])) == "removal 2 tire_elsewhere"
-    expect blame(change([e, f, b], [ghost])) == "removal 3 no_fault"
-    expect blame(change([e, f], [mount, ghost])) == "move 2 unknown_tire"
-    expect blame(change([e], [mount])) == "move 1 diameters_differ"
-    expect blame(change([e], [move("G", :yard, inner)])) == "move 1 too_worn"
-    expect blame(change([e, f], [mount])) == "removal 2 wheel_left_empty"
-    expect blame(change([e, f], [mount, move("H", inner, :yard)])) == "removal 1 wheel_left_empty"
+    expect blame(carry_out([mount], removals: [removal("GHOST", :front_left), b]))
+      == "removal 1 unknown_tire"
+    expect blame(carry_out([mount], removals: [b, removal("GHOST", :front_left)]))
+      == "removal 1 no_fault"
+    expect blame(carry_out([mount], removals: [removal("B", :front_left)]))
+      == "removal 1 tire_elsewhere"
+    expect blame(carry_out([mount], removals: [e, e])) == "removal 2 tire_elsewhere"
+    expect blame(carry_out([ghost], removals: [e, f, b])) == "removal 3 no_fault"
+    expect blame(carry_out([mount, ghost], removals: [e, f])) == "move 2 unknown_tire"
+    expect blame(carry_out([mount], removals: [e])) == "move 1 diameters_differ"
+    expect blame(carry_out([move("G", :yard, inner)], removals: [e])) == "move 1 too_worn"
+    expect blame(carry_out([mount], removals: [e, f])) == "removal 2 wheel_left_empty"
+    expect blame(carry_out([mount, move("H", inner, :yard)], removals: [e, f]))
+      == "removal 1 wheel_left_empty"
     expect engineer().get("/tires").body == tires.body and kinds_in_history("E") == history
   })
 }
@@ -804,12 +819,12 @@ test "both tires of a mismatched pair may be removed, though the first leaves th
   with_example(() => {
     expect inspect("F", 3905, 47, confirmed: true).status() == 200
     register_all([tire("H", 3900, 45), tire("J", 3904, 47)])
-    expect change(
-      [removal("E", :rear_right_inner), removal("F", :rear_right_outer)],
+    expect carry_out(
       [
         move("H", :yard, on("T1", :rear_right_inner)),
         move("J", :yard, on("T1", :rear_right_outer)),
       ],
+      removals: [removal("E", :rear_right_inner), removal("F", :rear_right_outer)],
     ).status() == 200
   })
 }
@@ -821,7 +836,8 @@ test "a tire isn't removed after an inspection that clears it, even if they're s
     statuses = tasks.map_index(2, i => {
       if i != planner { return inspect("A", 3935, 62).status() }
 
-      change([removal("A", :front_left)], [move("NEW", :yard, on("T1", :front_left))]).status()
+      carry_out([move("NEW", :yard, on("T1", :front_left))], removals: [removal("A", :front_left)])
+        .status()
     })
 
     latest = kinds_in_history("A")[..2].join(" ")
@@ -836,24 +852,24 @@ test "a worn pair's change is found while its truck works, and carried out once 
   with_example(() => {
     wear_out_pair()
     _ = (register(tire("J", 3904, 47)), set_status("T1", "working"))
-    expect conflict_code(engineer().get("/trucks/T1/plans")) == "nothing_to_fill"
-    expect anonymous().get("/trucks/T1/changes").status() == 401
+    expect conflict_code(plans_for("T1")) == "nothing_to_fill"
+    expect changes_for("T1", by: anonymous()).status() == 401
 
-    offers = add_account("beto", "crew").get("/trucks/T1/changes")
+    offers = changes_for("T1", by: add_account("beto", "crew"))
     expect offers.json_at("positions") == `["rear_right_inner","rear_right_outer"]`
-    expect outline(offers) == ["-E -F J>T1-6 H>T1-5"]
+    expect outlines(offers) == ["-E -F J>T1-6 H>T1-5"]
     expect offers.json_at("plans.0.changed_pairs")
       == `[{"truck":"T1","tires":["H","J"],"diameter_difference_mm":4,"tread_difference_mm":2}]`
-    expect blame(accept_first(offers)) == "removal 1 truck_working"
+    expect blame(accept(offers)) == "removal 1 truck_working"
 
     _ = set_status("T1", "parked")
-    done = accept_first(offers)
+    done = accept(offers)
     expect done.body == offers.json_at("plans.0") and done.json_at("incomplete_trucks") == "[]"
     for serial in ["E", "F"] {
       expect place_of(serial) == :yard and kinds_in_history(serial)[0] == "removed"
     }
 
-    expect conflict_code(changes()) == "nothing_to_change"
+    expect conflict_code(changes_for("T1")) == "nothing_to_change"
   })
 }
 
@@ -862,12 +878,13 @@ test "a worn pair stays on until two tires are found, which may take a parked tr
     wear_out_pair()
     _ = set_status("T1", "working")
     before = engineer().get("/trucks/T1")
-    expect changes().json_at("plans") == "[]" and engineer().get("/trucks/T1").body == before.body
+    expect changes_for("T1").json_at("plans") == "[]"
+      and engineer().get("/trucks/T1").body == before.body
 
     _ = (set_status("T1", "parked"), add_truck("T2"), register(tire("J", 3904, 47)))
     expect carry_out([move("J", :yard, on("T2", :rear_left_outer))]).status() == 200
-    expect outline(changes()) == ["-E -F J>T1-6 H>T1-5 NEW>T2-3", "-E -F J>T1-6 H>T1-5"]
-    expect offers_in(changes()).all(offer => offer.incomplete_trucks == ["T2"])
+    expect outlines(changes_for("T1")) == ["-E -F J>T1-6 H>T1-5 NEW>T2-3", "-E -F J>T1-6 H>T1-5"]
+    expect offers_in(changes_for("T1")).all(offer => offer.incomplete_trucks == ["T2"])
   })
 }
 
@@ -881,10 +898,10 @@ test "a front tire that's too worn to steer moves to the rear without a removal"
       for _ in 0..3 { expect record_repair("D").status() == 200 }
     }
 
-    offers = changes()
+    offers = changes_for("T1")
     expect offers.json_at("positions") == `["front_left","rear_left_inner"]`
-    expect outline(offers) == [if has_failed { "A>T1-4 NEW>T1-1" } else { "-D A>T1-4 NEW>T1-1" }]
-    expect accept_first(offers).body == offers.json_at("plans.0")
+    expect outlines(offers) == [if has_failed { "A>T1-4 NEW>T1-1" } else { "-D A>T1-4 NEW>T1-1" }]
+    expect accept(offers).body == offers.json_at("plans.0")
   })
 }
 
@@ -892,12 +909,12 @@ test "either tire of a mismatched pair may be changed, until an inspection finds
   with_example(() => {
     expect inspect("F", 3905, 47, confirmed: true).status() == 200
     register_all([tire("G", 3885, 38), tire("K", 3902, 45)])
-    offers = changes()
-    expect outline(offers) == ["-E K>T1-5", "-F G>T1-6", "-E G>T1-5", "-E D>T1-5 A>T1-4 NEW>T1-1"]
+    offers = changes_for("T1")
+    expect outlines(offers) == ["-E K>T1-5", "-F G>T1-6", "-E G>T1-5", "-E D>T1-5 A>T1-4 NEW>T1-1"]
 
     expect inspect("F", 3884, 37).status() == 200
     (before, inner) = (engineer().get("/tires"), on("T1", :rear_right_inner))
-    expect blame(accept_first(offers)) == "removal 1 no_fault"
+    expect blame(accept(offers)) == "removal 1 no_fault"
     expect engineer().get("/tires").body == before.body
     expect carry_out([move("E", inner, :yard), move("K", :yard, inner)]).json_at("removals") == "[]"
   })
@@ -910,15 +927,15 @@ test "two of a truck's tires swap wheels by way of a removal, unless a repaired 
     expect inspect("D", 3935, 62).status() == 200
     if each(false, true) {
       expect record_repair("D").status() == 200
-      expect changes().json_at("plans") == "[]"
+      expect changes_for("T1").json_at("plans") == "[]"
       return
     }
 
-    offers = changes()
+    offers = changes_for("T1")
     expect offers.json_at("positions") == `["front_left"]`
-    expect outline(offers) == ["-A D>T1-1 A>T1-4"]
+    expect outlines(offers) == ["-A D>T1-1 A>T1-4"]
     expect offers.text_at("plans.0.moves.1.from.at") == "yard"
-    expect accept_first(offers).status() == 200
+    expect accept(offers).status() == 200
     expect kinds_in_history("A")[..2] == ["moved", "removed"]
   })
 }
@@ -928,27 +945,27 @@ test "a truck with four worn tires is changed a pair at a time" {
     wear_out_pair()
     for serial in ["C", "D"] { expect inspect(serial, 3846, 18).status() == 200 }
     _ = register(tire("J", 3904, 47))
-    expect conflict_code(changes()) == "too_many_wheels"
-    expect conflict_code(changes("front_left")) == "nothing_to_change"
+    expect conflict_code(changes_for("T1")) == "too_many_wheels"
+    expect conflict_code(changes_for("T1", "front_left")) == "nothing_to_change"
 
-    offers = changes("rear_left_inner")
+    offers = changes_for("T1", "rear_left_inner")
     expect offers.json_at("positions") == `["rear_left_outer","rear_left_inner"]`
-    expect outline(offers) == ["-C -D J>T1-4 H>T1-3"] and accept_first(offers).status() == 200
+    expect outlines(offers) == ["-C -D J>T1-4 H>T1-3"] and accept(offers).status() == 200
     expect names_in(engineer().get("/trucks?needs_work=true")) == ["T1"]
   })
 }
 
 test "a search for changes is refused for too many wheels before a lack of limits" {
   with_server(() => {
-    expect changes().status() == 404
+    expect changes_for("T1").status() == 404
     _ = add_truck("T1")
-    expect changes("spare").status() == 400
-    expect conflict_code(changes()) == "too_many_wheels"
+    expect changes_for("T1", "spare").status() == 400
+    expect conflict_code(changes_for("T1")) == "too_many_wheels"
 
-    _ = engineer().put("/limits/rear_left_inner", rear_limits(20))
-    expect conflict_code(changes("rear_left_inner")) == "no_limits"
-    _ = engineer().put("/limits/rear_left_outer", rear_limits(20))
-    expect changes("rear_left_inner").json_at("plans") == "[]"
+    _ = set_limits(usual_limits_at(:rear_left_inner))
+    expect conflict_code(changes_for("T1", "rear_left_inner")) == "no_limits"
+    _ = set_limits(usual_limits_at(:rear_left_outer))
+    expect changes_for("T1", "rear_left_inner").json_at("plans") == "[]"
   })
 }
 
@@ -1002,10 +1019,10 @@ test "a mismatched pair is registered as it's found, and is then offered a chang
     expect names_in(engineer().get("/trucks?needs_work=true")) == ["T1"]
 
     expect register(tire("K", 3902, 45)).status() == 201 and place_of("K") == :yard
-    offers = changes()
-    expect outline(offers)[0] == "-U K>T1-5"
+    offers = changes_for("T1")
+    expect outlines(offers)[0] == "-U K>T1-5"
     expect offers.int_at("plans.0.changed_pairs.0.diameter_difference_mm") == 1
-    expect accept_first(offers).body == offers.json_at("plans.0")
+    expect accept(offers).body == offers.json_at("plans.0")
   })
 }
 
@@ -1107,7 +1124,7 @@ test "a registration needs its own position's limits, and the wrong size is refu
     if each(true, false) {
       set_usual_limits()
     } else {
-      _ = engineer().put("/limits/rear_left_outer", rear_limits(20))
+      _ = set_limits(usual_limits_at(:rear_left_outer))
       expect conflict_code(register(s)) == "no_limits"
     }
 
@@ -1266,10 +1283,10 @@ test "a worn spare isn't offered for the front until its deeper tread is confirm
   with_example(() => {
     _ = (scrap_tire("NEW"), register(tire("K", 3850, 19)), report_failure("B"))
     expect conflict_code(inspect("K", 3848, 91)) == "measurement_doubted"
-    expect engineer().get("/trucks/T1/plans").json_at("plans") == "[]"
+    expect plans_for("T1").json_at("plans") == "[]"
 
     expect inspect("K", 3848, 91, confirmed: true).status() == 200
-    expect outline(engineer().get("/trucks/T1/plans")) == ["K>T1-2"]
+    expect outlines(plans_for("T1")) == ["K>T1-2"]
   })
 }
 
@@ -1553,8 +1570,8 @@ test "the offers from a stored mine are the model's, and each is saved as it was
       if world.wanted.size > 3 { continue }
       store(world)
       only = if world.wanted is [wheel] { Position.all[wheel].name } else { "" }
-      reply = engineer().get("/trucks/T0/plans?position={only}")
-      offers = json.decode<List<PlanReply>>(reply.json_at("plans"))
+      reply = plans_for("T0", only)
+      offers = offers_in(reply)
       _ = world.expect_best(
         offers.map(offer => world.as_trials(offer.removals, offer.moves)),
         world.worthwhile_plans(),
@@ -1591,7 +1608,7 @@ test "the changes offered from a stored mine are the model's, and each is saved 
         ""
       }
 
-      reply = engineer().get("/trucks/T0/changes?position={only}")
+      reply = changes_for("T0", only)
       if world.tires_needed() > 3 {
         expect conflict_code(reply) == "too_many_wheels"
         continue
@@ -1608,7 +1625,7 @@ test "the changes offered from a stored mine are the model's, and each is saved 
 
       chosen = rng.choice(offers) else continue
       _ = set_status("T0", "parked")
-      expect json.decode<PlanReply>(change(chosen.removals, chosen.moves).body) == chosen
+      expect json.decode<PlanReply>(carry_out(chosen.moves, chosen.removals).body) == chosen
       places = world.after(world.as_trials(chosen.removals, chosen.moves))
       world.move_to(places else panic("expect_best accepted this plan"))
       expect_stored(world)
@@ -1719,7 +1736,7 @@ fn try_job(job: Job, at: Int, edit world: World, edit rng: random.Rng) -> Bool {
     :plan | :change => {
       removed = if job == :change { 1 + rng.below(2) } else { 0 }
       (trials, removals, moves, places) = world.random_plan(edit rng, removed)
-      (reply, is_allowed) = (change(removals, moves), world.after(trials) is not none)
+      (reply, is_allowed) = (carry_out(moves, removals), world.after(trials) is not none)
       if is_allowed {
         expect json.decode<PlanReply>(reply.body).report() == world.report(trials)
         world.move_to(places)
@@ -1888,8 +1905,8 @@ test "of crews who carry out offers at once, those who succeed do so as if in tu
       rivals = List
         .filled_by(3, crew => world.wanted[crew % world.wanted.size])
         .filter_map(wheel => {
-          reply = engineer().get("/trucks/T0/plans?position={Position.all[wheel].name}")
-          (try rng.choice(json.decode<List<PlanReply>>(reply.json_at("plans")))).moves
+          reply = plans_for("T0", Position.all[wheel].name)
+          (try rng.choice(offers_in(reply))).moves
         })
 
       replies = tasks.map_index(rivals.size, crew => carry_out(rivals[crew]))

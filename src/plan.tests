@@ -1,4 +1,4 @@
-import ./samples { add, add_truck, empty_fleet, on, tire }
+import ./samples { add, add_truck, empty_fleet, move, on, tire }
 
 // T1 has lost its rear left inner tire. T2 is parked and whole, and T3 is at work.
 fn sample() -> Fleet {
@@ -14,7 +14,6 @@ fn sample() -> Fleet {
 }
 
 fn gap() -> Place { on("T1", :rear_left_inner) }
-fn move(tire: Str, from: Place, to: Place) -> Move { Move { tire, from, to } }
 
 test "a worn front tire goes to the rear, and only an unrepaired one takes its place" {
   front = on("T1", :front_left)

@@ -1,24 +1,23 @@
-// Trucks, tires and limits that several modules' tests share.
+// Trucks, tires, limits and plans that several modules' tests share.
 import ./fleet { Fleet, Limits, Place, Position, Status, Tire, Truck, Wheel }
+import ./plan { Move, Removal }
 
 pub const size: Str = "59/80R63"
 
 // A front tire needs 60 mm of tread. A rear one needs 20 mm and at most 2 repairs, and its pair may
 // differ by 20 mm in diameter and 15 mm in tread.
+pub fn usual_limits_at(position: Position) -> Limits {
+  Limits {
+    position,
+    min_tread_mm: if position.steers { 60 } else { 20 },
+    max_repairs: if position.steers { 0 } else { 2 },
+    max_diameter_difference_mm: if position.steers { none } else { 20 },
+    max_tread_difference_mm: if position.steers { none } else { 15 },
+  }
+}
+
 pub fn usual_limits() -> Map<Position, Limits> {
-  Map.of(
-    Position.all,
-    position => (
-      position,
-      Limits {
-        position,
-        min_tread_mm: if position.steers { 60 } else { 20 },
-        max_repairs: if position.steers { 0 } else { 2 },
-        max_diameter_difference_mm: if position.steers { none } else { 20 },
-        max_tread_difference_mm: if position.steers { none } else { 15 },
-      },
-    ),
-  )
+  Map.of(Position.all, position => (position, usual_limits_at(position)))
 }
 
 pub fn on(truck: Str, position: Position) -> Place { :truck(Wheel { truck, position }) }
@@ -54,4 +53,20 @@ pub fn add_truck(
     if empty.has(position) { continue }
     add(edit fleet, tire("{name}-{at + 1}", diameter_mm, tread_mm, place: on(name, position)))
   }
+}
+
+pub fn move(tire: Str, from: Place, to: Place) -> Move { Move { tire, from, to } }
+
+pub fn removal(tire: Str, position: Position) -> Removal {
+  Removal { tire, from: on("T1", position) }
+}
+
+// Shows a plan as its removals, and then where each move puts its tire, as in "-E K>T1-5".
+pub fn outline(removals: [Removal], moves: [Move]) -> Text {
+  destinations = moves.map(move => match move.to {
+    :truck(wheel) => "{move.tire}>{wheel.truck}-{Int(wheel.position) + 1}"
+    else => "{move.tire}>yard"
+  })
+
+  (removals.map(removal => "-{removal.tire}") + destinations).join(" ")
 }

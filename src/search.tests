@@ -1,4 +1,4 @@
-import ./samples { add, add_truck, empty_fleet, on, tire }
+import ./samples { add, add_truck, empty_fleet, on, outline, tire }
 
 // T1 has lost its rear left inner tire, T1-4. Its other rear tires are 3900 mm across with 50 mm of
 // tread, and its front ones are too large to run with them.
@@ -10,17 +10,9 @@ fn stranded() -> Fleet {
   fleet
 }
 
-// Each move is shown as its tire and where that goes, as in "A>T1-4".
 fn offers(fleet: Fleet, empty: [Position] = [:rear_left_inner]) -> List<Text> {
   target = fleet.trucks.get("T1") else panic("each sample has a T1")
-  best_plans(fleet, target, empty, 10).map(entry => {
-    entry.moves
-      .map(move => match move.to {
-        :truck(wheel) => "{move.tire}>{wheel.truck}-{Int(wheel.position) + 1}"
-        else => "{move.tire}>yard"
-      })
-      .join(" ")
-  })
+  best_plans(fleet, target, empty, 10).map(entry => outline(entry.removals, entry.moves))
 }
 
 test "the closest match in the yard comes first" {

@@ -2,17 +2,11 @@
 import json
 import ../fleet { Position, Tire }
 import ../main { with_server }
-import ../samples { on, tire }
-import ./requests {
-  add_truck, carry_out, engineer, front_limits, inspect, move, rear_limits, register,
-  report_failure,
-}
+import ../samples { move, on, tire, usual_limits }
+import ./requests { add_truck, carry_out, engineer, inspect, register, report_failure, set_limits }
 
 pub fn set_usual_limits() {
-  for position in Position.all {
-    body = if position.steers { copy front_limits } else { rear_limits(20) }
-    expect engineer().put("/limits/{position.name}", body).status() == 200
-  }
+  for _, limits in usual_limits() { expect set_limits(limits).status() == 200 }
 }
 
 pub fn register_all(tires: [Tire]) {

@@ -3,6 +3,7 @@ import json
 import server/scenarios { Reply }
 import ../fleet { Place }
 import ../plan { Moves, Pair, Removal }
+import ../samples { outline }
 import ./requests { engineer }
 
 pub fn conflict_code(reply: Reply) -> Text {
@@ -42,16 +43,8 @@ pub fn offers_in(reply: Reply) -> List<PlanReply> {
   json.decode<List<PlanReply>>(reply.json_at("plans"))
 }
 
-// Shows each offer as its removals, and then where each move puts its tire, as in "-E K>T1-5".
-pub fn outline(reply: Reply) -> List<Text> {
-  offers_in(reply).map(offer => {
-    moves = offer.moves.map(move => match move.to {
-      :truck(wheel) => "{move.tire}>{wheel.truck}-{Int(wheel.position) + 1}"
-      else => "{move.tire}>yard"
-    })
-
-    (offer.removals.map(removal => "-{removal.tire}") + moves).join(" ")
-  })
+pub fn outlines(reply: Reply) -> List<Text> {
+  offers_in(reply).map(offer => outline(offer.removals, offer.moves))
 }
 
 // Returns what a refusal blames and its code, as in "removal 2 no_fault".

@@ -1,10 +1,11 @@
-// The callers in a scene, and the requests that they send.
+// The callers in a scene, and the requests that they send. The admin sends each, unless it's `by`
+// someone else. A test only writes a request by hand if it's a plain GET, or these can't send it.
 import json
 import server/scenarios { Reply, TestClient, as_user }
-import ../fleet { Place, Position, Tire }
+import ../fleet { Limits, Tire }
 import ../main { admin_token }
 import ../plan { Move, Removal }
-import ../samples { on }
+import ../samples { size }
 import ./replies { offers_in }
 
 // ## Callers
@@ -18,24 +19,28 @@ pub fn engineer() -> TestClient { with_token("admin", admin_token) }
 pub fn add_account(name: Str, role: Str) -> TestClient {
   body = json.object().put("name", name).put("role", role).finish()
   id = engineer().post("/accounts", body).int_at("id")
-  with_token(name, engineer().post("/accounts/{id}/token", "").text_at("token"))
+  with_token(name, issue_token(id).text_at("token"))
+}
+
+pub fn issue_token(id: Int, by: TestClient = engineer()) -> Reply {
+  by.post("/accounts/{id}/token", "")
 }
 
 // ## Limits and trucks
 
-pub const front_limits: Str = `{"min_tread_mm":60,"max_repairs":0}`
+pub fn set_limits(limits: Limits, by: TestClient = engineer()) -> Reply {
+  var body =
+    json.object().put("min_tread_mm", limits.min_tread_mm).put("max_repairs", limits.max_repairs)
+  if limits.max_diameter_difference_mm is some(mm) {
+    body = body.put("max_diameter_difference_mm", mm)
+  }
 
-pub fn rear_limits(max_diameter_difference_mm: Int, min_tread_mm: Int = 20) -> Text {
-  json.object()
-    .put("min_tread_mm", min_tread_mm)
-    .put("max_repairs", 2)
-    .put("max_diameter_difference_mm", max_diameter_difference_mm)
-    .put("max_tread_difference_mm", 15)
-    .finish()
+  if limits.max_tread_difference_mm is some(mm) { body = body.put("max_tread_difference_mm", mm) }
+  by.put("/limits/{limits.position.name}", body.finish())
 }
 
 pub fn add_truck(name: Str) -> Reply {
-  engineer().post("/trucks", json.object().put("name", name).put("tire_size", "59/80R63").finish())
+  engineer().post("/trucks", json.object().put("name", name).put("tire_size", size).finish())
 }
 
 pub fn set_status(name: Str, status: Str) -> Reply {
@@ -82,29 +87,28 @@ pub fn scrap_tire(serial: Str, body: Str = "", by: TestClient = engineer()) -> R
 
 // ## Plans
 
-pub fn move(tire: Str, from: Place, to: Place) -> Move { Move { tire, from, to } }
-
-pub fn removal(tire: Str, position: Position) -> Removal {
-  Removal { tire, from: on("T1", position) }
+pub fn plans_for(truck: Str, position: Str? = none) -> Reply {
+  engineer().get("/trucks/{truck}/plans{query_for(position)}")
 }
 
-pub fn carry_out(moves: List<Move>, client: TestClient = engineer()) -> Reply {
-  client.post("/plans", json.object().put("moves", moves).finish())
+pub fn changes_for(truck: Str, position: Str? = none, by: TestClient = engineer()) -> Reply {
+  by.get("/trucks/{truck}/changes{query_for(position)}")
 }
 
-pub fn change(removals: List<Removal>, moves: List<Move>) -> Reply {
-  engineer().post("/plans", json.object().put("removals", removals).put("moves", moves).finish())
+fn query_for(position: Str?) -> Text {
+  if position is some(name) { "?position={name}" } else { "" }
 }
 
-pub fn changes(position: Str = "") -> Reply {
-  engineer().get("/trucks/T1/changes?position={position}")
+pub fn carry_out(
+  moves: List<Move>,
+  removals: List<Removal> = [],
+  by: TestClient = engineer(),
+) -> Reply {
+  by.post("/plans", json.object().put("removals", removals).put("moves", moves).finish())
 }
 
-pub fn accept(offers: Reply, at: Int) -> Reply {
-  carry_out(json.decode<List<Move>>(offers.json_at("plans.{at}.moves")))
-}
-
-pub fn accept_first(offers: Reply) -> Reply {
-  offer = offers_in(offers)[0]
-  change(offer.removals, offer.moves)
+// Carries out one of the offers in a search's reply.
+pub fn accept(offers: Reply, at: Int = 0) -> Reply {
+  offer = offers_in(offers)[at]
+  carry_out(offer.moves, offer.removals)
 }
