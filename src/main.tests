@@ -6,8 +6,8 @@ import sql
 import tasks
 import server/scenarios { Reply, anonymous }
 import server/test_db
-import ./fleet { Code, Limits, Place, Position, Tire }
-import ./model { Report, World, count_on, random_world, scrap, workshop, yard }
+import ./fleet { Code, Limits, Place, Position, Status, Tire }
+import ./model { Report, World, count_on, random_world, workshop, yard }
 import ./plan { Move, Removal }
 import ./rules { Fault }
 import ./samples { move, on, removal, tire, usual_limits_at }
@@ -1578,15 +1578,14 @@ test "the offers from a stored mine are the model's, and each is saved as it was
         10,
       )
       for offer in offers {
-        expect offer.report() == world.report(offer.moves.map(move => world.as_trial(move)))
+        expect offer.report() == world.report(world.as_trials(offer.removals, offer.moves))
         donor_counts.add(model.donor_count(offer.moves))
         pair_counts.add(offer.changed_pairs.size)
       }
 
       chosen = rng.choice(offers) else continue
       expect json.decode<PlanReply>(carry_out(chosen.moves).body) == chosen
-      places = world.after(chosen.moves.map(move => world.as_trial(move)))
-      world.move_to(places else panic("expect_best accepted this plan"))
+      expect world.carry_out(world.as_trials(chosen.removals, chosen.moves)) is not none
       expect_stored(world)
     }
 
@@ -1626,8 +1625,7 @@ test "the changes offered from a stored mine are the model's, and each is saved 
       chosen = rng.choice(offers) else continue
       _ = set_status("T0", "parked")
       expect json.decode<PlanReply>(carry_out(chosen.moves, chosen.removals).body) == chosen
-      places = world.after(world.as_trials(chosen.removals, chosen.moves))
-      world.move_to(places else panic("expect_best accepted this plan"))
+      expect world.carry_out(world.as_trials(chosen.removals, chosen.moves)) is not none
       expect_stored(world)
 
       listed = names_in(engineer().get("/trucks?needs_work=true"))
@@ -1735,14 +1733,11 @@ fn try_job(job: Job, at: Int, edit world: World, edit rng: random.Rng) -> Bool {
   (reply, is_allowed) = match job {
     :plan | :change => {
       removed = if job == :change { 1 + rng.below(2) } else { 0 }
-      (trials, removals, moves, places) = world.random_plan(edit rng, removed)
-      (reply, is_allowed) = (carry_out(moves, removals), world.after(trials) is not none)
-      if is_allowed {
-        expect json.decode<PlanReply>(reply.body).report() == world.report(trials)
-        world.move_to(places)
-      }
+      (trials, removals, moves, _) = world.random_plan(edit rng, removed)
+      (reply, report) = (carry_out(moves, removals), world.carry_out(trials))
+      if report is not none { expect json.decode<PlanReply>(reply.body).report() == report }
 
-      (reply, is_allowed)
+      (reply, report is not none)
     }
     :inspection => {
       diameter_mm = (if rng.below(6) == 0 { 3650 } else { 3900 }) + 5 * rng.below(4)
@@ -1750,35 +1745,15 @@ fn try_job(job: Job, at: Int, edit world: World, edit rng: random.Rng) -> Bool {
       is_allowed = world.inspect(at, diameter_mm, tread_mm, confirmed == true)
       (inspect("{at}", diameter_mm, tread_mm, confirmed), is_allowed)
     }
-    :failure => {
-      if place != scrap { world.send(at, workshop) }
-      world.unrepaired.add(at)
-      (report_failure("{at}"), place != scrap)
-    }
-    :repair => {
-      if place != scrap { world.tires[at].repairs += 1 }
-      _ = world.unrepaired.swap_remove(at)
-      if place >= 0 and place % 6 < 2 { world.send(at, workshop) }
-      (record_repair("{at}"), place != scrap)
-    }
-    :release | :sign_off => {
-      is_allowed = place == workshop and world.unrepaired.has(at) == (job == :sign_off)
-      if is_allowed { world.send(at, yard) }
-      (release("{at}", if job == :sign_off { sign_off } else { "" }), is_allowed)
-    }
-    :scrapping => {
-      is_loose = place == yard or place == workshop
-      if is_loose { world.send(at, scrap) }
-      (scrap_tire("{at}"), is_loose)
-    }
+    :failure => (report_failure("{at}"), world.report_failure(at))
+    :repair => (record_repair("{at}"), world.record_repair(at))
+    :release => (release("{at}"), world.release(at, is_signed_off: false))
+    :sign_off => (release("{at}", sign_off), world.release(at, is_signed_off: true))
+    :scrapping => (scrap_tire("{at}"), world.scrap_tire(at))
     :status => {
-      (truck, works) = (rng.below(world.trucks.size), rng.below(2) == 0)
-      is_allowed = not works or count_on(truck, world.places) == 6
-      if is_allowed {
-        world.trucks[truck].status = if works { :working } else { :parked }
-      }
-
-      (set_status("T{truck}", if works { "working" } else { "parked" }), is_allowed)
+      truck = rng.below(world.trucks.size)
+      status: Status = if rng.below(2) == 0 { :working } else { :parked }
+      (set_status("T{truck}", status.name), world.set_status(truck, status))
     }
   }
 
@@ -1932,10 +1907,8 @@ fn can_lead_to(tires: [Tire], world: World, plans: [PlanReply]) -> Bool {
   }
 
   for at, first in plans {
-    trials = first.moves.map(move => world.as_trial(move))
     var next = copy world
-    next.move_to(world.after(trials) else continue)
-    if first.report() == world.report(trials)
+    if next.carry_out(world.as_trials(first.removals, first.moves)) == first.report()
         and can_lead_to(tires, next, plans[..at] + plans[at + 1..]) {
       return true
     }

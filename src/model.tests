@@ -1,10 +1,10 @@
 // Compares the search and plan.carry_out with a slow model that tries every list of moves. The
 // model is written from the rules in words, and calls none of the program's code.
 import random
-import ./fleet { Fleet, Limits, Place, Position, Tire, Truck }
+import ./fleet { Fleet, Limits, Place, Position, Status, Tire, Truck }
 import ./plan { Cause, Move, Moves, Pair, Removal }
 import ./rules { Fault }
-import ./samples { add, empty_fleet, on, size, tire, usual_limits }
+import ./samples { on, size, tire, usual_limits }
 import ./search
 import ./shortlist { Cost }
 
@@ -28,6 +28,12 @@ pub data World {
 
 pub data Trial { tire: Int, to: Int, is_removal: Bool = false }
 
+// The other wheel of a pair. There's none for a front wheel, or a place that's off the trucks.
+pub fn wheel_beside(place: Int) -> Int? {
+  if place < 0 or place % 6 < 2 { return none }
+  if place % 2 == 0 { place + 1 } else { place - 1 }
+}
+
 fn World.can_reach(self, place: Int) -> Bool {
   place == yard or (place >= 0 and @trucks[place / 6].status == :parked)
 }
@@ -48,8 +54,7 @@ fn World.judge_pairs(self, places: [Int], trials: [Trial]) -> Int? {
   var largest = 0
   for trial in trials {
     place = places[trial.tire]
-    if place < 0 or place % 6 < 2 { continue }
-    beside = if place % 2 == 0 { place + 1 } else { place - 1 }
+    beside = wheel_beside(place) else continue
     (a, b) = (@tires[trial.tire], @tires[places.find(beside) else continue])
     diameters = max(a.diameter_mm, b.diameter_mm) - min(a.diameter_mm, b.diameter_mm)
     treads = max(a.tread_mm, b.tread_mm) - min(a.tread_mm, b.tread_mm)
@@ -74,9 +79,8 @@ pub fn World.faults(self, tire: Int, wheel: Int, places: [Int]) -> Set<Fault> {
   if steers and a.repairs > 0 { faults.add(:repaired_on_steering) }
   if a.repairs > own.max_repairs { faults.add(:too_many_repairs) }
   if a.tread_mm < own.min_tread_mm { faults.add(:too_worn) }
-  if steers { return faults }
 
-  beside = if wheel % 2 == 0 { wheel + 1 } else { wheel - 1 }
+  beside = wheel_beside(wheel) else return faults
   b = @tires[places.find(beside) else return faults]
   for allowed in [own, @limits[beside % 6]] {
     if allowed.max_diameter_difference_mm is some(mm)
@@ -276,14 +280,15 @@ pub fn worn_world(edit rng: random.Rng, truck_count: Int, most_loose: Int) -> Wo
       if place < 0 or rng.below(2) == 0 { continue }
       world.tires[at].tread_mm = 50
       world.tires[at].repairs = 0
-      if place % 6 >= 2 and world.places.find(place ^ 1) is some(mate) and rng.below(2) == 0 {
+      beside = wheel_beside(place) else continue
+      if world.places.find(beside) is some(mate) and rng.below(2) == 0 {
         world.tires[at].diameter_mm = world.tires[mate].diameter_mm + 5 * rng.below(2)
       }
     }
 
     wheel = rng.below(12)
     world.asked = [0, 1, 2, 3, 4, 5].filter(
-      other => wheel >= 6 or other == wheel or (wheel >= 2 and other == (wheel ^ 1))
+      other => wheel >= 6 or other == wheel or other == wheel_beside(wheel)
     )
     world.wanted = world.asked.filter(other => not world.places.has(other))
     if world.tires_needed() > 0 { return world }
@@ -305,7 +310,7 @@ pub fn World.fleet(self) -> Fleet {
   }
 }
 
-pub fn World.as_trial(self, move: Move) -> Trial {
+fn World.as_trial(self, move: Move) -> Trial {
   Trial {
     tire: move.tire.to_int() else panic("a serial number is an index"),
     to: List
@@ -361,9 +366,13 @@ pub fn World.report(self, trials: [Trial]) -> Report {
   report
 }
 
-pub fn World.move_to(edit self, places: [Int]) {
-  @places = copy places
+// Makes the trials and returns what the reply should say, or else returns none.
+pub fn World.carry_out(edit self, trials: [Trial]) -> Report? {
+  places = try @after(trials)
+  report = @report(trials)
   for at, edit tire in @tires { tire.place = place_for(places[at]) }
+  @places = places
+  report
 }
 
 // Adds a tire that's found in the yard or on a wheel, or else returns the code of its refusal.
@@ -381,7 +390,7 @@ pub fn World.register(edit self, found: Tire, place: Int) -> Text? {
   none
 }
 
-// Records an inspection, or else returns false.
+// This and the jobs below it return false, and change nothing, if the rules refuse them.
 pub fn World.inspect(
   edit self,
   at: Int,
@@ -396,8 +405,42 @@ pub fn World.inspect(
   true
 }
 
+pub fn World.report_failure(edit self, tire: Int) -> Bool {
+  if @places[tire] == scrap { return false }
+  @send(tire, workshop)
+  @unrepaired.add(tire)
+  true
+}
+
+pub fn World.record_repair(edit self, tire: Int) -> Bool {
+  place = @places[tire]
+  if place == scrap { return false }
+  @tires[tire].repairs += 1
+  _ = @unrepaired.swap_remove(tire)
+  if place >= 0 and place % 6 < 2 { @send(tire, workshop) }
+  true
+}
+
+pub fn World.release(edit self, tire: Int, is_signed_off: Bool) -> Bool {
+  if @places[tire] != workshop or @unrepaired.has(tire) != is_signed_off { return false }
+  @send(tire, yard)
+  true
+}
+
+pub fn World.scrap_tire(edit self, tire: Int) -> Bool {
+  if @places[tire] != yard and @places[tire] != workshop { return false }
+  @send(tire, scrap)
+  true
+}
+
+pub fn World.set_status(edit self, truck: Int, status: Status) -> Bool {
+  if status == :working and count_on(truck, @places) < 6 { return false }
+  @trucks[truck].status = status
+  true
+}
+
 // Takes a tire to a place off the trucks, and parks the truck that it was on.
-pub fn World.send(edit self, tire: Int, to: Int) {
+fn World.send(edit self, tire: Int, to: Int) {
   if @places[tire] >= 0 { @trucks[@places[tire] / 6].status = :parked }
   @places[tire] = to
   @tires[tire].place = place_for(to)
@@ -596,9 +639,8 @@ test "a plan is refused only if it breaks a rule" {
 // Finds the earliest trial that leaves its tire beside a mate that's outside its own limits.
 fn World.first_unsound_mate(self, trials: [Trial], last: [Int]) -> (Int, Cause)? {
   for at, trial in trials {
-    if trial.to < 0 or trial.to % 6 < 2 { continue }
     if trials.find_last_where(other => other.tire == trial.tire) != at { continue }
-    beside = if trial.to % 2 == 0 { trial.to + 1 } else { trial.to - 1 }
+    beside = wheel_beside(trial.to) else continue
     mate = last.find(beside) else continue
     for fault in [Fault.too_many_repairs, Fault.too_worn] {
       if @faults(mate, beside, last).has(fault) { return (at, :unsound_mate("{mate}", fault)) }
