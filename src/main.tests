@@ -7,8 +7,9 @@ import tasks
 import server/scenarios { Reply, anonymous }
 import server/test_db
 import ./fleet { Code, Limits, Place, Position, Status, Tire }
-import ./model { Report, World, count_on, random_world, workshop, yard }
+import ./model { Report, World, count_on, donor_count, workshop, yard }
 import ./plan { Move, Removal }
+import ./random_mines { random_plan, random_world, worn_world }
 import ./rules { Fault }
 import ./samples { move, on, removal, tire, usual_limits_at }
 import ./scenes/mines {
@@ -1579,7 +1580,7 @@ test "the offers from a stored mine are the model's, and each is saved as it was
       )
       for offer in offers {
         expect offer.report() == world.report(world.as_trials(offer.removals, offer.moves))
-        donor_counts.add(model.donor_count(offer.moves))
+        donor_counts.add(donor_count(offer.moves))
         pair_counts.add(offer.changed_pairs.size)
       }
 
@@ -1598,7 +1599,7 @@ test "the changes offered from a stored mine are the model's, and each is saved 
   with_server(() => {
     var rng = random.new(15), removal_counts = Set<Int>()
     for _ in 0..80 {
-      var world = model.worn_world(edit rng, truck_count: 2, most_loose: 12)
+      var world = worn_world(edit rng, truck_count: 2, most_loose: 12)
       store(world)
       if count_on(0, world.places) == 6 { expect set_status("T0", "working").status() == 200 }
       only = if world.asked.size < 6 {
@@ -1733,7 +1734,7 @@ fn try_job(job: Job, at: Int, edit world: World, edit rng: random.Rng) -> Bool {
   (reply, is_allowed) = match job {
     :plan | :change => {
       removed = if job == :change { 1 + rng.below(2) } else { 0 }
-      (trials, removals, moves, _) = world.random_plan(edit rng, removed)
+      (trials, removals, moves, _) = random_plan(world, edit rng, removed)
       (reply, report) = (carry_out(moves, removals), world.carry_out(trials))
       if report is not none { expect json.decode<PlanReply>(reply.body).report() == report }
 

@@ -1,3 +1,6 @@
+import random
+import ./model { place_for }
+import ./random_mines { random_plan, random_world }
 import ./samples { add, add_truck, empty_fleet, move, on, tire }
 
 // T1 has lost its rear left inner tire. T2 is parked and whole, and T3 is at work.
@@ -162,4 +165,52 @@ test "any other refusal comes before an unsound mate, even for a later move" {
     move: 1,
     cause: :obstacle(:unknown_tire),
   }
+}
+
+// ## Against the model
+
+test "a plan is refused only if it breaks a rule" {
+  set_time_limit(120s)
+  var rng = random.new(2), accepted = [0; 4]
+  for _ in 0..200 {
+    world = random_world(edit rng)
+    fleet = world.fleet()
+    for drawn in 0..400 {
+      (trials, removals, moves, places) = random_plan(world, edit rng, drawn % 4)
+      outcome = carry_out(fleet, moves, removals) catch _ {
+        expect world.after(trials) is none
+        continue
+      }
+
+      expect world.after(trials) == places
+      expect outcome.tires.values().map(tire => tire.place) == places.map(place_for)
+      accepted[removals.size] += 1
+    }
+  }
+
+  expect accepted[0] > 1_000 and accepted.all(count => count > 0)
+}
+
+test "a refusal's reason is true of the move that it names" {
+  set_time_limit(120s)
+  var rng = random.new(10), causes = Set<Cause>()
+  for _ in 0..200 {
+    world = random_world(edit rng)
+    fleet = world.fleet()
+    for drawn in 0..400 {
+      (trials, removals, moves, places) = random_plan(world, edit rng, drawn % 4)
+      _ = carry_out(fleet, moves, removals) catch refusal {
+        expect world.is_true_of(refusal.cause, trials, refusal.move, places)
+        causes.add(match refusal.cause {
+          :unsound_mate(_, fault) => :unsound_mate("ANY", fault)
+          else => refusal.cause
+        })
+
+        continue
+      }
+    }
+  }
+
+  // Those five obstacles, each fault but a lack of limits, and a mate's two faults.
+  expect causes.size == 13
 }

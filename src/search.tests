@@ -1,4 +1,8 @@
-import ./samples { add, add_truck, empty_fleet, on, outline, tire }
+import random
+import ./model { World, donor_count, place_for }
+import ./plan { Moves }
+import ./random_mines { random_world, worn_world }
+import ./samples { add, add_truck, empty_fleet, on, outline, size, tire, usual_limits }
 
 // T1 has lost its rear left inner tire, T1-4. Its other rear tires are 3900 mm across with 50 mm of
 // tread, and its front ones are too large to run with them.
@@ -110,4 +114,117 @@ test "a mate that's too worn for its own position may cross to the other of its 
   outer.min_tread_mm = 51
   add(edit fleet, tire("A", 3900, 51))
   expect offers(fleet) == ["T1-3>T1-4 A>T1-3"]
+}
+
+// ## Against the model, which tries every list of moves
+
+// Compares shortlists of several sizes with the model, and returns the ten best plans.
+fn World.check_search(self) -> List<Moves> {
+  (fleet, expected) = (@fleet(), @worthwhile_plans())
+  var offered = List<Moves>()
+  for count in [1, 3, 10, 10_000] {
+    found = if @asked.is_empty() {
+      best_plans(fleet, @trucks[0], @wanted.map(at => Position.all[at]), count)
+    } else {
+      best_changes(fleet, @trucks[0], @positions_to_change(), count)
+    }
+
+    plans = found.map(entry => @as_trials(entry.removals, entry.moves))
+    expect found.map(entry => entry.cost) == @expect_best(plans, expected, count)
+    for entry in found { _ = plan.carry_out(fleet, entry.moves, entry.removals) }
+    if count == 10 { offered = found.map(entry => entry.moves) }
+  }
+
+  offered
+}
+
+test "the search offers the best plans that there are" {
+  set_time_limit(300s)
+  var rng = random.new(1), best_lengths = Set<Int>()
+  for _ in 0..400 {
+    best_lengths.add(random_world(edit rng).check_search().first()?.size else 0)
+  }
+
+  expect best_lengths == Set.of([0, 1, 2, 3])
+}
+
+test "the search offers the best plans when they draw on three other trucks" {
+  set_time_limit(300s)
+  var rng = random.new(3), wheels_filled = Set<Int>()
+  for drawn in 0..400 {
+    world = random_world(edit rng, truck_count: 4 + rng.below(2), most_loose: 2)
+
+    // Three wheels can seldom be filled, since no move is left for a bad mate. So try more of
+    // those.
+    if drawn >= 100 and world.wanted.size != 3 { continue }
+    if world.check_search().any(moves => donor_count(moves) == 3) {
+      wheels_filled.add(world.wanted.size)
+    }
+  }
+
+  // To fill two wheels that way, one truck has to refill another. The next test has a single wheel.
+  expect wheels_filled.has(2) and wheels_filled.has(3)
+}
+
+// Random worlds seldom need this. Only T1's front tire matches T0's, only one of T2's has the tread
+// to replace that, and only a tire of T3, which is stripped already, can take its place in turn.
+test "one wheel is filled by a chain through three other trucks" {
+  var places = List.filled_by(19, place => place).filter(place => place != 3)
+  special = Map.of_pairs([
+    (2, (3900, 50)),
+    (6, (3905, 55)),
+    (14, (4000, 60)),
+    (15, (3995, 59)),
+    (18, (3990, 50)),
+  ])
+
+  tires = List.filled_by(places.size, at => {
+    (diameter_mm, tread_mm) = special.get(places[at]) else (3700, 10)
+    tire("{at}", diameter_mm, tread_mm, place: place_for(places[at]))
+  })
+
+  trucks = List.filled_by(4, at => Truck { name: "T{at}", tire_size: size, status: :parked })
+  world = World { trucks, tires, places, limits: usual_limits().values(), wanted: [3] }
+  expect world.check_search()[0].map(move => (move.from, move.to))
+    == [(6, 3), (14, 6), (18, 14)].map(((from, to)) => (place_for(from), place_for(to)))
+}
+
+test "the search offers the best plans when the yard has more tires than it shortlists" {
+  set_time_limit(300s)
+  var rng = random.new(4), full_lists = 0
+  for _ in 0..60 {
+    world = random_world(edit rng, truck_count: 2 + rng.below(3), most_loose: 36)
+    offered = world.check_search()
+    if offered.size == 10 and offered.all(moves => donor_count(moves) == 0) { full_lists += 1 }
+  }
+
+  expect full_lists >= 10
+}
+
+test "the search offers the best changes that there are" {
+  set_time_limit(300s)
+  var rng = random.new(13), best_lengths = Set<Int>()
+  for _ in 0..300 {
+    world = worn_world(edit rng, truck_count: 1 + rng.below(3), most_loose: 5)
+    best_lengths.add(world.check_search().first()?.size else 0)
+    choices = ways_to_lift(world.fleet(), world.trucks[0], world.positions_to_change())
+    expect choices.is_empty() == (world.tires_needed() > 3)
+  }
+
+  expect best_lengths == Set.of([0, 1, 2, 3])
+}
+
+test "the search offers the best changes from several trucks, or from a large yard" {
+  set_time_limit(300s)
+  var rng = random.new(14), donor_counts = Set<Int>(), full_lists = 0
+  for _ in 0..40 {
+    for moves in worn_world(edit rng, truck_count: 4, most_loose: 2).check_search() {
+      donor_counts.add(donor_count(moves))
+    }
+
+    offered = worn_world(edit rng, truck_count: 2, most_loose: 36).check_search()
+    if offered.size == 10 and offered.all(moves => donor_count(moves) == 0) { full_lists += 1 }
+  }
+
+  expect donor_counts == Set.of([0, 1, 2, 3]) and full_lists >= 5
 }
