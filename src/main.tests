@@ -4,106 +4,27 @@ import json
 import random
 import sql
 import tasks
-import server/scenarios { Reply, anonymous }
+import server/scenarios { anonymous }
 import server/test_db
-import ./fleet { Code, Limits, Place, Position, Status, Tire }
-import ./model { Report, World, count_on, donor_count, workshop, yard }
+import ./fleet { Code, Place, Position, Status, Tire }
+import ./model { World, count_on, donor_count, workshop, yard }
 import ./plan { Move, Removal }
 import ./random_mines { random_plan, random_world, worn_world }
-import ./rules { Fault }
 import ./samples { move, on, removal, tire, usual_limits_at }
 import ./scenes/mines {
-  fit_out, register_all, set_usual_limits, strand_with_worn_mate, wear_out_pair, with_bare_truck,
-  with_example,
+  expect_stored, fit_out, register_all, set_usual_limits, store, strand_with_worn_mate,
+  wear_out_pair, with_bare_truck, with_example,
 }
 import ./scenes/replies {
-  PlanReply, blame, conflict_code, expect_bad_note, kinds_in_history, names_in, offers_in, outlines,
-  place_of,
+  PlanReply, blame, conflict_code, expect_bad_note, expect_warnings, kinds_in_history, names_in,
+  offers_in, outlines, place_of,
 }
 import ./scenes/requests {
-  accept, add_account, add_truck, carry_out, changes_for, cut, engineer, inspect, issue_token,
-  plans_for, record_repair, register, release, report_failure, scrap_tire, set_limits, set_status,
-  sign_off,
+  accept, add_account, add_truck, carry_out, changes_for, cut, engineer, inspect, plans_for,
+  record_repair, register, release, report_failure, scrap_tire, set_limits, set_status, sign_off,
 }
 
 with main
-
-test "only engineers hand out tokens, and a new token ends the last one" {
-  with_server(() => {
-    ana = add_account("ana", "inspector")
-    expect issue_token(2, by: anonymous()).status() == 401
-    expect issue_token(2, by: ana).status() == 403
-    expect issue_token(2).status() == 201
-    expect issue_token(2, by: ana).status() == 401
-  })
-}
-
-test "only engineers list accounts, and the list has nothing of a token" {
-  with_server(() => {
-    night_shift = add_account("Night shift", "inspector")
-    expect engineer().get("/accounts").json_at("items")
-      == `[{"id":1,"name":"admin","role":"engineer"},{"id":2,"name":"Night shift","role":"inspector"}]`
-    expect night_shift.get("/accounts").status() == 403
-    expect add_account("beto", "crew").get("/accounts").status() == 403
-    expect anonymous().get("/accounts").status() == 401
-    expect add_account("carla", "engineer").get("/accounts").int_at("items.size") == 4
-  })
-}
-
-test "accounts are paged in order of id" {
-  with_server(() => {
-    for number in reverse 0..10 { _ = add_account("crew{number}", "crew") }
-    first = engineer().get("/accounts?limit=9")
-    expect first.int_at("items.size") == 9
-    for at in 0..9 { expect first.int_at("items.{at}.id") == at + 1 }
-
-    rest = engineer().get("/accounts?after={first.text_at("next")}")
-    expect rest.int_at("items.size") == 2 and rest.int_at("items.0.id") == 10
-  })
-}
-
-test "a truck is added once, under one spelling, and starts parked" {
-  with_server(() => {
-    expect add_truck("T1").text_at("status") == "parked"
-    expect add_truck("T1").text_at("code") == "name_taken"
-    for name in ["t1", "", "T 1", "T/1", ".."] { expect add_truck(name).status() == 400 }
-  })
-}
-
-test "only an engineer sets a position's limits, and new ones replace the old" {
-  with_server(() => {
-    ana = add_account("ana", "inspector")
-    (front, rear) = (usual_limits_at(:front_left), usual_limits_at(:rear_left_inner))
-    expect set_limits(front, by: ana).status() == 403
-    expect set_limits(Limits { ..rear, max_diameter_difference_mm: 30 }).status() == 200
-    expect set_limits(rear).status() == 200
-    expect set_limits(front).status() == 200
-
-    listed = ana.get("/limits")
-    expect listed.int_at("items.size") == 2 and listed.int_at("items.0.min_tread_mm") == 60
-    expect listed.int_at("items.1.max_diameter_difference_mm") == 20
-  })
-}
-
-test "limits have to suit their position" {
-  with_server(() => {
-    (front, rear) = (usual_limits_at(:front_left), usual_limits_at(:rear_left_outer))
-    for unsuited in [
-      Limits { ..front, max_repairs: 1 },
-      Limits { ..front, max_tread_difference_mm: 5 },
-      Limits { ..rear, max_diameter_difference_mm: none },
-    ] {
-      expect set_limits(unsuited).status() == 400
-    }
-
-    fraction = `{"min_tread_mm":60.5,"max_repairs":0}`
-    negative = `{"min_tread_mm":20,"max_repairs":2,"max_diameter_difference_mm":-1,"max_tread_difference_mm":15}`
-    expect engineer().put("/limits/front_left", fraction).status() == 400
-    expect engineer().put("/limits/rear_left_outer", negative).status() == 400
-    expect engineer().put("/limits/spare", `{"min_tread_mm":60,"max_repairs":0}`).status() == 404
-    expect engineer().get("/limits").int_at("items.size") == 0
-  })
-}
 
 test "a tire is registered once, and starts in the yard" {
   with_server(() => {
@@ -299,65 +220,6 @@ fn mount_unchecked(serial: Str, position: Position) {
   )
 }
 
-test "only a complete truck goes to work, and its tires then stay on it" {
-  with_server(() => {
-    set_usual_limits()
-    fit_out("T1", 3950, 70)
-    take_off: List<Move> = [move("T1-1", on("T1", :front_left), :yard)]
-    expect set_status("T1", "working").status() == 200
-    expect carry_out(take_off).text_at("code") == "truck_working"
-
-    expect set_status("T1", "parked").status() == 200 and carry_out(take_off).status() == 200
-    expect set_status("T1", "working").text_at("code") == "truck_incomplete"
-    expect engineer().get("/trucks").json_at("items.0.is_complete") == "false"
-    expect set_status("T9", "parked").status() == 404
-      and engineer().get("/trucks/T9").status() == 404
-  })
-}
-
-test "a truck can't leave for work while a plan takes its tire" {
-  with_server(() => {
-    set_usual_limits()
-    fit_out("T1", 3950, 70)
-    statuses = tasks.map_index(2, i => {
-      if i == 0 { return set_status("T1", "working").status() }
-      carry_out([move("T1-1", on("T1", :front_left), :yard)]).status()
-    })
-
-    expect statuses.sorted() == [200, 409]
-  })
-}
-
-test "a truck shows the tires that have worn out of their limits" {
-  with_server(() => {
-    set_usual_limits()
-    fit_out("T1", 3950, 70)
-    expect inspect("T1-1", 3928, 59).status() == 200
-    expect inspect("T1-4", 3929, 60).status() == 200
-
-    truck = engineer().get("/trucks/T1")
-    faults = [0, 1, 2, 3, 4, 5].map(at => truck.json_at("wheels.{at}.faults"))
-    expect faults
-      == [`["too_worn"]`, "[]", `["diameters_differ"]`, `["diameters_differ"]`, "[]", "[]"]
-    expect truck.text_at("wheels.3.tire.serial") == "T1-4"
-  })
-}
-
-test "a tire that breaks several limits shows them all" {
-  with_server(() => {
-    set_usual_limits()
-    fit_out("T1", 3950, 70)
-    for _ in 0..3 { expect record_repair("T1-3").status() == 200 }
-
-    expect inspect("T1-3", 3830, 10).status() == 200
-
-    truck = engineer().get("/trucks/T1")
-    expect truck.json_at("wheels.2.faults")
-      == `["too_many_repairs","too_worn","diameters_differ","treads_differ"]`
-    expect truck.json_at("wheels.3.faults") == `["diameters_differ","treads_differ"]`
-  })
-}
-
 test "a failed tire comes off and parks its truck, and isn't used until it's released" {
   with_server(() => {
     set_usual_limits()
@@ -405,19 +267,6 @@ test "a tire that's repaired while a plan mounts it doesn't end up steering" {
   })
 }
 
-test "a truck that's sent to work as its tire fails ends up parked" {
-  with_server(() => {
-    set_usual_limits()
-    fit_out("T1", 3950, 70)
-    statuses = simulate(only: [], () => tasks.map_index(2, i => {
-      if i == 0 { set_status("T1", "working").status() } else { report_failure("T1-3").status() }
-    }))
-
-    expect statuses is [200, 200] | [409, 200]
-    expect engineer().get("/trucks/T1").text_at("status") == "parked"
-  })
-}
-
 test "a retry doesn't count a repair twice, even if a reply is lost" {
   with_server(() => {
     _ = register(tire("A", 4000, 100))
@@ -439,18 +288,6 @@ test "only an unmounted tire is scrapped, and it never comes back" {
     expect scrap_tire("A").text_at("place.at") == "scrap"
     expect release("A").text_at("code") == "not_in_workshop"
     expect report_failure("A").text_at("code") == "scrapped"
-  })
-}
-
-test "each role is refused the work of those above it" {
-  with_server(() => {
-    (ana, beto) = (add_account("ana", "inspector"), add_account("beto", "crew"))
-    for job in ["", "/A/inspections", "/A/repairs", "/A/release", "/A/scrap"] {
-      expect beto.post("/tires{job}", "").status() == 403
-    }
-
-    for path in ["/trucks", "/accounts"] { expect ana.post(path, "").status() == 403 }
-    for path in ["/trucks", "/tires", "/limits"] { expect anonymous().get(path).status() == 401 }
   })
 }
 
@@ -702,47 +539,6 @@ test "after an upgrade, tires in the workshop go by their history, and released 
   })
 }
 
-// ## The work list
-
-data Paged is json.Json { next: Text? }
-
-fn is_last(page: Reply) -> Bool { json.decode<Paged>(page.body).next is none }
-
-test "the work list has the trucks with an empty or faulty wheel, by today's limits" {
-  set_time_limit(120s)
-  with_example(() => {
-    for number in 1..=60 { fit_out("S{number.zero_pad(2)}", 3950, 70) }
-    expect names_in(engineer().get("/trucks?needs_work=true")).is_empty()
-
-    _ = add_truck("T2")
-    listed = add_account("beto", "crew").get("/trucks?needs_work=true")
-    expect names_in(listed) == ["T2"] and is_last(listed)
-    expect listed.json_at("items.0") == engineer().get("/trucks/T2").body
-
-    expect set_status("T1", "working").status() == 200
-    _ = set_limits(Limits { ..usual_limits_at(:rear_right_inner), min_tread_mm: 36 })
-    expect names_in(engineer().get("/trucks?needs_work=true")) == ["T1", "T2"]
-    expect engineer().get("/trucks?needs_work=false").body == engineer().get("/trucks").body
-    expect engineer().get("/trucks?needs_work=maybe").status() == 400
-
-    // A page is full though its trucks are far apart, and a full one may be the last.
-    expect inspect("S01-3", 3929, 70).status() == 200
-    _ = report_failure("S59-1")
-    first = engineer().get("/trucks?needs_work=true&limit=2")
-    expect names_in(first) == ["S01", "S59"]
-    rest = engineer().get("/trucks?needs_work=true&limit=2&after={first.text_at("next")}")
-    expect names_in(rest) == ["T1", "T2"] and is_last(rest)
-
-    _ = set_limits(Limits { ..usual_limits_at(:rear_right_inner), min_tread_mm: 71 })
-    full = engineer().get("/trucks?needs_work=true")
-    expect full.body == engineer().get("/trucks").body
-    expect names_in(engineer().get("/trucks?needs_work=true&after={full.text_at("next")}")).size
-      == 12
-  })
-}
-
-// ## Removals
-
 test "removals come before the moves, and are in the reply and the history" {
   with_example(() => {
     wear_out_pair()
@@ -846,8 +642,6 @@ test "a tire isn't removed after an inspection that clears it, even if they're s
       | (409, "inspected inspected")
   })
 }
-
-// ## The search for changes
 
 test "a worn pair's change is found while its truck works, and carried out once it's parked" {
   with_example(() => {
@@ -969,8 +763,6 @@ test "a search for changes is refused for too many wheels before a lack of limit
     expect changes_for("T1", "rear_left_inner").json_at("plans") == "[]"
   })
 }
-
-// ## Registering a tire on its wheel
 
 // Sound and matched tires for all of T1's wheels, in order of position.
 fn the_six() -> List<Tire> {
@@ -1203,8 +995,6 @@ test "a retry of a registration gets the first reply, and isn't refused for its 
   })
 }
 
-// ## Doubted measurements
-
 fn measurements_of(serial: Str) -> (Int, Int) {
   shown = engineer().get("/tires/{serial}")
   (shown.int_at("diameter_mm"), shown.int_at("tread_mm"))
@@ -1290,8 +1080,6 @@ test "a worn spare isn't offered for the front until its deeper tread is confirm
     expect outlines(plans_for("T1")) == ["K>T1-2"]
   })
 }
-
-// ## Notes
 
 fn sign_off_with(note: Str) -> Text {
   json.object().put("unrepaired", true).put("note", note).finish()
@@ -1467,8 +1255,6 @@ test "after an upgrade, a history still shows its blank notes, and their tire st
   })
 }
 
-// ## Warnings after an inspection, a repair or a failure
-
 test "an inspection or a failure warns of all its truck's faults, as the truck then stands" {
   with_example(() => {
     _ = set_status("T1", "working")
@@ -1513,53 +1299,6 @@ test "when two inspections at once leave a pair mismatched, the later one warns 
 
     expect replies.map(reply => reply.int_at("warnings.size")).sorted() == [0, 2]
   })
-}
-
-// ## The server against the model
-
-// Replaces what's in the database.
-fn store(world: World) {
-  with db.Pool = db.new_pool(), db.Db = test_db.of_scene() {
-    db.transaction(tx => {
-      tx.execute("delete from tire_event")
-      tx.execute("delete from tire")
-      tx.execute("delete from truck")
-      tx.execute("delete from position_limit")
-      for own in world.limits {
-        tx.execute("""
-          insert into position_limit values ({own.position}, {own.min_tread_mm}, {own.max_repairs},
-            {own.max_diameter_difference_mm}, {own.max_tread_difference_mm})
-          """)
-      }
-
-      for truck in world.trucks {
-        tx.execute("insert into truck values ({truck.name}, {truck.tire_size}, {truck.status})")
-      }
-
-      for tire in world.tires {
-        wheel = tire.place.wheel()
-        place: Text = if wheel is none { "{tire.place}" } else { "truck" }
-        tx.execute("""
-          insert into tire values ({tire.serial}, {tire.size}, {tire.diameter_mm}, {tire.tread_mm},
-            {tire.repairs}, {place}, {wheel?.truck}, {wheel?.position})
-          """)
-      }
-    })
-  }
-}
-
-fn expect_stored(world: World) {
-  tires = json.decode<List<Tire>>(engineer().get("/tires").json_at("items"))
-  expect tires == world.tires.sorted_by(tire => tire.serial[..])
-  expect test_db.rows("select status from truck order by name").map(row => row[0])
-    == world.trucks.map(truck => some("{truck.status}"))
-}
-
-fn PlanReply.report(self) -> Report {
-  Report {
-    changed_pairs: @changed_pairs.sorted_by(pair => pair.tires.join(" ")),
-    incomplete_trucks: @incomplete_trucks.sorted(),
-  }
 }
 
 test "the offers from a stored mine are the model's, and each is saved as it was offered" {
@@ -1638,51 +1377,6 @@ test "the changes offered from a stored mine are the model's, and each is saved 
 
     expect removal_counts == Set.of([0, 1, 2, 3])
   })
-}
-
-data WheelReply is json.Json { position: Position, tire: Tire?, faults: List<Fault> }
-
-test "each wheel of a stored mine shows its tire, and exactly the limits that it breaks" {
-  set_time_limit(120s)
-  with_server(() => {
-    var rng = random.new(9), fault_counts = Set<Int>()
-    for _ in 0..20 {
-      world = random_world(edit rng)
-      store(world)
-      listed = engineer().get("/trucks")
-      for truck in 0..world.trucks.size {
-        shown = engineer().get("/trucks/T{truck}")
-        expect shown.body == listed.json_at("items.{truck}")
-        wheels = json.decode<List<WheelReply>>(shown.json_at("wheels"))
-        expect wheels.map(wheel => wheel.position) == Position.all
-        for at, wheel in wheels {
-          place = 6 * truck + at
-          tire = world.places.find(place)
-          expected = tire.map(found => world.faults(found, place, world.places)) else Set()
-          expect wheel.tire == tire.map(found => world.tires[found])
-          expect Set.of(wheel.faults) == expected and wheel.faults.size == expected.size
-          fault_counts.add(expected.size)
-        }
-      }
-    }
-
-    expect fault_counts == Set.of([0, 1, 2, 3, 4])
-  })
-}
-
-data WarningReply is json.Json { position: Position, tire: Text, faults: List<Fault> }
-
-// Expects a warning for each of the truck's wheels that the model finds faults in, in order.
-fn expect_warnings(reply: Reply, truck: Int, world: World) {
-  expected = Position.all.filter_map(position => {
-    wheel = 6 * truck + Int(position)
-    tire = try world.places.find(wheel)
-    faults = world.faults(tire, wheel, world.places)
-    if faults.is_empty() { return none }
-    WarningReply { position, tire: "{tire}", faults: Fault.all.filter(fault => faults.has(fault)) }
-  })
-
-  expect json.decode<List<WarningReply>>(reply.json_at("warnings")) == expected
 }
 
 test "each change of status in a stored mine warns of exactly the truck's faults" {

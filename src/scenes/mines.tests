@@ -1,7 +1,10 @@
 // The mines that scenes start from.
 import json
+import server/db
+import server/test_db
 import ../fleet { Position, Tire }
 import ../main { with_server }
+import ../model { World }
 import ../samples { move, on, tire, usual_limits }
 import ./requests { add_truck, carry_out, engineer, inspect, register, report_failure, set_limits }
 
@@ -70,4 +73,44 @@ pub fn strand_with_worn_mate() {
   expect inspect("E", 3826, 8).status() == 200
   _ = report_failure("F")
   register_all([tire("G", 3840, 21), tire("H", 3900, 45), tire("J", 3904, 47)])
+}
+
+// ## The model's mines
+
+// Replaces what's in the database.
+pub fn store(world: World) {
+  with db.Pool = db.new_pool(), db.Db = test_db.of_scene() {
+    db.transaction(tx => {
+      tx.execute("delete from tire_event")
+      tx.execute("delete from tire")
+      tx.execute("delete from truck")
+      tx.execute("delete from position_limit")
+      for own in world.limits {
+        tx.execute("""
+          insert into position_limit values ({own.position}, {own.min_tread_mm}, {own.max_repairs},
+            {own.max_diameter_difference_mm}, {own.max_tread_difference_mm})
+          """)
+      }
+
+      for truck in world.trucks {
+        tx.execute("insert into truck values ({truck.name}, {truck.tire_size}, {truck.status})")
+      }
+
+      for tire in world.tires {
+        wheel = tire.place.wheel()
+        place: Text = if wheel is none { "{tire.place}" } else { "truck" }
+        tx.execute("""
+          insert into tire values ({tire.serial}, {tire.size}, {tire.diameter_mm}, {tire.tread_mm},
+            {tire.repairs}, {place}, {wheel?.truck}, {wheel?.position})
+          """)
+      }
+    })
+  }
+}
+
+pub fn expect_stored(world: World) {
+  tires = json.decode<List<Tire>>(engineer().get("/tires").json_at("items"))
+  expect tires == world.tires.sorted_by(tire => tire.serial[..])
+  expect test_db.rows("select status from truck order by name").map(row => row[0])
+    == world.trucks.map(truck => some("{truck.status}"))
 }

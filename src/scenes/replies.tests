@@ -1,8 +1,10 @@
 // Reads the server's replies, and what it shows of a tire.
 import json
 import server/scenarios { Reply }
-import ../fleet { Place }
+import ../fleet { Place, Position }
+import ../model { Report, World }
 import ../plan { Moves, Pair, Removal }
+import ../rules { Fault }
 import ../samples { outline }
 import ./requests { engineer }
 
@@ -17,6 +19,21 @@ pub fn expect_bad_note(reply: Reply) {
 
 pub fn names_in(page: Reply) -> List<Text> {
   List.filled_by(page.int_at("items.size"), at => page.text_at("items.{at}.name"))
+}
+
+data WarningReply is json.Json { position: Position, tire: Text, faults: List<Fault> }
+
+// Expects a warning for each of the truck's wheels that the model finds faults in, in order.
+pub fn expect_warnings(reply: Reply, truck: Int, world: World) {
+  expected = Position.all.filter_map(position => {
+    wheel = 6 * truck + Int(position)
+    tire = try world.places.find(wheel)
+    faults = world.faults(tire, wheel, world.places)
+    if faults.is_empty() { return none }
+    WarningReply { position, tire: "{tire}", faults: Fault.all.filter(fault => faults.has(fault)) }
+  })
+
+  expect json.decode<List<WarningReply>>(reply.json_at("warnings")) == expected
 }
 
 // ## Tires
@@ -37,6 +54,13 @@ pub data PlanReply is json.Json {
   moves: Moves,
   changed_pairs: List<Pair>,
   incomplete_trucks: List<Text>,
+}
+
+pub fn PlanReply.report(self) -> Report {
+  Report {
+    changed_pairs: @changed_pairs.sorted_by(pair => pair.tires.join(" ")),
+    incomplete_trucks: @incomplete_trucks.sorted(),
+  }
 }
 
 pub fn offers_in(reply: Reply) -> List<PlanReply> {
