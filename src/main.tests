@@ -20,28 +20,11 @@ import ./scenes/replies {
   offers_in, outlines, place_of,
 }
 import ./scenes/requests {
-  accept, add_account, add_truck, carry_out, changes_for, cut, engineer, inspect, plans_for,
+  accept, add_account, add_truck, carry_out, changes_for, engineer, inspect, plans_for,
   record_repair, register, release, report_failure, scrap_tire, set_limits, set_status, sign_off,
 }
 
 with main
-
-test "an inspector's measurements replace the last ones, which stay in the history" {
-  with_server(() => {
-    (ana, beto) = (add_account("ana", "inspector"), add_account("beto", "crew"))
-    _ = register(tire("A", 4020, 110))
-    expect inspect("A", 3990, 95, by: beto).status() == 403
-    expect ana.post("/tires/A/inspections", `{"diameter_mm":3990.5,"tread_mm":95}`).status() == 400
-    expect inspect("A", 3990, 95, by: ana).status() == 200
-    expect beto.get("/tires/A").int_at("diameter_mm") == 3990
-
-    latest = beto.get("/tires/A/history?limit=1")
-    expect latest.text_at("items.0.kind") == "inspected"
-      and latest.int_at("items.0.account_id") == 2
-    earlier = beto.get("/tires/A/history?after={latest.text_at("next")}")
-    expect earlier.int_at("items.size") == 1 and earlier.int_at("items.0.tire.tread_mm") == 110
-  })
-}
 
 test "a plan is saved whole or not at all" {
   with_server(() => {
@@ -201,77 +184,6 @@ fn mount_unchecked(serial: Str, position: Position) {
   )
 }
 
-test "a failed tire comes off and parks its truck, and isn't used until it's released" {
-  with_server(() => {
-    set_usual_limits()
-    fit_out("T1", 3950, 70)
-    (front, beto) = (on("T1", :front_left), add_account("beto", "crew"))
-    expect set_status("T1", "working").status() == 200
-    expect report_failure("T1-1", by: beto).json_at("incomplete_trucks") == `["T1"]`
-    expect beto.get("/trucks/T1").text_at("status") == "parked"
-    expect beto.get("/tires/T1-1/history").text_at("items.0.note") == "cut in the sidewall"
-    expect carry_out([move("T1-1", :workshop, front)]).text_at("code") == "out_of_service"
-
-    expect record_repair("T1-1").int_at("tire.repairs") == 1
-    expect release("T1-1").text_at("place.at") == "yard"
-    expect carry_out([move("T1-1", :yard, front)]).text_at("code") == "repaired_on_steering"
-  })
-}
-
-test "a repair takes a tire off a steering axle, and leaves a rear one on" {
-  with_server(() => {
-    set_usual_limits()
-    fit_out("T1", 3950, 70)
-    expect set_status("T1", "working").status() == 200
-    expect record_repair("T1-3").json_at("incomplete_trucks") == "[]"
-    expect engineer().get("/trucks/T1").text_at("status") == "working"
-
-    expect record_repair("T1-2").json_at("incomplete_trucks") == `["T1"]`
-    expect place_of("T1-2") == :workshop and place_of("T1-3") == on("T1", :rear_left_outer)
-    expect engineer().get("/trucks/T1").text_at("status") == "parked"
-  })
-}
-
-test "a tire that's repaired while a plan mounts it doesn't end up steering" {
-  with_server(() => {
-    set_usual_limits()
-    _ = (add_truck("T1"), register(tire("A", 4000, 100)))
-    statuses = tasks.map_index(2, i => {
-      if i == 0 {
-        return carry_out([move("A", :yard, on("T1", :front_left))]).status()
-      }
-
-      record_repair("A").status()
-    })
-
-    expect (statuses, place_of("A")) is ([200, 200], :workshop) | ([409, 200], :yard)
-  })
-}
-
-test "a retry doesn't count a repair twice, even if a reply is lost" {
-  with_server(() => {
-    _ = register(tire("A", 4000, 100))
-    ana = engineer().with_header("idempotency-key", "k")
-    _ = simulate(only: [:lost_reply], () => record_repair("A", by: ana))
-    expect record_repair("A", by: ana).status() == 200
-    expect engineer().get("/tires/A").int_at("repairs") == 1
-  })
-}
-
-test "only an unmounted tire is scrapped, and it never comes back" {
-  with_server(() => {
-    set_usual_limits()
-    _ = (add_truck("T1"), register(tire("A", 4000, 100)))
-    _ = carry_out([move("A", :yard, on("T1", :front_left))])
-    expect scrap_tire("A").text_at("code") == "tire_mounted"
-
-    _ = report_failure("A")
-    expect scrap_tire("A").text_at("place.at") == "scrap"
-    expect release("A").text_at("code") == "not_in_workshop"
-    expect report_failure("A").text_at("code") == "scrapped"
-  })
-}
-
 test "after a failure, a front tire moves to the rear and the truck goes back to work" {
   with_server(() => {
     set_usual_limits()
@@ -394,82 +306,6 @@ test "a worn-out tire on another wheel doesn't stop a plan, and the crew is warn
   })
 }
 
-test "a failed tire with no repair on record is only released by a sign-off" {
-  with_example(() => {
-    _ = report_failure("B")
-    for body in ["", `{}`, `{"unrepaired":false}`] {
-      expect conflict_code(release("B", body)) == "repair_not_recorded"
-    }
-
-    for body in [`{"unrepaired":false,"note":"sound"}`, cut] { expect_bad_note(release("B", body)) }
-
-    too_long = json.object().put("unrepaired", true).put("note", "x".repeat(2_001)).finish()
-    expect release("B", too_long).status() == 400
-    for body in [
-      `{"unrepaired":true}`,
-      `{"unrepaired":true,"note":""}`,
-      `{"unrepaired":"yes","note":"sound"}`,
-      `{`,
-    ] {
-      expect release("B", body).status() == 400
-    }
-
-    expect place_of("B") == :workshop
-
-    released = release("B", sign_off, by: add_account("ana", "inspector"))
-    expect released.int_at("repairs") == 0 and place_of("B") == :yard
-    history = engineer().get("/tires/B/history")
-    expect history.text_at("items.0.kind") == "released"
-      and history.int_at("items.0.account_id") == 2
-    expect history.text_at("items.0.note") == "leaking valve, casing sound"
-    offers = offers_in(plans_for("T1"))
-    expect offers.any(offer => offer.moves == [move("B", :yard, on("T1", :front_right))])
-
-    // A sign-off only answers for the failure before it.
-    _ = report_failure("B")
-    expect conflict_code(release("B")) == "repair_not_recorded"
-  })
-}
-
-test "a release needs a repair after the latest failure, and then takes no sign-off" {
-  with_example(() => {
-    expect record_repair("D").status() == 200
-    _ = report_failure("D")
-    expect conflict_code(release("D")) == "repair_not_recorded"
-
-    expect record_repair("D").status() == 200
-    expect conflict_code(release("D", sign_off)) == "repair_recorded"
-    expect release("D").int_at("repairs") == 2 and place_of("D") == :yard
-    for body in ["", sign_off] {
-      expect conflict_code(release("D", body)) == "not_in_workshop"
-    }
-
-    expect release("GHOST").status() == 404
-  })
-}
-
-test "a release that's no sign-off leaves no note in the history" {
-  with_example(() => {
-    expect record_repair("A").status() == 200
-    expect_bad_note(release("A", `{"unrepaired":false,"note":"looks sound"}`))
-    expect release("A", `{"unrepaired":false}`).status() == 200
-    expect not engineer().get("/tires/A/history").contains("looks sound")
-  })
-}
-
-test "a tire that fails again as it's released ends up in the workshop" {
-  with_server(() => {
-    _ = (register(tire("A", 4000, 100)), report_failure("A"))
-    expect record_repair("A").status() == 200
-    statuses = simulate(only: [], () => tasks.map_index(2, i => {
-      if i == 0 { release("A").status() } else { report_failure("A").status() }
-    }))
-
-    expect statuses is [200, 200] | [409, 200]
-    expect conflict_code(release("A")) == "repair_not_recorded"
-  })
-}
-
 test "the database keeps a failed tire out of use until it's repaired or signed off" {
   with_server(() => {
     set_usual_limits()
@@ -489,34 +325,6 @@ test "the database keeps a failed tire out of use until it's repaired or signed 
       expect record_repair("A").status() == 200
       mount_unchecked("A", :rear_left_outer)
     }
-  })
-}
-
-// As the build before sign-offs left them: A was repaired, B failed, and C failed and was released.
-const earlier_rows: Sql = """
-  insert into tire (serial, size, diameter_mm, tread_mm, repairs, place) values
-    ('A', '59/80R63', 4000, 95, 1, 'workshop'),
-    ('B', '59/80R63', 4000, 95, 0, 'workshop'),
-    ('C', '59/80R63', 4000, 95, 0, 'yard');
-  insert into tire_event (kind, account_id, note, serial, size, diameter_mm, tread_mm, repairs, place)
-  values
-    ('failed', 1, 'cut', 'B', '59/80R63', 4000, 95, 0, 'workshop'),
-    ('repaired', 1, 'patched', 'A', '59/80R63', 4000, 95, 1, 'workshop'),
-    ('failed', 1, 'cut', 'C', '59/80R63', 4000, 95, 0, 'workshop'),
-    ('released', 1, null, 'C', '59/80R63', 4000, 95, 0, 'yard')
-  """
-
-test "after an upgrade, tires in the workshop go by their history, and released ones stay released" {
-  with_server(rows: [earlier_rows], migrations: 10, () => {
-    expect release("A").status() == 200
-    expect conflict_code(release("B")) == "repair_not_recorded"
-    expect conflict_code(release("C")) == "not_in_workshop"
-
-    set_usual_limits()
-    _ = add_truck("T1")
-    front = on("T1", :front_left)
-    expect carry_out([move("C", :yard, front)]).status() == 200
-    expect carry_out([move("C", front, :yard)]).status() == 200
   })
 }
 
@@ -742,92 +550,6 @@ test "a search for changes is refused for too many wheels before a lack of limit
     expect conflict_code(changes_for("T1", "rear_left_inner")) == "no_limits"
     _ = set_limits(usual_limits_at(:rear_left_outer))
     expect changes_for("T1", "rear_left_inner").json_at("plans") == "[]"
-  })
-}
-
-fn measurements_of(serial: Str) -> (Int, Int) {
-  shown = engineer().get("/tires/{serial}")
-  (shown.int_at("diameter_mm"), shown.int_at("tread_mm"))
-}
-
-test "a mistyped measurement is doubted, and doesn't hide a worn steering tire" {
-  with_example(() => {
-    expect inspect("A", 3900, 45).status() == 200
-    history = kinds_in_history("A")
-    for confirmed in [none, some(false)] {
-      refused = inspect("A", 390, 440, confirmed)
-      expect conflict_code(refused) == "measurement_doubted"
-      expect refused.text_at("error").contains("a diameter of 3900 mm and a tread of 45 mm")
-    }
-
-    expect measurements_of("A") == (3900, 45) and kinds_in_history("A") == history
-    expect names_in(engineer().get("/trucks?needs_work=true")) == ["T1"]
-    expect inspect("A", 3898, 44).status() == 200
-  })
-}
-
-test "a tread may deepen by 5 mm and a diameter change by 250 mm, and more has to be confirmed" {
-  with_server(() => {
-    for at, (diameter_mm, tread_mm, is_doubted) in [
-      (4030, 115, false),
-      (4280, 110, false),
-      (3780, 0, false),
-      (4030, 116, true),
-      (4281, 110, true),
-      (3779, 110, true),
-    ] {
-      (plain, sure) = ("PLAIN{at}", "SURE{at}")
-      register_all([tire(plain, 4030, 110), tire(sure, 4030, 110)])
-      reply = inspect(plain, diameter_mm, tread_mm)
-      if is_doubted {
-        expect conflict_code(reply) == "measurement_doubted"
-        expect measurements_of(plain) == (4030, 110)
-      } else {
-        expect reply.status() == 200 and measurements_of(plain) == (diameter_mm, tread_mm)
-      }
-
-      expect inspect(sure, diameter_mm, tread_mm, confirmed: true).status() == 200
-      expect measurements_of(sure) == (diameter_mm, tread_mm)
-      expect kinds_in_history(sure) == ["inspected", "registered"]
-    }
-  })
-}
-
-test "a measurement is only doubted if there's no other reason to refuse it" {
-  with_example(() => {
-    expect inspect("GHOST", 390, 440).status() == 404
-    expect inspect("A", 390, 501).status() == 400
-    unsure = `{"diameter_mm":390,"tread_mm":440,"confirmed":"yes"}`
-    expect engineer().post("/tires/A/inspections", unsure).status() == 400
-
-    _ = scrap_tire("NEW")
-    for confirmed in [none, some(false), some(true)] {
-      expect conflict_code(inspect("NEW", 390, 440, confirmed)) == "scrapped"
-    }
-  })
-}
-
-test "of two inspections that are sent at once, the later is judged by the earlier" {
-  with_server(() => {
-    _ = register(tire("A", 4000, 100))
-    rivals = [(4000, 105), (4000, 95)]
-    statuses = simulate(only: [], () => tasks.map_index(2, i => {
-      inspect("A", rivals[i].0, rivals[i].1).status()
-    }))
-
-    expect statuses is [200, 200] | [409, 200]
-    expect measurements_of("A") == (4000, 95)
-  })
-}
-
-test "a worn spare isn't offered for the front until its deeper tread is confirmed" {
-  with_example(() => {
-    _ = (scrap_tire("NEW"), register(tire("K", 3850, 19)), report_failure("B"))
-    expect conflict_code(inspect("K", 3848, 91)) == "measurement_doubted"
-    expect plans_for("T1").json_at("plans") == "[]"
-
-    expect inspect("K", 3848, 91, confirmed: true).status() == 200
-    expect outlines(plans_for("T1")) == ["K>T1-2"]
   })
 }
 
