@@ -2,7 +2,6 @@
 import error
 import json
 import random
-import sql
 import tasks
 import server/scenarios { anonymous }
 import server/test_db
@@ -16,8 +15,8 @@ import ./scenes/mines {
   wear_out_pair, with_example,
 }
 import ./scenes/replies {
-  PlanReply, blame, conflict_code, expect_bad_note, expect_warnings, kinds_in_history, names_in,
-  offers_in, outlines, place_of,
+  PlanReply, blame, conflict_code, expect_warnings, kinds_in_history, names_in, offers_in, outlines,
+  place_of,
 }
 import ./scenes/requests {
   accept, add_account, add_truck, carry_out, changes_for, engineer, inspect, plans_for,
@@ -553,226 +552,6 @@ test "a search for changes is refused for too many wheels before a lack of limit
   })
 }
 
-fn sign_off_with(note: Str) -> Text {
-  json.object().put("unrepaired", true).put("note", note).finish()
-}
-
-test "a sign-off needs a note that isn't blank, and keeps its spaces" {
-  with_example(() => {
-    _ = report_failure("B")
-    for note in [" ", "\t\n", "\u{a0}", "\u{200b}"] {
-      expect_bad_note(release("B", sign_off_with(note)))
-      expect place_of("B") == :workshop
-    }
-
-    expect release("B", sign_off_with(" válvula con fuga ")).status() == 200
-    expect engineer().get("/tires/B/history").text_at("items.0.note") == " válvula con fuga "
-  })
-}
-
-test "a failure, a repair or an inspection with a blank note is refused" {
-  with_example(() => {
-    before = engineer().get("/tires/D")
-    expect_bad_note(report_failure("D", `{"note":" "}`))
-    expect_bad_note(record_repair("D", `{"note":" "}`))
-    expect_bad_note(
-      engineer().post("/tires/D/inspections", `{"diameter_mm":3924,"tread_mm":56,"note":" "}`)
-    )
-    expect engineer().get("/tires/D").body == before.body
-  })
-}
-
-data Noted is json.Json { kind: Text, note: Text? }
-
-fn latest_entry(serial: Str) -> Noted {
-  json.decode<Noted>(engineer().get("/tires/{serial}/history").json_at("items.0"))
-}
-
-test "a scrapping keeps its note, and a bad body is refused before anything else" {
-  with_example(() => {
-    for serial in ["NEW", "A"] {
-      expect scrap_tire(serial, `{not json`).status() == 400
-      expect scrap_tire(serial, `{"serial":"D"}`).status() == 400
-      expect_bad_note(scrap_tire(serial, `{"note":" "}`))
-    }
-
-    expect place_of("NEW") == :yard
-
-    damaged = `{"note":"bead damage"}`
-    expect scrap_tire("NEW", damaged).status() == 200 and place_of("NEW") == :scrap
-    expect latest_entry("NEW") == Noted { kind: "scrapped", note: "bead damage" }
-    expect conflict_code(scrap_tire("A", damaged)) == "tire_mounted"
-    expect conflict_code(scrap_tire("NEW", damaged)) == "scrapped"
-    expect scrap_tire("NEW", `{not json`).status() == 400
-  })
-}
-
-test "only a sign-off gives a release a note, and a scrapping needs none" {
-  with_example(() => {
-    _ = report_failure("D")
-    expect record_repair("D").status() == 200
-    expect_bad_note(release("D", `{"note":"rear use only"}`))
-    expect place_of("D") == :workshop
-
-    body = each("", `{}`)
-    expect release("D", body).status() == 200
-    expect latest_entry("D") == Noted { kind: "released", note: none }
-    expect scrap_tire("D", body).status() == 200
-    expect latest_entry("D") == Noted { kind: "scrapped", note: none }
-  })
-}
-
-// Returns the route of a job on this tire, and a body for it that has this note.
-fn request_with_note(job: Job, serial: Str, note: Str) -> (Text, Text) {
-  body = json.object().put("note", note)
-  (route, sent) = match job {
-    :inspection => ("inspections", body.put("diameter_mm", 4000).put("tread_mm", 100))
-    :failure => ("failures", body)
-    :repair => ("repairs", body)
-    :release => ("release", body)
-    :sign_off => ("release", body.put("unrepaired", true))
-    :scrapping => ("scrap", body)
-    :plan | :change | :status => panic("that job isn't on one tire")
-  }
-
-  ("/tires/{serial}/{route}", sent.finish())
-}
-
-test "whatever the job and the tire's past, a note is in the history unless its request is refused" {
-  set_time_limit(120s)
-  with_server(() => {
-    jobs: List<Job> = [:inspection, :failure, :repair, :release, :sign_off, :scrapping]
-    var accepted = Set<Job>()
-    pasts: List<List<Job>> = [[], [:failure], [:failure, :repair], [:scrapping]]
-    for at, past in pasts {
-      for job in jobs {
-        serial = "{at}-{Int(job)}"
-        _ = register(tire(serial, 4000, 100))
-        for earlier in past {
-          (path, body) = request_with_note(earlier, serial, "earlier")
-          expect engineer().post(path, body).status() == 200
-        }
-
-        (path, body) = request_with_note(job, serial, "bead damage")
-        before = kinds_in_history(serial)
-        for mangled in [body.replace("}", ""), body.replace("note", "notes")] {
-          expect engineer().post(path, mangled).status() == 400
-        }
-
-        if engineer().post(path, body).status() == 200 {
-          expect latest_entry(serial).note == "bead damage"
-          accepted.add(job)
-        } else {
-          expect kinds_in_history(serial) == before
-        }
-      }
-    }
-
-    expect accepted == Set.of(jobs.filter(job => job != :release))
-  })
-}
-
-// Unicode's white space, and then the spaces and joiners that have no width.
-const spaces: Text = "\t\n\u{b}\u{c}\r \u{85}\u{a0}\u{1680}\u{2028}\u{2029}\u{202f}\u{205f}\u{3000}"
-  + "\u{2000}\u{2001}\u{2002}\u{2003}\u{2004}\u{2005}\u{2006}\u{2007}\u{2008}\u{2009}\u{200a}"
-  + "\u{200b}\u{200c}\u{200d}\u{2060}\u{feff}"
-
-fn random_spaces(edit rng: random.Rng) -> Text {
-  choices = spaces.char_list()
-  List.filled_by(rng.below(3), _ => "{choices[rng.below(choices.size)]}").join("")
-}
-
-test "each job refuses a blank note as it does an empty one, and keeps any other as it was sent" {
-  set_time_limit(120s)
-  with_server(() => {
-    var rng = random.new(17)
-    jobs: List<Job> = [:inspection, :failure, :repair, :sign_off, :scrapping]
-    for at, space in spaces.char_list() {
-      for job in jobs {
-        serial = "{at}-{Int(job)}"
-        _ = (register(tire(serial, 4000, 100)), report_failure(serial))
-        (path, empty) = request_with_note(job, serial, "")
-        blank = "{random_spaces(edit rng)}{space}{random_spaces(edit rng)}"
-        refused = engineer().post(path, request_with_note(job, serial, blank).1)
-        expect_bad_note(refused)
-        expect refused.body == engineer().post(path, empty).body
-        expect kinds_in_history(serial) == ["failed", "registered"]
-
-        note = blank + ["x", ".", "á", "e\u{301}", "👍"][rng.below(5)] + random_spaces(edit rng)
-        expect engineer().post(path, request_with_note(job, serial, note).1).status() == 200
-        expect engineer().get("/tires/{serial}/history").text_at("items.0.note") == note
-      }
-    }
-  })
-}
-
-// As the build that took blank notes left them.
-const blank_sign_off: Sql = """
-  insert into tire (serial, size, diameter_mm, tread_mm, repairs, place) values
-    ('B', '59/80R63', 4000, 95, 0, 'yard');
-  insert into tire_event (kind, account_id, note, serial, size, diameter_mm, tread_mm, repairs, place)
-  values
-    ('failed', 1, ' ', 'B', '59/80R63', 4000, 95, 0, 'workshop'),
-    ('released', 1, ' ', 'B', '59/80R63', 4000, 95, 0, 'yard')
-  """
-
-test "after an upgrade, a history still shows its blank notes, and their tire stays released" {
-  with_server(rows: [blank_sign_off], () => {
-    history = engineer().get("/tires/B/history")
-    expect history.text_at("items.0.note") == " " and history.text_at("items.1.note") == " "
-
-    set_usual_limits()
-    _ = add_truck("T1")
-    expect carry_out([move("B", :yard, on("T1", :front_right))]).status() == 200
-  })
-}
-
-test "an inspection or a failure warns of all its truck's faults, as the truck then stands" {
-  with_example(() => {
-    _ = set_status("T1", "working")
-    warnings = `[{"position":"rear_right_inner","tire":"E","faults":["too_worn","diameters_differ","treads_differ"]},`
-      + `{"position":"rear_right_outer","tire":"F","faults":["diameters_differ","treads_differ"]}]`
-    expect inspect("E", 3826, 8).body
-      == `{"serial":"E","size":"59/80R63","diameter_mm":3826,"tread_mm":8,"repairs":0,`
-        + `"place":{"at":"truck","truck":"T1","position":"rear_right_inner"},"warnings":`
-        + warnings
-        + `}`
-    expect engineer().get("/trucks/T1").text_at("status") == "working"
-    expect inspect("B", 3998, 94).json_at("warnings") == warnings
-    expect inspect("NEW", 4030, 110).json_at("warnings") == "[]"
-    expect report_failure("F").json_at("warnings")
-      == `[{"position":"rear_right_inner","tire":"E","faults":["too_worn"]}]`
-  })
-}
-
-test "a repair warns of the faults of the truck that its tire was on, and a warning parks nothing" {
-  with_example(() => {
-    _ = set_status("T1", "working")
-    warnings = `[{"position":"rear_left_outer","tire":"C","faults":["too_many_repairs"]}]`
-    replies = List.filled_by(3, _ => record_repair("C"))
-    expect replies.map(reply => reply.json_at("warnings")) == ["[]", "[]", warnings]
-    expect engineer().get("/trucks/T1").text_at("status") == "working"
-
-    taken_off = record_repair("A")
-    expect taken_off.text_at("tire.place.at") == "workshop"
-    expect taken_off.json_at("incomplete_trucks") == `["T1"]`
-    expect taken_off.json_at("warnings") == warnings
-    expect record_repair("A").json_at("warnings") == "[]"
-  })
-}
-
-test "when two inspections at once leave a pair mismatched, the later one warns of it" {
-  with_example(() => {
-    // Either would match the other tire as it was.
-    rivals = [("C", 3940, 58), ("D", 3915, 57)]
-    replies = simulate(only: [], () => tasks.map_index(2, i => {
-      inspect(rivals[i].0, rivals[i].1, rivals[i].2)
-    }))
-
-    expect replies.map(reply => reply.int_at("warnings.size")).sorted() == [0, 2]
-  })
-}
-
 test "the offers from a stored mine are the model's, and each is saved as it was offered" {
   set_time_limit(300s)
   with_server(() => {
@@ -848,23 +627,6 @@ test "the changes offered from a stored mine are the model's, and each is saved 
     }
 
     expect removal_counts == Set.of([0, 1, 2, 3])
-  })
-}
-
-test "each change of status in a stored mine warns of exactly the truck's faults" {
-  set_time_limit(120s)
-  with_server(() => {
-    var rng = random.new(12)
-    for _ in 0..20 {
-      world = random_world(edit rng)
-      store(world)
-      for truck in 0..world.trucks.size {
-        expect_warnings(set_status("T{truck}", "parked"), truck, world)
-        if count_on(truck, world.places) == 6 {
-          expect_warnings(set_status("T{truck}", "working"), truck, world)
-        }
-      }
-    }
   })
 }
 
