@@ -1,5 +1,5 @@
-// Runs the real server beside a database of its own, on a simulated network and clock. A file of
-// scenes gets those, and the server's keys, by `with main`.
+// Runs the real server beside a database of its own, on a simulated network and clock. The tests
+// that do so are in scenes/, by subject. Each file there gets these fakes by `with main`.
 import keys { FakeKeys }
 import sql
 import server/db { Schema }
