@@ -1,7 +1,7 @@
 // Accounts, their tokens and their roles.
 import server/scenarios { anonymous }
 import ../main { with_server }
-import ./requests { add_account, engineer, issue_token }
+import ./requests { add_account, engineer, issue_token, with_token }
 
 with main
 
@@ -12,6 +12,18 @@ test "only engineers hand out tokens, and a new token ends the last one" {
     expect issue_token(2, by: ana).status() == 403
     expect issue_token(2).status() == 201
     expect issue_token(2, by: ana).status() == 401
+  })
+}
+
+test "a token for account 1 ends its last one, and never the admin's own" {
+  with_server(() => {
+    first = with_token("first", issue_token(1).text_at("token"))
+    expect first.get("/limits").status() == 200 and engineer().get("/limits").status() == 200
+
+    second = with_token("second", issue_token(1).text_at("token"))
+    expect first.get("/accounts").status() == 401
+    expect second.get("/accounts").status() == 200 and engineer().get("/accounts").status() == 200
+    expect issue_token(99_999).status() == 404
   })
 }
 

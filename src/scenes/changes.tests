@@ -125,6 +125,19 @@ test "a truck with four worn tires is changed a pair at a time" {
   })
 }
 
+test "a retry of a change gets the first reply, and removes its tire once" {
+  with_example(() => {
+    expect inspect("B", 3928, 59).status() == 200
+    (offers, beto) = (changes_for("T1"), engineer().with_header("idempotency-key", "k"))
+    expect outlines(offers)[0] == "-B NEW>T1-2"
+
+    (first, again) = (accept(offers, by: beto), accept(offers, by: beto))
+    expect first.status() == 200 and again.status() == 200 and again.body == first.body
+    expect kinds_in_history("B").count(kind => kind == "removed") == 1
+    expect blame(accept(offers)) == "removal 1 tire_elsewhere"
+  })
+}
+
 test "a search for changes is refused for too many wheels before a lack of limits" {
   with_server(() => {
     expect changes_for("T1").status() == 404

@@ -32,6 +32,15 @@ test "an inspector's measurements replace the last ones, which stay in the histo
   })
 }
 
+test "an inspection's note may be null, and its confirmation may not" {
+  with_example(() => {
+    path = "/tires/NEW/inspections"
+    refused = engineer().post(path, `{"diameter_mm":4030,"tread_mm":110,"confirmed":null}`)
+    expect refused.status() == 400 and refused.text_at("field") == "confirmed"
+    expect engineer().post(path, `{"diameter_mm":4030,"tread_mm":110,"note":null}`).status() == 200
+  })
+}
+
 test "a mistyped measurement is doubted, and doesn't hide a worn steering tire" {
   with_example(() => {
     expect inspect("A", 3900, 45).status() == 200
@@ -86,6 +95,22 @@ test "a measurement is only doubted if there's no other reason to refuse it" {
     for confirmed in [none, some(false), some(true)] {
       expect conflict_code(inspect("NEW", 390, 440, confirmed)) == "scrapped"
     }
+  })
+}
+
+test "a retry of an inspection gets the first reply, and doesn't undo a later one" {
+  with_example(() => {
+    ana = engineer().with_header("idempotency-key", "k")
+    first = inspect("A", 3929, 59, by: ana)
+    expect first.json_at("warnings")
+      == `[{"position":"front_left","tire":"A","faults":["too_worn"]}]`
+    expect inspect("A", 3935, 62).status() == 200
+
+    again = inspect("A", 3929, 59, by: ana)
+    expect again.status() == 200 and again.body == first.body
+    expect measurements_of("A") == (3935, 62)
+    expect kinds_in_history("A").count(kind => kind == "inspected") == 2
+    expect conflict_code(inspect("A", 3929, 58, by: ana)) == "key_reused"
   })
 }
 

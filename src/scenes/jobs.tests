@@ -1,4 +1,5 @@
-// Sends jobs of every kind in random orders, and compares the server with the model after each.
+// What holds for jobs of every kind. Most of these tests send them in random orders, and compare
+// the server with the model after each.
 import json
 import random
 import ../fleet { Status, Tire }
@@ -6,7 +7,7 @@ import ../main { with_server }
 import ../model { World, workshop, yard }
 import ../random_mines { random_plan, random_world }
 import ../samples { tire }
-import ./mines { expect_stored, store }
+import ./mines { expect_stored, store, with_example }
 import ./replies { PlanReply, conflict_code, expect_warnings, kinds_in_history }
 import ./requests {
   carry_out, inspect, record_repair, register, release, report_failure, scrap_tire, set_status,
@@ -14,6 +15,20 @@ import ./requests {
 }
 
 with main
+
+test "a job on an unknown tire is 404, unless its body is bad" {
+  with_example(() => {
+    expect inspect("GHOST", 3900, 45).status() == 404
+    expect report_failure("GHOST").status() == 404 and record_repair("GHOST").status() == 404
+    expect release("GHOST").status() == 404 and scrap_tire("GHOST").status() == 404
+
+    expect scrap_tire("GHOST", `{"x":1}`).status() == 400
+    expect release("GHOST", `{"note":"x"}`).status() == 400
+    expect report_failure("GHOST", `{}`).status() == 400
+  })
+}
+
+// ## Against the model
 
 type Job = plan | change | inspection | failure | repair | release | sign_off | scrapping | status
 

@@ -48,6 +48,15 @@ test "a failure, a repair or an inspection with a blank note is refused" {
   })
 }
 
+test "a failure needs a note, which may have 2,000 characters of any width" {
+  with_example(() => {
+    expect_bad_note(report_failure("NEW", `{"note":null}`))
+    expect_bad_note(report_failure("NEW", json.object().put("note", "é".repeat(2_001)).finish()))
+    expect report_failure("NEW", json.object().put("note", "é".repeat(2_000)).finish()).status()
+      == 200
+  })
+}
+
 test "a scrapping keeps its note, and a bad body is refused before anything else" {
   with_example(() => {
     for serial in ["NEW", "A"] {

@@ -10,9 +10,10 @@ import ./mines {
   expect_stored, fit_out, register_all, set_usual_limits, store, strand_with_worn_mate,
   with_example,
 }
-import ./replies { PlanReply, offers_in }
+import ./replies { PlanReply, conflict_code, offers_in, outlines }
 import ./requests {
-  accept, add_truck, carry_out, inspect, plans_for, record_repair, report_failure, set_status,
+  accept, add_truck, carry_out, changes_for, inspect, plans_for, record_repair, report_failure,
+  set_status,
 }
 
 with main
@@ -38,6 +39,17 @@ test "after a failure, a front tire moves to the rear and the truck goes back to
     expect accept(offers).body == offers.json_at("plans.0")
     expect set_status("T1", "working").status() == 200
     expect plans_for("T1").text_at("code") == "nothing_to_fill"
+  })
+}
+
+test "of tires that match equally well, both searches offer the deeper tread first" {
+  with_example(() => {
+    _ = report_failure("D")
+    register_all([tire("P", 3931, 55), tire("Q", 3925, 59), tire("R", 3931, 59)])
+    expected: List<Text> = ["Q>T1-4", "R>T1-4", "P>T1-4", "A>T1-4 NEW>T1-1"]
+    expect outlines(plans_for("T1")) == expected
+    expect outlines(changes_for("T1", "rear_left_outer")) == expected
+    expect conflict_code(plans_for("T1", "rear_left_outer")) == "nothing_to_fill"
   })
 }
 

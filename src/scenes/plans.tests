@@ -12,7 +12,7 @@ import ./mines {
   fit_out, register_all, set_usual_limits, store, strand_with_worn_mate, wear_out_pair,
   with_example,
 }
-import ./replies { PlanReply, blame, kinds_in_history, offers_in, place_of }
+import ./replies { PlanReply, blame, conflict_code, kinds_in_history, offers_in, place_of }
 import ./requests {
   add_account, add_truck, carry_out, engineer, inspect, plans_for, record_repair, register,
   report_failure, set_status,
@@ -195,6 +195,27 @@ test "removals are refused in turn, then moves, pairs and mates, and last a whee
     expect blame(carry_out([mount, move("H", inner, :yard)], removals: [e, f]))
       == "removal 1 wheel_left_empty"
     expect engineer().get("/tires").body == tires.body and kinds_in_history("E") == history
+  })
+}
+
+test "a refusal numbers the removals from 1, and the moves from 1 again" {
+  with_example(() => {
+    expect inspect("A", 3929, 59).status() == 200 and inspect("E", 3826, 8).status() == 200
+    _ = (report_failure("F"), register(tire("G", 3840, 21)))
+    new = move("NEW", :yard, on("T1", :front_left))
+    g = move("G", :yard, on("T1", :rear_right_outer))
+    e = move("E", on("T1", :rear_right_inner), :yard)
+    worn_mate = "the mate E can't stay: the tire has less tread than this position needs"
+    refusals: List<(List<Move>, Text, Text)> = [
+      ([new, g], "too_worn", "move 2: {worn_mate}"),
+      ([g], "too_worn", "move 1: {worn_mate}"),
+      ([e], "wheel_left_empty", "removal 1: the plan leaves the tire's wheel empty"),
+    ]
+
+    for (moves, code, message) in refusals {
+      refused = carry_out(moves, removals: [removal("A", :front_left)])
+      expect conflict_code(refused) == code and refused.text_at("error") == message
+    }
   })
 }
 

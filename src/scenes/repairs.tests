@@ -2,8 +2,8 @@
 import tasks
 import ../main { with_server }
 import ../samples { move, on, tire }
-import ./mines { fit_out, set_usual_limits }
-import ./replies { place_of }
+import ./mines { fit_out, set_usual_limits, with_example }
+import ./replies { conflict_code, kinds_in_history, place_of }
 import ./requests {
   add_account, add_truck, carry_out, engineer, record_repair, register, release, report_failure,
   set_status,
@@ -39,6 +39,19 @@ test "a repair takes a tire off a steering axle, and leaves a rear one on" {
     expect record_repair("T1-2").json_at("incomplete_trucks") == `["T1"]`
     expect place_of("T1-2") == :workshop and place_of("T1-3") == on("T1", :rear_left_outer)
     expect engineer().get("/trucks/T1").text_at("status") == "parked"
+  })
+}
+
+test "a tire takes up to 1,000 repairs, and its failure is still recorded after that" {
+  with_example(() => {
+    _ = register(tire("K", 3900, 45, repairs: 999))
+    expect record_repair("K").int_at("tire.repairs") == 1_000 and place_of("K") == :yard
+    expect conflict_code(record_repair("K")) == "too_many_repairs"
+    expect kinds_in_history("K") == ["repaired", "registered"]
+
+    failed = report_failure("K")
+    expect failed.json_at("incomplete_trucks") == "[]" and failed.json_at("warnings") == "[]"
+    expect place_of("K") == :workshop
   })
 }
 

@@ -108,7 +108,7 @@ pub fn carry_out(
 }
 
 // Carries out one of the offers in a search's reply.
-pub fn accept(offers: Reply, at: Int = 0) -> Reply {
+pub fn accept(offers: Reply, at: Int = 0, by: TestClient = engineer()) -> Reply {
   offer = offers_in(offers)[at]
-  carry_out(offer.moves, offer.removals)
+  carry_out(offer.moves, offer.removals, by)
 }
