@@ -2,6 +2,7 @@
 // so the claims on this type are the rules about saved data, for routes that are added later too.
 part proofs/draft
 
+import ./condition { lacks_a_tire }
 import ./fleet { Code, Fleet, Status, Tire, Truck, Wheel, has_rows, is_keyed }
 import ./plan { Move, Moves, Outcome, Removals }
 import ./records { EventKind, Note }
@@ -68,7 +69,7 @@ pub fn Draft.new(take loaded: Fleet) -> Draft {
 }
 
 pub fn Draft.set_status(edit self, name: Code, status: Status) {
-  proved require status is :parked or not plan.lacks_a_tire(name, @fleet.tires)
+  proved require status is :parked or not lacks_a_tire(name, @fleet.tires)
 
   before = copy @fleet.trucks.get(name) else panic("the truck was loaded")
   after = Truck { ..copy before, status }

@@ -3,8 +3,11 @@
 part proofs/plan
 
 import json { Json }
+import ./condition {
+  are_paired, has_no_shared_wheel, lacks_a_tire, matches_its_mate, shows_fault, suits,
+}
 import ./fleet { Code, Fleet, Limits, Place, Position, Tire, Truck, Wheel, is_loaded, tire_on }
-import ./rules { Fault, are_within, fits, is_sound }
+import ./rules { Fault, are_within, is_sound }
 
 // `from` is where the planner believes the tire to be, so that a stale plan is refused.
 pub data Move is Json { tire: Code, from: Place, to: Place }
@@ -201,7 +204,7 @@ fn make_moves(fleet: Fleet, moves: [Move], removed: Int) -> Map<Code, Tire> {
 
     proof refusal_is_right(fleet, moves[..at], tires, move)
     if refuse_move(fleet, tires, move) is some(cause) { fail Refusal { move: at, cause } }
-    if at < removed and not is_faulty(move.tire, fleet) {
+    if at < removed and not condition.is_faulty(move.tire, fleet) {
       fail Refusal { move: at, cause: :obstacle(:no_fault) }
     }
 
@@ -227,7 +230,7 @@ fn check_pairs(tires: Map<Code, Tire>, moves: [Move], limits: Map<Position, Limi
   for at, move in moves {
     if moves_again(at, moves) { continue }
     tire = tires.get(move.tire) else panic("make_moves found this tire")
-    if pair_faults(tire, tires, limits).first() is some(fault) {
+    if condition.pair_faults(tire, tires, limits).first() is some(fault) {
       fail Refusal { move: at, cause: :fault(fault) }
     }
   }
@@ -324,48 +327,6 @@ fn out_of_reach(place: Place, trucks: Map<Code, Truck>) -> Obstacle? {
   }
 }
 
-pub fn needs_work(wheel: Wheel, fleet: Fleet) -> Bool {
-  // It does unless it has a tire that shows no fault.
-  claim if has_no_shared_wheel(fleet.tires) {
-    result == every serial, tire in fleet.tires {
-      if tire.place == :truck(wheel) { shows_fault(serial, fleet) }
-    }
-  }
-
-  tire = tire_on(wheel, fleet.tires) else return true
-  not faults_shown(tire, fleet).is_empty()
-}
-
-fn is_faulty(serial: Code, fleet: Fleet) -> Bool {
-  claim result == shows_fault(serial, fleet)
-
-  fleet.tires.get(serial) is some(tire) and not faults_shown(tire, fleet).is_empty()
-}
-
-// Lists the limits that a mounted tire breaks, alone or as one of a pair.
-pub fn faults_shown(tire: Tire, fleet: Fleet) -> List<Fault> {
-  wheel = tire.place.wheel() else return []
-  truck = fleet.trucks.get(wheel.truck) else panic("the tire's truck was loaded")
-  rules.misfits(tire, truck.tire_size, wheel.position, fleet.limits)
-    + pair_faults(tire, fleet.tires, fleet.limits)
-}
-
-// Lists every reason why a tire can't run with the one beside it, if there is one.
-fn pair_faults(tire: Tire, tires: Map<Code, Tire>, limits: Map<Position, Limits>) -> List<Fault> {
-  claim result.is_empty() == matches_its_mate(tire, tires, limits)
-
-  wheel = tire.place.wheel() else return []
-  beside = Wheel { truck: wheel.truck, position: wheel.position.mate() else return [] }
-  tolerance = rules.tolerance(wheel.position, beside.position, limits)
-  for _, other in tires {
-    if other.place != :truck(beside) { continue }
-    faults = rules.mismatches(tire, other, tolerance)
-    if not faults.is_empty() { return faults }
-  }
-
-  []
-}
-
 // These are in the order that the moves reach them.
 fn changed_pairs(moves: [Move], tires: Map<Code, Tire>) -> List<Pair> {
   claim every pair in result { result.count_of(pair) == 1 }
@@ -425,15 +386,7 @@ pub fn touched_trucks(moves: [Move]) -> List<Code> {
 fn incomplete_trucks(moves: [Move], tires: Map<Code, Tire>) -> List<Code> {
   claim names_incomplete_trucks(result, moves, tires)
 
-  touched_trucks(moves).filter(truck => not is_complete(truck, tires))
-}
-
-pub fn is_complete(truck: Code, tires: Map<Code, Tire>) -> Bool {
-  claim result == not lacks_a_tire(truck, tires)
-
-  Position.all.all(
-    position => tires.any((_, tire) => tire.place == :truck(Wheel { truck, position }))
-  )
+  touched_trucks(moves).filter(truck => not condition.is_complete(truck, tires))
 }
 
 // ## Terms for the claims
@@ -452,12 +405,6 @@ spec fn removes_only_faulty(fleet: Fleet, steps: [Move], removed: Int) -> Bool {
   every at, step in steps {
     if at < removed { shows_fault(step.tire, fleet) }
   }
-}
-
-// The tire is on a wheel that it doesn't suit, or beside one that it doesn't match.
-spec fn shows_fault(serial: Code, fleet: Fleet) -> Bool {
-  fleet.tires.get(serial) is some(tire)
-    and not (suits(tire, tire.place, fleet) and matches_its_mate(tire, fleet.tires, fleet.limits))
 }
 
 spec fn is_filled(place: Place, tires: Map<Code, Tire>) -> Bool {
@@ -507,12 +454,6 @@ pub spec fn can_make(fleet: Fleet, earlier: [Move], move: Move) -> Bool {
       or every serial, other in fleet.tires { last_place(serial, other.place, earlier) != move.to })
 }
 
-spec fn suits(tire: Tire, place: Place, fleet: Fleet) -> Bool {
-  :truck(wheel) = place else return true
-  fleet.trucks.get(wheel.truck) is some(truck)
-    and fits(tire, truck.tire_size, wheel.position, fleet.limits)
-}
-
 spec fn ends_matched(serial: Code, fleet: Fleet, moves: [Move]) -> Bool {
   a = fleet.tires.get(serial) else return false
   every other, b in fleet.tires {
@@ -550,30 +491,6 @@ pub spec fn last_place(serial: Code, start: Place, moves: [Move]) -> Place {
 
   last = moves.last() else return start
   if last.tire == serial { last.to } else { last_place(serial, start, moves[..moves.size - 1]) }
-}
-
-pub spec fn has_no_shared_wheel(tires: Map<Code, Tire>) -> Bool {
-  every first, a in tires {
-    every second, b in tires {
-      if a.place is :truck(_) and a.place == b.place { first == second }
-    }
-  }
-}
-
-spec fn are_paired(a: Wheel, b: Wheel) -> Bool {
-  a.truck == b.truck
-    and (a.position, b.position) is ((:rear_left_outer, :rear_left_inner)
-      | (:rear_left_inner, :rear_left_outer)
-      | (:rear_right_outer, :rear_right_inner)
-      | (:rear_right_inner, :rear_right_outer))
-}
-
-spec fn matches_its_mate(a: Tire, tires: Map<Code, Tire>, limits: Map<Position, Limits>) -> Bool {
-  every _, b in tires {
-    if a.place is :truck(here) and b.place is :truck(there) and are_paired(here, there) {
-      are_within(a, b, here.position, limits) and are_within(a, b, there.position, limits)
-    }
-  }
 }
 
 spec fn has_sound_mate(a: Tire, tires: Map<Code, Tire>, limits: Map<Position, Limits>) -> Bool {
@@ -636,12 +553,4 @@ spec fn is_on(place: Place, truck: Code) -> Bool { place is :truck(wheel) and wh
 
 spec fn touches(moves: [Move], truck: Code) -> Bool {
   moves.any(move => is_on(move.from, truck) or is_on(move.to, truck))
-}
-
-pub spec fn lacks_a_tire(truck: Code, tires: Map<Code, Tire>) -> Bool {
-  any position: Position {
-    every _, tire in tires {
-      not (tire.place is :truck(wheel) and wheel.truck == truck and wheel.position == position)
-    }
-  }
 }

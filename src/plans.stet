@@ -6,6 +6,7 @@ import server/http
 import server/row_ids
 import server/verbs { Verbs }
 import ./access { Crew }
+import ./condition
 import ./draft { saves_moves }
 import ./fleet { Code, Fleet, Position, Tire, Truck, Wheel, is_loaded, tire_on }
 import ./plan { Move, Moves, Outcome, Pair, Refusal, Removal, Removals }
@@ -81,7 +82,7 @@ fn as_offer(entry: Entry, fleet: Fleet, to_mend: [Wheel]) -> Plan {
   }
 
   after = Fleet { trucks: fleet.trucks, tires: outcome.tires, limits: fleet.limits }
-  if to_mend.any(wheel => plan.needs_work(wheel, after)) {
+  if to_mend.any(wheel => condition.needs_work(wheel, after)) {
     panic("the search proposed a change that leaves a wheel needing work")
   }
 
@@ -111,7 +112,7 @@ fn positions_to_fill(fleet: Fleet, truck: Truck, only: Position?) -> List<Positi
 }
 
 fn positions_to_change(fleet: Fleet, truck: Truck, asked: [Wheel]) -> List<Position> {
-  positions = asked.filter(wheel => plan.needs_work(wheel, fleet)).map(wheel => wheel.position)
+  positions = asked.filter(wheel => condition.needs_work(wheel, fleet)).map(wheel => wheel.position)
   if positions.is_empty() {
     fail error.conflict("no wheel there is empty or shows a fault", code: "nothing_to_change")
   }

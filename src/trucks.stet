@@ -7,8 +7,8 @@ import server/owned
 import server/row_ids
 import server/verbs { Verbs }
 import ./access { Crew, Engineer }
+import ./condition
 import ./fleet { Code, Fleet, Position, Status, Tire, TireSize, Truck, Wheel, tire_on }
-import ./plan
 import ./records
 import ./rules { Fault }
 
@@ -43,14 +43,14 @@ fn view(truck: Truck, fleet: Fleet) -> TruckView {
   wheels = Position.all.map(position => {
     tire = tire_on(Wheel { truck: truck.name, position }, fleet.tires)
       else return WheelView { position, tire: none, faults: [] }
-    WheelView { position, tire, faults: plan.faults_shown(tire, fleet) }
+    WheelView { position, tire, faults: condition.faults_shown(tire, fleet) }
   })
 
   TruckView {
     name: truck.name,
     tire_size: truck.tire_size,
     status: truck.status,
-    is_complete: plan.is_complete(truck.name, fleet.tires),
+    is_complete: condition.is_complete(truck.name, fleet.tires),
     wheels,
   }
 }
@@ -77,7 +77,7 @@ fn next_needing_work(edit tx: Tx, wanted: db.PageRequest) -> List<Code> {
     batch = tx.page<Truck>(access.trucks(), "name", db.PageRequest { after, limit: 50 })
     fleet = records.part_of_fleet(edit tx, batch.items.map(truck => truck.name))
     for truck, _ in fleet.trucks {
-      if Position.all.any(position => plan.needs_work(Wheel { truck, position }, fleet)) {
+      if Position.all.any(position => condition.needs_work(Wheel { truck, position }, fleet)) {
         names.push(truck)
       }
     }
@@ -124,7 +124,7 @@ StatusReply is row_ids.Searchable {
 fn set_status(crew: Crew, edit tx: Tx, name: Code, new: NewStatus) -> StatusReply {
   records.change(edit tx, crew, [name], [], (edit draft) => {
     truck = error.found(draft.fleet.trucks.get(name))
-    if new.status == :working and not plan.is_complete(name, draft.fleet.tires) {
+    if new.status == :working and not condition.is_complete(name, draft.fleet.tires) {
       fail error.conflict("a truck needs all six tires to work", code: "truck_incomplete")
     }
 

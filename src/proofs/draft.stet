@@ -9,7 +9,7 @@ proof fn status_keeps_trucks_complete(
   after: Truck,
 ) {
   require shows(part, stored, writes), working_trucks_are_complete(stored, writes)
-  require after.status is :parked or not plan.lacks_a_tire(after.name, part.tires)
+  require after.status is :parked or not lacks_a_tire(after.name, part.tires)
   claim working_trucks_are_complete(stored, writes + [:truck(before, after)])
 
   spec more = writes + [:truck(before, after)]
