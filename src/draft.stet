@@ -116,7 +116,7 @@ pub fn Draft.carry_out(edit self, moves: Moves, removals: Removals) -> Outcome {
   claim if succeeds and (old @writes).is_empty() {
     every stored: Fleet {
       if has_rows(stored, @loaded) {
-        saves_moves(stored, @writes, plan.steps_of(removals, moves), removals.size)
+        saves_steps(stored, @writes, plan.steps_of(removals, moves), removals.size)
       }
     }
   }
@@ -130,7 +130,7 @@ pub fn Draft.carry_out(edit self, moves: Moves, removals: Removals) -> Outcome {
     invariant plan.are_moved(start.tires, steps[..at], @fleet.tires)
     invariant identical(@fleet.trucks, start.trucks) and identical(@loaded, old @loaded)
 
-    invariant if (old @writes).is_empty() { are_moves(@writes, steps[..at], removals.size) }
+    invariant if (old @writes).is_empty() { are_steps(@writes, steps[..at], removals.size) }
 
     tire = @fleet.tires.get(step.tire) else panic("a plan with an unknown tire is refused")
     prove plan.can_make(start, steps[..at], step)
@@ -140,10 +140,10 @@ pub fn Draft.carry_out(edit self, moves: Moves, removals: Removals) -> Outcome {
 
   prove every stored: Fleet {
     if (old @writes).is_empty() and has_rows(stored, @loaded) {
-      saves_moves(stored, @writes, steps, removals.size)
+      saves_steps(stored, @writes, steps, removals.size)
     }
   } by {
-    moves_are_saved(stored, @writes, steps, removals.size)
+    steps_are_saved(stored, @writes, steps, removals.size)
   }
 
   outcome
@@ -203,24 +203,24 @@ pub spec fn saved_truck(name: Code, stored: Fleet, writes: [Write]) -> Truck? {
   saved_truck(name, stored, writes[..writes.size - 1])
 }
 
-// There's one write for each move, in order, and it changes nothing but that tire's place. The
+// There's one write for each step, in order, and it changes nothing but that tire's place. The
 // first `removed` go in the history as removals.
-pub spec fn are_moves(writes: [Write], moves: [Move], removed: Int) -> Bool {
-  writes.size == moves.size and every at, move in moves {
+pub spec fn are_steps(writes: [Write], steps: [Move], removed: Int) -> Bool {
+  writes.size == steps.size and every at, step in steps {
     writes[at] is :tire(write)
       and (if at < removed { write.kind is :removed } else { write.kind is :moved })
-      and write.before.serial == move.tire
-      and write.after == Tire { ..write.before, place: move.to }
+      and write.before.serial == step.tire
+      and write.after == Tire { ..write.before, place: step.to }
   }
 }
 
-// Once the writes are saved, each tire is where the moves lead, and nothing else has changed.
-pub spec fn saves_moves(stored: Fleet, writes: [Write], moves: [Move], removed: Int) -> Bool {
-  are_moves(writes, moves, removed)
+// Once the writes are saved, each tire is where the steps lead, and nothing else has changed.
+pub spec fn saves_steps(stored: Fleet, writes: [Write], steps: [Move], removed: Int) -> Bool {
+  are_steps(writes, steps, removed)
     and (every name: Code { saved_truck(name, stored, writes) == stored.trucks.get(name) })
     and every serial: Code {
       saved_tire(serial, stored, writes) == stored.tires.get(serial)
-        .map(tire => Tire { ..tire, place: plan.last_place(serial, tire.place, moves) })
+        .map(tire => Tire { ..tire, place: plan.last_place(serial, tire.place, steps) })
     }
 }
 

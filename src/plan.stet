@@ -43,8 +43,8 @@ pub table Obstacle | reason: Literal {
 
 pub type Cause = obstacle(Obstacle) | fault(Fault) | unsound_mate(serial: Code, fault: Fault)
 
-// `move` is an index into the plan's steps.
-pub data Refusal { move: Int, cause: Cause }
+// `step` is an index into the plan's steps.
+pub data Refusal { step: Int, cause: Cause }
 
 // Two tires that run side by side, in the order of their serial numbers.
 pub data Pair is Json {
@@ -69,8 +69,8 @@ pub fn carry_out(fleet: Fleet, moves: Moves, removals: Removals = []) -> Outcome
   // A plan is refused only if it breaks a rule.
   claim succeeds == is_allowed(fleet, steps, removals.size)
 
-  // A refusal never blames a removal or a move that's sound.
-  claim if fails refusal { is_at_fault(refusal.move, fleet, steps, removals.size) }
+  // A refusal never blames a step that's sound.
+  claim if fails refusal { is_at_fault(refusal.step, fleet, steps, removals.size) }
 
   // A removal only takes off a tire that showed a fault, and its wheel is never left empty.
   claim if succeeds {
@@ -82,19 +82,19 @@ pub fn carry_out(fleet: Fleet, moves: Moves, removals: Removals = []) -> Outcome
     }
   }
 
-  // A mate is only blamed if no move or pair is wrong, and then for the earliest move that joins
+  // A mate is only blamed if no step or pair is wrong, and then for the earliest step that joins
   // one.
   claim if fails refusal {
     if refusal.cause is :unsound_mate(_, _) {
       can_make_all(fleet, steps)
-        and (every move in steps { ends_matched(move.tire, fleet, steps) })
-        and every at in 0..refusal.move {
+        and (every step in steps { ends_matched(step.tire, fleet, steps) })
+        and every at in 0..refusal.step {
           if is_last_of_its_tire(at, steps) { ends_with_sound_mate(steps[at].tire, fleet, steps) }
         }
     }
   }
 
-  // No tire is lost or gained, and each is where its last move put it, with nothing else changed.
+  // No tire is lost or gained, and each is where its last step put it, with nothing else changed.
   claim if succeeds { are_moved(fleet.tires, steps, result.tires) }
 
   // No two tires come to share a wheel.
@@ -125,9 +125,9 @@ pub fn carry_out(fleet: Fleet, moves: Moves, removals: Removals = []) -> Outcome
 
   // Both tires of every changed pair are within their own positions' tread and repair limits.
   claim if succeeds {
-    every move in steps {
+    every step in steps {
       every _, b in result.tires {
-        if result.tires.get(move.tire) is some(a)
+        if result.tires.get(step.tire) is some(a)
             and a.place is :truck(here)
             and b.place is :truck(there)
             and are_paired(here, there) {
@@ -146,7 +146,7 @@ pub fn carry_out(fleet: Fleet, moves: Moves, removals: Removals = []) -> Outcome
     }
   }
 
-  // The trucks that are named are exactly those that a move touches and that now lack a tire.
+  // The trucks that are named are exactly those that a step touches and that now lack a tire.
   claim if succeeds {
     names_incomplete_trucks(result.incomplete_trucks, steps, result.tires)
   }
@@ -157,16 +157,16 @@ pub fn carry_out(fleet: Fleet, moves: Moves, removals: Removals = []) -> Outcome
   }
 
   all = steps_of(removals, moves)
-  tires = make_moves(fleet, all, removals.size)
-  proof pairs_are_as_moves_leave_them(fleet, all, tires)
+  tires = make_steps(fleet, all, removals.size)
+  proof pairs_are_as_steps_leave_them(fleet, all, tires)
 
-  // A pair may be mismatched between two moves, since the truck is parked.
+  // A pair may be mismatched between two steps, since the truck is parked.
   check_pairs(tires, all, fleet.limits)
   check_mates(tires, all, fleet.limits)
-  proof wheels_are_as_moves_leave_them(fleet, all, tires)
+  proof wheels_are_as_steps_leave_them(fleet, all, tires)
   check_refilled(tires, all, removals.size)
   proof removed_tires_start_on_their_wheels(fleet, all, removals.size)
-  proof moved_tires_end_where_moves_lead(fleet, all, tires)
+  proof tires_end_where_steps_lead(fleet, all, tires)
   proof changed_pairs_are_listed(fleet, all, tires)
   Outcome {
     changed_pairs: changed_pairs(all, tires),
@@ -175,91 +175,91 @@ pub fn carry_out(fleet: Fleet, moves: Moves, removals: Removals = []) -> Outcome
   }
 }
 
-// The first `removed` of the moves stand for removals.
-fn make_moves(fleet: Fleet, moves: [Move], removed: Int) -> Map<Code, Tire> {
-  claim succeeds == (can_make_all(fleet, moves) and removes_only_faulty(fleet, moves, removed))
+// The first `removed` of the steps are removals.
+fn make_steps(fleet: Fleet, steps: [Move], removed: Int) -> Map<Code, Tire> {
+  claim succeeds == (can_make_all(fleet, steps) and removes_only_faulty(fleet, steps, removed))
   claim if fails refusal {
-    moves.get(refusal.move) is some(move)
-      and (not can_make(fleet, moves[..refusal.move], move)
-        or (refusal.move < removed and not shows_fault(move.tire, fleet)))
+    steps.get(refusal.step) is some(step)
+      and (not can_make(fleet, steps[..refusal.step], step)
+        or (refusal.step < removed and not shows_fault(step.tire, fleet)))
   }
 
-  claim if succeeds { are_moved(fleet.tires, moves, result) }
+  claim if succeeds { are_moved(fleet.tires, steps, result) }
   claim if succeeds {
-    every move in moves {
-      result.get(move.tire) is some(tire) and suits(tire, tire.place, fleet)
+    every step in steps {
+      result.get(step.tire) is some(tire) and suits(tire, tire.place, fleet)
     }
   }
 
   claim if succeeds and has_no_shared_wheel(fleet.tires) { has_no_shared_wheel(result) }
   claim if succeeds {
     every serial, tire in result {
-      fleet.tires.get(serial) == some(tire) or moves.any(move => move.tire == serial)
+      fleet.tires.get(serial) == some(tire) or steps.any(step => step.tire == serial)
     }
   }
 
   var tires = copy fleet.tires
-  for at, move in moves {
-    invariant are_moved(fleet.tires, moves[..at], tires)
+  for at, step in steps {
+    invariant are_moved(fleet.tires, steps[..at], tires)
 
-    proof refusal_is_right(fleet, moves[..at], tires, move)
-    if refuse_move(fleet, tires, move) is some(cause) { fail Refusal { move: at, cause } }
-    if at < removed and not condition.is_faulty(move.tire, fleet) {
-      fail Refusal { move: at, cause: :obstacle(:no_fault) }
+    proof refusal_is_right(fleet, steps[..at], tires, step)
+    if refuse_step(fleet, tires, step) is some(cause) { fail Refusal { step: at, cause } }
+    if at < removed and not condition.is_faulty(step.tire, fleet) {
+      fail Refusal { step: at, cause: :obstacle(:no_fault) }
     }
 
-    edit tire = tires.get(move.tire) else panic("refuse_move found this tire")
-    tire.place = move.to
+    edit tire = tires.get(step.tire) else panic("refuse_step found this tire")
+    tire.place = step.to
   }
 
   tires
 }
 
-fn check_pairs(tires: Map<Code, Tire>, moves: [Move], limits: Map<Position, Limits>) {
-  claim succeeds == every move in moves {
-    tires.get(move.tire) is some(tire) and matches_its_mate(tire, tires, limits)
+fn check_pairs(tires: Map<Code, Tire>, steps: [Move], limits: Map<Position, Limits>) {
+  claim succeeds == every step in steps {
+    tires.get(step.tire) is some(tire) and matches_its_mate(tire, tires, limits)
   }
 
   claim if fails refusal {
-    is_last_of_its_tire(refusal.move, moves)
-      and tires.get(moves[refusal.move].tire) is some(tire)
+    is_last_of_its_tire(refusal.step, steps)
+      and tires.get(steps[refusal.step].tire) is some(tire)
       and not matches_its_mate(tire, tires, limits)
       and refusal.cause is :fault(_)
   }
 
-  for at, move in moves {
-    if moves_again(at, moves) { continue }
-    tire = tires.get(move.tire) else panic("make_moves found this tire")
+  for at, step in steps {
+    if moves_again(at, steps) { continue }
+    tire = tires.get(step.tire) else panic("make_steps found this tire")
     if condition.pair_faults(tire, tires, limits).first() is some(fault) {
-      fail Refusal { move: at, cause: :fault(fault) }
+      fail Refusal { step: at, cause: :fault(fault) }
     }
   }
 }
 
 // A mate that has moved was judged as it went on, so this can only refuse one that stays.
-fn check_mates(tires: Map<Code, Tire>, moves: [Move], limits: Map<Position, Limits>) {
-  claim succeeds == every move in moves {
-    tires.get(move.tire) is some(tire) and has_sound_mate(tire, tires, limits)
+fn check_mates(tires: Map<Code, Tire>, steps: [Move], limits: Map<Position, Limits>) {
+  claim succeeds == every step in steps {
+    tires.get(step.tire) is some(tire) and has_sound_mate(tire, tires, limits)
   }
 
   claim if fails refusal {
-    is_last_of_its_tire(refusal.move, moves)
-      and tires.get(moves[refusal.move].tire) is some(tire)
+    is_last_of_its_tire(refusal.step, steps)
+      and tires.get(steps[refusal.step].tire) is some(tire)
       and not has_sound_mate(tire, tires, limits)
   }
 
   claim if fails refusal {
-    every at in 0..refusal.move {
-      if is_last_of_its_tire(at, moves) {
-        tires.get(moves[at].tire) is some(tire) and has_sound_mate(tire, tires, limits)
+    every at in 0..refusal.step {
+      if is_last_of_its_tire(at, steps) {
+        tires.get(steps[at].tire) is some(tire) and has_sound_mate(tire, tires, limits)
       }
     }
   }
 
-  for at, move in moves {
-    if moves_again(at, moves) { continue }
-    tire = tires.get(move.tire) else panic("make_moves found this tire")
-    if refuse_mate(tire, tires, limits) is some(cause) { fail Refusal { move: at, cause } }
+  for at, step in steps {
+    if moves_again(at, steps) { continue }
+    tire = tires.get(step.tire) else panic("make_steps found this tire")
+    if refuse_mate(tire, tires, limits) is some(cause) { fail Refusal { step: at, cause } }
   }
 }
 
@@ -269,22 +269,22 @@ fn check_refilled(tires: Map<Code, Tire>, steps: [Move], removed: Int) {
   }
 
   claim if fails refusal {
-    refusal.move < removed
-      and steps.get(refusal.move) is some(step)
+    refusal.step < removed
+      and steps.get(refusal.step) is some(step)
       and not is_filled(step.from, tires)
       and refusal.cause is :obstacle(:wheel_left_empty)
   }
 
   for at, step in steps {
     if at < removed and not tires.any((_, tire) => tire.place == step.from) {
-      fail Refusal { move: at, cause: :obstacle(:wheel_left_empty) }
+      fail Refusal { step: at, cause: :obstacle(:wheel_left_empty) }
     }
   }
 }
 
-// A tire that moves twice joins its pair by the later move.
-fn moves_again(at: Int, moves: [Move]) -> Bool {
-  moves[at + 1..].any(later => later.tire == moves[at].tire)
+// A tire that moves twice joins its pair by the later step.
+fn moves_again(at: Int, steps: [Move]) -> Bool {
+  steps[at + 1..].any(later => later.tire == steps[at].tire)
 }
 
 fn refuse_mate(tire: Tire, tires: Map<Code, Tire>, limits: Map<Position, Limits>) -> Cause? {
@@ -302,16 +302,16 @@ fn refuse_mate(tire: Tire, tires: Map<Code, Tire>, limits: Map<Position, Limits>
   none
 }
 
-// `tires` are as the earlier moves left them.
-fn refuse_move(fleet: Fleet, tires: Map<Code, Tire>, move: Move) -> Cause? {
-  tire = tires.get(move.tire) else return :obstacle(:unknown_tire)
-  if tire.place != move.from { return :obstacle(:tire_elsewhere) }
-  if out_of_reach(move.from, fleet.trucks) is some(obstacle) { return :obstacle(obstacle) }
-  if out_of_reach(move.to, fleet.trucks) is some(obstacle) { return :obstacle(obstacle) }
-  if move.to == move.from { return :obstacle(:place_taken) }
+// `tires` are as the earlier steps left them.
+fn refuse_step(fleet: Fleet, tires: Map<Code, Tire>, step: Move) -> Cause? {
+  tire = tires.get(step.tire) else return :obstacle(:unknown_tire)
+  if tire.place != step.from { return :obstacle(:tire_elsewhere) }
+  if out_of_reach(step.from, fleet.trucks) is some(obstacle) { return :obstacle(obstacle) }
+  if out_of_reach(step.to, fleet.trucks) is some(obstacle) { return :obstacle(obstacle) }
+  if step.to == step.from { return :obstacle(:place_taken) }
 
-  :truck(wheel) = move.to else return none
-  if tires.any((_, other) => other.place == move.to) { return :obstacle(:place_taken) }
+  :truck(wheel) = step.to else return none
+  if tires.any((_, other) => other.place == step.to) { return :obstacle(:place_taken) }
   truck = fleet.trucks.get(wheel.truck) else panic("out_of_reach found this truck")
   :fault(try rules.misfits(tire, truck.tire_size, wheel.position, fleet.limits).first())
 }
@@ -327,16 +327,16 @@ fn out_of_reach(place: Place, trucks: Map<Code, Truck>) -> Obstacle? {
   }
 }
 
-// These are in the order that the moves reach them.
-fn changed_pairs(moves: [Move], tires: Map<Code, Tire>) -> List<Pair> {
+// These are in the order that the steps reach them.
+fn changed_pairs(steps: [Move], tires: Map<Code, Tire>) -> List<Pair> {
   claim every pair in result { result.count_of(pair) == 1 }
   claim every pair: Pair {
-    result.has(pair) == moves.any(move => pair_at(move.to, tires) == some(pair))
+    result.has(pair) == steps.any(step => pair_at(step.to, tires) == some(pair))
   }
 
   var pairs = List<Pair>()
-  for move in moves {
-    if pair_at(move.to, tires) is some(pair) { pairs.push_unique(pair) }
+  for step in steps {
+    if pair_at(step.to, tires) is some(pair) { pairs.push_unique(pair) }
   }
 
   pairs
@@ -370,23 +370,23 @@ fn pair_at(place: Place, tires: Map<Code, Tire>) -> Pair? {
   }
 }
 
-// Each is listed once, in the order that the moves reach them.
-pub fn touched_trucks(moves: [Move]) -> List<Code> {
-  claim every truck: Code { result.has(truck) == touches(moves, truck) }
+// Each is listed once, in the order that the steps reach them.
+pub fn touched_trucks(steps: [Move]) -> List<Code> {
+  claim every truck: Code { result.has(truck) == touches(steps, truck) }
 
   var trucks = List<Code>()
-  for move in moves {
-    if move.from is :truck(wheel) { trucks.push_unique(wheel.truck) }
-    if move.to is :truck(wheel) { trucks.push_unique(wheel.truck) }
+  for step in steps {
+    if step.from is :truck(wheel) { trucks.push_unique(wheel.truck) }
+    if step.to is :truck(wheel) { trucks.push_unique(wheel.truck) }
   }
 
   trucks
 }
 
-fn incomplete_trucks(moves: [Move], tires: Map<Code, Tire>) -> List<Code> {
-  claim names_incomplete_trucks(result, moves, tires)
+fn incomplete_trucks(steps: [Move], tires: Map<Code, Tire>) -> List<Code> {
+  claim names_incomplete_trucks(result, steps, tires)
 
-  touched_trucks(moves).filter(truck => not condition.is_complete(truck, tires))
+  touched_trucks(steps).filter(truck => not condition.is_complete(truck, tires))
 }
 
 // ## Terms for the claims
@@ -394,7 +394,7 @@ fn incomplete_trucks(moves: [Move], tires: Map<Code, Tire>) -> List<Code> {
 
 // The first `removed` of the steps are removals.
 pub spec fn is_allowed(fleet: Fleet, steps: [Move], removed: Int) -> Bool {
-  are_sound_moves(fleet, steps)
+  are_sound_steps(fleet, steps)
     and removes_only_faulty(fleet, steps, removed)
     and every at, step in steps {
       if at < removed { ends_filled(step.from, fleet, steps) }
@@ -411,54 +411,54 @@ spec fn is_filled(place: Place, tires: Map<Code, Tire>) -> Bool {
   any _, tire in tires { tire.place == place }
 }
 
-spec fn ends_filled(place: Place, fleet: Fleet, moves: [Move]) -> Bool {
-  any serial, tire in fleet.tires { last_place(serial, tire.place, moves) == place }
+spec fn ends_filled(place: Place, fleet: Fleet, steps: [Move]) -> Bool {
+  any serial, tire in fleet.tires { last_place(serial, tire.place, steps) == place }
 }
 
-// Each move can be made in its turn, and each tire that's moved ends beside one that it matches,
+// Each step can be made in its turn, and each tire that's moved ends beside one that it matches,
 // and that's within its own limits.
-spec fn are_sound_moves(fleet: Fleet, moves: [Move]) -> Bool {
-  can_make_all(fleet, moves)
-    and (every move in moves { ends_matched(move.tire, fleet, moves) })
-    and every move in moves { ends_with_sound_mate(move.tire, fleet, moves) }
+spec fn are_sound_steps(fleet: Fleet, steps: [Move]) -> Bool {
+  can_make_all(fleet, steps)
+    and (every step in steps { ends_matched(step.tire, fleet, steps) })
+    and every step in steps { ends_with_sound_mate(step.tire, fleet, steps) }
 }
 
-// The move can't be made in its turn, or it leaves its tire beside one that it doesn't match
+// The step can't be made in its turn, or it leaves its tire beside one that it doesn't match
 // or that's outside its own limits. Or it's a removal whose wheel had no fault, or ends empty.
-spec fn is_at_fault(at: Int, fleet: Fleet, moves: [Move], removed: Int) -> Bool {
-  move = moves.get(at) else return false
-  not can_make(fleet, moves[..at], move)
+spec fn is_at_fault(at: Int, fleet: Fleet, steps: [Move], removed: Int) -> Bool {
+  step = steps.get(at) else return false
+  not can_make(fleet, steps[..at], step)
     or (at < removed
-      and not (shows_fault(move.tire, fleet) and ends_filled(move.from, fleet, moves)))
-    or (is_last_of_its_tire(at, moves)
-      and not (ends_matched(move.tire, fleet, moves)
-        and ends_with_sound_mate(move.tire, fleet, moves)))
+      and not (shows_fault(step.tire, fleet) and ends_filled(step.from, fleet, steps)))
+    or (is_last_of_its_tire(at, steps)
+      and not (ends_matched(step.tire, fleet, steps)
+        and ends_with_sound_mate(step.tire, fleet, steps)))
 }
 
-spec fn is_last_of_its_tire(at: Int, moves: [Move]) -> Bool {
-  0 <= at < moves.size and every later in at + 1..moves.size { moves[later].tire != moves[at].tire }
+spec fn is_last_of_its_tire(at: Int, steps: [Move]) -> Bool {
+  0 <= at < steps.size and every later in at + 1..steps.size { steps[later].tire != steps[at].tire }
 }
 
-spec fn can_make_all(fleet: Fleet, moves: [Move]) -> Bool {
-  every at in 0..moves.size { can_make(fleet, moves[..at], moves[at]) }
+spec fn can_make_all(fleet: Fleet, steps: [Move]) -> Bool {
+  every at in 0..steps.size { can_make(fleet, steps[..at], steps[at]) }
 }
 
-pub spec fn can_make(fleet: Fleet, earlier: [Move], move: Move) -> Bool {
-  fleet.tires.get(move.tire) is some(tire)
-    and last_place(move.tire, tire.place, earlier) == move.from
-    and move.to != move.from
-    and is_in_reach(move.from, fleet.trucks)
-    and is_in_reach(move.to, fleet.trucks)
-    and suits(tire, move.to, fleet)
-    and (move.to is :yard
-      or every serial, other in fleet.tires { last_place(serial, other.place, earlier) != move.to })
+pub spec fn can_make(fleet: Fleet, earlier: [Move], step: Move) -> Bool {
+  fleet.tires.get(step.tire) is some(tire)
+    and last_place(step.tire, tire.place, earlier) == step.from
+    and step.to != step.from
+    and is_in_reach(step.from, fleet.trucks)
+    and is_in_reach(step.to, fleet.trucks)
+    and suits(tire, step.to, fleet)
+    and (step.to is :yard
+      or every serial, other in fleet.tires { last_place(serial, other.place, earlier) != step.to })
 }
 
-spec fn ends_matched(serial: Code, fleet: Fleet, moves: [Move]) -> Bool {
+spec fn ends_matched(serial: Code, fleet: Fleet, steps: [Move]) -> Bool {
   a = fleet.tires.get(serial) else return false
   every other, b in fleet.tires {
-    if last_place(serial, a.place, moves) is :truck(here)
-        and last_place(other, b.place, moves) is :truck(there)
+    if last_place(serial, a.place, steps) is :truck(here)
+        and last_place(other, b.place, steps) is :truck(there)
         and are_paired(here, there) {
       are_within(a, b, here.position, fleet.limits)
         and are_within(a, b, there.position, fleet.limits)
@@ -466,31 +466,31 @@ spec fn ends_matched(serial: Code, fleet: Fleet, moves: [Move]) -> Bool {
   }
 }
 
-spec fn ends_with_sound_mate(serial: Code, fleet: Fleet, moves: [Move]) -> Bool {
+spec fn ends_with_sound_mate(serial: Code, fleet: Fleet, steps: [Move]) -> Bool {
   a = fleet.tires.get(serial) else return false
   every other, b in fleet.tires {
-    if last_place(serial, a.place, moves) is :truck(here)
-        and last_place(other, b.place, moves) is :truck(there)
+    if last_place(serial, a.place, steps) is :truck(here)
+        and last_place(other, b.place, steps) is :truck(there)
         and are_paired(here, there) {
       is_sound(b, there.position, fleet.limits)
     }
   }
 }
 
-// `after` has the same tires as `before`, each where its last move put it.
-pub spec fn are_moved(before: Map<Code, Tire>, moves: [Move], after: Map<Code, Tire>) -> Bool {
+// `after` has the same tires as `before`, each where its last step put it.
+pub spec fn are_moved(before: Map<Code, Tire>, steps: [Move], after: Map<Code, Tire>) -> Bool {
   every serial: Code {
     after.get(serial) == before.get(serial)
-      .map(tire => Tire { ..tire, place: last_place(serial, tire.place, moves) })
+      .map(tire => Tire { ..tire, place: last_place(serial, tire.place, steps) })
   }
 }
 
-pub spec fn last_place(serial: Code, start: Place, moves: [Move]) -> Place {
-  claim result == start or moves.any(move => move.tire == serial and move.to == result)
-  claim if moves.any(move => move.tire == serial) { moves.any(move => move.to == result) }
+pub spec fn last_place(serial: Code, start: Place, steps: [Move]) -> Place {
+  claim result == start or steps.any(step => step.tire == serial and step.to == result)
+  claim if steps.any(step => step.tire == serial) { steps.any(step => step.to == result) }
 
-  last = moves.last() else return start
-  if last.tire == serial { last.to } else { last_place(serial, start, moves[..moves.size - 1]) }
+  last = steps.last() else return start
+  if last.tire == serial { last.to } else { last_place(serial, start, steps[..steps.size - 1]) }
 }
 
 spec fn has_sound_mate(a: Tire, tires: Map<Code, Tire>, limits: Map<Position, Limits>) -> Bool {
@@ -514,15 +514,15 @@ spec fn describes(pair: Pair, a: Tire, b: Tire) -> Bool {
     and pair.tread_difference_mm == max(a.tread_mm, b.tread_mm) - min(a.tread_mm, b.tread_mm)
 }
 
-spec fn is_changed(pair: Pair, moves: [Move], tires: Map<Code, Tire>) -> Bool {
-  any move in moves {
-    tires.get(move.tire) is some(a) and any _, b in tires { describes(pair, a, b) }
+spec fn is_changed(pair: Pair, steps: [Move], tires: Map<Code, Tire>) -> Bool {
+  any step in steps {
+    tires.get(step.tire) is some(a) and any _, b in tires { describes(pair, a, b) }
   }
 }
 
-pub spec fn lists_changed_pairs(pairs: [Pair], moves: [Move], tires: Map<Code, Tire>) -> Bool {
+pub spec fn lists_changed_pairs(pairs: [Pair], steps: [Move], tires: Map<Code, Tire>) -> Bool {
   every pair: Pair {
-    pairs.count_of(pair) == if is_changed(pair, moves, tires) { 1 } else { 0 }
+    pairs.count_of(pair) == if is_changed(pair, steps, tires) { 1 } else { 0 }
   }
 }
 
@@ -533,24 +533,24 @@ pub spec fn is_in_reach(place: Place, trucks: Map<Code, Truck>) -> Bool {
       and truck.status is :parked)
 }
 
-pub spec fn names_incomplete_trucks(names: [Code], moves: [Move], tires: Map<Code, Tire>) -> Bool {
+pub spec fn names_incomplete_trucks(names: [Code], steps: [Move], tires: Map<Code, Tire>) -> Bool {
   every truck: Code {
-    names.has(truck) == (touches(moves, truck) and lacks_a_tire(truck, tires))
+    names.has(truck) == (touches(steps, truck) and lacks_a_tire(truck, tires))
   }
 }
 
-// The pairs and the trucks are right for the fleet as the moves leave it.
-pub spec fn reports(pairs: [Pair], incomplete: [Code], fleet: Fleet, moves: [Move]) -> Bool {
+// The pairs and the trucks are right for the fleet as the steps leave it.
+pub spec fn reports(pairs: [Pair], incomplete: [Code], fleet: Fleet, steps: [Move]) -> Bool {
   every after: Map<Code, Tire> {
-    if are_moved(fleet.tires, moves, after) {
-      names_incomplete_trucks(incomplete, moves, after)
-        and (not has_no_shared_wheel(fleet.tires) or lists_changed_pairs(pairs, moves, after))
+    if are_moved(fleet.tires, steps, after) {
+      names_incomplete_trucks(incomplete, steps, after)
+        and (not has_no_shared_wheel(fleet.tires) or lists_changed_pairs(pairs, steps, after))
     }
   }
 }
 
 spec fn is_on(place: Place, truck: Code) -> Bool { place is :truck(wheel) and wheel.truck == truck }
 
-spec fn touches(moves: [Move], truck: Code) -> Bool {
-  moves.any(move => is_on(move.from, truck) or is_on(move.to, truck))
+spec fn touches(steps: [Move], truck: Code) -> Bool {
+  steps.any(step => is_on(step.from, truck) or is_on(step.to, truck))
 }

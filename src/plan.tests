@@ -27,13 +27,13 @@ test "a worn front tire goes to the rear, and only an unrepaired one takes its p
   expect carry_out(sample(), [
     move("T1-1", front, gap()),
     move("PATCHED", :yard, front),
-  ]) fails Refusal { move: 1, cause: :fault(:repaired_on_steering) }
+  ]) fails Refusal { step: 1, cause: :fault(:repaired_on_steering) }
 }
 
 test "a pair is judged as the plan leaves it" {
   outer = on("T1", :rear_left_outer)
   first = move("NEW", :yard, gap())
-  expect carry_out(sample(), [first]) fails Refusal { move: 0, cause: :fault(:diameters_differ) }
+  expect carry_out(sample(), [first]) fails Refusal { step: 0, cause: :fault(:diameters_differ) }
 
   outcome = carry_out(sample(), [first, move("T1-3", outer, :yard), move("NEW2", :yard, outer)])
   expect outcome.incomplete_trucks.is_empty()
@@ -75,7 +75,7 @@ test "a move that can't be made is refused" {
 
   for (refused, obstacle) in cases {
     _ = carry_out(sample(), [refused]) catch e {
-      expect e == Refusal { move: 0, cause: :obstacle(obstacle) }
+      expect e == Refusal { step: 0, cause: :obstacle(obstacle) }
       continue
     }
 
@@ -136,17 +136,17 @@ test "an unsound mate is blamed on the earliest move that puts a tire beside one
   (left, right) = (on("T2", :rear_left_outer), on("T2", :rear_right_outer))
   (to_left, to_right) = (move("T2-3", :yard, left), move("T2-6", :yard, right))
   expect carry_out(fleet, [to_left, to_right]) fails Refusal {
-    move: 0,
+    step: 0,
     cause: :unsound_mate("T2-4", :too_worn),
   }
 
   expect carry_out(fleet, [to_left, move("T2-3", left, right)]) fails Refusal {
-    move: 1,
+    step: 1,
     cause: :unsound_mate("T2-5", :too_many_repairs),
   }
 
   expect carry_out(fleet, [to_left, move("T2-3", left, :yard), to_left]) fails Refusal {
-    move: 2,
+    step: 2,
     ..,
   }
 
@@ -157,12 +157,12 @@ test "any other refusal comes before an unsound mate, even for a later move" {
   fleet = with_unsound_mates()
   (first, right) = (move("T2-3", :yard, on("T2", :rear_left_outer)), on("T2", :rear_right_outer))
   expect carry_out(fleet, [first, move("NEW", :yard, right)]) fails Refusal {
-    move: 1,
+    step: 1,
     cause: :fault(:diameters_differ),
   }
 
   expect carry_out(fleet, [first, move("GHOST", :yard, right)]) fails Refusal {
-    move: 1,
+    step: 1,
     cause: :obstacle(:unknown_tire),
   }
 }
@@ -200,7 +200,7 @@ test "a refusal's reason is true of the move that it names" {
     for drawn in 0..400 {
       (trials, removals, moves, places) = random_plan(world, edit rng, drawn % 4)
       _ = carry_out(fleet, moves, removals) catch refusal {
-        expect world.is_true_of(refusal.cause, trials, refusal.move, places)
+        expect world.is_true_of(refusal.cause, trials, refusal.step, places)
         causes.add(match refusal.cause {
           :unsound_mate(_, fault) => :unsound_mate("ANY", fault)
           else => refusal.cause

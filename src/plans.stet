@@ -7,7 +7,7 @@ import server/row_ids
 import server/verbs { Verbs }
 import ./access { Crew }
 import ./condition
-import ./draft { saves_moves }
+import ./draft { saves_steps }
 import ./fleet { Code, Fleet, Position, Tire, Truck, Wheel, is_loaded, tire_on }
 import ./plan { Move, Moves, Outcome, Pair, Refusal, Removal, Removals }
 import ./records
@@ -145,7 +145,7 @@ fn carry_out(crew: Crew, edit tx: Tx, chosen: Chosen) -> Plan {
     last records.part_of_fleet(_, names, serials) returned loaded and every stored: Fleet {
       if is_loaded(loaded, stored, names, serials) {
         plan.is_allowed(stored, chosen.steps(), chosen.removals.size)
-          and saves_moves(stored, draft.writes, chosen.steps(), chosen.removals.size)
+          and saves_steps(stored, draft.writes, chosen.steps(), chosen.removals.size)
       }
     }
   }
@@ -206,8 +206,8 @@ fn carry_out(crew: Crew, edit tx: Tx, chosen: Chosen) -> Plan {
 
 // `removed` is the number of the plan's removals. They and its moves are each numbered from 1.
 fn as_conflict(refusal: Refusal, removed: Int) -> error.Error {
-  step: Literal = if refusal.move < removed { "removal" } else { "move" }
-  number = 1 + if refusal.move < removed { refusal.move } else { refusal.move - removed }
+  step: Literal = if refusal.step < removed { "removal" } else { "move" }
+  number = 1 + if refusal.step < removed { refusal.step } else { refusal.step - removed }
   match refusal.cause {
     :obstacle(obstacle) => error.conflict("{step} {number}: {obstacle.reason}", code: "{obstacle}")
     :fault(fault) => error.conflict("{step} {number}: {fault.reason}", code: "{fault}")

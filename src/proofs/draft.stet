@@ -18,13 +18,13 @@ proof fn status_keeps_trucks_complete(
   }
 }
 
-proof fn moves_are_saved(stored: Fleet, writes: [Write], moves: [Move], removed: Int) {
-  require are_moves(writes, moves, removed)
+proof fn steps_are_saved(stored: Fleet, writes: [Write], steps: [Move], removed: Int) {
+  require are_steps(writes, steps, removed)
   require every at, write in writes { starts_from(write, stored, writes[..at]) }
-  claim saves_moves(stored, writes, moves, removed)
+  claim saves_steps(stored, writes, steps, removed)
 
-  if not moves.is_empty() {
-    spec last = moves.size - 1
-    moves_are_saved(stored, writes[..last], moves[..last], removed)
+  if not steps.is_empty() {
+    spec last = steps.size - 1
+    steps_are_saved(stored, writes[..last], steps[..last], removed)
   }
 }

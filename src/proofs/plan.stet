@@ -1,59 +1,59 @@
 // Lemmas for the claims in ../plan.stet.
 part of plan
 
-proof fn refusal_is_right(fleet: Fleet, earlier: [Move], tires: Map<Code, Tire>, move: Move) {
+proof fn refusal_is_right(fleet: Fleet, earlier: [Move], tires: Map<Code, Tire>, step: Move) {
   require are_moved(fleet.tires, earlier, tires)
-  claim (refuse_move(fleet, tires, move) is none) == can_make(fleet, earlier, move)
+  claim (refuse_step(fleet, tires, step) is none) == can_make(fleet, earlier, step)
 }
 
-proof fn moved_tires_end_where_moves_lead(fleet: Fleet, moves: [Move], tires: Map<Code, Tire>) {
-  require can_make_all(fleet, moves), are_moved(fleet.tires, moves, tires)
-  claim have_arrived(moves, tires)
+proof fn tires_end_where_steps_lead(fleet: Fleet, steps: [Move], tires: Map<Code, Tire>) {
+  require can_make_all(fleet, steps), are_moved(fleet.tires, steps, tires)
+  claim have_arrived(steps, tires)
 
   claim every serial, tire in tires {
-    if tire.place is :truck(_) and moves.any(move => move.to == tire.place) {
-      moves.any(move => move.tire == serial)
+    if tire.place is :truck(_) and steps.any(step => step.to == tire.place) {
+      steps.any(step => step.tire == serial)
     }
   }
 
-  prove every at in 0..moves.size {
+  prove every at in 0..steps.size {
     every serial, tire in fleet.tires {
-      moves.any(move => move.tire == serial)
-        or (last_place(serial, tire.place, moves[..at]) == tire.place
-          and last_place(serial, tire.place, moves) == tire.place)
+      steps.any(step => step.tire == serial)
+        or (last_place(serial, tire.place, steps[..at]) == tire.place
+          and last_place(serial, tire.place, steps) == tire.place)
     }
   }
 }
 
-// The code looks at the places that the moves lead to, and the claim at the tires that they move.
-proof fn changed_pairs_are_listed(fleet: Fleet, moves: [Move], tires: Map<Code, Tire>) {
-  require can_make_all(fleet, moves), are_moved(fleet.tires, moves, tires)
+// The code looks at the places that the steps lead to, and the claim at the tires that they move.
+proof fn changed_pairs_are_listed(fleet: Fleet, steps: [Move], tires: Map<Code, Tire>) {
+  require can_make_all(fleet, steps), are_moved(fleet.tires, steps, tires)
   claim if has_no_shared_wheel(tires) {
     every pair: Pair {
-      moves.any(move => pair_at(move.to, tires) == some(pair)) == is_changed(pair, moves, tires)
+      steps.any(step => pair_at(step.to, tires) == some(pair)) == is_changed(pair, steps, tires)
     }
   }
 
-  moved_tires_end_where_moves_lead(fleet, moves, tires)
+  tires_end_where_steps_lead(fleet, steps, tires)
 }
 
-proof fn pairs_are_as_moves_leave_them(fleet: Fleet, moves: [Move], tires: Map<Code, Tire>) {
-  require are_moved(fleet.tires, moves, tires)
-  claim every move in moves {
-    ends_matched(move.tire, fleet, moves)
-      == (tires.get(move.tire) is some(tire) and matches_its_mate(tire, tires, fleet.limits))
+proof fn pairs_are_as_steps_leave_them(fleet: Fleet, steps: [Move], tires: Map<Code, Tire>) {
+  require are_moved(fleet.tires, steps, tires)
+  claim every step in steps {
+    ends_matched(step.tire, fleet, steps)
+      == (tires.get(step.tire) is some(tire) and matches_its_mate(tire, tires, fleet.limits))
   }
 
-  claim every move in moves {
-    ends_with_sound_mate(move.tire, fleet, moves)
-      == (tires.get(move.tire) is some(tire) and has_sound_mate(tire, tires, fleet.limits))
+  claim every step in steps {
+    ends_with_sound_mate(step.tire, fleet, steps)
+      == (tires.get(step.tire) is some(tire) and has_sound_mate(tire, tires, fleet.limits))
   }
 }
 
-proof fn wheels_are_as_moves_leave_them(fleet: Fleet, moves: [Move], tires: Map<Code, Tire>) {
-  require are_moved(fleet.tires, moves, tires)
-  claim every move in moves {
-    ends_filled(move.from, fleet, moves) == is_filled(move.from, tires)
+proof fn wheels_are_as_steps_leave_them(fleet: Fleet, steps: [Move], tires: Map<Code, Tire>) {
+  require are_moved(fleet.tires, steps, tires)
+  claim every step in steps {
+    ends_filled(step.from, fleet, steps) == is_filled(step.from, tires)
   }
 }
 
@@ -73,11 +73,11 @@ proof fn removed_tires_start_on_their_wheels(fleet: Fleet, steps: [Move], remove
 
 // ## The part of the fleet that a plan needs
 
-pub spec fn are_enough(names: [Code], serials: [Code], moves: [Move]) -> Bool {
-  every move in moves {
-    serials.has(move.tire)
-      and (if move.from is :truck(wheel) { names.has(wheel.truck) })
-      and (if move.to is :truck(wheel) { names.has(wheel.truck) })
+pub spec fn are_enough(names: [Code], serials: [Code], steps: [Move]) -> Bool {
+  every step in steps {
+    serials.has(step.tire)
+      and (if step.from is :truck(wheel) { names.has(wheel.truck) })
+      and (if step.to is :truck(wheel) { names.has(wheel.truck) })
   }
 }
 
@@ -86,18 +86,18 @@ pub proof fn part_decides(
   stored: Fleet,
   names: [Code],
   serials: [Code],
-  moves: [Move],
+  steps: [Move],
   removed: Int,
 ) {
-  require is_loaded(part, stored, names, serials), are_enough(names, serials, moves)
-  require every at, move in moves {
-    if at < removed { move.from is :truck(_) }
+  require is_loaded(part, stored, names, serials), are_enough(names, serials, steps)
+  require every at, step in steps {
+    if at < removed { step.from is :truck(_) }
   }
 
-  claim is_allowed(part, moves, removed) == is_allowed(stored, moves, removed)
+  claim is_allowed(part, steps, removed) == is_allowed(stored, steps, removed)
 
-  part_decides_moves(part, stored, names, serials, moves)
-  part_decides_removals(part, stored, names, serials, moves)
+  part_decides_steps(part, stored, names, serials, steps)
+  part_decides_removals(part, stored, names, serials, steps)
 }
 
 proof fn part_decides_removals(
@@ -105,72 +105,70 @@ proof fn part_decides_removals(
   stored: Fleet,
   names: [Code],
   serials: [Code],
-  moves: [Move],
+  steps: [Move],
 ) {
-  require is_loaded(part, stored, names, serials), are_enough(names, serials, moves)
-  claim every move in moves {
-    if move.from is :truck(_) {
-      ends_filled(move.from, part, moves) == ends_filled(move.from, stored, moves)
+  require is_loaded(part, stored, names, serials), are_enough(names, serials, steps)
+  claim every step in steps {
+    if step.from is :truck(_) {
+      ends_filled(step.from, part, steps) == ends_filled(step.from, stored, steps)
     }
   }
 
-  claim if can_make_all(part, moves) {
-    every move in moves {
-      shows_fault(move.tire, part) == shows_fault(move.tire, stored)
+  claim if can_make_all(part, steps) {
+    every step in steps {
+      shows_fault(step.tire, part) == shows_fault(step.tire, stored)
     }
   }
 
-  if can_make_all(part, moves) { moved_tires_start_where_moves_do(part, moves) }
+  if can_make_all(part, steps) { tires_start_where_steps_do(part, steps) }
 }
 
-proof fn moved_tires_start_where_moves_do(fleet: Fleet, moves: [Move]) {
-  require can_make_all(fleet, moves)
-  claim every move in moves {
-    fleet.tires.get(move.tire) is some(tire) and moves.any(first => first.from == tire.place)
+proof fn tires_start_where_steps_do(fleet: Fleet, steps: [Move]) {
+  require can_make_all(fleet, steps)
+  claim every step in steps {
+    fleet.tires.get(step.tire) is some(tire) and steps.any(first => first.from == tire.place)
   }
 
-  if not moves.is_empty() {
-    moved_tires_start_where_moves_do(fleet, moves[..moves.size - 1])
-  }
+  if not steps.is_empty() { tires_start_where_steps_do(fleet, steps[..steps.size - 1]) }
 }
 
-proof fn part_decides_moves(
+proof fn part_decides_steps(
   part: Fleet,
   stored: Fleet,
   names: [Code],
   serials: [Code],
-  moves: [Move],
+  steps: [Move],
 ) {
-  require is_loaded(part, stored, names, serials), are_enough(names, serials, moves)
-  claim are_sound_moves(part, moves) == are_sound_moves(stored, moves)
+  require is_loaded(part, stored, names, serials), are_enough(names, serials, steps)
+  claim are_sound_steps(part, steps) == are_sound_steps(stored, steps)
 
-  prove every at in 0..moves.size {
-    can_make(part, moves[..at], moves[at]) == can_make(stored, moves[..at], moves[at])
+  prove every at in 0..steps.size {
+    can_make(part, steps[..at], steps[at]) == can_make(stored, steps[..at], steps[at])
   }
 
   // A tire that's moved ends on a truck that was loaded, and so any mate of it was loaded too.
-  prove every move in moves {
-    if stored.tires.get(move.tire) is some(tire)
-        and last_place(move.tire, tire.place, moves) is :truck(wheel) {
+  prove every step in steps {
+    if stored.tires.get(step.tire) is some(tire)
+        and last_place(step.tire, tire.place, steps) is :truck(wheel) {
       names.has(wheel.truck)
     }
   }
 
-  prove every move in moves {
-    ends_matched(move.tire, part, moves) == ends_matched(move.tire, stored, moves)
+  prove every step in steps {
+    ends_matched(step.tire, part, steps) == ends_matched(step.tire, stored, steps)
   }
 
-  prove every move in moves {
-    ends_with_sound_mate(move.tire, part, moves) == ends_with_sound_mate(move.tire, stored, moves)
+  prove every step in steps {
+    ends_with_sound_mate(step.tire, part, steps) == ends_with_sound_mate(step.tire, stored, steps)
   }
 }
 
-pub spec fn is_outcome(outcome: Outcome, fleet: Fleet, moves: [Move]) -> Bool {
-  can_make_all(fleet, moves)
-    and are_moved(fleet.tires, moves, outcome.tires)
-    and names_incomplete_trucks(outcome.incomplete_trucks, moves, outcome.tires)
+pub spec fn is_outcome(outcome: Outcome, fleet: Fleet, steps: [Move]) -> Bool {
+  can_make_all(fleet, steps)
+    and are_moved(fleet.tires, steps, outcome.tires)
+    and names_incomplete_trucks(outcome.incomplete_trucks, steps, outcome.tires)
     and (not has_no_shared_wheel(fleet.tires)
-      or lists_changed_pairs(outcome.changed_pairs, moves, outcome.tires))
+      or lists_changed_pairs(outcome.changed_pairs, steps, outcome.tires))
 }
 
 pub proof fn part_reports(
@@ -178,36 +176,36 @@ pub proof fn part_reports(
   stored: Fleet,
   names: [Code],
   serials: [Code],
-  moves: [Move],
+  steps: [Move],
   outcome: Outcome,
 ) {
-  require is_loaded(part, stored, names, serials), are_enough(names, serials, moves)
-  require is_outcome(outcome, part, moves)
-  claim reports(outcome.changed_pairs, outcome.incomplete_trucks, stored, moves)
+  require is_loaded(part, stored, names, serials), are_enough(names, serials, steps)
+  require is_outcome(outcome, part, steps)
+  claim reports(outcome.changed_pairs, outcome.incomplete_trucks, stored, steps)
 
   prove every after: Map<Code, Tire> {
-    if are_moved(stored.tires, moves, after) {
-      names_incomplete_trucks(outcome.incomplete_trucks, moves, after)
+    if are_moved(stored.tires, steps, after) {
+      names_incomplete_trucks(outcome.incomplete_trucks, steps, after)
         and (not has_no_shared_wheel(stored.tires)
-          or lists_changed_pairs(outcome.changed_pairs, moves, after))
+          or lists_changed_pairs(outcome.changed_pairs, steps, after))
     }
   } by {
-    part_stays_enough(part, stored, names, serials, moves, outcome.tires, after)
-    same_trucks_are_incomplete(outcome.tires, after, moves)
-    same_pairs_are_changed(outcome.tires, after, moves)  // This is the reply's other half.
+    part_stays_enough(part, stored, names, serials, steps, outcome.tires, after)
+    same_trucks_are_incomplete(outcome.tires, after, steps)
+    same_pairs_are_changed(outcome.tires, after, steps)  // This is the reply's other half.
   }
 }
 
-// `few` are some of `all`, and include every tire that's on a truck which the moves touch.
-spec fn covers(few: Map<Code, Tire>, all: Map<Code, Tire>, moves: [Move]) -> Bool {
+// `few` are some of `all`, and include every tire that's on a truck which the steps touch.
+spec fn covers(few: Map<Code, Tire>, all: Map<Code, Tire>, steps: [Move]) -> Bool {
   (every serial, tire in few { all.get(serial) == some(tire) }) and every serial, tire in all {
-    if tire.place is :truck(wheel) and touches(moves, wheel.truck) { few.get(serial) == some(tire) }
+    if tire.place is :truck(wheel) and touches(steps, wheel.truck) { few.get(serial) == some(tire) }
   }
 }
 
-spec fn have_arrived(moves: [Move], tires: Map<Code, Tire>) -> Bool {
-  every move in moves {
-    tires.get(move.tire) is some(tire) and moves.any(last => last.to == tire.place)
+spec fn have_arrived(steps: [Move], tires: Map<Code, Tire>) -> Bool {
+  every step in steps {
+    tires.get(step.tire) is some(tire) and steps.any(last => last.to == tire.place)
   }
 }
 
@@ -216,27 +214,27 @@ proof fn part_stays_enough(
   stored: Fleet,
   names: [Code],
   serials: [Code],
-  moves: [Move],
+  steps: [Move],
   few: Map<Code, Tire>,
   all: Map<Code, Tire>,
 ) {
-  require is_loaded(part, stored, names, serials), are_enough(names, serials, moves)
-  require can_make_all(part, moves),
-    are_moved(part.tires, moves, few),
-    are_moved(stored.tires, moves, all)
-  claim covers(few, all, moves) and have_arrived(moves, few)
+  require is_loaded(part, stored, names, serials), are_enough(names, serials, steps)
+  require can_make_all(part, steps),
+    are_moved(part.tires, steps, few),
+    are_moved(stored.tires, steps, all)
+  claim covers(few, all, steps) and have_arrived(steps, few)
 
-  moved_tires_end_where_moves_lead(part, moves, few)
+  tires_end_where_steps_lead(part, steps, few)
 }
 
-proof fn same_trucks_are_incomplete(few: Map<Code, Tire>, all: Map<Code, Tire>, moves: [Move]) {
-  require covers(few, all, moves)
+proof fn same_trucks_are_incomplete(few: Map<Code, Tire>, all: Map<Code, Tire>, steps: [Move]) {
+  require covers(few, all, steps)
   claim every truck: Code {
-    if touches(moves, truck) { lacks_a_tire(truck, few) == lacks_a_tire(truck, all) }
+    if touches(steps, truck) { lacks_a_tire(truck, few) == lacks_a_tire(truck, all) }
   }
 }
 
-proof fn same_pairs_are_changed(few: Map<Code, Tire>, all: Map<Code, Tire>, moves: [Move]) {
-  require covers(few, all, moves), have_arrived(moves, few)
-  claim every pair: Pair { is_changed(pair, moves, few) == is_changed(pair, moves, all) }
+proof fn same_pairs_are_changed(few: Map<Code, Tire>, all: Map<Code, Tire>, steps: [Move]) {
+  require covers(few, all, steps), have_arrived(steps, few)
+  claim every pair: Pair { is_changed(pair, steps, few) == is_changed(pair, steps, all) }
 }
