@@ -4,7 +4,7 @@ part proofs/draft
 
 import ./condition { lacks_a_tire }
 import ./fleet { Code, Fleet, Status, Tire, Truck, Wheel, has_rows, is_keyed }
-import ./plan { Move, Moves, Outcome, Removals }
+import ./plan { Outcome, Plan, Step }
 import ./records { EventKind, Note }
 
 // A write to a tire also goes in its history. `is_confirmed` is whether an inspector confirmed its
@@ -100,29 +100,24 @@ pub fn Draft.record(
   @write_tire(kind, after, note, is_confirmed)
 }
 
-// Makes the removals and the moves if plan.carry_out accepts them, and fails with its Refusal if it
-// doesn't.
-pub fn Draft.carry_out(edit self, moves: Moves, removals: Removals) -> Outcome {
-  claim succeeds == plan.is_allowed(old @fleet, plan.steps_of(removals, moves), removals.size)
+// Makes the plan's steps if plan.carry_out accepts them, and fails with its Refusal if it doesn't.
+pub fn Draft.carry_out(edit self, chosen: Plan) -> Outcome {
+  claim succeeds == plan.is_allowed(old @fleet, chosen.steps())
   claim if succeeds {
-    plan.carry_out(old @fleet, moves, removals) returns expected and identical(result, expected)
+    plan.carry_out(old @fleet, chosen) returns expected and identical(result, expected)
   }
 
-  claim if succeeds {
-    plan.is_outcome(result, old @fleet, plan.steps_of(removals, moves))
-  }
+  claim if succeeds { plan.is_outcome(result, old @fleet, chosen.steps()) }
 
   claim identical(@loaded, old @loaded)
   claim if succeeds and (old @writes).is_empty() {
     every stored: Fleet {
-      if has_rows(stored, @loaded) {
-        saves_steps(stored, @writes, plan.steps_of(removals, moves), removals.size)
-      }
+      if has_rows(stored, @loaded) { saves_steps(stored, @writes, chosen.steps()) }
     }
   }
 
-  outcome = plan.carry_out(@fleet, moves, removals)
-  steps = plan.steps_of(removals, moves)
+  outcome = plan.carry_out(@fleet, chosen)
+  steps = chosen.steps()
 
   // Saving them in order keeps each wheel to one tire, and gives the history an event for each.
   spec start = @fleet
@@ -130,20 +125,20 @@ pub fn Draft.carry_out(edit self, moves: Moves, removals: Removals) -> Outcome {
     invariant plan.are_moved(start.tires, steps[..at], @fleet.tires)
     invariant identical(@fleet.trucks, start.trucks) and identical(@loaded, old @loaded)
 
-    invariant if (old @writes).is_empty() { are_steps(@writes, steps[..at], removals.size) }
+    invariant if (old @writes).is_empty() { are_steps(@writes, steps[..at]) }
 
     tire = @fleet.tires.get(step.tire) else panic("a plan with an unknown tire is refused")
     prove plan.can_make(start, steps[..at], step)
-    kind: EventKind = if at < removals.size { :removed } else { :moved }
+    kind: EventKind = if step.kind is :removal { :removed } else { :moved }
     @write_tire(kind, Tire { ..copy tire, place: step.to }, none, is_confirmed: false)
   }
 
   prove every stored: Fleet {
     if (old @writes).is_empty() and has_rows(stored, @loaded) {
-      saves_steps(stored, @writes, steps, removals.size)
+      saves_steps(stored, @writes, steps)
     }
   } by {
-    steps_are_saved(stored, @writes, steps, removals.size)
+    steps_are_saved(stored, @writes, steps)
   }
 
   outcome
@@ -204,19 +199,19 @@ pub spec fn saved_truck(name: Code, stored: Fleet, writes: [Write]) -> Truck? {
 }
 
 // There's one write for each step, in order, and it changes nothing but that tire's place. The
-// first `removed` go in the history as removals.
-pub spec fn are_steps(writes: [Write], steps: [Move], removed: Int) -> Bool {
+// history tells a removal from a move.
+pub spec fn are_steps(writes: [Write], steps: [Step]) -> Bool {
   writes.size == steps.size and every at, step in steps {
     writes[at] is :tire(write)
-      and (if at < removed { write.kind is :removed } else { write.kind is :moved })
+      and (if step.kind is :removal { write.kind is :removed } else { write.kind is :moved })
       and write.before.serial == step.tire
       and write.after == Tire { ..write.before, place: step.to }
   }
 }
 
 // Once the writes are saved, each tire is where the steps lead, and nothing else has changed.
-pub spec fn saves_steps(stored: Fleet, writes: [Write], steps: [Move], removed: Int) -> Bool {
-  are_steps(writes, steps, removed)
+pub spec fn saves_steps(stored: Fleet, writes: [Write], steps: [Step]) -> Bool {
+  are_steps(writes, steps)
     and (every name: Code { saved_truck(name, stored, writes) == stored.trucks.get(name) })
     and every serial: Code {
       saved_tire(serial, stored, writes) == stored.tires.get(serial)

@@ -20,14 +20,46 @@ pub data Removal is Json { tire: Code, from: Mounted }
 pub type Mounted = Place where it is :truck(_), "must be a wheel"
 pub type Removals = List<Removal> where it.size <= 3, "must have at most three removals"
 
-// A plan's steps are its removals, each as a move to the yard, and then its moves.
-pub fn steps_of(removals: Removals, moves: Moves) -> List<Move> {
-  claim result.size == removals.size + moves.size and result[removals.size..] == moves
-  claim every at, removal in removals {
-    result[at].tire == removal.tire and result[at].from == removal.from and result[at].to is :yard
+pub data Plan is Json { removals: Removals = [], moves: Moves }
+
+pub type StepKind = removal | move
+
+// One of a plan's removals or moves. Each kind is numbered from 1, as a refusal names it.
+pub data Step { kind: StepKind, number: Int, tire: Code, from: Place, to: Place }
+
+// The removals come first, each to the yard, and then the moves.
+pub fn Plan.steps(self) -> List<Step> {
+  claim result.size == @removals.size + @moves.size
+  claim every at, step in result {
+    if at < @removals.size {
+      step.kind is :removal
+        and step.number == at + 1
+        and step.tire == @removals[at].tire
+        and step.from == @removals[at].from
+        and step.to is :yard
+    } else {
+      step.kind is :move
+        and step.number == at - @removals.size + 1
+        and Move { tire: step.tire, from: step.from, to: step.to } == @moves[at - @removals.size]
+    }
   }
 
-  removals.map(removal => Move { tire: removal.tire, from: removal.from, to: :yard }) + moves
+  var steps = List<Step>()
+  for at, removal in @removals {
+    steps.push(Step {
+      kind: :removal,
+      number: at + 1,
+      tire: removal.tire,
+      from: removal.from,
+      to: :yard,
+    })
+  }
+
+  for at, move in @moves {
+    steps.push(Step { kind: :move, number: at + 1, tire: move.tire, from: move.from, to: move.to })
+  }
+
+  steps
 }
 
 pub table Obstacle | reason: Literal {
@@ -63,18 +95,16 @@ pub type Outcome {
 // Makes the removals and then the moves, in order, each into a place that's empty by then. The
 // fleet needs only the tires that they name, the trucks that they touch, and all of those trucks'
 // tires.
-pub fn carry_out(fleet: Fleet, moves: Moves, removals: Removals = []) -> Outcome {
-  spec steps = steps_of(removals, moves)
-
+pub fn carry_out(fleet: Fleet, plan: Plan) -> Outcome {
   // A plan is refused only if it breaks a rule.
-  claim succeeds == is_allowed(fleet, steps, removals.size)
+  claim succeeds == is_allowed(fleet, plan.steps())
 
   // A refusal never blames a step that's sound.
-  claim if fails refusal { is_at_fault(refusal.step, fleet, steps, removals.size) }
+  claim if fails refusal { is_at_fault(refusal.step, fleet, plan.steps()) }
 
   // A removal only takes off a tire that showed a fault, and its wheel is never left empty.
   claim if succeeds {
-    every removal in removals {
+    every removal in plan.removals {
       fleet.tires.get(removal.tire) is some(tire)
         and tire.place == removal.from
         and shows_fault(removal.tire, fleet)
@@ -86,16 +116,18 @@ pub fn carry_out(fleet: Fleet, moves: Moves, removals: Removals = []) -> Outcome
   // one.
   claim if fails refusal {
     if refusal.cause is :unsound_mate(_, _) {
-      can_make_all(fleet, steps)
-        and (every step in steps { ends_matched(step.tire, fleet, steps) })
+      can_make_all(fleet, plan.steps())
+        and (every step in plan.steps() { ends_matched(step.tire, fleet, plan.steps()) })
         and every at in 0..refusal.step {
-          if is_last_of_its_tire(at, steps) { ends_with_sound_mate(steps[at].tire, fleet, steps) }
+          if is_last_of_its_tire(at, plan.steps()) {
+            ends_with_sound_mate(plan.steps()[at].tire, fleet, plan.steps())
+          }
         }
     }
   }
 
   // No tire is lost or gained, and each is where its last step put it, with nothing else changed.
-  claim if succeeds { are_moved(fleet.tires, steps, result.tires) }
+  claim if succeeds { are_moved(fleet.tires, plan.steps(), result.tires) }
 
   // No two tires come to share a wheel.
   claim if succeeds and has_no_shared_wheel(fleet.tires) { has_no_shared_wheel(result.tires) }
@@ -125,7 +157,7 @@ pub fn carry_out(fleet: Fleet, moves: Moves, removals: Removals = []) -> Outcome
 
   // Both tires of every changed pair are within their own positions' tread and repair limits.
   claim if succeeds {
-    every step in steps {
+    every step in plan.steps() {
       every _, b in result.tires {
         if result.tires.get(step.tire) is some(a)
             and a.place is :truck(here)
@@ -148,40 +180,39 @@ pub fn carry_out(fleet: Fleet, moves: Moves, removals: Removals = []) -> Outcome
 
   // The trucks that are named are exactly those that a step touches and that now lack a tire.
   claim if succeeds {
-    names_incomplete_trucks(result.incomplete_trucks, steps, result.tires)
+    names_incomplete_trucks(result.incomplete_trucks, plan.steps(), result.tires)
   }
 
   // Each pair that a moved tire ends in is listed once, with its true differences, and no other is.
   claim if succeeds and has_no_shared_wheel(fleet.tires) {
-    lists_changed_pairs(result.changed_pairs, steps, result.tires)
+    lists_changed_pairs(result.changed_pairs, plan.steps(), result.tires)
   }
 
-  all = steps_of(removals, moves)
-  tires = make_steps(fleet, all, removals.size)
-  proof pairs_are_as_steps_leave_them(fleet, all, tires)
+  steps = plan.steps()
+  tires = make_steps(fleet, steps)
+  proof pairs_are_as_steps_leave_them(fleet, steps, tires)
 
   // A pair may be mismatched between two steps, since the truck is parked.
-  check_pairs(tires, all, fleet.limits)
-  check_mates(tires, all, fleet.limits)
-  proof wheels_are_as_steps_leave_them(fleet, all, tires)
-  check_refilled(tires, all, removals.size)
-  proof removed_tires_start_on_their_wheels(fleet, all, removals.size)
-  proof tires_end_where_steps_lead(fleet, all, tires)
-  proof changed_pairs_are_listed(fleet, all, tires)
+  check_pairs(tires, steps, fleet.limits)
+  check_mates(tires, steps, fleet.limits)
+  proof wheels_are_as_steps_leave_them(fleet, steps, tires)
+  check_refilled(tires, steps)
+  proof removed_tires_start_on_their_wheels(fleet, steps)
+  proof tires_end_where_steps_lead(fleet, steps, tires)
+  proof changed_pairs_are_listed(fleet, steps, tires)
   Outcome {
-    changed_pairs: changed_pairs(all, tires),
-    incomplete_trucks: incomplete_trucks(all, tires),
+    changed_pairs: changed_pairs(steps, tires),
+    incomplete_trucks: incomplete_trucks(steps, tires),
     tires,
   }
 }
 
-// The first `removed` of the steps are removals.
-fn make_steps(fleet: Fleet, steps: [Move], removed: Int) -> Map<Code, Tire> {
-  claim succeeds == (can_make_all(fleet, steps) and removes_only_faulty(fleet, steps, removed))
+fn make_steps(fleet: Fleet, steps: [Step]) -> Map<Code, Tire> {
+  claim succeeds == (can_make_all(fleet, steps) and removes_only_faulty(fleet, steps))
   claim if fails refusal {
     steps.get(refusal.step) is some(step)
       and (not can_make(fleet, steps[..refusal.step], step)
-        or (refusal.step < removed and not shows_fault(step.tire, fleet)))
+        or (step.kind is :removal and not shows_fault(step.tire, fleet)))
   }
 
   claim if succeeds { are_moved(fleet.tires, steps, result) }
@@ -204,7 +235,7 @@ fn make_steps(fleet: Fleet, steps: [Move], removed: Int) -> Map<Code, Tire> {
 
     proof refusal_is_right(fleet, steps[..at], tires, step)
     if refuse_step(fleet, tires, step) is some(cause) { fail Refusal { step: at, cause } }
-    if at < removed and not condition.is_faulty(step.tire, fleet) {
+    if step.kind is :removal and not condition.is_faulty(step.tire, fleet) {
       fail Refusal { step: at, cause: :obstacle(:no_fault) }
     }
 
@@ -215,7 +246,7 @@ fn make_steps(fleet: Fleet, steps: [Move], removed: Int) -> Map<Code, Tire> {
   tires
 }
 
-fn check_pairs(tires: Map<Code, Tire>, steps: [Move], limits: Map<Position, Limits>) {
+fn check_pairs(tires: Map<Code, Tire>, steps: [Step], limits: Map<Position, Limits>) {
   claim succeeds == every step in steps {
     tires.get(step.tire) is some(tire) and matches_its_mate(tire, tires, limits)
   }
@@ -237,7 +268,7 @@ fn check_pairs(tires: Map<Code, Tire>, steps: [Move], limits: Map<Position, Limi
 }
 
 // A mate that has moved was judged as it went on, so this can only refuse one that stays.
-fn check_mates(tires: Map<Code, Tire>, steps: [Move], limits: Map<Position, Limits>) {
+fn check_mates(tires: Map<Code, Tire>, steps: [Step], limits: Map<Position, Limits>) {
   claim succeeds == every step in steps {
     tires.get(step.tire) is some(tire) and has_sound_mate(tire, tires, limits)
   }
@@ -263,27 +294,27 @@ fn check_mates(tires: Map<Code, Tire>, steps: [Move], limits: Map<Position, Limi
   }
 }
 
-fn check_refilled(tires: Map<Code, Tire>, steps: [Move], removed: Int) {
-  claim succeeds == every at, step in steps {
-    if at < removed { is_filled(step.from, tires) }
+fn check_refilled(tires: Map<Code, Tire>, steps: [Step]) {
+  claim succeeds == every step in steps {
+    if step.kind is :removal { is_filled(step.from, tires) }
   }
 
   claim if fails refusal {
-    refusal.step < removed
-      and steps.get(refusal.step) is some(step)
+    steps.get(refusal.step) is some(step)
+      and step.kind is :removal
       and not is_filled(step.from, tires)
       and refusal.cause is :obstacle(:wheel_left_empty)
   }
 
   for at, step in steps {
-    if at < removed and not tires.any((_, tire) => tire.place == step.from) {
+    if step.kind is :removal and not tires.any((_, tire) => tire.place == step.from) {
       fail Refusal { step: at, cause: :obstacle(:wheel_left_empty) }
     }
   }
 }
 
 // A tire that moves twice joins its pair by the later step.
-fn moves_again(at: Int, steps: [Move]) -> Bool {
+fn moves_again(at: Int, steps: [Step]) -> Bool {
   steps[at + 1..].any(later => later.tire == steps[at].tire)
 }
 
@@ -303,7 +334,7 @@ fn refuse_mate(tire: Tire, tires: Map<Code, Tire>, limits: Map<Position, Limits>
 }
 
 // `tires` are as the earlier steps left them.
-fn refuse_step(fleet: Fleet, tires: Map<Code, Tire>, step: Move) -> Cause? {
+fn refuse_step(fleet: Fleet, tires: Map<Code, Tire>, step: Step) -> Cause? {
   tire = tires.get(step.tire) else return :obstacle(:unknown_tire)
   if tire.place != step.from { return :obstacle(:tire_elsewhere) }
   if out_of_reach(step.from, fleet.trucks) is some(obstacle) { return :obstacle(obstacle) }
@@ -328,7 +359,7 @@ fn out_of_reach(place: Place, trucks: Map<Code, Truck>) -> Obstacle? {
 }
 
 // These are in the order that the steps reach them.
-fn changed_pairs(steps: [Move], tires: Map<Code, Tire>) -> List<Pair> {
+fn changed_pairs(steps: [Step], tires: Map<Code, Tire>) -> List<Pair> {
   claim every pair in result { result.count_of(pair) == 1 }
   claim every pair: Pair {
     result.has(pair) == steps.any(step => pair_at(step.to, tires) == some(pair))
@@ -371,7 +402,7 @@ fn pair_at(place: Place, tires: Map<Code, Tire>) -> Pair? {
 }
 
 // Each is listed once, in the order that the steps reach them.
-pub fn touched_trucks(steps: [Move]) -> List<Code> {
+pub fn touched_trucks(steps: [Step]) -> List<Code> {
   claim every truck: Code { result.has(truck) == touches(steps, truck) }
 
   var trucks = List<Code>()
@@ -383,7 +414,7 @@ pub fn touched_trucks(steps: [Move]) -> List<Code> {
   trucks
 }
 
-fn incomplete_trucks(steps: [Move], tires: Map<Code, Tire>) -> List<Code> {
+fn incomplete_trucks(steps: [Step], tires: Map<Code, Tire>) -> List<Code> {
   claim names_incomplete_trucks(result, steps, tires)
 
   touched_trucks(steps).filter(truck => not condition.is_complete(truck, tires))
@@ -392,18 +423,15 @@ fn incomplete_trucks(steps: [Move], tires: Map<Code, Tire>) -> List<Code> {
 // ## Terms for the claims
 // These are written apart from the code, so that one slip can't change both.
 
-// The first `removed` of the steps are removals.
-pub spec fn is_allowed(fleet: Fleet, steps: [Move], removed: Int) -> Bool {
-  are_sound_steps(fleet, steps)
-    and removes_only_faulty(fleet, steps, removed)
-    and every at, step in steps {
-      if at < removed { ends_filled(step.from, fleet, steps) }
-    }
+pub spec fn is_allowed(fleet: Fleet, steps: [Step]) -> Bool {
+  are_sound_steps(fleet, steps) and removes_only_faulty(fleet, steps) and every step in steps {
+    if step.kind is :removal { ends_filled(step.from, fleet, steps) }
+  }
 }
 
-spec fn removes_only_faulty(fleet: Fleet, steps: [Move], removed: Int) -> Bool {
-  every at, step in steps {
-    if at < removed { shows_fault(step.tire, fleet) }
+spec fn removes_only_faulty(fleet: Fleet, steps: [Step]) -> Bool {
+  every step in steps {
+    if step.kind is :removal { shows_fault(step.tire, fleet) }
   }
 }
 
@@ -411,13 +439,13 @@ spec fn is_filled(place: Place, tires: Map<Code, Tire>) -> Bool {
   any _, tire in tires { tire.place == place }
 }
 
-spec fn ends_filled(place: Place, fleet: Fleet, steps: [Move]) -> Bool {
+spec fn ends_filled(place: Place, fleet: Fleet, steps: [Step]) -> Bool {
   any serial, tire in fleet.tires { last_place(serial, tire.place, steps) == place }
 }
 
 // Each step can be made in its turn, and each tire that's moved ends beside one that it matches,
 // and that's within its own limits.
-spec fn are_sound_steps(fleet: Fleet, steps: [Move]) -> Bool {
+spec fn are_sound_steps(fleet: Fleet, steps: [Step]) -> Bool {
   can_make_all(fleet, steps)
     and (every step in steps { ends_matched(step.tire, fleet, steps) })
     and every step in steps { ends_with_sound_mate(step.tire, fleet, steps) }
@@ -425,25 +453,25 @@ spec fn are_sound_steps(fleet: Fleet, steps: [Move]) -> Bool {
 
 // The step can't be made in its turn, or it leaves its tire beside one that it doesn't match
 // or that's outside its own limits. Or it's a removal whose wheel had no fault, or ends empty.
-spec fn is_at_fault(at: Int, fleet: Fleet, steps: [Move], removed: Int) -> Bool {
+spec fn is_at_fault(at: Int, fleet: Fleet, steps: [Step]) -> Bool {
   step = steps.get(at) else return false
   not can_make(fleet, steps[..at], step)
-    or (at < removed
+    or (step.kind is :removal
       and not (shows_fault(step.tire, fleet) and ends_filled(step.from, fleet, steps)))
     or (is_last_of_its_tire(at, steps)
       and not (ends_matched(step.tire, fleet, steps)
         and ends_with_sound_mate(step.tire, fleet, steps)))
 }
 
-spec fn is_last_of_its_tire(at: Int, steps: [Move]) -> Bool {
+spec fn is_last_of_its_tire(at: Int, steps: [Step]) -> Bool {
   0 <= at < steps.size and every later in at + 1..steps.size { steps[later].tire != steps[at].tire }
 }
 
-spec fn can_make_all(fleet: Fleet, steps: [Move]) -> Bool {
+spec fn can_make_all(fleet: Fleet, steps: [Step]) -> Bool {
   every at in 0..steps.size { can_make(fleet, steps[..at], steps[at]) }
 }
 
-pub spec fn can_make(fleet: Fleet, earlier: [Move], step: Move) -> Bool {
+pub spec fn can_make(fleet: Fleet, earlier: [Step], step: Step) -> Bool {
   fleet.tires.get(step.tire) is some(tire)
     and last_place(step.tire, tire.place, earlier) == step.from
     and step.to != step.from
@@ -454,7 +482,7 @@ pub spec fn can_make(fleet: Fleet, earlier: [Move], step: Move) -> Bool {
       or every serial, other in fleet.tires { last_place(serial, other.place, earlier) != step.to })
 }
 
-spec fn ends_matched(serial: Code, fleet: Fleet, steps: [Move]) -> Bool {
+spec fn ends_matched(serial: Code, fleet: Fleet, steps: [Step]) -> Bool {
   a = fleet.tires.get(serial) else return false
   every other, b in fleet.tires {
     if last_place(serial, a.place, steps) is :truck(here)
@@ -466,7 +494,7 @@ spec fn ends_matched(serial: Code, fleet: Fleet, steps: [Move]) -> Bool {
   }
 }
 
-spec fn ends_with_sound_mate(serial: Code, fleet: Fleet, steps: [Move]) -> Bool {
+spec fn ends_with_sound_mate(serial: Code, fleet: Fleet, steps: [Step]) -> Bool {
   a = fleet.tires.get(serial) else return false
   every other, b in fleet.tires {
     if last_place(serial, a.place, steps) is :truck(here)
@@ -478,14 +506,14 @@ spec fn ends_with_sound_mate(serial: Code, fleet: Fleet, steps: [Move]) -> Bool 
 }
 
 // `after` has the same tires as `before`, each where its last step put it.
-pub spec fn are_moved(before: Map<Code, Tire>, steps: [Move], after: Map<Code, Tire>) -> Bool {
+pub spec fn are_moved(before: Map<Code, Tire>, steps: [Step], after: Map<Code, Tire>) -> Bool {
   every serial: Code {
     after.get(serial) == before.get(serial)
       .map(tire => Tire { ..tire, place: last_place(serial, tire.place, steps) })
   }
 }
 
-pub spec fn last_place(serial: Code, start: Place, steps: [Move]) -> Place {
+pub spec fn last_place(serial: Code, start: Place, steps: [Step]) -> Place {
   claim result == start or steps.any(step => step.tire == serial and step.to == result)
   claim if steps.any(step => step.tire == serial) { steps.any(step => step.to == result) }
 
@@ -514,13 +542,13 @@ spec fn describes(pair: Pair, a: Tire, b: Tire) -> Bool {
     and pair.tread_difference_mm == max(a.tread_mm, b.tread_mm) - min(a.tread_mm, b.tread_mm)
 }
 
-spec fn is_changed(pair: Pair, steps: [Move], tires: Map<Code, Tire>) -> Bool {
+spec fn is_changed(pair: Pair, steps: [Step], tires: Map<Code, Tire>) -> Bool {
   any step in steps {
     tires.get(step.tire) is some(a) and any _, b in tires { describes(pair, a, b) }
   }
 }
 
-pub spec fn lists_changed_pairs(pairs: [Pair], steps: [Move], tires: Map<Code, Tire>) -> Bool {
+pub spec fn lists_changed_pairs(pairs: [Pair], steps: [Step], tires: Map<Code, Tire>) -> Bool {
   every pair: Pair {
     pairs.count_of(pair) == if is_changed(pair, steps, tires) { 1 } else { 0 }
   }
@@ -533,14 +561,14 @@ pub spec fn is_in_reach(place: Place, trucks: Map<Code, Truck>) -> Bool {
       and truck.status is :parked)
 }
 
-pub spec fn names_incomplete_trucks(names: [Code], steps: [Move], tires: Map<Code, Tire>) -> Bool {
+pub spec fn names_incomplete_trucks(names: [Code], steps: [Step], tires: Map<Code, Tire>) -> Bool {
   every truck: Code {
     names.has(truck) == (touches(steps, truck) and lacks_a_tire(truck, tires))
   }
 }
 
 // The pairs and the trucks are right for the fleet as the steps leave it.
-pub spec fn reports(pairs: [Pair], incomplete: [Code], fleet: Fleet, steps: [Move]) -> Bool {
+pub spec fn reports(pairs: [Pair], incomplete: [Code], fleet: Fleet, steps: [Step]) -> Bool {
   every after: Map<Code, Tire> {
     if are_moved(fleet.tires, steps, after) {
       names_incomplete_trucks(incomplete, steps, after)
@@ -551,6 +579,6 @@ pub spec fn reports(pairs: [Pair], incomplete: [Code], fleet: Fleet, steps: [Mov
 
 spec fn is_on(place: Place, truck: Code) -> Bool { place is :truck(wheel) and wheel.truck == truck }
 
-spec fn touches(steps: [Move], truck: Code) -> Bool {
+spec fn touches(steps: [Step], truck: Code) -> Bool {
   steps.any(step => is_on(step.from, truck) or is_on(step.to, truck))
 }

@@ -17,14 +17,15 @@ fn sample() -> Fleet {
 }
 
 fn gap() -> Place { on("T1", :rear_left_inner) }
+fn make_moves(fleet: Fleet, moves: Moves) -> Outcome { carry_out(fleet, Plan { moves }) }
 
 test "a worn front tire goes to the rear, and only an unrepaired one takes its place" {
   front = on("T1", :front_left)
-  outcome = carry_out(sample(), [move("T1-1", front, gap()), move("NEW", :yard, front)])
+  outcome = make_moves(sample(), [move("T1-1", front, gap()), move("NEW", :yard, front)])
   expect outcome.tires.get("T1-1")?.place == gap() and outcome.tires.get("NEW")?.place == front
   expect outcome.incomplete_trucks.is_empty()
 
-  expect carry_out(sample(), [
+  expect make_moves(sample(), [
     move("T1-1", front, gap()),
     move("PATCHED", :yard, front),
   ]) fails Refusal { step: 1, cause: :fault(:repaired_on_steering) }
@@ -33,17 +34,17 @@ test "a worn front tire goes to the rear, and only an unrepaired one takes its p
 test "a pair is judged as the plan leaves it" {
   outer = on("T1", :rear_left_outer)
   first = move("NEW", :yard, gap())
-  expect carry_out(sample(), [first]) fails Refusal { step: 0, cause: :fault(:diameters_differ) }
+  expect make_moves(sample(), [first]) fails Refusal { step: 0, cause: :fault(:diameters_differ) }
 
-  outcome = carry_out(sample(), [first, move("T1-3", outer, :yard), move("NEW2", :yard, outer)])
+  outcome = make_moves(sample(), [first, move("T1-3", outer, :yard), move("NEW2", :yard, outer)])
   expect outcome.incomplete_trucks.is_empty()
 }
 
 test "each truck that a plan leaves incomplete is named once" {
   (front, rear) = (on("T2", :front_left), on("T2", :rear_right_outer))
-  expect carry_out(sample(), [move("T2-6", rear, gap())]).incomplete_trucks == ["T2"]
+  expect make_moves(sample(), [move("T2-6", rear, gap())]).incomplete_trucks == ["T2"]
 
-  outcome = carry_out(sample(), [
+  outcome = make_moves(sample(), [
     move("T2-6", rear, :yard),
     move("T2-1", front, :yard),
     move("T1-1", on("T1", :front_left), gap()),
@@ -53,7 +54,7 @@ test "each truck that a plan leaves incomplete is named once" {
 
 test "two tires swap wheels by way of the yard" {
   (front, rear) = (on("T2", :front_left), on("T2", :rear_right_outer))
-  outcome = carry_out(sample(), [
+  outcome = make_moves(sample(), [
     move("T2-6", rear, :yard),
     move("T2-1", front, rear),
     move("T2-6", :yard, front),
@@ -74,7 +75,7 @@ test "a move that can't be made is refused" {
   ]
 
   for (refused, obstacle) in cases {
-    _ = carry_out(sample(), [refused]) catch e {
+    _ = make_moves(sample(), [refused]) catch e {
       expect e == Refusal { step: 0, cause: :obstacle(obstacle) }
       continue
     }
@@ -92,15 +93,15 @@ test "each pair that gets a tire is listed, on whichever truck" {
   add(edit fleet, tire("A", 3957, 72))
   add(edit fleet, tire("Z", 3942, 61))
   (left, right) = (on("T2", :rear_left_outer), on("T1", :rear_right_outer))
-  expect carry_out(fleet, [move("T2-3", left, gap()), move("A", :yard, left)]).changed_pairs
+  expect make_moves(fleet, [move("T2-3", left, gap()), move("A", :yard, left)]).changed_pairs
     == [pair("T1", "T1-3", "T2-3", 10, 5), pair("T2", "A", "T2-4", 3, 3)]
-  expect carry_out(fleet, [move("T1-6", right, gap()), move("Z", :yard, right)]).changed_pairs
+  expect make_moves(fleet, [move("T1-6", right, gap()), move("Z", :yard, right)]).changed_pairs
     == [pair("T1", "T1-3", "T1-6", 0, 0), pair("T1", "T1-5", "Z", 8, 9)]
 }
 
 test "a pair is listed once, as the plan leaves it" {
   outer = on("T1", :rear_left_outer)
-  outcome = carry_out(sample(), [
+  outcome = make_moves(sample(), [
     move("NEW2", :yard, gap()),
     move("T1-3", outer, :yard),
     move("NEW", :yard, outer),
@@ -115,7 +116,7 @@ test "a front tire, a tire that's left alone and one that only passes through ma
     [move("T1-3", outer, gap())],
     [move("NEW", :yard, gap()), move("NEW", gap(), :yard)],
   )
-  expect carry_out(sample(), moves).changed_pairs.is_empty()
+  expect make_moves(sample(), moves).changed_pairs.is_empty()
 }
 
 // Both of T2's inner tires are outside their limits, and its outer ones are in the yard. T2-4 has
@@ -135,33 +136,33 @@ test "an unsound mate is blamed on the earliest move that puts a tire beside one
   fleet = with_unsound_mates()
   (left, right) = (on("T2", :rear_left_outer), on("T2", :rear_right_outer))
   (to_left, to_right) = (move("T2-3", :yard, left), move("T2-6", :yard, right))
-  expect carry_out(fleet, [to_left, to_right]) fails Refusal {
+  expect make_moves(fleet, [to_left, to_right]) fails Refusal {
     step: 0,
     cause: :unsound_mate("T2-4", :too_worn),
   }
 
-  expect carry_out(fleet, [to_left, move("T2-3", left, right)]) fails Refusal {
+  expect make_moves(fleet, [to_left, move("T2-3", left, right)]) fails Refusal {
     step: 1,
     cause: :unsound_mate("T2-5", :too_many_repairs),
   }
 
-  expect carry_out(fleet, [to_left, move("T2-3", left, :yard), to_left]) fails Refusal {
+  expect make_moves(fleet, [to_left, move("T2-3", left, :yard), to_left]) fails Refusal {
     step: 2,
     ..,
   }
 
-  expect carry_out(fleet, [to_left, move("T2-3", left, :yard)]).changed_pairs.is_empty()
+  expect make_moves(fleet, [to_left, move("T2-3", left, :yard)]).changed_pairs.is_empty()
 }
 
 test "any other refusal comes before an unsound mate, even for a later move" {
   fleet = with_unsound_mates()
   (first, right) = (move("T2-3", :yard, on("T2", :rear_left_outer)), on("T2", :rear_right_outer))
-  expect carry_out(fleet, [first, move("NEW", :yard, right)]) fails Refusal {
+  expect make_moves(fleet, [first, move("NEW", :yard, right)]) fails Refusal {
     step: 1,
     cause: :fault(:diameters_differ),
   }
 
-  expect carry_out(fleet, [first, move("GHOST", :yard, right)]) fails Refusal {
+  expect make_moves(fleet, [first, move("GHOST", :yard, right)]) fails Refusal {
     step: 1,
     cause: :obstacle(:unknown_tire),
   }
@@ -177,7 +178,7 @@ test "a plan is refused only if it breaks a rule" {
     fleet = world.fleet()
     for drawn in 0..400 {
       (trials, removals, moves, places) = random_plan(world, edit rng, drawn % 4)
-      outcome = carry_out(fleet, moves, removals) catch _ {
+      outcome = carry_out(fleet, Plan { removals, moves }) catch _ {
         expect world.after(trials) is none
         continue
       }
@@ -199,7 +200,7 @@ test "a refusal's reason is true of the move that it names" {
     fleet = world.fleet()
     for drawn in 0..400 {
       (trials, removals, moves, places) = random_plan(world, edit rng, drawn % 4)
-      _ = carry_out(fleet, moves, removals) catch refusal {
+      _ = carry_out(fleet, Plan { removals, moves }) catch refusal {
         expect world.is_true_of(refusal.cause, trials, refusal.step, places)
         causes.add(match refusal.cause {
           :unsound_mate(_, fault) => :unsound_mate("ANY", fault)

@@ -9,11 +9,10 @@ import ./access { Crew }
 import ./condition
 import ./draft { saves_steps }
 import ./fleet { Code, Fleet, Position, Tire, Truck, Wheel, is_loaded, tire_on }
-import ./plan { Move, Moves, Outcome, Pair, Refusal, Removal, Removals }
+import ./plan { Move, Outcome, Pair, Plan, Refusal, Removal }
 import ./records
 import ./rules { Fault }
 import ./search
-import ./shortlist { Entry }
 
 pub fn add_routes(edit router: http.Router<Text>) {
   // In a very large mine, a search can take longer than a request's usual share of the CPU.
@@ -25,24 +24,24 @@ pub fn add_routes(edit router: http.Router<Text>) {
   router.change("POST /plans", carry_out)
 }
 
-data Plan is Json {
+data PlanReply is Json {
   removals: List<Removal>,
   moves: List<Move>,
   changed_pairs: List<Pair>,
   incomplete_trucks: List<Code>,
 }
 
-Plan is row_ids.Searchable {
+PlanReply is row_ids.Searchable {
   skip removals
   skip moves
   skip changed_pairs
   skip incomplete_trucks
 }
 
-fn Plan.of(removals: Removals, moves: Moves, outcome: Outcome) -> Plan {
-  Plan {
-    removals,
-    moves,
+fn PlanReply.of(accepted: Plan, outcome: Outcome) -> PlanReply {
+  PlanReply {
+    removals: accepted.removals,
+    moves: accepted.moves,
     changed_pairs: outcome.changed_pairs,
     incomplete_trucks: outcome.incomplete_trucks,
   }
@@ -51,14 +50,14 @@ fn Plan.of(removals: Removals, moves: Moves, outcome: Outcome) -> Plan {
 const most_offers = 10
 
 data Wanted is http.Query { position: Position? = none }
-data Offers is Json { positions: List<Position>, plans: List<Plan> }
+data Offers is Json { positions: List<Position>, plans: List<PlanReply> }
 
 fn offer(_: Crew, request: http.Request, name: Code, wanted: Wanted) -> Offers {
   fleet = db.snapshot(tx => records.within_reach_of(edit tx, name))
   truck = error.found(fleet.trucks.get(name))
   positions = positions_to_fill(fleet, truck, wanted.position)
   found = request.compute(() => search.best_plans(fleet, truck, positions, most_offers))
-  Offers { positions, plans: found.map(entry => as_offer(entry, fleet, [])) }
+  Offers { positions, plans: found.map(entry => as_offer(entry.plan, fleet, [])) }
 }
 
 fn offer_changes(_: Crew, request: http.Request, name: Code, wanted: Wanted) -> Offers {
@@ -72,13 +71,13 @@ fn offer_changes(_: Crew, request: http.Request, name: Code, wanted: Wanted) -> 
     .map(position => Wheel { truck: name, position })
   positions = positions_to_change(fleet, truck, asked)
   found = request.compute(() => search.best_changes(fleet, truck, positions, most_offers))
-  Offers { positions, plans: found.map(entry => as_offer(entry, fleet, asked)) }
+  Offers { positions, plans: found.map(entry => as_offer(entry.plan, fleet, asked)) }
 }
 
 // The search isn't proved, so this checks that its plan is accepted, and mends these wheels.
-fn as_offer(entry: Entry, fleet: Fleet, to_mend: [Wheel]) -> Plan {
-  outcome = plan.carry_out(fleet, entry.moves, entry.removals) catch e {
-    panic("the search proposed a plan that's refused: {as_conflict(e, entry.removals.size)}")
+fn as_offer(found: Plan, fleet: Fleet, to_mend: [Wheel]) -> PlanReply {
+  outcome = plan.carry_out(fleet, found) catch e {
+    panic("the search proposed a plan that's refused: {as_conflict(e, found)}")
   }
 
   after = Fleet { trucks: fleet.trucks, tires: outcome.tires, limits: fleet.limits }
@@ -86,7 +85,7 @@ fn as_offer(entry: Entry, fleet: Fleet, to_mend: [Wheel]) -> Plan {
     panic("the search proposed a change that leaves a wheel needing work")
   }
 
-  Plan.of(entry.removals, entry.moves, outcome)
+  PlanReply.of(found, outcome)
 }
 
 // Fails where no tire could help, so that an empty list of plans always means that nothing matches.
@@ -134,18 +133,14 @@ fn check_limits_are_set(fleet: Fleet, positions: [Position]) {
   }
 }
 
-data Chosen is Json { removals: Removals = [], moves: Moves }
-
-fn Chosen.steps(self) -> List<Move> { plan.steps_of(@removals, @moves) }
-
 // An offer reserves nothing, so the plan is judged against the fleet as it is now.
-fn carry_out(crew: Crew, edit tx: Tx, chosen: Chosen) -> Plan {
+fn carry_out(crew: Crew, edit tx: Tx, chosen: Plan) -> PlanReply {
   // Nothing is saved unless the whole fleet allows the plan, and then it's just its steps.
   claim before records.save(_, _, draft) {
     last records.part_of_fleet(_, names, serials) returned loaded and every stored: Fleet {
       if is_loaded(loaded, stored, names, serials) {
-        plan.is_allowed(stored, chosen.steps(), chosen.removals.size)
-          and saves_steps(stored, draft.writes, chosen.steps(), chosen.removals.size)
+        plan.is_allowed(stored, chosen.steps())
+          and saves_steps(stored, draft.writes, chosen.steps())
       }
     }
   }
@@ -153,8 +148,7 @@ fn carry_out(crew: Crew, edit tx: Tx, chosen: Chosen) -> Plan {
   // A plan that the whole fleet allows is never refused.
   claim after records.part_of_fleet(_, names, serials) returned loaded {
     every stored: Fleet {
-      if is_loaded(loaded, stored, names, serials)
-          and plan.is_allowed(stored, chosen.steps(), chosen.removals.size) {
+      if is_loaded(loaded, stored, names, serials) and plan.is_allowed(stored, chosen.steps()) {
         records.save called
       }
     }
@@ -173,7 +167,7 @@ fn carry_out(crew: Crew, edit tx: Tx, chosen: Chosen) -> Plan {
     }
   }
 
-  (steps, removed) = (chosen.steps(), chosen.removals.size)
+  steps = chosen.steps()
   (trucks, serials) = (plan.touched_trucks(steps), steps.map(step => step.tire))
   records.change(edit tx, crew, trucks, serials, (edit draft) => {
     spec loaded = draft.fleet
@@ -182,15 +176,13 @@ fn carry_out(crew: Crew, edit tx: Tx, chosen: Chosen) -> Plan {
     prove plan.are_enough(trucks, serials, steps)
     prove every stored: Fleet {
       if is_loaded(loaded, stored, trucks, serials) {
-        plan.is_allowed(loaded, steps, removed) == plan.is_allowed(stored, steps, removed)
+        plan.is_allowed(loaded, steps) == plan.is_allowed(stored, steps)
       }
     } by {
-      plan.part_decides(loaded, stored, trucks, serials, steps, removed)
+      plan.part_decides(loaded, stored, trucks, serials, steps)
     }
 
-    outcome = draft.carry_out(chosen.moves, chosen.removals) catch refusal {
-      fail as_conflict(refusal, removed)
-    }
+    outcome = draft.carry_out(chosen) catch refusal { fail as_conflict(refusal, chosen) }
 
     prove every stored: Fleet {
       if is_loaded(loaded, stored, trucks, serials) {
@@ -200,20 +192,19 @@ fn carry_out(crew: Crew, edit tx: Tx, chosen: Chosen) -> Plan {
       plan.part_reports(loaded, stored, trucks, serials, steps, outcome)
     }
 
-    Plan.of(chosen.removals, chosen.moves, outcome)
+    PlanReply.of(chosen, outcome)
   })
 }
 
-// `removed` is the number of the plan's removals. They and its moves are each numbered from 1.
-fn as_conflict(refusal: Refusal, removed: Int) -> error.Error {
-  step: Literal = if refusal.step < removed { "removal" } else { "move" }
-  number = 1 + if refusal.step < removed { refusal.step } else { refusal.step - removed }
+fn as_conflict(refusal: Refusal, refused: Plan) -> error.Error {
+  steps = refused.steps()
+  (kind, number) = (steps[refusal.step].kind, steps[refusal.step].number)
   match refusal.cause {
-    :obstacle(obstacle) => error.conflict("{step} {number}: {obstacle.reason}", code: "{obstacle}")
-    :fault(fault) => error.conflict("{step} {number}: {fault.reason}", code: "{fault}")
+    :obstacle(obstacle) => error.conflict("{kind} {number}: {obstacle.reason}", code: "{obstacle}")
+    :fault(fault) => error.conflict("{kind} {number}: {fault.reason}", code: "{fault}")
     // The message is logged too. That's safe, since a serial number is a Code and no secret.
     :unsound_mate(serial, fault) => error.conflict(
-      error.any_text("{step} {number}: the mate {serial} can't stay: {fault.reason}"),
+      error.any_text("{kind} {number}: the mate {serial} can't stay: {fault.reason}"),
       code: "{fault}",
     )
   }

@@ -8,7 +8,7 @@
 // finished is it settled which of them need a removal, and which can move straight to another
 // wheel.
 import ./fleet { Code, Fleet, Place, Position, Tire, Truck, Wheel, tire_on }
-import ./plan { Move, Removal }
+import ./plan { Move, Plan, Removal }
 import ./rules { Tolerance }
 import ./shortlist { Cost, Entry, Room, Shortlist }
 
@@ -470,7 +470,7 @@ fn Search.as_entry(self, least_cost: Cost) -> Entry {
   removals = @lifted
     .filter(spare => removed.has(spare))
     .map(spare => Removal { tire: @spares[spare].tire.serial, from: @spares[spare].tire.place })
-  Entry { cost: Cost { ..least_cost, removals: removals.size }, removals, moves }
+  Entry { cost: Cost { ..least_cost, removals: removals.size }, plan: Plan { removals, moves } }
 }
 
 fn Search.as_move(self, step: Step, is_removed: Bool) -> Move {

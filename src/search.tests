@@ -16,7 +16,7 @@ fn stranded() -> Fleet {
 
 fn offers(fleet: Fleet, empty: [Position] = [:rear_left_inner]) -> List<Text> {
   target = fleet.trucks.get("T1") else panic("each sample has a T1")
-  best_plans(fleet, target, empty, 10).map(entry => outline(entry.removals, entry.moves))
+  best_plans(fleet, target, empty, 10).map(entry => outline(entry.plan.removals, entry.plan.moves))
 }
 
 test "the closest match in the yard comes first" {
@@ -129,10 +129,10 @@ fn World.check_search(self) -> List<Moves> {
       best_changes(fleet, @trucks[0], @positions_to_change(), count)
     }
 
-    plans = found.map(entry => @as_trials(entry.removals, entry.moves))
+    plans = found.map(entry => @as_trials(entry.plan.removals, entry.plan.moves))
     expect found.map(entry => entry.cost) == @expect_best(plans, expected, count)
-    for entry in found { _ = plan.carry_out(fleet, entry.moves, entry.removals) }
-    if count == 10 { offered = found.map(entry => entry.moves) }
+    for entry in found { _ = plan.carry_out(fleet, entry.plan) }
+    if count == 10 { offered = found.map(entry => entry.plan.moves) }
   }
 
   offered

@@ -1,6 +1,6 @@
 // Keeps the best few plans that a search has found.
 import ./fleet { Code }
-import ./plan { Moves, Removals }
+import ./plan { Plan }
 
 // Lower is better, and an earlier field outweighs all of the later ones.
 pub data Cost {
@@ -13,7 +13,7 @@ pub data Cost {
 
 pub Cost is Ordered
 
-pub data Entry { cost: Cost, removals: Removals, moves: Moves }
+pub data Entry { cost: Cost, plan: Plan }
 
 pub type Room = Int where it >= 1
 
@@ -44,9 +44,10 @@ pub fn Shortlist.is_needless(self, cost: Cost, is_handled: fn(Code) -> Bool) -> 
 }
 
 fn Entry.handles_only(self, is_listed: fn(Code) -> Bool) -> Bool {
-  @moves.all(move => is_listed(move.tire)) and @removals.all(removal => is_listed(removal.tire))
+  @plan.moves.all(move => is_listed(move.tire))
+    and @plan.removals.all(removal => is_listed(removal.tire))
 }
 
 fn Entry.handles(self, tire: Code) -> Bool {
-  @moves.any(move => move.tire == tire) or @removals.any(removal => removal.tire == tire)
+  @plan.moves.any(move => move.tire == tire) or @plan.removals.any(removal => removal.tire == tire)
 }

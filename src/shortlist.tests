@@ -10,15 +10,17 @@ fn entry(tires: [Str], difference_mm: Int, wheels_emptied: Int = 0, removed: [St
       removals: removed.size,
       diameter_difference_mm: difference_mm,
     },
-    removals: removed.map(tire => Removal { tire, from: on("T1", :front_left) }),
-    moves: tires.map(tire => Move { tire, from: :yard, to: :yard }),
+    plan: Plan {
+      removals: removed.map(tire => Removal { tire, from: on("T1", :front_left) }),
+      moves: tires.map(tire => Move { tire, from: :yard, to: :yard }),
+    },
   }
 }
 
 fn kept(room: Room, entries: [Entry]) -> List<Text> {
   var shortlist = Shortlist(room)
   for added in entries { shortlist.add(added) }
-  shortlist.entries.map(found => found.moves.map(move => move.tire[..]).join("+"))
+  shortlist.entries.map(found => found.plan.moves.map(move => move.tire[..]).join("+"))
 }
 
 test "the cheapest plans are kept, and the earlier of two that tie" {

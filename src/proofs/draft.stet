@@ -18,13 +18,13 @@ proof fn status_keeps_trucks_complete(
   }
 }
 
-proof fn steps_are_saved(stored: Fleet, writes: [Write], steps: [Move], removed: Int) {
-  require are_steps(writes, steps, removed)
+proof fn steps_are_saved(stored: Fleet, writes: [Write], steps: [Step]) {
+  require are_steps(writes, steps)
   require every at, write in writes { starts_from(write, stored, writes[..at]) }
-  claim saves_steps(stored, writes, steps, removed)
+  claim saves_steps(stored, writes, steps)
 
   if not steps.is_empty() {
     spec last = steps.size - 1
-    steps_are_saved(stored, writes[..last], steps[..last], removed)
+    steps_are_saved(stored, writes[..last], steps[..last])
   }
 }

@@ -1,12 +1,12 @@
 // Lemmas for the claims in ../plan.stet.
 part of plan
 
-proof fn refusal_is_right(fleet: Fleet, earlier: [Move], tires: Map<Code, Tire>, step: Move) {
+proof fn refusal_is_right(fleet: Fleet, earlier: [Step], tires: Map<Code, Tire>, step: Step) {
   require are_moved(fleet.tires, earlier, tires)
   claim (refuse_step(fleet, tires, step) is none) == can_make(fleet, earlier, step)
 }
 
-proof fn tires_end_where_steps_lead(fleet: Fleet, steps: [Move], tires: Map<Code, Tire>) {
+proof fn tires_end_where_steps_lead(fleet: Fleet, steps: [Step], tires: Map<Code, Tire>) {
   require can_make_all(fleet, steps), are_moved(fleet.tires, steps, tires)
   claim have_arrived(steps, tires)
 
@@ -26,7 +26,7 @@ proof fn tires_end_where_steps_lead(fleet: Fleet, steps: [Move], tires: Map<Code
 }
 
 // The code looks at the places that the steps lead to, and the claim at the tires that they move.
-proof fn changed_pairs_are_listed(fleet: Fleet, steps: [Move], tires: Map<Code, Tire>) {
+proof fn changed_pairs_are_listed(fleet: Fleet, steps: [Step], tires: Map<Code, Tire>) {
   require can_make_all(fleet, steps), are_moved(fleet.tires, steps, tires)
   claim if has_no_shared_wheel(tires) {
     every pair: Pair {
@@ -37,7 +37,7 @@ proof fn changed_pairs_are_listed(fleet: Fleet, steps: [Move], tires: Map<Code, 
   tires_end_where_steps_lead(fleet, steps, tires)
 }
 
-proof fn pairs_are_as_steps_leave_them(fleet: Fleet, steps: [Move], tires: Map<Code, Tire>) {
+proof fn pairs_are_as_steps_leave_them(fleet: Fleet, steps: [Step], tires: Map<Code, Tire>) {
   require are_moved(fleet.tires, steps, tires)
   claim every step in steps {
     ends_matched(step.tire, fleet, steps)
@@ -50,7 +50,7 @@ proof fn pairs_are_as_steps_leave_them(fleet: Fleet, steps: [Move], tires: Map<C
   }
 }
 
-proof fn wheels_are_as_steps_leave_them(fleet: Fleet, steps: [Move], tires: Map<Code, Tire>) {
+proof fn wheels_are_as_steps_leave_them(fleet: Fleet, steps: [Step], tires: Map<Code, Tire>) {
   require are_moved(fleet.tires, steps, tires)
   claim every step in steps {
     ends_filled(step.from, fleet, steps) == is_filled(step.from, tires)
@@ -58,14 +58,16 @@ proof fn wheels_are_as_steps_leave_them(fleet: Fleet, steps: [Move], tires: Map<
 }
 
 // Only removals come before a removal, and they put no tire on a wheel.
-proof fn removed_tires_start_on_their_wheels(fleet: Fleet, steps: [Move], removed: Int) {
+proof fn removed_tires_start_on_their_wheels(fleet: Fleet, steps: [Step]) {
   require can_make_all(fleet, steps)
   require every at, step in steps {
-    if at < removed { step.to is :yard }
+    if step.kind is :removal {
+      every earlier in steps[..at] { earlier.to is :yard }
+    }
   }
 
-  claim every at, step in steps {
-    if at < removed {
+  claim every step in steps {
+    if step.kind is :removal {
       fleet.tires.get(step.tire) is some(tire) and tire.place == step.from
     }
   }
@@ -73,7 +75,7 @@ proof fn removed_tires_start_on_their_wheels(fleet: Fleet, steps: [Move], remove
 
 // ## The part of the fleet that a plan needs
 
-pub spec fn are_enough(names: [Code], serials: [Code], steps: [Move]) -> Bool {
+pub spec fn are_enough(names: [Code], serials: [Code], steps: [Step]) -> Bool {
   every step in steps {
     serials.has(step.tire)
       and (if step.from is :truck(wheel) { names.has(wheel.truck) })
@@ -86,15 +88,14 @@ pub proof fn part_decides(
   stored: Fleet,
   names: [Code],
   serials: [Code],
-  steps: [Move],
-  removed: Int,
+  steps: [Step],
 ) {
   require is_loaded(part, stored, names, serials), are_enough(names, serials, steps)
-  require every at, step in steps {
-    if at < removed { step.from is :truck(_) }
+  require every step in steps {
+    if step.kind is :removal { step.from is :truck(_) }
   }
 
-  claim is_allowed(part, steps, removed) == is_allowed(stored, steps, removed)
+  claim is_allowed(part, steps) == is_allowed(stored, steps)
 
   part_decides_steps(part, stored, names, serials, steps)
   part_decides_removals(part, stored, names, serials, steps)
@@ -105,7 +106,7 @@ proof fn part_decides_removals(
   stored: Fleet,
   names: [Code],
   serials: [Code],
-  steps: [Move],
+  steps: [Step],
 ) {
   require is_loaded(part, stored, names, serials), are_enough(names, serials, steps)
   claim every step in steps {
@@ -123,7 +124,7 @@ proof fn part_decides_removals(
   if can_make_all(part, steps) { tires_start_where_steps_do(part, steps) }
 }
 
-proof fn tires_start_where_steps_do(fleet: Fleet, steps: [Move]) {
+proof fn tires_start_where_steps_do(fleet: Fleet, steps: [Step]) {
   require can_make_all(fleet, steps)
   claim every step in steps {
     fleet.tires.get(step.tire) is some(tire) and steps.any(first => first.from == tire.place)
@@ -137,7 +138,7 @@ proof fn part_decides_steps(
   stored: Fleet,
   names: [Code],
   serials: [Code],
-  steps: [Move],
+  steps: [Step],
 ) {
   require is_loaded(part, stored, names, serials), are_enough(names, serials, steps)
   claim are_sound_steps(part, steps) == are_sound_steps(stored, steps)
@@ -163,7 +164,7 @@ proof fn part_decides_steps(
   }
 }
 
-pub spec fn is_outcome(outcome: Outcome, fleet: Fleet, steps: [Move]) -> Bool {
+pub spec fn is_outcome(outcome: Outcome, fleet: Fleet, steps: [Step]) -> Bool {
   can_make_all(fleet, steps)
     and are_moved(fleet.tires, steps, outcome.tires)
     and names_incomplete_trucks(outcome.incomplete_trucks, steps, outcome.tires)
@@ -176,7 +177,7 @@ pub proof fn part_reports(
   stored: Fleet,
   names: [Code],
   serials: [Code],
-  steps: [Move],
+  steps: [Step],
   outcome: Outcome,
 ) {
   require is_loaded(part, stored, names, serials), are_enough(names, serials, steps)
@@ -197,13 +198,13 @@ pub proof fn part_reports(
 }
 
 // `few` are some of `all`, and include every tire that's on a truck which the steps touch.
-spec fn covers(few: Map<Code, Tire>, all: Map<Code, Tire>, steps: [Move]) -> Bool {
+spec fn covers(few: Map<Code, Tire>, all: Map<Code, Tire>, steps: [Step]) -> Bool {
   (every serial, tire in few { all.get(serial) == some(tire) }) and every serial, tire in all {
     if tire.place is :truck(wheel) and touches(steps, wheel.truck) { few.get(serial) == some(tire) }
   }
 }
 
-spec fn have_arrived(steps: [Move], tires: Map<Code, Tire>) -> Bool {
+spec fn have_arrived(steps: [Step], tires: Map<Code, Tire>) -> Bool {
   every step in steps {
     tires.get(step.tire) is some(tire) and steps.any(last => last.to == tire.place)
   }
@@ -214,7 +215,7 @@ proof fn part_stays_enough(
   stored: Fleet,
   names: [Code],
   serials: [Code],
-  steps: [Move],
+  steps: [Step],
   few: Map<Code, Tire>,
   all: Map<Code, Tire>,
 ) {
@@ -227,14 +228,14 @@ proof fn part_stays_enough(
   tires_end_where_steps_lead(part, steps, few)
 }
 
-proof fn same_trucks_are_incomplete(few: Map<Code, Tire>, all: Map<Code, Tire>, steps: [Move]) {
+proof fn same_trucks_are_incomplete(few: Map<Code, Tire>, all: Map<Code, Tire>, steps: [Step]) {
   require covers(few, all, steps)
   claim every truck: Code {
     if touches(steps, truck) { lacks_a_tire(truck, few) == lacks_a_tire(truck, all) }
   }
 }
 
-proof fn same_pairs_are_changed(few: Map<Code, Tire>, all: Map<Code, Tire>, steps: [Move]) {
+proof fn same_pairs_are_changed(few: Map<Code, Tire>, all: Map<Code, Tire>, steps: [Step]) {
   require covers(few, all, steps), have_arrived(steps, few)
   claim every pair: Pair { is_changed(pair, steps, few) == is_changed(pair, steps, all) }
 }
