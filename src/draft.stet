@@ -4,8 +4,8 @@ part proofs/draft
 
 import ./condition { lacks_a_tire }
 import ./fleet { Code, Fleet, Status, Tire, Truck, Wheel, has_rows, is_keyed }
+import ./history { EventKind, Note }
 import ./plan { Outcome, Plan, Step }
-import ./records { EventKind, Note }
 
 // A write to a tire also goes in its history. `is_confirmed` is whether an inspector confirmed its
 // measurements.

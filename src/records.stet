@@ -10,6 +10,7 @@ import ./fleet {
   Code, Diameter, Fleet, Place, Position, RepairCount, Tire, TireSize, Tread, Truck, Wheel,
   is_keyed,
 }
+import ./history { EventKind, Note }
 import ./limits
 
 // A Place without its wheel.
@@ -174,23 +175,6 @@ fn save_write(edit tx: Tx, by: Crew, write: Write) {
 }
 
 // ## History
-
-pub type EventKind =
-  | registered
-  | inspected
-  | moved
-  | failed
-  | repaired
-  | released
-  | scrapped
-  | removed
-
-pub EventKind is Json
-pub EventKind is Row
-
-pub type Note = Text where is_note(it), "must have 1 to 2000 characters, and not be blank"
-
-fn is_note(text: Str) -> Bool { not text.is_blank() and text.char_count() <= 2_000 }
 
 // `tire` is as the event left it. `note` isn't a Note, since an old one may be blank.
 pub data Event is Json { kind: EventKind, at: Moment, account_id: Int, note: Text?, tire: Tire }

@@ -12,8 +12,9 @@ import ./draft { Draft, is_no_jump, is_repaired_and_steers }
 import ./fleet {
   Code, Diameter, Fleet, Place, RepairCount, Tire, TireSize, Tread, Wheel, is_loaded, tire_on,
 }
+import ./history { EventKind, Note }
 import ./plan { Obstacle }
-import ./records { Event, EventKind, Note, PlaceKind }
+import ./records { Event, PlaceKind }
 import ./rules { Fault }
 import ./trucks { Warning }
 
