@@ -15,6 +15,7 @@ import ./limits
 import ./tires
 import ./plans
 import ./records
+import ./registration
 import ./trucks
 
 // A truck or a tire is only changed by saving a Draft that began as the rows that were just loaded.
@@ -44,6 +45,7 @@ fn add_routes(edit router: http.Router<Text>) {
   accounts.add_routes(edit router)
   trucks.add_routes(edit router)
   limits.add_routes(edit router)
+  registration.add_routes(edit router)
   tires.add_routes(edit router)
   plans.add_routes(edit router)
   router.health("/healthz", () => true)
