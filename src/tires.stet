@@ -8,9 +8,9 @@ import server/owned
 import server/row_ids
 import server/verbs { Verbs }
 import ./access { Crew, Inspector }
-import ./draft { Draft, is_no_jump, is_repaired_and_steers }
+import ./draft { Draft }
 import ./fleet { Code, Diameter, Fleet, Place, Tire, Tread }
-import ./history { EventKind, Note }
+import ./history { Note }
 import ./records { Event, PlaceKind }
 import ./rules
 import ./trucks { Warning }
@@ -40,6 +40,8 @@ fn show_history(_: Crew, edit tx: Tx, serial: Code, paging: Paging) -> Page<Even
   records.page_of_events(edit tx, tire, paging.page())
 }
 
+// ## Inspections
+
 data Inspection is Json {
   diameter_mm: Diameter,
   tread_mm: Tread,
@@ -47,11 +49,11 @@ data Inspection is Json {
   confirmed: Bool = false,
 }
 
-data Inspected is Json { tire: Flat<Tire>, warnings: List<Warning> }
-Inspected is row_ids.Searchable { skip warnings }
+data InspectionReply is Json { tire: Flat<Tire>, warnings: List<Warning> }
+InspectionReply is row_ids.Searchable { skip warnings }
 
 // A measurement that's believed is recorded even if it puts the tire outside its limits.
-fn inspect(inspector: Inspector, edit tx: Tx, serial: Code, found: Inspection) -> Inspected {
+fn inspect(inspector: Inspector, edit tx: Tx, serial: Code, found: Inspection) -> InspectionReply {
   // What's saved is what was measured, and it only counts as confirmed if the inspector said so.
   claim before records.save(_, _, draft) {
     draft.writes is [:tire(write)]
@@ -61,9 +63,7 @@ fn inspect(inspector: Inspector, edit tx: Tx, serial: Code, found: Inspection) -
       and write.is_confirmed == found.confirmed
   }
 
-  names = trucks_carrying(edit tx, serial)
-  records.change(edit tx, inspector.caller, names, [serial], (edit draft) => {
-    before = unscrapped_tire(draft, serial)
+  change_with_its_truck(edit tx, inspector.caller, serial, (edit draft, before) => {
     after = Tire { ..copy before, diameter_mm: found.diameter_mm, tread_mm: found.tread_mm }
     if rules.is_doubtful(before, after) and not found.confirmed {
       fail error.conflict(
@@ -73,69 +73,62 @@ fn inspect(inspector: Inspector, edit tx: Tx, serial: Code, found: Inspection) -
     }
 
     draft.record(:inspected, after, found.note, found.confirmed)
-    Inspected { tire: Flat(after), warnings: warnings_at(before.place, draft.fleet) }
+    InspectionReply { tire: Flat(after), warnings: warnings_at(before.place, draft.fleet) }
   })
 }
 
-data Report is Json { note: Note }
+// ## Failures and repairs
+
+data DamageReport is Json { note: Note }
 
 // The tire as it now is, and the truck that it was taken off, if any.
-data Reported is Json { tire: Tire, incomplete_trucks: List<Code>, warnings: List<Warning> }
+data DamageReply is Json { tire: Tire, incomplete_trucks: List<Code>, warnings: List<Warning> }
 
-Reported is row_ids.Searchable {
+DamageReply is row_ids.Searchable {
   skip incomplete_trucks
   skip warnings
 }
 
-fn report_failure(crew: Crew, edit tx: Tx, serial: Code, report: Report) -> Reported {
-  names = trucks_carrying(edit tx, serial)
-  records.change(edit tx, crew, names, [serial], (edit draft) => {
-    before = unscrapped_tire(draft, serial)
-    record_report(edit draft, :failed, before, Tire { ..copy before, place: :workshop }, report)
+fn report_failure(crew: Crew, edit tx: Tx, serial: Code, report: DamageReport) -> DamageReply {
+  change_with_its_truck(edit tx, crew, serial, (edit draft, before) => {
+    after = Tire { ..copy before, place: :workshop }
+    incomplete_trucks = park_if_tire_leaves(edit draft, before.place, after.place)
+    draft.record(:failed, after, report.note)
+    DamageReply { tire: after, incomplete_trucks, warnings: warnings_at(before.place, draft.fleet) }
   })
 }
 
-fn record_repair(inspector: Inspector, edit tx: Tx, serial: Code, report: Report) -> Reported {
-  names = trucks_carrying(edit tx, serial)
-  records.change(edit tx, inspector.caller, names, [serial], (edit draft) => {
-    before = unscrapped_tire(draft, serial)
+fn record_repair(
+  inspector: Inspector,
+  edit tx: Tx,
+  serial: Code,
+  report: DamageReport,
+) -> DamageReply {
+  change_with_its_truck(edit tx, inspector.caller, serial, (edit draft, before) => {
     after = rules.repaired(before)
       else fail error.conflict("no more repairs can be recorded", code: "too_many_repairs")
-    record_report(edit draft, :repaired, before, after, report)
+    incomplete_trucks = park_if_tire_leaves(edit draft, before.place, after.place)
+    draft.record(:repaired, after, report.note)
+    DamageReply { tire: after, incomplete_trucks, warnings: warnings_at(before.place, draft.fleet) }
   })
 }
 
-// Returns the truck that the tire is on, if there is one.
-fn trucks_carrying(edit tx: Tx, serial: Code) -> List<Code> {
-  if records.tire(edit tx, serial).place is :truck(wheel) { [wheel.truck] } else { [] }
-}
-
-// The warnings for the whole truck that has this place, if it's a wheel.
-fn warnings_at(place: Place, fleet: Fleet) -> List<Warning> {
-  if place is :truck(wheel) { trucks.warnings_for(wheel.truck, fleet) } else { [] }
-}
-
-// A truck that loses a tire is parked.
-fn record_report(
-  edit draft: Draft,
-  kind: EventKind,
-  before: Tire,
-  after: Tire,
-  report: Report,
-) -> Reported {
-  proved require draft.fleet.tires.get(after.serial) == some(before)
-  proved require after.repairs >= before.repairs and is_no_jump(before, after)
-  proved require after.place is :workshop
-    or (after.place == before.place and not is_repaired_and_steers(after))
-
-  var incomplete_trucks = List<Code>()
-  if before.place is :truck(wheel) and after.place != before.place {
+// Parks the truck that a tire is about to come off, and returns it, if there is one.
+fn park_if_tire_leaves(edit draft: Draft, from: Place, to: Place) -> List<Code> {
+  if from is :truck(wheel) and to != from {
     draft.set_status(wheel.truck, :parked)
-    incomplete_trucks.push(wheel.truck)
+    return [wheel.truck]
   }
 
-  draft.record(kind, after, report.note)
-  Reported { tire: after, incomplete_trucks, warnings: warnings_at(before.place, draft.fleet) }
+  []
+}
+
+// ## Releases and scrapping
+
+// Reads a body that may be left out. A handler that took a T would be refused an empty body, so it
+// takes the `raw` bytes to see whether there are any, and `later` to read them as every route does.
+fn read_if_sent<T: http.Input>(raw: http.Body, later: http.Later<T>) -> T? {
+  if raw.bytes.is_empty() { none } else { later.read() }
 }
 
 data Release is Json { unrepaired: Bool = false, note: Note? }
@@ -157,10 +150,10 @@ fn release(
   inspector: Inspector,
   edit tx: Tx,
   serial: Code,
-  body: http.Body,
-  sent: http.Later<Release>,
+  raw: http.Body,
+  later: http.Later<Release>,
 ) -> Tire {
-  sign_off = if body.bytes.is_empty() { none } else { sent.read().sign_off() }
+  sign_off = (read_if_sent(raw, later) else Release { note: none }).sign_off()
   lacks_repair = records.lacks_repair(edit tx, serial)
   records.change(edit tx, inspector.caller, [], [serial], (edit draft) => {
     before = error.found(draft.fleet.tires.get(serial))
@@ -190,14 +183,15 @@ fn release(
 
 data Scrapping is Json { note: Note? }
 
+// A mounted tire is refused, so there's no truck to load.
 fn scrap(
   inspector: Inspector,
   edit tx: Tx,
   serial: Code,
-  body: http.Body,
-  sent: http.Later<Scrapping>,
+  raw: http.Body,
+  later: http.Later<Scrapping>,
 ) -> Tire {
-  note = if body.bytes.is_empty() { none } else { sent.read().note }
+  note = read_if_sent(raw, later)?.note
   records.change(edit tx, inspector.caller, [], [serial], (edit draft) => {
     before = unscrapped_tire(draft, serial)
     if before.place is :truck(_) {
@@ -210,6 +204,28 @@ fn scrap(
   })
 }
 
+// ## Steps that the routes share
+
+// This is records.change for a tire that isn't scrapped, and for the truck that it's on, if any.
+// `work` is also given the tire as it stands.
+fn change_with_its_truck<T: Owned>(
+  edit tx: Tx,
+  by: Crew,
+  serial: Code,
+  work: pure fn(edit Draft, Tire) -> T fails error.Error,
+) -> T {
+  names: List<Code> = if records.tire(edit tx, serial).place is :truck(wheel) {
+    [wheel.truck]
+  } else {
+    []
+  }
+
+  records.change(edit tx, by, names, [serial], (edit draft) => {
+    before = unscrapped_tire(draft, serial)
+    work(edit draft, before)
+  })
+}
+
 fn unscrapped_tire(draft: Draft, serial: Code) -> Tire {
   tire = error.found(draft.fleet.tires.get(serial))
   if tire.place == :scrap {
@@ -217,4 +233,9 @@ fn unscrapped_tire(draft: Draft, serial: Code) -> Tire {
   }
 
   tire
+}
+
+// The warnings for the whole truck that has this place, if it's a wheel.
+fn warnings_at(place: Place, fleet: Fleet) -> List<Warning> {
+  if place is :truck(wheel) { trucks.warnings_for(wheel.truck, fleet) } else { [] }
 }
