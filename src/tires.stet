@@ -115,6 +115,15 @@ fn record_repair(
 
 // Parks the truck that a tire is about to come off, and returns it, if there is one.
 fn park_if_tire_leaves(edit draft: Draft, from: Place, to: Place) -> List<Code> {
+  claim identical(draft.fleet.tires, old draft.fleet.tires)
+  claim if from is :truck(wheel) and to != from {
+    result == [wheel.truck]
+      and draft.fleet.trucks.get(wheel.truck) is some(truck)
+      and truck.status is :parked
+  } else {
+    result.is_empty() and identical(draft.fleet, old draft.fleet)
+  }
+
   if from is :truck(wheel) and to != from {
     draft.set_status(wheel.truck, :parked)
     return [wheel.truck]

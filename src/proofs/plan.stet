@@ -16,13 +16,21 @@ proof fn tires_end_where_steps_lead(fleet: Fleet, steps: [Step], tires: Map<Code
     }
   }
 
-  prove every at in 0..steps.size {
-    every serial, tire in fleet.tires {
-      steps.any(step => step.tire == serial)
-        or (last_place(serial, tire.place, steps[..at]) == tire.place
-          and last_place(serial, tire.place, steps) == tire.place)
+  prove every serial, tire in tires {
+    if tire.place is :truck(_) and not steps.any(step => step.tire == serial) {
+      every step in steps { step.to != tire.place }
     }
+  } by {
+    unmoved_tire_keeps_its_wheel(fleet, steps, serial, tire)
   }
+}
+
+proof fn unmoved_tire_keeps_its_wheel(fleet: Fleet, steps: [Step], serial: Code, tire: Tire) {
+  require can_make_all(fleet, steps), fleet.tires.get(serial) == some(tire)
+  require tire.place is :truck(_), not steps.any(step => step.tire == serial)
+  claim every step in steps { step.to != tire.place }
+
+  prove every at in 0..steps.size { last_place(serial, tire.place, steps[..at]) == tire.place }
 }
 
 // The code looks at the places that the steps lead to, and the claim at the tires that they move.
@@ -62,7 +70,7 @@ proof fn removed_tires_start_on_their_wheels(fleet: Fleet, steps: [Step]) {
   require can_make_all(fleet, steps)
   require every at, step in steps {
     if step.kind is :removal {
-      every earlier in steps[..at] { earlier.to is :yard }
+      step.to is :yard and every earlier in steps[..at] { earlier.kind is :removal }
     }
   }
 
