@@ -1,16 +1,19 @@
 // Finds the best plans for a truck that lacks tires, or has faulty ones.
 //
+// A search is made in rounds. Each lifts some faulty tires off the truck, or none, which leaves
+// just empty wheels to fill, and then tries the plans of one length.
+//
 // A plan grows one move at a time. Each move fills an empty wheel, which may empty another, or
 // takes away a tire that can't stay beside its new mate. A branch ends once it can't reach the
-// shortlist.
-//
-// Faulty tires are lifted off first, which leaves just empty wheels to fill. Only when a plan is
-// finished is it settled which of them need a removal, and which can move straight to another
-// wheel.
+// shortlist. Only when a plan is finished is it settled which lifted tires need a removal, and
+// which can move straight to another wheel.
 import ./fleet { Code, Fleet, Place, Position, Tire, Truck, Wheel, tire_on }
 import ./plan { Move, Plan, Removal }
 import ./rules { Tolerance }
 import ./shortlist { Cost, Entry, Room, Shortlist }
+
+const most_moves = 3
+const most_lifted = most_moves  // It takes a move to refill each one's wheel.
 
 // Returns up to `count` plans, best first. Each fills the `empty` positions of the parked truck
 // `target`, and leaves none of its other wheels newly empty.
@@ -20,10 +23,7 @@ pub fn best_plans(fleet: Fleet, target: Truck, empty: [Position], count: Room) -
 
   // It takes a move to fill each empty wheel, and one to replace each mate that can't stay.
   fewest = empty.size + empty.count(position => search.has_unsound_mate(position))
-  for length in fewest..=3 {
-    search.prepare_for(length)
-    _ = search.extend(length)
-  }
+  for length in fewest..=most_moves { search.run(Round { length, order: :rear_first }) }
 
   search.shortlist.entries
 }
@@ -39,12 +39,15 @@ pub fn best_changes(
   var search = Search(fleet, target, positions, count)
   choices = ways_to_lift(fleet, target, positions)
 
-  // The shortlist takes plans in order of how many tires they handle.
-  for handled in 1..=6 {
-    for length in 1..=3 {
+  // The shortlist takes plans in order of how many tires they handle, by lifting or by moving them.
+  for handled in 1..=most_lifted + most_moves {
+    for length in 1..=most_moves {
       for lifted in choices {
+        // A tire that's lifted and then moved only counts once, so this many have to be both.
         remounts = lifted.size + length - handled
-        if 0 <= remounts <= lifted.size { search.try_lifting(lifted, remounts, length) }
+        if 0 <= remounts <= lifted.size {
+          search.run(Round { length, lifted, remounts, order: :dearest_first })
+        }
       }
     }
   }
@@ -71,8 +74,19 @@ pub fn ways_to_lift(fleet: Fleet, target: Truck, positions: [Position]) -> List<
     choices = staying + choices.map(lifted => lifted + [position])
   }
 
-  choices.filter(lifted => lifted.size + empty <= 3)
+  choices.filter(lifted => lifted.size + empty <= most_moves)
 }
+
+// The plans of `length` moves that begin with the tires off the `lifted` positions of the target,
+// and mount exactly `remounts` of them again.
+data Round { length: Int, lifted: List<Position> = [], remounts: Int = 0, order: FillOrder }
+
+// Which of the target's empty wheels is filled first. The hardest should be, or every way to fill
+// the others would be tried in vain. The order also decides which of two equal plans is offered
+// first.
+type FillOrder =
+  | rear_first     // Few tires match a pair.
+  | dearest_first  // By the price of the cheapest tire for each.
 
 // Trucks and tires go by their indexes in a Search's lists, and the target is the first truck.
 data Spot { truck: Int, position: Position }
@@ -92,20 +106,33 @@ data Opening { position: Position, mate: Int? }
 // Where a tire is taken from, in order of what that costs the fleet.
 type Source = yard | incomplete_truck | complete_truck
 
+// What it costs to put a tire in an opening. Lower is cheaper, and the first field outweighs the
+// other.
+data Price { source_rank: Int, gap_mm: Int }
+Price is Ordered
+
+const dearer_than_any = Price { source_rank: Source.all.size, gap_mm: 0 }
+
+data Candidate { spare: Int, price: Price }
+
 type Search {
   spares: List<Spare>,
   trucks: List<Parked>,
   tolerances: List<Tolerance?>,  // By position.
-  wanted: List<Position>,        // Where the target has to have tires in the end.
-  lifted: List<Int> = [],        // The target's spares that came off before the first step.
-  remounts: Int = 0,             // How many more of those the plan has to put on a wheel.
-  steps: List<Step> = [],
-  finishers: Map<Opening, List<Int>> = Map(),  // What `cheapest_for` has returned.
-  suffices: List<Bool> = [],                   // By spare. See `prepare_for`.
+  wanted: List<Position>,        // Where the target has to have tires in the end, from the front.
   shortlist: Shortlist,
+
+  // The rest are for the round that's being run.
+  fill_order: List<Position> = [],  // `wanted`, in the round's order.
+  lifted: List<Int> = [],           // The target's spares that came off before the first move.
+  remounts: Int = 0,                // How many more of those the plan has to put on a wheel.
+  steps: List<Step> = [],
+  finishers: Map<Opening, List<Candidate>> = Map(),  // What `cheapest_for` has returned.
+  suffices: List<Bool> = [],                         // By spare. See `prepare_for`.
 }
 
-fn Search.new(fleet: Fleet, target: Truck, empty: [Position], count: Room) -> Search {
+// `needing_work` are the target's positions that the search is for, whether empty or faulty.
+fn Search.new(fleet: Fleet, target: Truck, needing_work: [Position], count: Room) -> Search {
   donors = fleet.trucks.values().filter(truck => {
     truck.name != target.name and truck.status == :parked and truck.tire_size == target.tire_size
   })
@@ -142,9 +169,8 @@ fn Search.new(fleet: Fleet, target: Truck, empty: [Position], count: Room) -> Se
     parked.was_complete = parked.spares.all(spare => spare is not none)
   }
 
-  // Rear wheels come first, since few tires match a pair, and that ends most branches early.
-  wanted = Position.all.reversed().filter(position => {
-    empty.has(position) or trucks[target_truck].spares[Int(position)] is not none
+  wanted = Position.all.filter(position => {
+    needing_work.has(position) or trucks[target_truck].spares[Int(position)] is not none
   })
 
   tolerances =
@@ -152,27 +178,31 @@ fn Search.new(fleet: Fleet, target: Truck, empty: [Position], count: Room) -> Se
   Search { spares, trucks, tolerances, wanted, shortlist: Shortlist(count) }
 }
 
-// Shortlists the plans of `length` moves that begin with the tires off these positions of the
-// target, and mount exactly `remounts` of them again.
-fn Search.try_lifting(edit self, positions: [Position], remounts: Int, length: Int) {
+// Shortlists the round's plans, and then puts its lifted tires back for the next.
+fn Search.run(edit self, round: Round) {
   mounted = copy @trucks[target_truck].spares
-  @lifted = positions.filter_map(position => mounted[Int(position)])
-  @remounts = remounts
-  for position in positions { @place(Spot { truck: target_truck, position }, none) }
-  @prepare_for(length)
-
-  // The dearest wheel comes first, or every way to fill the others would be tried in vain.
-  var by_price = List<((Int, Int), Position)>()
-  for position in Position.all {
-    if not @wanted.has(position) { continue }
-    opening = @opening_at(Spot { truck: target_truck, position })
-    cheapest = @cheapest_for(opening).filter_map(spare => @price(spare, opening))
-    by_price.push((cheapest.first() else (Source.all.size, 0), position))
+  @lifted = round.lifted.filter_map(position => mounted[Int(position)])
+  @remounts = round.remounts
+  for position in round.lifted { @place(Spot { truck: target_truck, position }, none) }
+  @prepare_for(round.length)
+  @fill_order = match round.order {
+    :rear_first => @wanted.reversed()
+    :dearest_first => @cheapest_first().reversed()
   }
 
-  @wanted = by_price.sorted_by(priced => priced.0).reversed().map(priced => priced.1)
-  _ = @extend(length)
+  _ = @extend(round.length)
   @trucks[target_truck].spares = mounted
+}
+
+// Sorts the wanted positions by the price of the cheapest tire for each.
+fn Search.cheapest_first(self) -> List<Position> {
+  var prices = [dearer_than_any; 6]  // By position.
+  for position in @wanted {
+    opening = @opening_at(Spot { truck: target_truck, position })
+    if @cheapest_for(opening).first() is some(cheapest) { prices[Int(position)] = cheapest.price }
+  }
+
+  @wanted.sorted_by(position => prices[Int(position)])
 }
 
 // Marks the tires that it's no use ending a plan of this length with, since each is all that a plan
@@ -278,8 +308,9 @@ fn Search.finish_at(edit self, spot: Spot, least_cost: Cost) {
   opening = @opening_at(spot)
   if not @finishers.has(opening) { @finishers[opening] = @cheapest_for(opening) }
   var at = 0
-  while @finishers.get(opening)?.get(at) is some(spare) {
+  while @finishers.get(opening)?.get(at) is some(candidate) {
     at += 1
+    spare = candidate.spare
     if not @has_moved(spare) and not @try_step(Step { spare, to: spot }, 1) { break }
   }
 
@@ -300,25 +331,25 @@ fn Search.finish_at(edit self, spot: Spot, least_cost: Cost) {
 
 // Returns the cheapest tires to end a plan with, in order. There are enough to fill the shortlist,
 // even if the plan's other two moves have used some.
-fn Search.cheapest_for(self, opening: Opening) -> List<Int> {
-  var best = List<((Int, Int), Int)>()
+fn Search.cheapest_for(self, opening: Opening) -> List<Candidate> {
+  var best = List<Candidate>()
   for at, spare in @spares {
     if @suffices[at] or not spare.fits[Int(opening.position)] { continue }
-    cost = @price(at, opening) else continue
+    price = @price(at, opening) else continue
     if best.size == @shortlist.room + 2 {
-      if cost >= best[best.size - 1].0 { continue }
+      if price >= best[best.size - 1].price { continue }
       _ = best.pop()
     }
 
-    best.insert(best.partition_point(kept => kept.0 <= cost), (cost, at))
+    best.insert(best.partition_point(kept => kept.price <= price), Candidate { spare: at, price })
   }
 
-  best.map(kept => kept.1)
+  best
 }
 
-// Lower is cheaper. It's none for a tire of the target, and one that the mate can't stay beside.
-fn Search.price(self, spare: Int, opening: Opening) -> (Int, Int)? {
-  (Int(try @source_of(spare)), try @gap(spare, opening))
+// Returns none for a tire of the target, and one that the mate can't stay beside.
+fn Search.price(self, spare: Int, opening: Opening) -> Price? {
+  Price { source_rank: Int(try @source_of(spare)), gap_mm: try @gap(spare, opening) }
 }
 
 // Returns none for a tire of the target.
@@ -340,9 +371,9 @@ fn Search.opening_at(self, spot: Spot) -> Opening {
   Opening { position: spot.position, mate: @mate_of(spot) }
 }
 
-// The target's wheels that are still to be filled.
+// The target's wheels that are still to be filled, in the round's order.
 fn Search.empty_spots(self) -> List<Spot> {
-  @wanted.filter_map(position => {
+  @fill_order.filter_map(position => {
     spot = Spot { truck: target_truck, position }
     if @spare_on(spot) is none { some(spot) } else { none }
   })
@@ -351,12 +382,10 @@ fn Search.empty_spots(self) -> List<Spot> {
 // The target's empty wheels all have to be filled, so it's enough to try them in one order. After
 // those come the wheels that the plan has emptied on other trucks.
 fn Search.next_spots(self) -> List<Spot> {
-  for position in @wanted {
-    spot = Spot { truck: target_truck, position }
-    if @spare_on(spot) is none { return [spot] }
-  }
-
-  @steps.filter_map(step => @emptied_by(step))
+  var spots = @empty_spots()
+  if spots.is_empty() { return @steps.filter_map(step => @emptied_by(step)) }
+  spots.truncate(1)
+  spots
 }
 
 // `least_cost` is never more than that of a plan that begins with the steps so far. Once no
