@@ -95,9 +95,11 @@ const target_truck = 0
 // A tire that a plan could move. For each position, `fits` says whether it may go there, and
 // `may_stay` whether it may be given a new mate there. A Spot that's none is the yard.
 data Spare { tire: Tire, home: Spot?, fits: List<Bool>, may_stay: List<Bool> }
-data Step { spare: Int, to: Spot? }
 
-// `spares` are those on its wheels after the steps so far.
+// A move that the search has picked for its plan.
+data Pick { spare: Int, to: Spot? }
+
+// `spares` are those on its wheels after the picks so far.
 data Parked { truck: Truck, spares: [Int?; 6], was_complete: Bool }
 
 // An empty wheel, as far as it decides which tires suit it.
@@ -126,7 +128,7 @@ type Search {
   fill_order: List<Position> = [],  // `wanted`, in the round's order.
   lifted: List<Int> = [],           // The target's spares that came off before the first move.
   remounts: Int = 0,                // How many more of those the plan has to put on a wheel.
-  steps: List<Step> = [],
+  picks: List<Pick> = [],
   finishers: Map<Opening, List<Candidate>> = Map(),  // What `cheapest_for` has returned.
   suffices: List<Bool> = [],                         // By spare. See `prepare_for`.
 }
@@ -226,9 +228,9 @@ fn Search.prepare_for(edit self, length: Int) {
   })
 }
 
-// Shortlists the plans that add exactly `left` more moves to the steps so far. Returns false if
-// those steps are ruled out or cost too much.
-// allow(may-not-terminate): `left` starts at 3 or less, falls with each step, and stops this at 0.
+// Shortlists the plans that add exactly `left` more moves to the picks so far. Returns false if
+// those picks are ruled out or cost too much.
+// allow(may-not-terminate): `left` starts at 3 or less, falls with each pick, and stops this at 0.
 fn Search.extend(edit self, left: Int) -> Bool {
   outlook = @outlook(left) else return false
   if not @shortlist.has_room_for(outlook.least_cost) { return false }
@@ -240,18 +242,23 @@ fn Search.extend(edit self, left: Int) -> Bool {
   }
 
   if left == 0 {
+    // `outlook` found no wheel to fill and no bad pair, so the plan is finished.
     @shortlist.add(@as_entry(outlook.least_cost))
   } else if outlook.must_move is some(spare) {
-    _ = @try_step(Step { spare, to: none }, left)
-    for spot in @next_spots() { _ = @try_step(Step { spare, to: spot }, left) }
+    // This tire has to make way for its new mate, by going to the yard or to an empty wheel.
+    _ = @try_pick(Pick { spare, to: none }, left)
+    for spot in @next_spots() { _ = @try_pick(Pick { spare, to: spot }, left) }
   } else if @remounts > 0 and @empty_spots().size == left {
     // The rest of the moves can be made in any order, so the few lifted tires go first.
     @remount(@empty_spots(), left)
   } else if @remounts == left {
+    // Each move that's left has to mount a lifted tire, so no other is worth trying.
     @remount(@next_spots(), left)
   } else if left == 1 {
+    // No later move can make up for this one, so only the cheapest tires are worth trying.
     for spot in @next_spots() { @finish_at(spot, outlook.least_cost) }
   } else {
+    // Any tire that fits may do, since a later move can refill its wheel or replace its mate.
     for spot in @next_spots() { @continue_at(spot, left) }
   }
 
@@ -260,7 +267,7 @@ fn Search.extend(edit self, left: Int) -> Bool {
 
 fn Search.remount(edit self, spots: [Spot], left: Int) {
   for spot in spots {
-    for at in 0..@lifted.size { _ = @try_step(Step { spare: @lifted[at], to: spot }, left) }
+    for at in 0..@lifted.size { _ = @try_pick(Pick { spare: @lifted[at], to: spot }, left) }
   }
 }
 
@@ -268,36 +275,36 @@ fn Search.remount(edit self, spots: [Spot], left: Int) {
 // source that's no closer to the mate, unless the plan has robbed its truck already.
 fn Search.continue_at(edit self, spot: Spot, left: Int) {
   opening = @opening_at(spot)
-  robbed = @steps.filter_map(step => @spares[step.spare].home?.truck)
+  robbed = @picks.filter_map(pick => @spares[pick.spare].home?.truck)
   var ruled_out: [Int?; 3] = [none; 3]  // By source.
   for spare in 0..@spares.size {
     if not @spares[spare].fits[Int(spot.position)] or @has_moved(spare) { continue }
-    step = Step { spare, to: spot }
+    pick = Pick { spare, to: spot }
     is_robbed = @spares[spare].home is some(home) and robbed.has(home.truck)
     if not is_robbed and @source_of(spare) is some(source) {
       gap = @gap(spare, opening) else Int.max_value()
       if ruled_out[Int(source)] is some(least) and gap >= least { continue }
-      if not @try_step(step, left) { ruled_out[Int(source)] = gap }
+      if not @try_pick(pick, left) { ruled_out[Int(source)] = gap }
     } else {
-      _ = @try_step(step, left)
+      _ = @try_pick(pick, left)
     }
   }
 }
 
-fn Search.try_step(edit self, step: Step, left: Int) -> Bool {
-  if step.to is some(spot) and not @spares[step.spare].fits[Int(spot.position)] { return false }
-  if @has_moved(step.spare) { return false }
+fn Search.try_pick(edit self, pick: Pick, left: Int) -> Bool {
+  if pick.to is some(spot) and not @spares[pick.spare].fits[Int(spot.position)] { return false }
+  if @has_moved(pick.spare) { return false }
 
-  is_lifted = @lifted.has(step.spare)
-  home = if is_lifted { none } else { @spares[step.spare].home }
+  is_lifted = @lifted.has(pick.spare)
+  home = if is_lifted { none } else { @spares[pick.spare].home }
   if is_lifted { @remounts -= 1 }
   @place(home, none)
-  @place(step.to, step.spare)
-  @steps.push(step)
+  @place(pick.to, pick.spare)
+  @picks.push(pick)
   was_promising = @extend(left - 1)
-  _ = @steps.pop()
-  @place(step.to, none)
-  @place(home, step.spare)
+  _ = @picks.pop()
+  @place(pick.to, none)
+  @place(home, pick.spare)
   if is_lifted { @remounts += 1 }
   was_promising
 }
@@ -311,7 +318,7 @@ fn Search.finish_at(edit self, spot: Spot, least_cost: Cost) {
   while @finishers.get(opening)?.get(at) is some(candidate) {
     at += 1
     spare = candidate.spare
-    if not @has_moved(spare) and not @try_step(Step { spare, to: spot }, 1) { break }
+    if not @has_moved(spare) and not @try_pick(Pick { spare, to: spot }, 1) { break }
   }
 
   // A tire may cost less than `cheapest_for` supposed, if the plan has robbed its truck already.
@@ -320,11 +327,11 @@ fn Search.finish_at(edit self, spot: Spot, least_cost: Cost) {
   robbing_cost = Cost { ..least_cost, wheels_emptied: least_cost.wheels_emptied + 1 }
   if not @shortlist.has_room_for(robbing_cost) { return }
 
-  for step in copy @steps {
-    home = @spares[step.spare].home else continue
+  for pick in copy @picks {
+    home = @spares[pick.spare].home else continue
     for position in Position.all {
       spare = @spare_on(Spot { truck: home.truck, position }) else continue
-      _ = @try_step(Step { spare, to: spot }, 1)
+      _ = @try_pick(Pick { spare, to: spot }, 1)
     }
   }
 }
@@ -383,12 +390,12 @@ fn Search.empty_spots(self) -> List<Spot> {
 // those come the wheels that the plan has emptied on other trucks.
 fn Search.next_spots(self) -> List<Spot> {
   var spots = @empty_spots()
-  if spots.is_empty() { return @steps.filter_map(step => @emptied_by(step)) }
+  if spots.is_empty() { return @picks.filter_map(pick => @emptied_by(pick)) }
   spots.truncate(1)
   spots
 }
 
-// `least_cost` is never more than that of a plan that begins with the steps so far. Once no
+// `least_cost` is never more than that of a plan that begins with the picks so far. Once no
 // moves are left, it's exact in all but removals. `must_move` is a tire that can't stay beside its
 // new mate.
 data Outlook { least_cost: Cost, must_move: Int? }
@@ -402,20 +409,20 @@ fn Search.outlook(self, left: Int) -> Outlook? {
 
   var emptied = 0, grounded = 0, difference = 0
   var must_move: Int? = none
-  for at, step in @steps {
-    if @emptied_by(step) is some(home) {
+  for at, pick in @picks {
+    if @emptied_by(pick) is some(home) {
       emptied += 1
-      is_counted = @steps[..at].any(earlier => @emptied_by(earlier)?.truck == home.truck)
+      is_counted = @picks[..at].any(earlier => @emptied_by(earlier)?.truck == home.truck)
       if @trucks[home.truck].was_complete and not is_counted { grounded += 1 }
     }
 
-    spot = step.to else continue
+    spot = pick.to else continue
     mate = @mate_of(spot) else continue
 
     // If the mate leaves the target, it takes another move to replace it.
     may_leave = not @has_moved(mate)
       and if spot.truck == target_truck { extra > 0 and left >= 2 } else { left > 0 }
-    match (@difference(step.spare, mate, spot.position), may_leave) {
+    match (@difference(pick.spare, mate, spot.position), may_leave) {
       (some(mm), false) => difference = max(difference, mm)
       (some(_), true) => {}
       (none, true) => must_move = mate
@@ -427,7 +434,7 @@ fn Search.outlook(self, left: Int) -> Outlook? {
   least_cost = Cost {
     trucks_grounded: max(grounded - extra, 0),
     wheels_emptied: max(emptied - extra, 0),
-    moves: @steps.size + left,
+    moves: @picks.size + left,
     removals: @lifted.count(spare => not @has_moved(spare)) - @remounts,
     diameter_difference_mm: difference,
   }
@@ -452,18 +459,18 @@ fn Search.has_unsound_mate(self, position: Position) -> Bool {
     and not @spares[mate].may_stay[Int(beside)]
 }
 
-// Returns the wheel of another truck that this step took a tire from, if it's still empty.
-fn Search.emptied_by(self, step: Step) -> Spot? {
-  home = try @spares[step.spare].home
+// Returns the wheel of another truck that this pick took a tire from, if it's still empty.
+fn Search.emptied_by(self, pick: Pick) -> Spot? {
+  home = try @spares[pick.spare].home
   if home.truck != target_truck and @spare_on(home) is none { home } else { none }
 }
 
 fn Search.handles(self, serial: Code) -> Bool {
-  @steps.any(step => @spares[step.spare].tire.serial == serial)
+  @picks.any(pick => @spares[pick.spare].tire.serial == serial)
     or @lifted.any(spare => @spares[spare].tire.serial == serial)
 }
 
-fn Search.has_moved(self, spare: Int) -> Bool { @steps.any(step => step.spare == spare) }
+fn Search.has_moved(self, spare: Int) -> Bool { @picks.any(pick => pick.spare == spare) }
 fn Search.spare_on(self, spot: Spot) -> Int? { @trucks[spot.truck].spares[Int(spot.position)] }
 
 fn Search.mate_of(self, spot: Spot) -> Int? {
@@ -474,20 +481,20 @@ fn Search.place(edit self, at: Spot?, spare: Int?) {
   if at is some(spot) { @trucks[spot.truck].spares[Int(spot.position)] = spare }
 }
 
-// Orders the steps so that a lifted tire can move straight from its wheel. It only needs a removal
+// Orders the picks so that a lifted tire can move straight from its wheel. It only needs a removal
 // if it ends in the yard, or to make room for tires that go round in a ring.
 fn Search.as_entry(self, least_cost: Cost) -> Entry {
   var removed = @lifted.filter(spare => not @has_moved(spare))
-  var waiting = copy @steps, moves = List<Move>()
+  var waiting = copy @picks, moves = List<Move>()
   while not waiting.is_empty() {
-    blockers = waiting.map(step => step.spare).filter(spare => not removed.has(spare))
-    ready = waiting.find_where(step => {
-      step.to is none or blockers.all(spare => @spares[spare].home != step.to)
+    blockers = waiting.map(pick => pick.spare).filter(spare => not removed.has(spare))
+    ready = waiting.find_where(pick => {
+      pick.to is none or blockers.all(spare => @spares[spare].home != pick.to)
     })
 
     if ready is some(at) {
-      step = waiting.remove(at)
-      moves.push(@as_move(step, removed.has(step.spare)))
+      pick = waiting.remove(at)
+      moves.push(@as_move(pick, removed.has(pick.spare)))
     } else {
       removed.push(
         @lifted.first_where(spare => blockers.has(spare))
@@ -502,12 +509,12 @@ fn Search.as_entry(self, least_cost: Cost) -> Entry {
   Entry { cost: Cost { ..least_cost, removals: removals.size }, plan: Plan { removals, moves } }
 }
 
-fn Search.as_move(self, step: Step, is_removed: Bool) -> Move {
-  to: Place = match step.to {
+fn Search.as_move(self, pick: Pick, is_removed: Bool) -> Move {
+  to: Place = match pick.to {
     none => :yard
     some(spot) => :truck(Wheel { truck: @trucks[spot.truck].truck.name, position: spot.position })
   }
 
-  tire = @spares[step.spare].tire
+  tire = @spares[pick.spare].tire
   Move { tire: tire.serial, from: if is_removed { :yard } else { tire.place }, to }
 }
