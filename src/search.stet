@@ -315,9 +315,8 @@ fn Search.finish_at(edit self, spot: Spot, least_cost: Cost) {
   opening = @opening_at(spot)
   if not @finishers.has(opening) { @finishers[opening] = @cheapest_for(opening) }
   var at = 0
-  while @finishers.get(opening)?.get(at) is some(candidate) {
+  while @finishers.get(opening)?.get(at)?.spare is some(spare) {
     at += 1
-    spare = candidate.spare
     if not @has_moved(spare) and not @try_pick(Pick { spare, to: spot }, 1) { break }
   }
 
@@ -380,19 +379,21 @@ fn Search.opening_at(self, spot: Spot) -> Opening {
 
 // The target's wheels that are still to be filled, in the round's order.
 fn Search.empty_spots(self) -> List<Spot> {
-  @fill_order.filter_map(position => {
-    spot = Spot { truck: target_truck, position }
-    if @spare_on(spot) is none { some(spot) } else { none }
-  })
+  @fill_order.filter_map(position => @empty_spot_at(position))
+}
+
+// Returns this wheel of the target, if it has no tire.
+fn Search.empty_spot_at(self, position: Position) -> Spot? {
+  spot = Spot { truck: target_truck, position }
+  if @spare_on(spot) is none { spot } else { none }
 }
 
 // The target's empty wheels all have to be filled, so it's enough to try them in one order. After
 // those come the wheels that the plan has emptied on other trucks.
 fn Search.next_spots(self) -> List<Spot> {
-  var spots = @empty_spots()
-  if spots.is_empty() { return @picks.filter_map(pick => @emptied_by(pick)) }
-  spots.truncate(1)
-  spots
+  first = @fill_order.first_where(position => @empty_spot_at(position) is not none)
+    else return @picks.filter_map(pick => @emptied_by(pick))
+  [Spot { truck: target_truck, position: first }]
 }
 
 // `least_cost` is never more than that of a plan that begins with the picks so far. Once no
@@ -403,8 +404,7 @@ data Outlook { least_cost: Cost, must_move: Int? }
 // Returns none if `left` more moves can't finish the plan.
 fn Search.outlook(self, left: Int) -> Outlook? {
   // These are the moves that the target's empty wheels don't need.
-  extra =
-    left - @wanted.count(position => @spare_on(Spot { truck: target_truck, position }) is none)
+  extra = left - @wanted.count(position => @empty_spot_at(position) is not none)
   if extra < 0 or not (0 <= @remounts <= left) { return none }
 
   var emptied = 0, grounded = 0, difference = 0
