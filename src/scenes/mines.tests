@@ -40,7 +40,7 @@ pub fn with_bare_truck(scene: fn()) {
 
 // ## The mine in README.md's example
 
-// T1 has the tires A to F, and NEW is in the yard.
+// T1 is parked with the tires A to F, and NEW is in the yard.
 pub fn with_example(scene: fn()) {
   with_server(() => {
     set_usual_limits()
