@@ -198,7 +198,6 @@ pub fn carry_out(fleet: Fleet, plan: Plan) -> Outcome {
   proof wheels_are_as_steps_leave_them(fleet, steps, tires)
   check_refilled(tires, steps)
   proof removed_tires_start_on_their_wheels(fleet, steps)
-  proof tires_end_where_steps_lead(fleet, steps, tires)
   proof changed_pairs_are_listed(fleet, steps, tires)
   Outcome {
     changed_pairs: changed_pairs(steps, tires),
@@ -231,6 +230,7 @@ fn make_steps(fleet: Fleet, steps: [Step]) -> Map<Code, Tire> {
 
   var tires = copy fleet.tires
   for at, step in steps {
+    // The tires are where the steps so far lead.
     invariant are_moved(fleet.tires, steps[..at], tires)
 
     proof refusal_is_right(fleet, steps[..at], tires, step)

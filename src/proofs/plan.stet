@@ -30,6 +30,7 @@ proof fn unmoved_tire_keeps_its_wheel(fleet: Fleet, steps: [Step], serial: Code,
   require tire.place is :truck(_), not steps.any(step => step.tire == serial)
   claim every step in steps { step.to != tire.place }
 
+  // It's on that wheel before each step, and a step only goes to an empty one.
   prove every at in 0..steps.size { last_place(serial, tire.place, steps[..at]) == tire.place }
 }
 
